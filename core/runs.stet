@@ -1,0 +1,153 @@
+// Chooses where two paths travel together.
+//
+// A run is a way through the pairs of samples that are within the tolerance, on which neither path
+// skips a sample or goes back. It scores a point each time that both paths move on, and pays an
+// entry fee of about the shortest length that may be shared. The best chain of runs that's in order
+// on both paths is found in one sweep, as in a local alignment of two sequences. So an early
+// encounter can't spoil a longer one, and a run is only broken where that gains more than the fee.
+
+import ./grid { Grid }
+import ./pairing { Pair }
+import ./plane { distance }
+import ./sampling { SampledPath }
+
+// How far shared travel has to take each path, in tolerances. Straight lines that cross at 30° stay
+// together for 3.9. It's measured as the crow flies, so that dawdling at a crossing doesn't count.
+const min_reach = 4.0
+
+// Both ends are in the run.
+pub data Run { start: Pair, end: Pair }
+
+// A run, and the best runs before it. Chains share their tails, and those that lose are freed.
+type Chain { run: Run, score: Int, earlier: Frozen<Chain>? }
+
+// The best way to arrive at a pair, in a run that's still open.
+type Cell { pair: Pair, score: Int, start: Pair, has_left_start: Bool, earlier: Frozen<Chain>? }
+
+// What a run has to meet, and what it pays. `reach` is in a straight line, and `length` is along
+// the path.
+data Terms { tolerance: F64, reach: F64, length: F64, fee: Size }
+
+// Returns the runs in travel order. No sample is in two of them.
+pub fn find_runs(
+  first: SampledPath,
+  second: SampledPath,
+  tolerance: F64,
+  min_length: F64,
+) -> List<Run> {
+  reach = min_reach * tolerance
+
+  // The shortest run that counts scores 1. A fee of all the path's steps already rules out every
+  // run, so it needn't be higher.
+  steps = (max(reach, min_length) / first.spacing).ceil().to_int_clamped(1, first.samples.size)
+  sweep(first, second, Terms { tolerance, reach, length: min_length, fee: steps - 1 })
+}
+
+fn sweep(first: SampledPath, second: SampledPath, terms: Terms) -> List<Run> {
+  grid = Grid(second.samples, terms.tolerance)
+  var best = BestChains(second.samples.size), above = List<Cell>()
+  for sample, point in first.samples {
+    var row = List<Cell>(), at = 0
+    for partner in grid.near(point) {
+      pair = Pair { first: sample, second: partner }
+      while at < above.size and above[at].pair.second < partner - 1 { at += 1 }
+      var cell = best_cell(pair, above[at..], row, best.before(partner), terms.fee)
+      cell.has_left_start =
+        cell.has_left_start or is_far(first, second, cell.start, pair, terms.reach)
+      row.push(cell)
+    }
+
+    // A row's runs are offered after all of its cells are known, so that none can follow another.
+    for cell in row {
+      run = Run { start: cell.start, end: cell.pair }
+      if cell.has_left_start and is_long_enough(first, second, run, terms.length) {
+        best.offer(Chain { run, score: cell.score, earlier: cell.earlier })
+      }
+    }
+
+    above = row
+  }
+
+  runs_of(best.before(second.samples.size))
+}
+
+// Chooses between opening a run at `pair` and going on with one from a neighbor. Those are the last
+// cell in `row` so far, and the first two in `above`. A tie opens a run, which leaves as much as
+// possible to the run before, so ground that's covered twice is matched with the first visit.
+fn best_cell(pair: Pair, above: [Cell], row: [Cell], earlier: Frozen<Chain>?, fee: Int) -> Cell {
+  var best = Cell {
+    pair,
+    score: score_of(earlier) - fee,
+    start: pair,
+    has_left_start: false,
+    earlier,
+  }
+
+  for neighbor in above.first_items(2) {
+    step = pair.second - neighbor.pair.second
+    if 0 <= step <= 1 and neighbor.score + step > best.score {
+      best = Cell { ..neighbor, pair, score: neighbor.score + step }
+    }
+  }
+
+  if row.last() is some(left) and left.pair.second == pair.second - 1 and left.score > best.score {
+    best = Cell { ..left, pair }
+  }
+
+  best
+}
+
+fn is_far(first: SampledPath, second: SampledPath, start: Pair, end: Pair, reach: F64) -> Bool {
+  distance(first.samples[start.first], first.samples[end.first]) >= reach
+    and distance(second.samples[start.second], second.samples[end.second]) >= reach
+}
+
+fn is_long_enough(first: SampledPath, second: SampledPath, run: Run, min_length: F64) -> Bool {
+  first.distance_of(run.end.first) - first.distance_of(run.start.first) >= min_length
+    and second.distance_of(run.end.second) - second.distance_of(run.start.second) >= min_length
+}
+
+fn score_of(chain: Frozen<Chain>?) -> Int { chain?.score else 0 }
+
+fn runs_of(take chain: Frozen<Chain>?) -> List<Run> {
+  var runs = List<Run>(), rest = chain
+  while rest is some(link) {
+    runs.push(link.run)
+    rest = link.earlier
+  }
+
+  runs.reverse()
+  runs
+}
+
+// The best chain that ends before each sample of the second path, as a Fenwick tree.
+type BestChains { nodes: List<Frozen<Chain>?> }
+
+fn BestChains.new(sample_count: Size) -> BestChains {
+  BestChains { nodes: List.filled(sample_count + 1, none) }
+}
+
+// Of chains with the same score, this returns one that ends early.
+fn BestChains.before(self, sample: Size) -> Frozen<Chain>? {
+  var best = 0, node = sample
+  while node > 0 {
+    if score_of(@nodes[node]) >= score_of(@nodes[best]) { best = node }
+    node -= lowest_bit(node)
+  }
+
+  @nodes[best]
+}
+
+fn BestChains.offer(edit self, take chain: Chain) {
+  var node = chain.run.end.second + 1
+  if chain.score <= score_of(@nodes[node]) { return }
+
+  // Each node covers the one before it, so once the chain loses, it would lose from there on.
+  frozen = Frozen.of(chain)
+  while node < @nodes.size and frozen.score > score_of(@nodes[node]) {
+    @nodes[node] = frozen
+    node += lowest_bit(node)
+  }
+}
+
+fn lowest_bit(number: Size) -> Int { number & -number }

@@ -13,6 +13,6 @@ pub fn sampled(points: [Point], spacing: F64) -> SampledPath {
 pub type Coordinate = Int where 0 <= it <= 3
 pub type Walk = List<(Coordinate, Coordinate)> where 1 <= it.size <= 7
 
-pub fn walked(walk: Walk, cell: F64) -> List<Point> {
+pub fn walked(walk: [(Coordinate, Coordinate)], cell: F64) -> List<Point> {
   walk.map(((x, y)) => Point { x: F64(x) * cell, y: F64(y) * cell })
 }

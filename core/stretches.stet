@@ -1,0 +1,84 @@
+// Divides two paths into the stretches that they share and those where they're apart.
+
+import ./pairing { Pair, pair_up }
+import ./runs { Run, find_runs }
+import ./sampling { SampledPath, Span }
+
+// What the second path did, compared with the first. Where they're apart, it's a shortcut if the
+// second path has fewer samples, and so is shorter, and otherwise a detour.
+pub type Kind = shared | detour | shortcut
+
+// A part of each path. Unless the stretch is shared, it has no pairs, and one span may be empty.
+pub data Stretch { kind: Kind, first: Span, second: Span, pairs: List<Pair> }
+
+// How much farther the second path goes than the first. It's negative for a shortcut.
+pub fn Stretch.extra_length(self) -> F64 { @second.length() - @first.length() }
+
+pub fn divide(
+  first: SampledPath,
+  second: SampledPath,
+  tolerance: F64,
+  min_length: F64,
+) -> List<Stretch> {
+  origin = Pair { first: 0, second: 0 }
+  beyond = Pair { first: first.samples.size, second: second.samples.size }
+  finish = Pair { first: beyond.first - 1, second: beyond.second - 1 }
+
+  // Paths that never part aren't crossing, so they needn't be long enough for a run.
+  if pair_up(first.samples, second.samples, tolerance, origin, finish) is some(pairs) {
+    return [shared_stretch(first, second, Run { start: origin, end: finish }, pairs)]
+  }
+
+  // A run starts and ends with a step of both paths. That can leave out a few samples at the very
+  // ends, where one path is waiting for the other, which would be reported as a tiny detour.
+  var runs = find_runs(first, second, tolerance, min_length)
+  if edit runs.first() is some(run) {
+    if pair_up(first.samples, second.samples, tolerance, origin, run.start) is not none {
+      run.start = origin
+    }
+  }
+
+  if edit runs.last() is some(run) {
+    if pair_up(first.samples, second.samples, tolerance, run.end, finish) is not none {
+      run.end = finish
+    }
+  }
+
+  var stretches = List<Stretch>(), next = origin
+  for run in runs {
+    if run.start != next {
+      stretches.push(parted_stretch(first, second, next, run.start))
+    }
+
+    pairs = pair_up(first.samples, second.samples, tolerance, run.start, run.end)
+      else panic("a run stays within the tolerance")
+    stretches.push(shared_stretch(first, second, run, pairs))
+    next = Pair { first: run.end.first + 1, second: run.end.second + 1 }
+  }
+
+  if next != beyond { stretches.push(parted_stretch(first, second, next, beyond)) }
+  stretches
+}
+
+fn shared_stretch(
+  first: SampledPath,
+  second: SampledPath,
+  run: Run,
+  take pairs: List<Pair>,
+) -> Stretch {
+  Stretch {
+    kind: :shared,
+    first: first.span(run.start.first, run.end.first + 1),
+    second: second.span(run.start.second, run.end.second + 1),
+    pairs,
+  }
+}
+
+fn parted_stretch(first: SampledPath, second: SampledPath, start: Pair, beyond: Pair) -> Stretch {
+  abandoned = first.span(start.first, beyond.first)
+  taken = second.span(start.second, beyond.second)
+
+  // Counts are compared, since rounding could make either of two equal lengths the shorter.
+  kind: Kind = if taken.sample_count() < abandoned.sample_count() { :shortcut } else { :detour }
+  Stretch { kind, first: abandoned, second: taken, pairs: [] }
+}

@@ -1,0 +1,171 @@
+import ./core/shapes { Walk, line, walked }
+
+const usual = Settings { tolerance: 1.0, spacing: 0.5 }
+const road: List<Point> = [Point { x: 0.0, y: 0.0 }, Point { x: 100.0, y: 0.0 }]
+
+fn kinds(first: [Point], second: [Point], settings: Settings = usual) -> List<Kind> {
+  compare(first, second, settings).stretches.map(stretch => stretch.kind)
+}
+
+test "the same road with other points, a little to one side, is all shared" {
+  expect kinds(road, line([(0.3, 0.5), (17, -0.5), (61.3, 0.7), (100.4, 0)])) == [:shared]
+}
+
+test "a detour is reported with where it is and how long it is" {
+  second = line([(0, 0), (30, 0), (30, 10), (60, 10), (60, 0), (100, 0)])
+  expect kinds(road, second) == [:shared, :detour, :shared]
+
+  // The paths are together until they're a tolerance apart, which is just past each fork.
+  detour = compare(road, second, usual).stretches[1]
+  expect detour.first == Span { start: 62, end: 119, from: 30.75, to: 59.25 }
+  expect detour.second == Span { start: 62, end: 159, from: 30.75, to: 79.25 }
+  expect detour.extra_length() == 20.0
+}
+
+test "cutting a corner is a shortcut" {
+  first = line([(0, 0), (50, 0), (50, 50)])
+  second = line([(0, 0), (20, 0), (50, 40), (50, 50)])
+  expect kinds(first, second) == [:shared, :shortcut, :shared]
+  expect compare(first, second, usual).stretches[1].extra_length().is_near(-20.0, 0.5)
+}
+
+test "another way of the same length is a detour" {
+  first = line([(0, 0), (20, 0), (40, 0), (40, 20), (60, 20)])
+  second = line([(0, 0), (20, 0), (20, 20), (40, 20), (60, 20)])
+  expect kinds(first, second) == [:shared, :detour, :shared]
+}
+
+test "starting late or stopping early is a shortcut, and going too far is a detour" {
+  expect kinds(road, line([(20, 0), (80, 0)])) == [:shortcut, :shared, :shortcut]
+  expect kinds(road, line([(-20, 0), (120, 0)])) == [:detour, :shared, :detour]
+}
+
+test "ends that are within the tolerance belong to the shared stretches beside them" {
+  second = line([(-0.9, 0), (30, 0), (30, 10), (60, 10), (60, 0), (100.9, 0)])
+  expect kinds(road, second) == [:shared, :detour, :shared]
+}
+
+test "crossing the road during a detour doesn't end it" {
+  second = line([(0, 0), (20, 0), (20, 10), (50, 10), (50, -10), (80, -10), (80, 0), (100, 0)])
+  expect kinds(road, second) == [:shared, :detour, :shared]
+}
+
+test "leaving from the same place isn't shared travel" {
+  expect kinds(road, line([(0, 0), (0, 100)])) == [:detour]
+}
+
+test "a shallow crossing counts unless the minimum length rules it out" {
+  second = line([(0, -5), (100, 5)])
+  expect kinds(road, second).has(:shared)
+  expect kinds(road, second, Settings { ..usual, min_shared_length: 25.0 }) == [:detour]
+}
+
+fn laps(count: Size) -> List<Point> {
+  var points = line([(0, 0)])
+  for _ in 0..count { points.append(line([(20, 0), (20, 20), (0, 20), (0, 0)])) }
+  points
+}
+
+test "each lap is matched once" {
+  expect kinds(laps(3), laps(3)) == [:shared]
+  expect kinds(laps(3), laps(2)) == [:shared, :shortcut]
+  expect kinds(laps(2), laps(3)) == [:shared, :detour]
+}
+
+test "paths of a single point are shared only if they're close" {
+  expect kinds(line([(0, 0)]), line([(0, 1)])) == [:shared]
+  expect kinds(line([(0, 0)]), line([(0, 2)])) == [:detour]
+  expect kinds(road, line([(50, 0)])) == [:shortcut]
+}
+
+test "the unit doesn't matter" {
+  unit = each(1e-200, 1e-3, 1e200)
+  second = line([(0, 0), (30, 0), (30, 10), (60, 10), (60, 0), (100, 0)])
+  settings = Settings { tolerance: unit, spacing: unit / 2.0 }
+  found = kinds(road.map(point => point * unit), second.map(point => point * unit), settings)
+  expect found == [:shared, :detour, :shared]
+}
+
+test "bad settings are refused" {
+  bad = each(-1.0, F64.nan())
+  expect compare(road, road, Settings {
+    ..usual,
+    tolerance: each(bad, 0.0, F64.infinity()),
+  }) fails :bad_tolerance
+
+  expect compare(road, road, Settings { ..usual, spacing: each(bad, 0.0, 1.01) }) fails :bad_spacing
+  expect compare(road, road, Settings {
+    ..usual,
+    min_shared_length: bad,
+  }) fails :bad_min_shared_length
+}
+
+test "a bad path is refused, and the failure says which" {
+  expect compare([], road, usual) fails :empty_path(:first)
+  expect compare(road, line([(0, 0), (F64.nan(), 0)]), usual) fails :not_finite(:second, 1)
+  expect compare(road, road, Settings { ..usual, max_samples: 200 }) fails :too_many_samples(:first)
+  expect "{Problem.not_finite(:second, 1)}" == "the second path's point at index 1 isn't finite"
+}
+
+test "a path shares everything with itself, sample for sample" (walk: Walk) {
+  points = walked(walk, each(0.1, 3.0))
+  comparison = compare(points, points, usual)
+  expect comparison.stretches.size == 1
+  expect comparison.stretches[0].pairs
+    == List.filled_by(comparison.first.samples.size, at => Pair { first: at, second: at })
+}
+
+// Checks that the spans list each sample once, in order, and that their distances leave no gap.
+fn expect_cover(path: SampledPath, spans: [Span]) {
+  var next = 0, along = 0.0
+  for span in spans {
+    expect span.start == next and span.start <= span.end
+    expect span.from == along and span.from <= span.to
+    (next, along) = (span.end, span.to)
+  }
+
+  expect next == path.samples.size and along == path.length
+}
+
+fn widest_gap(points: [Point]) -> F64 {
+  points.flat_map(a => points.map(b => (a.x - b.x).hypot(a.y - b.y))).max() else 0.0
+}
+
+test "the rules about stretches hold for any two paths" (a: Walk, between: Walk, b: Walk) {
+  cell = each(0.8, 4.0)
+  settings = Settings { ..usual, min_shared_length: each(0.0, 7.0) }
+  var first = walked(a + b, cell), second = walked(a + between + b, cell)
+  if each(false, true) { swap(edit first, edit second) }
+  comparison = compare(first, second, settings)
+  found = comparison.stretches
+  expect_cover(comparison.first, found.map(stretch => stretch.first))
+  expect_cover(comparison.second, found.map(stretch => stretch.second))
+
+  for at, stretch in found {
+    expect stretch.first.sample_count() + stretch.second.sample_count() > 0
+    if at > 0 {
+      expect (stretch.kind == :shared) != (found[at - 1].kind == :shared)
+    }
+
+    if stretch.kind == :shortcut { expect stretch.extra_length() < 0.0 }
+    if stretch.kind == :detour { expect stretch.extra_length() >= -settings.spacing }
+    if stretch.kind != :shared {
+      expect stretch.pairs.is_empty()
+      continue
+    }
+
+    expect Set.of(stretch.pairs.map(pair => pair.first)).size == stretch.first.sample_count()
+    expect Set.of(stretch.pairs.map(pair => pair.second)).size == stretch.second.sample_count()
+    for pair in stretch.pairs {
+      expect stretch.first.has_sample(pair.first) and stretch.second.has_sample(pair.second)
+      gap = comparison.first.samples[pair.first] - comparison.second.samples[pair.second]
+      expect gap.x.hypot(gap.y) <= settings.tolerance
+    }
+
+    if found.size > 1 {
+      expect min(stretch.first.length(), stretch.second.length()) >= settings.min_shared_length
+      expect widest_gap(comparison.first.samples[stretch.first.start..stretch.first.end]) >= 4.0
+      expect widest_gap(comparison.second.samples[stretch.second.start..stretch.second.end]) >= 4.0
+    }
+  }
+}

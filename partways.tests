@@ -60,6 +60,38 @@ test "a shallow crossing counts unless the minimum length rules it out" {
   expect kinds(road, second, Settings { ..usual, min_shared_length: 25.0 }) == [:detour]
 }
 
+test "going back for something is doubling back, and abandons nothing" {
+  back = each(3.0, 5.0, 20.0)
+  second = line([(0, 0), (60, 0), (60.0 - back, 0), (100, 0)])
+  expect kinds(road, second) == [:shared, :doubling_back, :shared]
+
+  stretch = compare(road, second, usual).stretches[1]
+  expect stretch.first.length() == 0.0 and stretch.first.from.is_near(60.0, 1.0)
+  expect stretch.second.length().is_near(2.0 * back, 2.0)
+}
+
+test "a wrong turn and the way back from it is doubling back" {
+  second = line([(0, 0), (40, 0), (40, 15), (40, 0), (100, 0)])
+  expect kinds(road, second) == [:shared, :doubling_back, :shared]
+  expect kinds(second, road) == [:shared, :shortcut, :shared]
+}
+
+test "giving up and going home is doubling back, though it's shorter" {
+  expect kinds(road, line([(0, 0), (30, 0), (0, 0)])) == [:shared, :doubling_back]
+}
+
+const there_and_back: List<Point> = road + [road[0]]
+
+test "on a route that comes back by design, an early turn is a shortcut" {
+  expect kinds(there_and_back, there_and_back) == [:shared]
+  expect kinds(there_and_back, line([(0, 0), (70, 0), (0, 0)])) == [:shared, :shortcut, :shared]
+}
+
+test "drifting wide on the planned way back isn't doubling back" {
+  second = line([(0, 0), (100, 0), (99, 1.5), (70, 1.5), (69, 0), (0, 0)])
+  expect kinds(there_and_back, second) == [:shared, :detour, :shared]
+}
+
 fn laps(count: Size) -> List<Point> {
   var points = line([(0, 0)])
   for _ in 0..count { points.append(line([(20, 0), (20, 20), (0, 20), (0, 0)])) }

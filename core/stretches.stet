@@ -1,12 +1,16 @@
 // Divides two paths into the stretches that they share and those where they're apart.
 
 import ./pairing { Pair, pair_up }
+import ./retracing { Strides }
 import ./runs { Run, find_runs }
 import ./sampling { SampledPath, Span }
 
-// What the second path did, compared with the first. Where they're apart, it's a shortcut if the
-// second path has fewer samples, and so is shorter, and otherwise a detour.
-pub type Kind = shared | detour | shortcut
+// What the second path did, compared with the first.
+pub type Kind =
+  | shared         // It stayed within the tolerance.
+  | detour         // It went another way that's no shorter, to within a spacing.
+  | shortcut       // It went a shorter way, or left this part out.
+  | doubling_back  // It mostly went out and back over the same ground, and the first path didn't.
 
 // A part of each path. Unless the stretch is shared, it has no pairs, and one span may be empty.
 pub data Stretch { kind: Kind, first: Span, second: Span, pairs: List<Pair> }
@@ -44,10 +48,12 @@ pub fn divide(
     }
   }
 
+  leader = Traveler { path: first, strides: Strides(first.samples, tolerance) }
+  follower = Traveler { path: second, strides: Strides(second.samples, tolerance) }
   var stretches = List<Stretch>(), next = origin
   for run in runs {
     if run.start != next {
-      stretches.push(parted_stretch(first, second, next, run.start))
+      stretches.push(parted_stretch(leader, follower, next, run.start))
     }
 
     pairs = pair_up(first.samples, second.samples, tolerance, run.start, run.end)
@@ -56,7 +62,10 @@ pub fn divide(
     next = Pair { first: run.end.first + 1, second: run.end.second + 1 }
   }
 
-  if next != beyond { stretches.push(parted_stretch(first, second, next, beyond)) }
+  if next != beyond {
+    stretches.push(parted_stretch(leader, follower, next, beyond))
+  }
+
   stretches
 }
 
@@ -74,11 +83,21 @@ fn shared_stretch(
   }
 }
 
-fn parted_stretch(first: SampledPath, second: SampledPath, start: Pair, beyond: Pair) -> Stretch {
-  abandoned = first.span(start.first, beyond.first)
-  taken = second.span(start.second, beyond.second)
+// A path, with what's needed to tell where it doubles back.
+data Traveler { path: read SampledPath, strides: Strides }
+
+fn parted_stretch(first: Traveler, second: Traveler, start: Pair, beyond: Pair) -> Stretch {
+  abandoned = first.path.span(start.first, beyond.first)
+  taken = second.path.span(start.second, beyond.second)
 
   // Counts are compared, since rounding could make either of two equal lengths the shorter.
-  kind: Kind = if taken.sample_count() < abandoned.sample_count() { :shortcut } else { :detour }
+  kind: Kind = if second.strides.doubles_back(taken) and not first.strides.doubles_back(abandoned) {
+    :doubling_back
+  } else if taken.sample_count() < abandoned.sample_count() {
+    :shortcut
+  } else {
+    :detour
+  }
+
   Stretch { kind, first: abandoned, second: taken, pairs: [] }
 }

@@ -1,0 +1,42 @@
+import random
+import ./shapes { line, sampled }
+
+// Whether the path doubles back after its first `skipped` units. The tolerance is 1.
+fn doubles_back(points: [Point], skipped: F64 = 0.0) -> Bool {
+  path = sampled(points, 0.5)
+  Strides(path.samples, 1.0).doubles_back(path.span(path.sample_at(skipped), path.samples.size))
+}
+
+test "going out and back doubles back, even on the other side of the road" {
+  expect doubles_back(line([(0, 0), (20, 0), (0, 0)]))
+  expect doubles_back(line([(0, 0.8), (20, 0.8), (20, -0.8), (0, -0.8)]))
+  expect not doubles_back(line([(0, 2), (20, 2), (20, -2), (0, -2)]))
+}
+
+test "the way out may come just before the span" {
+  expect doubles_back(line([(0, 0), (20, 0), (0, 0)]), skipped: 20.0)
+}
+
+test "ground from long before the span doesn't count" {
+  expect not doubles_back(line([(0, 0), (100, 0), (0, 0)]), skipped: 180.0)
+}
+
+test "going round a loop twice isn't doubling back" {
+  lap = line([(0, 0), (10, 0), (10, 10), (0, 10)])
+  expect not doubles_back(lap + lap + lap)
+}
+
+test "a loop on a stem doubles back if it's mostly stem" {
+  ring = line([(0, 0), (10, 0), (10, 10), (0, 10), (0, 0)])
+  expect doubles_back(line([(-30, 0)]) + ring + line([(-30, 0)]))
+  expect not doubles_back(line([(-10, 0)]) + ring + line([(-10, 0)]))
+}
+
+test "jitter within the tolerance isn't doubling back" (seed: u64) {
+  var rng = random.new(seed), points = List<Point>()
+  for step in 0..400 {
+    points.push(Point { x: F64(step) * 0.1 + rng.float() * 0.7, y: rng.float() * 0.7 })
+  }
+
+  expect not doubles_back(points)
+}

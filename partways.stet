@@ -4,6 +4,7 @@
 
 pub module
 
+import ./core/arrivals { arrivals_in, carry }
 import ./core/pairing
 import ./core/plane
 import ./core/sampling
@@ -60,7 +61,26 @@ pub type Comparison {
   pub readonly first: SampledPath,
   pub readonly second: SampledPath,
   pub readonly stretches: List<Stretch>,
+
+  // For each stretch, where the second path passes each matched sample of the first.
+  arrivals: List<List<F64>>,
 }
+
+// What becomes of a marker on the first path.
+pub type Transfer =
+  | carried(F64)        // It's at this distance along the second path.
+  | displaced(Stretch)  // It's on this stretch, which the second path didn't travel.
+
+// A marker's distance was NaN, or wasn't between 0 and the first path's length.
+pub data OffPath { along: F64, length: F64 }
+
+OffPath is Shown {
+  fn text(self) -> Text { "a marker at {@along} isn't on a path of length {@length}" }
+}
+
+// A caller who adds up a path's length may round it differently, so a marker that's past the end by
+// this fraction of the length is taken to be at the end.
+const length_slack = 1e-9
 
 // Compares the second path with the first, which is the plan or the older revision.
 pub fn compare(first: [Point], second: [Point], settings: Settings) -> Comparison fails Problem {
@@ -75,7 +95,21 @@ pub fn compare(first: [Point], second: [Point], settings: Settings) -> Compariso
   second_path = resample(second, :second, settings)
   divided =
     stretches.divide(first_path, second_path, settings.tolerance, settings.min_shared_length)
-  Comparison { first: first_path, second: second_path, stretches: divided }
+  arrivals = divided.map(stretch => arrivals_in(stretch, first_path, second_path))
+  Comparison { first: first_path, second: second_path, stretches: divided, arrivals }
+}
+
+// Carries a marker, which is a distance along the first path, over to the second.
+pub fn Comparison.transfer(self, along: F64) -> Transfer fails OffPath {
+  if not (along >= 0.0 and along - @first.length <= @first.length * length_slack) {
+    fail OffPath { along, length: @first.length }
+  }
+
+  sample = @first.sample_at(along)
+  at = @stretches.partition_point(stretch => stretch.first.end <= sample)
+  stretch = @stretches[at]
+  if stretch.kind != :shared { return :displaced(stretch) }
+  :carried(carry(stretch, @arrivals[at], sample, along - @first.distance_of(sample)))
 }
 
 fn resample(points: [Point], side: Side, settings: Settings) -> SampledPath fails Problem {

@@ -201,3 +201,80 @@ test "the rules about stretches hold for any two paths" (a: Walk, between: Walk,
     }
   }
 }
+
+fn lands_at(comparison: Comparison, along: F64, expected: F64) -> Bool {
+  comparison.transfer(along) is :carried(found) and found.is_near(expected, 1e-9)
+}
+
+test "a marker after a detour moves by the extra length, and one on it is displaced" {
+  second = line([(0, 0), (30, 0), (30, 10.1), (60, 10.1), (60, 0), (100, 0)])
+  comparison = compare(road, second, usual)
+  expect lands_at(comparison, 0.0, 0.0) and lands_at(comparison, 12.34, 12.34)
+  expect lands_at(comparison, 77.77, 97.97) and lands_at(comparison, 100.0, 120.2)
+  expect comparison.transfer(45.0) == :displaced(comparison.stretches[1])
+}
+
+test "a marker is displaced even where the second path crosses it" {
+  second = line([(0, 0), (20, 0), (20, 10), (50, 10), (50, -10), (80, -10), (80, 0), (100, 0)])
+  expect compare(road, second, usual).transfer(50.0) is :displaced(_)
+}
+
+test "a marker goes straight across to a path that runs beside it" {
+  comparison = compare(road, line([(-10.2, 0.8), (110, 0.8)]), usual)
+  along = each(0.0, 0.1, 33.33, 99.9, 100.0)
+  expect lands_at(comparison, along, along + 10.2)
+}
+
+test "a marker on ground that's covered three times goes to the first visit" {
+  comparison = compare(road, line([(0, 0), (60, 0), (40, 0), (100, 0)]), usual)
+  expect lands_at(comparison, 50.0, 50.0) and lands_at(comparison, 70.0, 110.0)
+}
+
+test "a marker stays on its own lap" {
+  comparison = compare(laps(3), line([(-7, 0)]) + laps(2), usual)
+  expect lands_at(comparison, 30.0, 37.0) and lands_at(comparison, 110.0, 117.0)
+  expect comparison.transfer(190.0) is :displaced(_)
+}
+
+test "a marker off the first path is refused, unless it's only out by rounding" {
+  comparison = compare(road, road, usual)
+  expect comparison.transfer(each(-0.001, 100.001, F64.nan(), F64.infinity())) fails OffPath { .. }
+  expect lands_at(comparison, 100.00000000001, 100.0)
+  expect "{OffPath { along: 7.5, length: 5.0 }}" == "a marker at 7.5 isn't on a path of length 5"
+}
+
+test "a marker stays where it is when a path is compared with itself" (walk: Walk, share: u8) {
+  points = walked(walk, 3.0)
+  comparison = compare(points, points, usual)
+  along = comparison.first.length * F64(share) / 255.0
+  expect lands_at(comparison, along, along)
+}
+
+test "the rules about markers hold for any two paths" (a: Walk, between: Walk, b: Walk) {
+  cell = each(0.8, 4.0)
+  var first = walked(a + b, cell), second = walked(a + between + b, cell)
+  if each(false, true) { swap(edit first, edit second) }
+  comparison = compare(first, second, usual)
+
+  borders = comparison.stretches.map(stretch => stretch.first.from)
+  evenly = List.filled_by(201, step => comparison.first.length * (F64(step) / 200.0))
+  var latest = 0.0
+  for along in (borders + evenly).sorted() {
+    is_abandoned = comparison.stretches.any(stretch => {
+      stretch.kind != :shared and stretch.first.from <= along < stretch.first.to
+    })
+
+    match comparison.transfer(along) {
+      :displaced(stretch) => {
+        expect stretch.kind != :shared and stretch.first.from <= along <= stretch.first.to
+      }
+      :carried(found) => {
+        expect not is_abandoned and found >= latest
+        latest = found
+        before = comparison.first.point_at(along) else panic("the marker is on the first path")
+        after = comparison.second.point_at(found) else panic("it lands on the second path")
+        expect (after - before).length() <= usual.tolerance + 1.5 * usual.spacing
+      }
+    }
+  }
+}

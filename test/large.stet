@@ -1,0 +1,64 @@
+// Runs long and awkward paths through the built package, and prints how long each took.
+
+import math { tau }
+import partways { Kind, Point, Settings }
+import random
+
+const settings = Settings { tolerance: 1.0, spacing: 0.5 }
+
+data WrongAnswer { name: Text }
+
+fn check(name: Str, first: [Point], second: [Point], kind: Kind, count: Int) {
+  start = Clock.monotonic()
+  comparison = partways.compare(first, second, settings)
+  elapsed = Clock.monotonic() - start
+  found = comparison.stretches.count(stretch => stretch.kind == kind)
+  samples = comparison.first.samples.size.with_commas()
+  Console.print("{name}: {samples} samples, {found} of kind {kind.name}, in {elapsed}")
+  if found != count { fail WrongAnswer { name } }
+}
+
+fn point(x: F64, y: F64) -> Point { Point { x, y } }
+
+// A straight road with a side trip every 20 units.
+fn with_side_trips(count: Size) -> List<Point> {
+  var points = [point(0.0, 0.0)] + List<Point>()
+  for trip in 0..count {
+    x = F64(trip) * 20.0
+    points.extend([point(x + 10.0, 0.0), point(x + 10.0, 6.0), point(x + 10.0, 0.0)])
+  }
+
+  points + [point(F64(count) * 20.0, 0.0)]
+}
+
+// A pocket that's cut from the inside out, with three units between its turns.
+fn spiral(turns: Size) -> List<Point> {
+  List.filled_by(turns * 500, step => {
+    turn = F64(step) / 500.0
+    point((turn * tau).cos(), (turn * tau).sin()) * (5.0 + 3.0 * turn)
+  })
+}
+
+fn laps(count: Size) -> List<Point> {
+  corners = [point(0.0, 0.0), point(25.0, 0.0), point(25.0, 25.0), point(0.0, 25.0)]
+  List.filled_by(4 * count + 1, at => corners[at % 4])
+}
+
+// A road on which the traveler stands for a while, and the recording jitters.
+fn with_wait(seed: u64, fixes: Size, end: Point) -> List<Point> {
+  var rng = random.new(seed)
+  wait = List.filled_by(fixes, _ => point(50.0 + rng.float() * 0.5, rng.float() * 0.5))
+  [point(0.0, 0.0)] + wait + [point(80.0, 0.0), end]
+}
+
+fn main() {
+  road = [point(0.0, 0.0), point(1e6, 0.0)]
+  check("side trips", road, with_side_trips(50_000), :doubling_back, 50_000)
+
+  pocket = spiral(230)
+  check("spiral", pocket, pocket[..50_000] + pocket[50_500..], :shortcut, 1)
+  check("laps", laps(100), laps(99), :shortcut, 1)
+
+  first = with_wait(1, 5_000, point(100.0, 0.0))
+  check("waiting together", first, with_wait(2, 5_000, point(80.0, 30.0)), :detour, 1)
+}

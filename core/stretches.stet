@@ -33,17 +33,18 @@ pub fn divide(
     return [shared_stretch(first, second, Run { start: origin, end: finish }, pairs)]
   }
 
-  // A run starts and ends with a step of both paths. That can leave out a few samples at the very
-  // ends, where one path is waiting for the other, which would be reported as a tiny detour.
+  // A run may leave out a few samples at the very ends of the paths, where they add nothing to its
+  // score, and those would be reported as a tiny detour. The whole run is paired again to take them
+  // in, since its own end may be a stray pair that can't be reached from there.
   var runs = find_runs(first, second, tolerance, min_length)
   if edit runs.first() is some(run) {
-    if pair_up(first.samples, second.samples, tolerance, origin, run.start) is not none {
+    if pair_up(first.samples, second.samples, tolerance, origin, run.end) is not none {
       run.start = origin
     }
   }
 
   if edit runs.last() is some(run) {
-    if pair_up(first.samples, second.samples, tolerance, run.end, finish) is not none {
+    if pair_up(first.samples, second.samples, tolerance, run.start, finish) is not none {
       run.end = finish
     }
   }

@@ -22,6 +22,8 @@ pub fn Grid.new(points: [Point], radius: F64) -> Grid {
 
 // Returns the indexes of the points within the radius of `center`, in increasing order.
 pub fn Grid.near(self, center: Point) -> List<Size> {
+  claim every index in result { index < @points.size }
+
   var found = List<Size>()
   if @points.is_empty() { return found }
 

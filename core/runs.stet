@@ -8,7 +8,7 @@
 
 import ./grid { Grid }
 import ./pairing { Pair }
-import ./plane { distance }
+import ./plane { Point, distance }
 import ./sampling { SampledPath }
 
 // How far shared travel has to take each path, in tolerances. Straight lines that cross at 30° stay
@@ -28,6 +28,31 @@ type Cell { pair: Pair, score: Int, start: Pair, has_left_start: Bool, earlier: 
 // the path.
 data Terms { tolerance: F64, reach: F64, length: F64, fee: Size }
 
+// Whether two of the samples `from..=to` are at least `reach` apart in a straight line.
+pub spec fn spreads(samples: [Point], from: Int, to: Int, reach: F64) -> Bool {
+  0 <= from and to < samples.size and any a in from..=to {
+    any b in from..=to { distance(samples[a], samples[b]) >= reach }
+  }
+}
+
+pub spec fn is_travel(
+  start: Pair,
+  end: Pair,
+  first: SampledPath,
+  second: SampledPath,
+  reach: F64,
+) -> Bool {
+  spreads(first.samples, start.first, end.first, reach)
+    and spreads(second.samples, start.second, end.second, reach)
+}
+
+pub spec fn are_in_order(runs: [Run]) -> Bool {
+  every at in 1..runs.size {
+    runs[at - 1].end.first < runs[at].start.first
+      and runs[at - 1].end.second < runs[at].start.second
+  }
+}
+
 // Returns the runs in travel order. No sample is in two of them.
 pub fn find_runs(
   first: SampledPath,
@@ -35,6 +60,11 @@ pub fn find_runs(
   tolerance: F64,
   min_length: F64,
 ) -> List<Run> {
+  claim are_in_order(result)
+  claim every run in result {
+    is_travel(run.start, run.end, first, second, 4.0 * tolerance)
+  }
+
   reach = min_reach * tolerance
 
   // The shortest run that counts scores 1. A fee of all the path's steps already rules out every
@@ -44,11 +74,19 @@ pub fn find_runs(
 }
 
 fn sweep(first: SampledPath, second: SampledPath, terms: Terms) -> List<Run> {
+  claim are_in_order(result)
+  claim every run in result { is_travel(run.start, run.end, first, second, terms.reach) }
+
   grid = Grid(second.samples, terms.tolerance)
   var best = BestChains(second.samples.size), above = List<Cell>()
   for sample, point in first.samples {
+    invariant best.is_sound(sample, first, second, terms.reach)
+    invariant every cell in above { cell.is_sound(sample - 1, first, second, terms.reach) }
+
     var row = List<Cell>(), at = 0
     for partner in grid.near(point) {
+      invariant every cell in row { cell.is_sound(sample, first, second, terms.reach) }
+
       pair = Pair { first: sample, second: partner }
       while at < above.size and above[at].pair.second < partner - 1 { at += 1 }
       var cell = best_cell(pair, above[at..], row, best.before(partner), terms.fee)
@@ -59,6 +97,8 @@ fn sweep(first: SampledPath, second: SampledPath, terms: Terms) -> List<Run> {
 
     // A row's runs are offered after all of its cells are known, so that none can follow another.
     for cell in row {
+      invariant best.is_sound(sample + 1, first, second, terms.reach)
+
       run = Run { start: cell.start, end: cell.pair }
       if cell.has_left_start and is_long_enough(first, second, run, terms.length) {
         best.offer(Chain { run, score: cell.score, earlier: cell.earlier })
@@ -110,8 +150,12 @@ fn is_long_enough(first: SampledPath, second: SampledPath, run: Run, min_length:
 fn score_of(chain: Frozen<Chain>?) -> Int { chain?.score else 0 }
 
 fn runs_of(take chain: Frozen<Chain>?) -> List<Run> {
+  claim result == listed(old chain)
+
   var runs = List<Run>(), rest = chain
   while rest is some(link) {
+    invariant listed(rest) + runs.reversed() == listed(old chain)
+
     runs.push(link.run)
     rest = link.earlier
   }
@@ -129,8 +173,12 @@ fn BestChains.new(sample_count: Size) -> BestChains {
 
 // Of chains with the same score, this returns one that ends early.
 fn BestChains.before(self, sample: Size) -> Frozen<Chain>? {
+  claim any node in 0..=sample { node < @nodes.size and identical(result, @nodes[node]) }
+
   var best = 0, node = sample
   while node > 0 {
+    invariant 0 <= best <= sample and node <= sample
+
     if score_of(@nodes[node]) >= score_of(@nodes[best]) { best = node }
     node -= lowest_bit(node)
   }
@@ -139,6 +187,12 @@ fn BestChains.before(self, sample: Size) -> Frozen<Chain>? {
 }
 
 fn BestChains.offer(edit self, take chain: Chain) {
+  claim @nodes.size == old @nodes.size
+  claim every at, held in @nodes {
+    identical(held, (old @nodes)[at])
+      or (at > (old chain).run.end.second and held is some(new) and identical(new.value, old chain))
+  }
+
   var node = chain.run.end.second + 1
   if chain.score <= score_of(@nodes[node]) { return }
 
@@ -150,4 +204,46 @@ fn BestChains.offer(edit self, take chain: Chain) {
   }
 }
 
-fn lowest_bit(number: Size) -> Int { number & -number }
+fn lowest_bit(number: Size) -> Int {
+  claim result >= 0
+
+  number & -number
+}
+
+// The proofs' terms for what the sweep keeps true.
+
+spec fn listed(chain: Frozen<Chain>?) -> [Run] {
+  link = chain else return []
+  listed(link.earlier) + [link.run]
+}
+
+// Whether a chain is a good answer that ends before the samples `row` and `column`.
+spec fn is_sound_before(
+  chain: Frozen<Chain>?,
+  row: Int,
+  column: Int,
+  first: SampledPath,
+  second: SampledPath,
+  reach: F64,
+) -> Bool {
+  are_in_order(listed(chain))
+    and (every run in listed(chain) { is_travel(run.start, run.end, first, second, reach) })
+    and if chain is some(link) { link.run.end.first < row and link.run.end.second < column }
+}
+
+spec fn BestChains.is_sound(
+  self,
+  row: Int,
+  first: SampledPath,
+  second: SampledPath,
+  reach: F64,
+) -> Bool {
+  every column, chain in @nodes { is_sound_before(chain, row, column, first, second, reach) }
+}
+
+spec fn Cell.is_sound(self, row: Int, first: SampledPath, second: SampledPath, reach: F64) -> Bool {
+  @start.first <= @pair.first == row
+    and @start.second <= @pair.second < second.samples.size
+    and is_sound_before(@earlier, @start.first, @start.second, first, second, reach)
+    and if @has_left_start { is_travel(@start, @pair, first, second, reach) }
+}

@@ -8,7 +8,7 @@ import ./core/arrivals { arrivals_in, carry }
 import ./core/pairing
 import ./core/plane
 import ./core/sampling
-import ./core/stretches
+import ./core/stretches { cover, divide }
 
 pub type Point = plane.Point
 pub type SampledPath = sampling.SampledPath
@@ -60,11 +60,25 @@ Problem is Shown {
 pub type Comparison {
   pub readonly first: SampledPath,
   pub readonly second: SampledPath,
+  pub readonly tolerance: F64,
   pub readonly stretches: List<Stretch>,
 
   // For each stretch, where the second path passes each matched sample of the first.
   arrivals: List<List<F64>>,
 }
+  claim cover(@stretches, Pair { first: @first.samples.size, second: @second.samples.size })
+  claim every stretch in @stretches {
+    if stretch.kind == :shared {
+      stretch.is_matched(@first, @second, @tolerance)
+    } else {
+      stretch.pairs.is_empty()
+    }
+  }
+
+  // A lone shared stretch means that the paths never part, so they aren't crossing.
+  claim @stretches.size == 1 or every stretch in @stretches {
+    if stretch.kind == :shared { stretch.outlasts_a_crossing(@first, @second, @tolerance) }
+  }
 
 // What becomes of a marker on the first path.
 pub type Transfer =
@@ -84,6 +98,8 @@ const length_slack = 1e-9
 
 // Compares the second path with the first, which is the plan or the older revision.
 pub fn compare(first: [Point], second: [Point], settings: Settings) -> Comparison fails Problem {
+  claim if succeeds { result.tolerance == settings.tolerance }
+
   if not (settings.tolerance > 0.0 and settings.tolerance.is_finite()) { fail :bad_tolerance }
 
   // With a wider spacing, paths on the same line would seem to part when their samples fell out of
@@ -93,10 +109,15 @@ pub fn compare(first: [Point], second: [Point], settings: Settings) -> Compariso
 
   first_path = resample(first, :first, settings)
   second_path = resample(second, :second, settings)
-  divided =
-    stretches.divide(first_path, second_path, settings.tolerance, settings.min_shared_length)
+  divided = divide(first_path, second_path, settings.tolerance, settings.min_shared_length)
   arrivals = divided.map(stretch => arrivals_in(stretch, first_path, second_path))
-  Comparison { first: first_path, second: second_path, stretches: divided, arrivals }
+  Comparison {
+    first: first_path,
+    second: second_path,
+    tolerance: settings.tolerance,
+    stretches: divided,
+    arrivals,
+  }
 }
 
 // Carries a marker, which is a distance along the first path, over to the second.

@@ -1,8 +1,9 @@
 // Divides two paths into the stretches that they share and those where they're apart.
 
-import ./pairing { Pair, pair_up }
+import ./pairing { Pair, is_unbroken, pair_up }
+import ./plane { distance }
 import ./retracing { Strides }
-import ./runs { Run, find_runs }
+import ./runs { Run, are_in_order, find_runs, is_travel, spreads }
 import ./sampling { SampledPath, Span }
 
 // What the second path did, compared with the first.
@@ -18,12 +19,70 @@ pub data Stretch { kind: Kind, first: Span, second: Span, pairs: List<Pair> }
 // How much farther the second path goes than the first. It's negative for a shortcut.
 pub fn Stretch.extra_length(self) -> F64 { @second.length() - @first.length() }
 
+// Whether the stretches take the samples before `beyond` in turn, on both paths.
+pub spec fn cover(stretches: [Stretch], beyond: Pair) -> Bool {
+  (every stretch in stretches {
+    stretch.first.start <= stretch.first.end and stretch.second.start <= stretch.second.end
+  })
+    and (every at, stretch in stretches { stretch.start() == end_of(stretches, at) })
+    and end_of(stretches, stretches.size) == beyond
+}
+
+spec fn Stretch.start(self) -> Pair { Pair { first: @first.start, second: @second.start } }
+
+// The samples that come after the first `count` stretches.
+spec fn end_of(stretches: [Stretch], count: Int) -> Pair {
+  last = stretches.get(count - 1) else return Pair { first: 0, second: 0 }
+  Pair { first: last.first.end, second: last.second.end }
+}
+
+// Whether the pairs go through both spans without skipping a sample, and are within the tolerance.
+pub spec fn Stretch.is_matched(
+  self,
+  first: SampledPath,
+  second: SampledPath,
+  tolerance: F64,
+) -> Bool {
+  @first.end > 0
+    and @second.end > 0
+    and is_unbroken(@pairs, @start(), Pair { first: @first.end - 1, second: @second.end - 1 })
+    and every pair in @pairs {
+      pair.first < first.samples.size
+        and pair.second < second.samples.size
+        and distance(first.samples[pair.first], second.samples[pair.second]) <= tolerance
+    }
+}
+
+// Whether each span has two samples that are four tolerances apart.
+pub spec fn Stretch.outlasts_a_crossing(
+  self,
+  first: SampledPath,
+  second: SampledPath,
+  tolerance: F64,
+) -> Bool {
+  spreads(first.samples, @first.start, @first.end - 1, 4.0 * tolerance)
+    and spreads(second.samples, @second.start, @second.end - 1, 4.0 * tolerance)
+}
+
 pub fn divide(
   first: SampledPath,
   second: SampledPath,
   tolerance: F64,
   min_length: F64,
 ) -> List<Stretch> {
+  claim cover(result, Pair { first: first.samples.size, second: second.samples.size })
+  claim every stretch in result {
+    if stretch.kind == :shared {
+      stretch.is_matched(first, second, tolerance)
+    } else {
+      stretch.pairs.is_empty()
+    }
+  }
+
+  claim result.size == 1 or every stretch in result {
+    if stretch.kind == :shared { stretch.outlasts_a_crossing(first, second, tolerance) }
+  }
+
   origin = Pair { first: 0, second: 0 }
   beyond = Pair { first: first.samples.size, second: second.samples.size }
   finish = Pair { first: beyond.first - 1, second: beyond.second - 1 }
@@ -52,7 +111,22 @@ pub fn divide(
   leader = Traveler { path: first, strides: Strides(first.samples, tolerance) }
   follower = Traveler { path: second, strides: Strides(second.samples, tolerance) }
   var stretches = List<Stretch>(), next = origin
+  prove are_in_order(runs)
+  prove every run in runs {
+    is_travel(run.start, run.end, first, second, 4.0 * tolerance)
+  }
+
   for run in runs {
+    invariant cover(stretches, next)
+    invariant every stretch in stretches {
+      if stretch.kind == :shared {
+        stretch.is_matched(first, second, tolerance)
+          and stretch.outlasts_a_crossing(first, second, tolerance)
+      } else {
+        stretch.pairs.is_empty()
+      }
+    }
+
     if run.start != next {
       stretches.push(parted_stretch(leader, follower, next, run.start))
     }
@@ -88,6 +162,10 @@ fn shared_stretch(
 data Traveler { path: read SampledPath, strides: Strides }
 
 fn parted_stretch(first: Traveler, second: Traveler, start: Pair, beyond: Pair) -> Stretch {
+  claim result.kind != :shared and result.pairs.is_empty() and result.start() == start
+  claim start.first <= result.first.end == beyond.first
+  claim start.second <= result.second.end == beyond.second
+
   abandoned = first.path.span(start.first, beyond.first)
   taken = second.path.span(start.second, beyond.second)
 

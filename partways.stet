@@ -8,7 +8,7 @@ import ./core/arrivals { arrivals_in, carry }
 import ./core/pairing
 import ./core/plane
 import ./core/sampling
-import ./core/stretches { cover, divide }
+import ./core/stretches { cover, divide, spans_are_in_order }
 
 pub type Point = plane.Point
 pub type SampledPath = sampling.SampledPath
@@ -122,6 +122,24 @@ pub fn compare(first: [Point], second: [Point], settings: Settings) -> Compariso
 
 // Carries a marker, which is a distance along the first path, over to the second.
 pub fn Comparison.transfer(self, along: F64) -> Transfer fails OffPath {
+  claim if 0.0 <= along <= @first.length and @first.length.is_finite() { succeeds }
+  claim if succeeds {
+    every stretch in @stretches {
+      if stretch.first.has_sample(@first.sample_at(along)) {
+        if stretch.kind == :shared {
+          result is :carried(_)
+        } else {
+          identical(result, Transfer.displaced(stretch))
+        }
+      }
+    }
+  }
+
+  proof spans_are_in_order(@stretches, Pair {
+    first: @first.samples.size,
+    second: @second.samples.size,
+  })
+
   if not (along >= 0.0 and along - @first.length <= @first.length * length_slack) {
     fail OffPath { along, length: @first.length }
   }

@@ -77,10 +77,16 @@ pub fn SampledPath.span(self, start: Size, end: Size) -> Span {
 // Returns the sample that stands for a distance. One that's midway goes to the later sample.
 pub fn SampledPath.sample_at(self, along: F64) -> Size {
   claim result < @samples.size
+  claim result == 0 or @span(result, result + 1).from <= along
+  claim result == @samples.size - 1 or not (@span(result, result + 1).to <= along)
 
   // This searches the borders, since dividing by the spacing could round to the other side of one.
   var low = 0, high = @samples.size
   while high - low > 1 {
+    invariant 0 <= low < high <= @samples.size
+    invariant low == 0 or @border_before(low) <= along
+    invariant high == @samples.size or not (@border_before(high) <= along)
+
     middle = (low + high) / 2
     if @border_before(middle) <= along { low = middle } else { high = middle }
   }

@@ -28,7 +28,25 @@ pub spec fn cover(stretches: [Stretch], beyond: Pair) -> Bool {
     and end_of(stretches, stretches.size) == beyond
 }
 
-spec fn Stretch.start(self) -> Pair { Pair { first: @first.start, second: @second.start } }
+pub proof fn spans_are_in_order(stretches: [Stretch], beyond: Pair) {
+  require cover(stretches, beyond)
+  claim every stretch in stretches {
+    stretch.first.end <= beyond.first and stretch.second.end <= beyond.second
+  }
+
+  claim every later in 0..stretches.size {
+    every earlier in 0..later {
+      stretches[earlier].first.end <= stretches[later].first.start
+        and stretches[earlier].second.end <= stretches[later].second.start
+    }
+  }
+
+  if stretches.last() is some(last) {
+    spans_are_in_order(stretches[..stretches.size - 1], last.start())
+  }
+}
+
+pub spec fn Stretch.start(self) -> Pair { Pair { first: @first.start, second: @second.start } }
 
 // The samples that come after the first `count` stretches.
 spec fn end_of(stretches: [Stretch], count: Int) -> Pair {

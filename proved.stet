@@ -1,0 +1,61 @@
+// This file is only here for its proofs. It says in a user's terms what follows from the claims on
+// Comparison, which are about neighboring stretches and pairs.
+
+import ./core/pairing { Pair, is_unbroken }
+import ./core/stretches { Stretch, cover }
+import ./partways { Comparison }
+
+// No sample is lost, and none is reported twice.
+pub proof fn each_sample_is_in_one_stretch(comparison: Comparison, sample: Size) {
+  claim if sample < comparison.first.samples.size {
+    comparison.stretches.count(stretch => stretch.first.has_sample(sample)) == 1
+  }
+
+  claim if sample < comparison.second.samples.size {
+    comparison.stretches.count(stretch => stretch.second.has_sample(sample)) == 1
+  }
+
+  beyond = Pair { first: comparison.first.samples.size, second: comparison.second.samples.size }
+  counted_once(comparison.stretches, beyond, sample)
+}
+
+proof fn counted_once(stretches: [Stretch], beyond: Pair, sample: Size) {
+  require cover(stretches, beyond)
+  claim stretches.count(stretch => stretch.first.has_sample(sample)) == Int(sample < beyond.first)
+  claim stretches.count(stretch => stretch.second.has_sample(sample)) == Int(sample < beyond.second)
+
+  if stretches.last() is some(last) {
+    counted_once(stretches[..stretches.size - 1], last.start(), sample)
+  }
+}
+
+// A shared stretch can't hide a sample that has no partner.
+pub proof fn each_shared_sample_is_paired(comparison: Comparison, at: Size, sample: Size) {
+  require at < comparison.stretches.size, comparison.stretches[at].kind == :shared
+
+  spec stretch = comparison.stretches[at]
+  claim if stretch.first.has_sample(sample) {
+    any pair in stretch.pairs { pair.first == sample }
+  }
+
+  claim if stretch.second.has_sample(sample) {
+    any pair in stretch.pairs { pair.second == sample }
+  }
+
+  none_is_skipped(stretch.pairs, stretch.start(), stretch.pairs[stretch.pairs.size - 1], sample)
+}
+
+proof fn none_is_skipped(pairs: [Pair], start: Pair, end: Pair, sample: Size) {
+  require is_unbroken(pairs, start, end)
+  claim if start.first <= sample <= end.first {
+    any pair in pairs { pair.first == sample }
+  }
+
+  claim if start.second <= sample <= end.second {
+    any pair in pairs { pair.second == sample }
+  }
+
+  if pairs.size > 1 {
+    none_is_skipped(pairs[..pairs.size - 1], start, pairs[pairs.size - 2], sample)
+  }
+}

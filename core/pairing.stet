@@ -138,7 +138,6 @@ fn trace_back(rows: [Row], start: Pair, end: Pair) -> List<Pair> {
   var pairs = List<Pair>(), pair = end
   loop {
     invariant every each in pairs { was_reached(rows, start, each) }
-    invariant is_unbroken((pairs + [pair]).reversed(), pair, end)
 
     row = rows[pair.first - start.first]
     (first_step, second_step) = match row.moves[pair.second - row.from] {

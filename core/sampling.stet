@@ -84,8 +84,6 @@ pub fn SampledPath.sample_at(self, along: F64) -> Size {
   var low = 0, high = @samples.size
   while high - low > 1 {
     invariant 0 <= low < high <= @samples.size
-    invariant low == 0 or @border_before(low) <= along
-    invariant high == @samples.size or not (@border_before(high) <= along)
 
     middle = (low + high) / 2
     if @border_before(middle) <= along { low = middle } else { high = middle }

@@ -5,6 +5,10 @@
 // entry fee of about the shortest length that may be shared. The best chain of runs that's in order
 // on both paths is found in one sweep, as in a local alignment of two sequences. So an early
 // encounter can't spoil a longer one, and a run is only broken where that gains more than the fee.
+//
+// A run gets a rebate if it takes up the first path right where the run before left it. Otherwise
+// noise could make it pay to drop a few samples where the second path turns off and comes back, and
+// a marker at that junction would be displaced.
 
 import ./grid { Grid }
 import ./pairing { Pair }
@@ -26,7 +30,7 @@ type Cell { pair: Pair, score: Int, start: Pair, has_left_start: Bool, earlier: 
 
 // What a run has to meet, and what it pays. `reach` is in a straight line, and `length` is along
 // the path.
-data Terms { tolerance: F64, reach: F64, length: F64, fee: Size }
+data Terms { tolerance: F64, reach: F64, length: F64, fee: Size, rebate: Size }
 
 // Whether two of the samples `from..=to` are at least `reach` apart in a straight line.
 pub spec fn spreads(samples: [Point], from: Int, to: Int, reach: F64) -> Bool {
@@ -70,7 +74,10 @@ pub fn find_runs(
   // The shortest run that counts scores 1. A fee of all the path's steps already rules out every
   // run, so it needn't be higher.
   steps = (max(reach, min_length) / first.spacing).ceil().to_int_clamped(1, first.samples.size)
-  sweep(first, second, Terms { tolerance, reach, length: min_length, fee: steps - 1 })
+
+  // Dropping samples gains at most about a tolerance's worth of steps on each side of the junction.
+  rebate = (2.0 * tolerance / first.spacing).ceil().to_int_clamped(0, steps - 1)
+  sweep(first, second, Terms { tolerance, reach, length: min_length, fee: steps - 1, rebate })
 }
 
 fn sweep(first: SampledPath, second: SampledPath, terms: Terms) -> List<Run> {
@@ -79,9 +86,13 @@ fn sweep(first: SampledPath, second: SampledPath, terms: Terms) -> List<Run> {
 
   grid = Grid(second.samples, terms.tolerance)
   var best = BestChains(second.samples.size), above = List<Cell>()
+  var just_ended = List<Frozen<Chain>>()
   for sample, point in first.samples {
     invariant best.is_sound(sample, first, second, terms.reach)
     invariant every cell in above { cell.is_sound(sample - 1, first, second, terms.reach) }
+    invariant every chain in just_ended {
+      is_sound_before(chain, sample, chain.run.end.second + 1, first, second, terms.reach)
+    }
 
     var row = List<Cell>(), at = 0
     for partner in grid.near(point) {
@@ -89,20 +100,19 @@ fn sweep(first: SampledPath, second: SampledPath, terms: Terms) -> List<Run> {
 
       pair = Pair { first: sample, second: partner }
       while at < above.size and above[at].pair.second < partner - 1 { at += 1 }
-      var cell = best_cell(pair, above[at..], row, best.before(partner), terms.fee)
+      opened = open_run(pair, best.before(partner), just_ended, terms)
+      var cell = best_cell(opened, above[at..], row)
       cell.has_left_start =
         cell.has_left_start or is_far(first, second, cell.start, pair, terms.reach)
       row.push(cell)
     }
 
     // A row's runs are offered after all of its cells are known, so that none can follow another.
-    for cell in row {
+    just_ended = chains_ending_in(row, first, second, terms)
+    for chain in just_ended {
       invariant best.is_sound(sample + 1, first, second, terms.reach)
 
-      run = Run { start: cell.start, end: cell.pair }
-      if cell.has_left_start and is_long_enough(first, second, run, terms.length) {
-        best.offer(Chain { run, score: cell.score, earlier: cell.earlier })
-      }
+      best.offer(chain)
     }
 
     above = row
@@ -111,18 +121,45 @@ fn sweep(first: SampledPath, second: SampledPath, terms: Terms) -> List<Run> {
   runs_of(best.before(second.samples.size))
 }
 
-// Chooses between opening a run at `pair` and going on with one from a neighbor. Those are the last
-// cell in `row` so far, and the first two in `above`. A tie opens a run, which leaves as much as
-// possible to the run before, so ground that's covered twice is matched with the first visit.
-fn best_cell(pair: Pair, above: [Cell], row: [Cell], earlier: Frozen<Chain>?, fee: Int) -> Cell {
-  var best = Cell {
-    pair,
-    score: score_of(earlier) - fee,
-    start: pair,
-    has_left_start: false,
-    earlier,
+// Returns the chains that can end in a row, leaving out each that scores no more than one which
+// ends sooner. So their scores rise.
+fn chains_ending_in(
+  row: [Cell],
+  first: SampledPath,
+  second: SampledPath,
+  terms: Terms,
+) -> List<Frozen<Chain>> {
+  var chains = List<Frozen<Chain>>()
+  for cell in row {
+    if chains.last() is some(last) and last.score >= cell.score { continue }
+    run = Run { start: cell.start, end: cell.pair }
+    if cell.has_left_start and is_long_enough(first, second, run, terms.length) {
+      chains.push(Frozen.of(Chain { run, score: cell.score, earlier: cell.earlier }))
+    }
   }
 
+  chains
+}
+
+// Opens a run at `pair`. It follows the best chain so far, unless the rebate makes it better to
+// follow one that ended in the row above.
+fn open_run(pair: Pair, best: Frozen<Chain>?, just_ended: [Frozen<Chain>], terms: Terms) -> Cell {
+  var earlier = best, score = score_of(best)
+  count = just_ended.partition_point(chain => chain.run.end.second < pair.second)
+  if count > 0 and just_ended[count - 1].score + terms.rebate > score {
+    earlier = just_ended[count - 1]
+    score = just_ended[count - 1].score + terms.rebate
+  }
+
+  Cell { pair, score: score - terms.fee, start: pair, has_left_start: false, earlier }
+}
+
+// Chooses between a newly opened run and going on with one from a neighbor. Those are the last cell
+// in `row` so far, and the first two in `above`. A tie goes to the new run, which leaves as much as
+// possible to the run before, so ground that's covered twice is matched with the first visit.
+fn best_cell(take opened: Cell, above: [Cell], row: [Cell]) -> Cell {
+  pair = opened.pair
+  var best = opened
   for neighbor in above.first_items(2) {
     step = pair.second - neighbor.pair.second
     if 0 <= step <= 1 and neighbor.score + step > best.score {
@@ -186,20 +223,17 @@ fn BestChains.before(self, sample: Size) -> Frozen<Chain>? {
   @nodes[best]
 }
 
-fn BestChains.offer(edit self, take chain: Chain) {
+fn BestChains.offer(edit self, chain: Frozen<Chain>) {
   claim @nodes.size == old @nodes.size
   claim every at, held in @nodes {
     identical(held, (old @nodes)[at])
-      or (at > (old chain).run.end.second and held is some(new) and identical(new.value, old chain))
+      or (at > chain.run.end.second and identical(held, some(chain)))
   }
 
-  var node = chain.run.end.second + 1
-  if chain.score <= score_of(@nodes[node]) { return }
-
   // Each node covers the one before it, so once the chain loses, it would lose from there on.
-  frozen = Frozen.of(chain)
-  while node < @nodes.size and frozen.score > score_of(@nodes[node]) {
-    @nodes[node] = frozen
+  var node = chain.run.end.second + 1
+  while node < @nodes.size and chain.score > score_of(@nodes[node]) {
+    @nodes[node] = chain
     node += lowest_bit(node)
   }
 }

@@ -70,37 +70,42 @@ fn plain_steps(first: [Point], second: [Point], start: Pair) -> List<List<Int>> 
   steps
 }
 
-// The best score of any chain, found by trying every start with every end.
-fn plain_score(first: [Point], second: [Point], fee: Int) -> Int {
+// The best score of any chain, found by trying every start with every end. `best` is for the chains
+// from a pair on, and `at_once` is for those of them that start in that pair's row.
+fn plain_score(first: [Point], second: [Point], fee: Int, rebate: Int) -> Int {
   var best = List.filled(first.size + 1, List.filled(second.size + 1, 0))
+  var at_once = List.filled(first.size + 1, List.filled(second.size + 1, Int.min_value()))
   for i in reverse 0..first.size {
     for j in reverse 0..second.size {
-      best[i][j] = max(best[i + 1][j], best[i][j + 1])
-      if (first[i] - second[j]).length() > 1.01 { continue }
+      at_once[i][j] = at_once[i][j + 1]
       for end_i, row in plain_steps(first, second, Pair { first: i, second: j }) {
         for end_j, steps in row {
-          if steps > fee {
-            best[i][j] = max(best[i][j], steps - fee + best[end_i + 1][end_j + 1])
-          }
+          if steps < 0 { continue }
+          rest = max(best[end_i + 1][end_j + 1], at_once[end_i + 1][end_j + 1] + rebate)
+          at_once[i][j] = max(at_once[i][j], steps - fee + rest)
         }
       }
+
+      best[i][j] = max(best[i + 1][j], at_once[i][j])
     }
   }
 
   best[0][0]
 }
 
-// The plain search only knows about the fee, so these terms ask for no reach and no length.
+// The plain search only knows about scores, so these terms ask for no reach and no length.
 test "no chain scores higher than the one that's chosen" (a: Walk, b: Walk) {
-  fee = each(0, 3)
+  (fee, rebate) = each((0, 0), (3, 0), (3, 2))
   first = sampled(walked(a, 2.0), 1.0)
   second = sampled(walked(b, 2.0), 1.0)
+  runs = sweep(first, second, Terms { tolerance: 1.01, reach: 0.0, length: 0.0, fee, rebate })
   var score = 0
-  for run in sweep(first, second, Terms { tolerance: 1.01, reach: 0.0, length: 0.0, fee }) {
+  for at, run in runs {
     expect pair_up(first.samples, second.samples, 1.01, run.start, run.end) is not none
     steps = plain_steps(first.samples, second.samples, run.start)
     score += steps[run.end.first][run.end.second] - fee
+    if at > 0 and run.start.first == runs[at - 1].end.first + 1 { score += rebate }
   }
 
-  expect score == plain_score(first.samples, second.samples, fee)
+  expect score == plain_score(first.samples, second.samples, fee, rebate)
 }

@@ -66,6 +66,11 @@ fn expect_story(events: [Event], first_error: F64, second_error: F64, seed: u64)
   comparison = partways.compare(first, second, settings)
   found = comparison.stretches.map(stretch => stretch.kind).filter(kind => kind != :shared)
   expect found == events.filter_map(expected_kind)
+
+  // These journeys only double back on a road that they go on to finish, so no marker is displaced.
+  for stretch in comparison.stretches {
+    if stretch.kind == :doubling_back { expect stretch.first.sample_count() == 0 }
+  }
 }
 
 test "each event is recognized through the noise" (events: Events, seed: u64) {
@@ -74,6 +79,10 @@ test "each event is recognized through the noise" (events: Events, seed: u64) {
 
 test "a stray fix just after the start doesn't make a tiny detour" {
   expect_story([:backtrack, :detour, :shortcut, :detour], 0.0, 3.0, u64.max_value())
+}
+
+test "a noisy first path keeps the junction where the second took a wrong turn" {
+  expect_story([:shortcut, :wrong_turn], 3.0, 0.0, 4)
 }
 
 test "jitter is part of a path's length, so it can turn a slight shortcut into a detour" {

@@ -74,7 +74,7 @@ pub fn SampledPath.span(self, start: Size, end: Size) -> Span {
   Span { start, end, from: @border_before(start), to: @border_before(end) }
 }
 
-// Returns the sample that stands for a distance. One that's midway goes to the later sample.
+// Returns the sample that's nearest to a distance along the path. A tie goes to the later sample.
 pub fn SampledPath.sample_at(self, along: F64) -> Size {
   claim result < @samples.size
   claim result == 0 or @span(result, result + 1).from <= along

@@ -19,69 +19,7 @@ pub data Stretch { kind: Kind, first: Span, second: Span, pairs: List<Pair> }
 // How much farther the second path goes than the first. It's negative for a shortcut.
 pub fn Stretch.extra_length(self) -> F64 { @second.length() - @first.length() }
 
-// Whether the stretches take the samples before `beyond` in turn, on both paths.
-pub spec fn cover(stretches: [Stretch], beyond: Pair) -> Bool {
-  (every stretch in stretches {
-    stretch.first.start <= stretch.first.end and stretch.second.start <= stretch.second.end
-  })
-    and (every at, stretch in stretches { stretch.start() == end_of(stretches, at) })
-    and end_of(stretches, stretches.size) == beyond
-}
-
-pub proof fn spans_are_in_order(stretches: [Stretch], beyond: Pair) {
-  require cover(stretches, beyond)
-  claim every stretch in stretches {
-    stretch.first.end <= beyond.first and stretch.second.end <= beyond.second
-  }
-
-  claim every later in 0..stretches.size {
-    every earlier in 0..later {
-      stretches[earlier].first.end <= stretches[later].first.start
-        and stretches[earlier].second.end <= stretches[later].second.start
-    }
-  }
-
-  if stretches.last() is some(last) {
-    spans_are_in_order(stretches[..stretches.size - 1], last.start())
-  }
-}
-
-pub spec fn Stretch.start(self) -> Pair { Pair { first: @first.start, second: @second.start } }
-
-// The samples that come after the first `count` stretches.
-spec fn end_of(stretches: [Stretch], count: Int) -> Pair {
-  last = stretches.get(count - 1) else return Pair { first: 0, second: 0 }
-  Pair { first: last.first.end, second: last.second.end }
-}
-
-// Whether the pairs go through both spans without skipping a sample, and are within the tolerance.
-pub spec fn Stretch.is_matched(
-  self,
-  first: SampledPath,
-  second: SampledPath,
-  tolerance: F64,
-) -> Bool {
-  @first.end > 0
-    and @second.end > 0
-    and is_unbroken(@pairs, @start(), Pair { first: @first.end - 1, second: @second.end - 1 })
-    and every pair in @pairs {
-      pair.first < first.samples.size
-        and pair.second < second.samples.size
-        and distance(first.samples[pair.first], second.samples[pair.second]) <= tolerance
-    }
-}
-
-// Whether each span has two samples that are four tolerances apart.
-pub spec fn Stretch.outlasts_a_crossing(
-  self,
-  first: SampledPath,
-  second: SampledPath,
-  tolerance: F64,
-) -> Bool {
-  spreads(first.samples, @first.start, @first.end - 1, 4.0 * tolerance)
-    and spreads(second.samples, @second.start, @second.end - 1, 4.0 * tolerance)
-}
-
+// Returns the stretches in travel order. Every other one is shared.
 pub fn divide(
   first: SampledPath,
   second: SampledPath,
@@ -197,4 +135,69 @@ fn parted_stretch(first: Traveler, second: Traveler, start: Pair, beyond: Pair) 
   }
 
   Stretch { kind, first: abandoned, second: taken, pairs: [] }
+}
+
+// The claims above are written in terms of these definitions, which are never compiled.
+
+// Whether the stretches take the samples before `beyond` in turn, on both paths.
+pub spec fn cover(stretches: [Stretch], beyond: Pair) -> Bool {
+  (every stretch in stretches {
+    stretch.first.start <= stretch.first.end and stretch.second.start <= stretch.second.end
+  })
+    and (every at, stretch in stretches { stretch.start() == end_of(stretches, at) })
+    and end_of(stretches, stretches.size) == beyond
+}
+
+pub proof fn spans_are_in_order(stretches: [Stretch], beyond: Pair) {
+  require cover(stretches, beyond)
+  claim every stretch in stretches {
+    stretch.first.end <= beyond.first and stretch.second.end <= beyond.second
+  }
+
+  claim every later in 0..stretches.size {
+    every earlier in 0..later {
+      stretches[earlier].first.end <= stretches[later].first.start
+        and stretches[earlier].second.end <= stretches[later].second.start
+    }
+  }
+
+  if stretches.last() is some(last) {
+    spans_are_in_order(stretches[..stretches.size - 1], last.start())
+  }
+}
+
+pub spec fn Stretch.start(self) -> Pair { Pair { first: @first.start, second: @second.start } }
+
+// The samples that come after the first `count` stretches.
+spec fn end_of(stretches: [Stretch], count: Int) -> Pair {
+  last = stretches.get(count - 1) else return Pair { first: 0, second: 0 }
+  Pair { first: last.first.end, second: last.second.end }
+}
+
+// Whether the pairs go through both spans without skipping a sample, and are within the tolerance.
+pub spec fn Stretch.is_matched(
+  self,
+  first: SampledPath,
+  second: SampledPath,
+  tolerance: F64,
+) -> Bool {
+  @first.end > 0
+    and @second.end > 0
+    and is_unbroken(@pairs, @start(), Pair { first: @first.end - 1, second: @second.end - 1 })
+    and every pair in @pairs {
+      pair.first < first.samples.size
+        and pair.second < second.samples.size
+        and distance(first.samples[pair.first], second.samples[pair.second]) <= tolerance
+    }
+}
+
+// Whether each span has two samples that are four tolerances apart.
+pub spec fn Stretch.outlasts_a_crossing(
+  self,
+  first: SampledPath,
+  second: SampledPath,
+  tolerance: F64,
+) -> Bool {
+  spreads(first.samples, @first.start, @first.end - 1, 4.0 * tolerance)
+    and spreads(second.samples, @second.start, @second.end - 1, 4.0 * tolerance)
 }

@@ -1,2 +1,82 @@
 # partways
-Compares two polylines in travel order, and carries distances along one over to the other.
+Compares two polylines in travel order, such as a planned route and a recorded one, or two revisions of a cutting path. It finds the stretches that they share, says what the second path did in between, and carries distances along the first path over to the second.
+
+Add it to your project with `stet add DIR local/partways`, where DIR is this folder.
+
+```stet
+import local/partways { Point, Settings }
+
+fn path(corners: [(F64, F64)]) -> List<Point> { corners.map(((x, y)) => Point { x, y }) }
+
+fn main() {
+  planned = path([(0, 0), (100, 0)])
+  recorded = path([(0, 0), (30, 0), (30, 10), (60, 10), (60, 0), (100, 0)])
+  comparison = partways.compare(planned, recorded, Settings { tolerance: 1.0, spacing: 0.5 })
+
+  for stretch in comparison.stretches {
+    Console.print("{stretch.kind}: {stretch.first.length()} became {stretch.second.length()}")
+  }
+
+  for marker in [45.0, 80.0] {
+    match comparison.transfer(marker) {
+      :carried(along) => Console.print("{marker} is now at {along}")
+      :displaced(stretch) => Console.print("{marker} was displaced by a {stretch.kind}")
+    }
+  }
+}
+```
+```text
+shared: 30.75 became 30.75
+detour: 28.5 became 48.5
+shared: 40.75 became 40.75
+45 was displaced by a detour
+80 is now at 100
+```
+demo/main.stet is a longer example, with every kind of stretch.
+
+## Settings
+Lengths are in the points' own unit. Project latitudes and longitudes onto a plane first.
+
+| Setting | Meaning |
+|-|-|
+| `tolerance` | How far apart two matched samples may be. |
+| `spacing` | The distance between samples, which is at most the tolerance. Half of it is a good choice. |
+| `min_shared_length` | A stretch that's shorter than this on either path isn't shared, unless the paths never part. It's 0 by default. |
+| `max_samples` | The most samples that a path may have. There's no limit by default, so set one for paths from strangers. |
+
+`compare` fails with a `Problem` if a setting is out of range, or a path is empty, has a point that isn't finite or needs too many samples.
+
+## Stretches
+| Kind | What the second path did |
+|-|-|
+| `shared` | It stayed within the tolerance of the first, going the same way. |
+| `doubling_back` | It spent at least half of the stretch going out and back over the same ground, and the first path didn't. |
+| `shortcut` | It went a shorter way, or left this part out, as when a recording starts late or stops early. |
+| `detour` | It went another way that's longer, or the same length to within a spacing, or it went beyond the first path's ends. |
+
+A stretch has a `Span` of each path, `first` and `second`, with the samples `start..end`, the distances `from` and `to`, and a `length()`. Where the paths are apart, one of the spans may be empty. A shared stretch also lists its matched samples, as `pairs`. `comparison.first` and `comparison.second` have each path's `samples` and `length`, and `point_at(distance)`.
+
+To be shared, a stretch has to take both paths at least four tolerances in a straight line, so straight lines that cross at 30° or more share nothing. Raise `min_shared_length` to rule out shallower crossings too. Paths that never part are one shared stretch, however short they are.
+
+The paths count as together until they're a tolerance apart, so a stretch's ends can be about that far from a fork. Jitter in a recording is part of its length, and can make a slight shortcut a detour, so smooth a noisy path first.
+
+## Markers
+`comparison.transfer(distance)` takes a distance along the first path. On a shared stretch it returns `:carried` with the distance at which the second path passes that place, on the same lap if there are several. Anywhere else it returns `:displaced` with the stretch, whose `second` span says where the second path left and came back. It fails with `OffPath` if the distance isn't on the first path.
+
+## Speed
+Time and memory grow with the number of pairs of samples that are within the tolerance. That's usually a few for each sample, and two paths of a million samples take about a second. It's quadratic where both paths stay in one place or go round many laps, and `max_samples` doesn't bound that tightly: a wait of 2,600 samples on both takes a second too.
+
+## What's proved
+These hold for every comparison that's returned.
+- Every sample of each path is in exactly one stretch, and the stretches are in order on both paths.
+- Every sample in a shared stretch is matched with one of the other path's in that stretch, in order, and matched samples are within the tolerance.
+- Unless it's the only stretch, a shared stretch has two samples on each path that are at least four tolerances apart.
+- A marker is displaced, and reported with its stretch, exactly when its nearest sample isn't in a shared stretch.
+
+The rest is only tested:
+- Where the samples fall, the distance between two points, and the spans' distances and lengths, which also decide a marker's nearest sample.
+- That shared travel is found at all, that the best of it is chosen, and `min_shared_length`. The searches are compared with slow, exhaustive ones.
+- That straight lines which cross at 30° or more share nothing, and that paths which never part are one stretch.
+- Telling detours, shortcuts and doubling back apart, including on noisy recordings.
+- That carried markers keep their order, and land within the tolerance plus one and a half spacings of where they were.
+- Which input is refused, and that nothing panics. Some indexes and sums are checked as the code runs.

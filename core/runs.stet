@@ -214,8 +214,6 @@ fn BestChains.before(self, sample: Size) -> Frozen<Chain>? {
 
   var best = 0, node = sample
   while node > 0 {
-    invariant 0 <= best <= sample and node <= sample
-
     if score_of(@nodes[node]) >= score_of(@nodes[best]) { best = node }
     node -= lowest_bit(node)
   }

@@ -63,8 +63,20 @@ The paths count as together until they're a tolerance apart, so a stretch's ends
 ## Markers
 `comparison.transfer(distance)` takes a distance along the first path. On a shared stretch it returns `:carried` with the distance at which the second path passes that place, on the same lap if there are several. Anywhere else it returns `:displaced` with the stretch, whose `second` span says where the second path left and came back. It fails with `OffPath` if the distance isn't on the first path.
 
+## Laps
+Laps are counted from the start. The first lap of one path goes with the first of the other, the second with the second, and so on, and the laps that either path has left over are its last ones. That also holds where a road leads to the laps or away from them. Jitter, running wide and a detour within a lap don't change the count.
+
+Where less than half of a lap was followed, it may or may not be counted. Half is judged to within a tolerance or two. If the paths start half a lap apart, the one that ends where it began is taken to have started on time.
+
+A marker can still land on the wrong lap in these cases:
+- It's in the last four tolerances before a road that both paths leave by, which may be matched along with the road.
+- One path's detour takes in the place where the other's laps end, and the ground there has had hardly any other visit. A marker that the detour missed may then go to a later lap, and not be displaced.
+- Two detours in a row miss most of one lap's length between them.
+- The laps go there and back along one line, and a detour cuts off a turn, or a start is nearly half a lap late.
+- Both paths take the same detour on different laps, and with the part that it bypasses, it's longer than the laps in between. It's then shared as a road, and laps are counted afresh after it.
+
 ## Speed
-Time and memory grow with the number of pairs of samples that are within the tolerance. That's usually a few for each sample, and two paths of a million samples take about a second. It's quadratic where both paths stay in one place or go round many laps, and `max_samples` doesn't bound that tightly: a wait of 2,600 samples on both takes a second too.
+Time and memory grow with the number of pairs of samples that are within the tolerance. That's usually a few for each sample, and two paths of a million samples take about a second. It's quadratic where both paths stay in one place or go round many laps, and `max_samples` doesn't bound that tightly: a wait of 2,600 samples on both takes a second too. Counting laps can nearly double the time, and so can doubling back along the route, which has to be told apart from a lap.
 
 ## What's proved
 These hold for every comparison that's returned.
@@ -76,6 +88,7 @@ These hold for every comparison that's returned.
 The rest is only tested:
 - Where the samples fall, the distance between two points, and the spans' distances and lengths, which also decide a marker's nearest sample.
 - That shared travel is found at all, that the best of it is chosen, and `min_shared_length`. The searches are compared with slow, exhaustive ones.
+- That laps are counted from the start, on drawn races with roads, late starts, detours and jitter.
 - That straight lines which cross at 30° or more share nothing, and that paths which never part are one stretch.
 - Telling detours, shortcuts and doubling back apart, including on noisy recordings.
 - That carried markers keep their order, and land within the tolerance plus one and a half spacings of where they were.

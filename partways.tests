@@ -168,6 +168,17 @@ test "the rules about stretches hold for any two paths" (a: Walk, between: Walk,
   settings = Settings { ..usual, min_shared_length: each(0.0, 7.0) }
   var first = walked(a + b, cell), second = walked(a + between + b, cell)
   if each(false, true) { swap(edit first, edit second) }
+  expect_stretch_rules(first, second, settings)
+}
+
+test "the rules about stretches hold on laps of any shape" (lap: Walk, detour: Walk, exit: Walk) {
+  settings = Settings { ..usual, min_shared_length: each(0.0, 7.0) }
+  var first = walked(lap + lap + lap + exit, 3.0), second = walked(lap + detour + lap + exit, 3.1)
+  if each(false, true) { swap(edit first, edit second) }
+  expect_stretch_rules(first, second, settings)
+}
+
+fn expect_stretch_rules(first: [Point], second: [Point], settings: Settings) {
   comparison = compare(first, second, settings)
   found = comparison.stretches
   expect_cover(comparison.first, found.map(stretch => stretch.first))

@@ -3,7 +3,7 @@
 import ./plane { Point, distance }
 
 // The points are filed in square cells that are two radii wide, so a search usually reads four.
-pub type Grid { points: [Point], radius: F64, cells: Map<(Int, Int), List<Size>> }
+pub type Grid { pub readonly points: [Point], radius: F64, cells: Map<(Int, Int), List<Size>> }
 
 // How far a search looks, in cells. It's a little over a radius, to allow for rounding.
 const reach = 0.501

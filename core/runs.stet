@@ -9,6 +9,8 @@
 // A run gets a rebate if it takes up the first path right where the run before left it. Otherwise
 // noise could make it pay to drop a few samples where the second path turns off and comes back, and
 // a marker at that junction would be displaced.
+//
+// Scores can't tell one lap from another, so laps.stet goes over the chain afterward.
 
 import ./grid { Grid }
 import ./pairing { Pair }
@@ -17,7 +19,7 @@ import ./sampling { SampledPath }
 
 // How far shared travel has to take each path, in tolerances. Straight lines that cross at 30° stay
 // together for 3.9. It's measured as the crow flies, so that dawdling at a crossing doesn't count.
-const min_reach = 4.0
+pub const min_reach = 4.0
 
 // Both ends are in the run.
 pub data Run { start: Pair, end: Pair }
@@ -174,12 +176,12 @@ fn best_cell(take opened: Cell, above: [Cell], row: [Cell]) -> Cell {
   best
 }
 
-fn is_far(first: SampledPath, second: SampledPath, start: Pair, end: Pair, reach: F64) -> Bool {
+pub fn is_far(first: SampledPath, second: SampledPath, start: Pair, end: Pair, reach: F64) -> Bool {
   distance(first.samples[start.first], first.samples[end.first]) >= reach
     and distance(second.samples[start.second], second.samples[end.second]) >= reach
 }
 
-fn is_long_enough(first: SampledPath, second: SampledPath, run: Run, min_length: F64) -> Bool {
+pub fn is_long_enough(first: SampledPath, second: SampledPath, run: Run, min_length: F64) -> Bool {
   first.distance_of(run.end.first) - first.distance_of(run.start.first) >= min_length
     and second.distance_of(run.end.second) - second.distance_of(run.start.second) >= min_length
 }

@@ -1,5 +1,6 @@
 // Divides two paths into the stretches that they share and those where they're apart.
 
+import ./laps { count_from_start }
 import ./pairing { Pair, is_unbroken, pair_up }
 import ./plane { distance }
 import ./retracing { Strides }
@@ -51,7 +52,8 @@ pub fn divide(
   // A run may leave out a few samples at the very ends of the paths, where they add nothing to its
   // score, and those would be reported as a tiny detour. The whole run is paired again to take them
   // in, since its own end may be a stray pair that can't be reached from there.
-  var runs = find_runs(first, second, tolerance, min_length)
+  best = find_runs(first, second, tolerance, min_length)
+  var runs = count_from_start(best, first, second, tolerance, min_length)
   if edit runs.first() is some(run) {
     if pair_up(first.samples, second.samples, tolerance, origin, run.end) is not none {
       run.start = origin

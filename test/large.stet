@@ -44,6 +44,12 @@ fn laps(count: Size) -> List<Point> {
   List.filled_by(4 * count + 1, at => corners[at % 4])
 }
 
+// Laps with a detour on each.
+fn with_detours(count: Size) -> List<Point> {
+  detour = [point(0.0, 0.0), point(8.0, 0.0), point(12.0, -5.0), point(16.0, 0.0)]
+  (detour + laps(1)[1..]).repeat(count)
+}
+
 // A road on which the traveler stands for a while, and the recording jitters.
 fn with_wait(seed: u64, fixes: Size, end: Point) -> List<Point> {
   var rng = random.new(seed)
@@ -58,6 +64,7 @@ fn main() {
   pocket = spiral(230)
   check("spiral", pocket, pocket[..50_000] + pocket[50_500..], :shortcut, 1)
   check("laps", laps(100), laps(99), :shortcut, 1)
+  check("laps with detours", laps(100), with_detours(60) + laps(60), :detour, 61)
 
   first = with_wait(1, 5_000, point(100.0, 0.0))
   check("waiting together", first, with_wait(2, 5_000, point(80.0, 30.0)), :detour, 1)

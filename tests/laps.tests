@@ -49,7 +49,7 @@ test "between two roads, the lap that's left over is the last" {
   second = line([(-200, -2)]) + square(0, 8, 2.0) + line([(-2, -200)])
   comparison = partways.compare(first, second, settings)
   kinds: List<Kind> = [:shared, :shortcut, :shared]
-  expect_answer(comparison, kinds, [(250, 250), (650, 666), (1500, 1128)], [1050])
+  expect_answer(comparison, kinds, [(250, 250), (650, 666), (1415, 1043), (1500, 1128)], [1050])
 }
 
 test "a runner who starts half a lap late is on the first lap" {
@@ -93,4 +93,112 @@ fn distances_along(points: [Point]) -> List<F64> {
   }
 
   distances
+}
+
+test "of two paths that start half a lap apart, the one that isn't whole laps is late" {
+  (whole, late) = (square(0, 12), square(2, each(12, 20), each(0.0, 2.0, -2.0)))
+  expect partways.compare(whole, late, settings).stretches[0].first.length() > 180.0
+  expect partways.compare(late, whole, settings).stretches[0].second.length() > 180.0
+}
+
+test "half a lap is the first half lap" {
+  comparison = partways.compare(square(0, 16), square(0, 2, 2.0), settings)
+  expect_answer(comparison, [:shared, :shortcut], [(50, 52)], [250, 450])
+}
+
+// Plain laps, with a detour from the second side of one of them.
+fn with_detour(count: Size, lap: Size, depth: F64 = 40.0) -> List<Point> {
+  aside = line([(100, 30), (100.0 + depth, 30), (100.0 + depth, 70), (100, 70)])
+  square(0, 4 * lap + 1) + aside + square(4 * lap + 2, 4 * count)
+}
+
+test "a detour that's longer than its lap doesn't change the count" {
+  comparison = partways.compare(square(0, each(4, 12)), with_detour(4, 0, 500.0), settings)
+  expect_answer(comparison, [:shared, :detour, :shared, :detour], [(50, 50), (250, 1250)], [150])
+}
+
+test "the same detour on different laps doesn't change the count" {
+  comparison = partways.compare(with_detour(5, each(1, 2)), with_detour(3, 0), settings)
+  expect comparison.transfer(250.0) == :carried(330.0)
+}
+
+test "the end of the last lap isn't carried to the next one when a detour missed it" {
+  second = square(0, 11) + line([(-60, 100), (-60, 0)]) + square(12, 16)
+  comparison = partways.compare(square(0, 12), second, settings)
+  expect_answer(comparison, [:shared, :detour], [(1050, 1050)], [1150])
+}
+
+test "going back within a lap doesn't start another" {
+  second = square(0, 6) + line([(100, 0)]) + square(6, 12)
+  comparison = partways.compare(square(0, 20), second, settings)
+  kinds: List<Kind> = [:shared, :doubling_back, :shared, :shortcut]
+  expect_answer(comparison, kinds, [(550, 550), (650, 850), (1150, 1350)], [1250])
+}
+
+test "two long detours in a row don't make one lap of two" {
+  second = square(0, 1)
+    + line([(100, 50), (200, 50), (200, 200), (-50, 200), (-50, 70), (0, 70), (0, 0), (60, 0)])
+    + line([(60, -50), (150, -50), (150, 60), (100, 60)])
+    + square(6, 16)
+  comparison = partways.compare(square(0, 12), second, settings)
+  kinds: List<Kind> = [:shared, :detour, :shared, :detour, :shared, :detour]
+  expect_answer(comparison, kinds, [(360, 860), (650, 1350)], [250, 500])
+}
+
+test "each of two tracks has its own count" {
+  next_track = Point { x: 0.0, y: -400.0 }
+  first = square(0, 16) + square(0, 8).map(point => point * -1.0 + next_track)
+  second = square(0, 8, 2.0) + square(0, 16, 2.0).map(point => point * -1.0 + next_track)
+  comparison = partways.compare(first, second, settings)
+  kinds: List<Kind> = [:shared, :shortcut, :shared, :detour]
+  expect_answer(comparison, kinds, [(50, 52), (450, 468), (2050, 1280), (2450, 1696)], [850, 1250])
+}
+
+test "a road that meets the track again is shared, however many laps are left over" {
+  road = line([(0, -300), (200, -300), (200, 20), (100, 20), (100, 80), (300, 80)])
+  comparison = partways.compare(square(0, 60) + road, square(0, 8) + road, settings)
+  expect_answer(comparison, [:shared, :shortcut, :shared], [(450, 450), (6400, 1200)], [850])
+}
+
+test "laps are counted afresh after a long road that both paths take back to the track" {
+  road = line([(0, -500), (-500, -500), (-500, 0)])
+  first = square(0, 12) + road + square(0, 8)
+  comparison = partways.compare(first, square(0, 8) + road + square(0, 8), settings)
+  kinds: List<Kind> = [:shared, :shortcut, :shared]
+  expect_answer(comparison, kinds, [(450, 450), (2000, 1600), (3250, 2850)], [850])
+}
+
+test "part of a lap that's too short to be shared still counts" {
+  strict = Settings { ..settings, min_shared_length: each(200.0, 500.0) }
+  comparison = partways.compare(square(0, 12), with_detour(4, 0), strict)
+  expect_answer(comparison, [:detour, :shared, :detour], [(250, 330), (1150, 1230)], [50])
+}
+
+test "a short early meeting isn't a lap, wherever it is" {
+  x = each(0.0, 20.0, 100.0, 500.0)
+  second = line([(x, 0), (x + 60.0, 0), (x + 60.0, 100), (0, 100), (0, 0), (1000, 0)])
+  comparison = partways.compare(line([(0, 0), (1000, 0)]), second, settings)
+  expect comparison.stretches.size == 2 and comparison.stretches[1].first.length() == 1000.0
+}
+
+test "a short early meeting with a track isn't its first lap" {
+  second = line([(80, 100), (20, 100), (20, 150), (-50, 150), (-50, 0)]) + square(0, 8)
+  comparison = partways.compare(square(0, 16), second, settings)
+  expect_answer(comparison, [:detour, :shared, :shortcut], [(50, 430), (650, 1030)], [850])
+}
+
+test "laps of any shape and size are counted from the start" {
+  corners = line(
+    each(
+      [(0, 0), (100, 100), (100, 0), (0, 100)],
+      [(0, 0), (40, 0), (40, 40), (0, 40)],
+      [(0, 0), (300, 0), (300, 6), (0, 6)],
+    )
+  )
+  unit = each(1.0, 1e-200, 1e200)
+  first = (corners.repeat(5) + [corners[0]]).map(point => point * unit)
+  second = first[..13].map(point => point * 1.02 - Point { x: 2.0, y: 2.0 } * unit)
+  scaled = Settings { tolerance: 10.0 * unit, spacing: each(2.0, 5.0, 10.0) * unit }
+  comparison = partways.compare(first, second, scaled)
+  expect_answer(comparison, [:shared, :shortcut], [])
 }

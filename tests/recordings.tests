@@ -85,6 +85,10 @@ test "a noisy first path keeps the junction where the second took a wrong turn" 
   expect_story([:shortcut, :wrong_turn], 3.0, 0.0, 4)
 }
 
+test "going back along a noisy road isn't taken for a lap that's left over" {
+  expect_story([:backtrack, :detour, :backtrack], 3.0, 3.0, 0)
+}
+
 test "jitter is part of a path's length, so it can turn a slight shortcut into a detour" {
   var rng = random.new(3)
   first = route([:shortcut], _ => [(100, 0), (200, 50), (300, 0)])

@@ -1,0 +1,156 @@
+// Surveys the ground that two paths have in common: how much of each one the other follows, on any
+// lap, and where each one comes round again.
+
+import ./plane { Point, distance }
+import ./runs { Run }
+import ./trails { Tracker, Trail }
+
+// However long a detour is, it counts as no more than this many times the straight line between its
+// ends. That's about the way round half of a circular lap.
+const max_winding = 1.5
+
+// `lap` is the length of the shortest lap on either path.
+pub data Survey { first: Ground, second: Ground, lap: F64 }
+
+// What's known of one path. A `sample` is one of its own, and a `place` is one of the other path's.
+pub type Ground {
+  // How far along the path each sample is, and how much of that the other path follows.
+  along: List<F64>,
+  followed: List<F64>,
+
+  // How far detours have taken the path by each sample.
+  strayed: List<F64>,
+
+  // For each sample, whether the path has been there before.
+  is_return: List<Bool>,
+
+  // For each place, this path's visits to it.
+  visits: List<Visits?>,
+}
+
+data Visits { latest: Size, shortest_lap: Lap? }
+
+// The way round from one visit to a place until the next.
+data Lap { from: Size, to: Size, length: F64 }
+
+// Returns none unless one path has a lap of which the other follows half.
+pub fn survey(tracker: Tracker) -> Survey? {
+  var first = Ground(tracker.first.samples, tracker.second.samples.size, tracker.tolerance)
+  var second = Ground(tracker.second.samples, tracker.first.samples.size, tracker.tolerance)
+  var first_ends = List.filled(first.along.size, 0), second_ends = List.filled(second.along.size, 0)
+  var row = List<Trail>()
+  for sample in 0..tracker.first.samples.size {
+    row = tracker.next_row(row, sample, _ => true)
+    for trail in row {
+      // Crossing a place, or passing it in the other direction, isn't a visit.
+      if not trail.has_left_start { continue }
+      Run { start, end } = trail.run
+      first.visit(end.first, end.second, tracker.reach())
+      second.visit(end.second, end.first, tracker.reach())
+      if tracker.is_shareable(trail) {
+        first_ends[start.first] = max(first_ends[start.first], end.first)
+        second_ends[start.second] = max(second_ends[start.second], end.second)
+      }
+    }
+  }
+
+  lap = min(first.shortest_lap(), second.shortest_lap())
+  first.measure_followed(tracker.first.samples, first_ends, second, lap)
+  second.measure_followed(tracker.second.samples, second_ends, first, lap)
+  if not first.has_followed_lap(second) and not second.has_followed_lap(first) { return none }
+  Survey { first, second, lap }
+}
+
+// How much of the way between two samples the other path follows.
+pub fn Ground.followed_between(self, from: Size, to: Size) -> F64 {
+  @followed[to] - @followed[from]
+}
+
+pub fn Ground.followed_in_all(self) -> F64 { @followed[@followed.size - 1] }
+
+pub fn Ground.visits_twice(self, place: Size) -> Bool { @visits[place]?.shortest_lap is not none }
+
+// Whether the path is on ground that it has covered before, when it's `lead` past the sample.
+pub fn Ground.has_returned(self, sample: Size, lead: F64) -> Bool {
+  ahead = sample + @along[sample..].partition_point(along => along < @along[sample] + lead)
+  ahead < @is_return.size and @is_return[ahead]
+}
+
+// Lengths are those of a point that the path tows on a rope of one tolerance. Jitter and waiting
+// barely move it, so a lap is about as long on one path as on the other.
+fn Ground.new(samples: [Point], place_count: Size, tolerance: F64) -> Ground {
+  var along = List<F64>(), towed = samples[0], length = 0.0
+  for point in samples {
+    gap = distance(towed, point)
+    if gap > tolerance {
+      towed = point.mix(towed, tolerance / gap)
+      length += gap - tolerance
+    }
+
+    along.push(length)
+  }
+
+  Ground {
+    along,
+    followed: [0.0],
+    strayed: [0.0],
+    is_return: List.filled(samples.size, false),
+    visits: List.filled(place_count, none),
+  }
+}
+
+// A path has to have gone `reach` since it was last at the place for this to be another visit.
+fn Ground.visit(edit self, sample: Size, place: Size, reach: F64) {
+  edit visits = @visits[place] else {
+    @visits[place] = Visits { latest: sample, shortest_lap: none }
+    return
+  }
+
+  length = @along[sample] - @along[visits.latest]
+  if reach <= length < (visits.shortest_lap?.length else F64.infinity()) {
+    visits.shortest_lap = Lap { from: visits.latest, to: sample, length }
+  }
+
+  visits.latest = sample
+  if visits.shortest_lap is not none { @is_return[sample] = true }
+}
+
+fn Ground.shortest_lap(self) -> F64 {
+  @visits.filter_map(visits => visits?.shortest_lap?.length).min() else F64.infinity()
+}
+
+// `ends` says where the longest run from each sample ends, or is 0 if there's none.
+fn Ground.measure_followed(edit self, samples: [Point], ends: [Int], other: Ground, lap: F64) {
+  var followed = 0.0, strayed = 0.0, end = ends[0]
+  for sample in 1..samples.size {
+    if sample <= end {
+      followed += @along[sample] - @along[sample - 1]
+    } else if ends[sample] > 0 {
+      chord = distance(samples[end], samples[sample])
+      detour = min(@along[sample] - @along[end], max_winding * chord)
+      strayed += detour
+
+      // Once laps are under way, a detour from one counts as followed too. Otherwise the way round
+      // by two long detours would seem to be hardly any way at all. It's counted midway, since runs
+      // differ by a few samples in where they end and begin.
+      if followed >= lap / 2.0 and (@is_return[end] or other.visits_twice(end)) {
+        followed += detour
+        @followed[(end + sample + 1) / 2..].fill(followed)
+      }
+    }
+
+    end = max(end, ends[sample])
+    @followed.push(followed)
+    @strayed.push(strayed)
+  }
+}
+
+// Whether the other path follows half of some lap, or else spends half of its own common ground on
+// one. Anything less is only a short meeting.
+fn Ground.has_followed_lap(self, other: Ground) -> Bool {
+  @visits.any(visits => {
+    lap = visits?.shortest_lap else return false
+    strayed = @strayed[lap.to] - @strayed[lap.from]
+    @followed_between(lap.from, lap.to) >= min(strayed, other.followed_in_all() / 2.0)
+  })
+}

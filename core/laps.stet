@@ -1,0 +1,207 @@
+// Counts laps from the start.
+//
+// Any lap of one path can be matched with any lap of the other, and the best chain of runs takes
+// whichever happens to fit best. So where there are laps, that chain is only a guide. Each run is
+// followed until the paths part. The next is the guide's next, unless there's one on a lap that
+// passes over less of the ground that the paths have in common.
+
+import ./ground { Ground, Survey, survey }
+import ./pairing { Pair, pair_up }
+import ./plane { distance }
+import ./runs { Run, are_in_order, is_travel }
+import ./sampling { SampledPath }
+import ./trails { Tracker, Trail }
+
+// Returns the runs in travel order. They're the guide's own unless a path goes round laps.
+pub fn count_from_start(
+  take guide: List<Run>,
+  first: SampledPath,
+  second: SampledPath,
+  tolerance: F64,
+  min_length: F64,
+) -> List<Run> {
+  proved require are_in_order(guide)
+  proved require every run in guide {
+    is_travel(run.start, run.end, first, second, 4.0 * tolerance)
+  }
+
+  claim are_in_order(result)
+  claim every run in result {
+    is_travel(run.start, run.end, first, second, 4.0 * tolerance)
+  }
+
+  // The survey reads every pair again, and most chains skip nothing that could be a lap.
+  if not skips_common_ground(guide, first, second, tolerance, pair => pair.first)
+      and not skips_common_ground(guide, second, first, tolerance, pair => pair.second) {
+    return guide
+  }
+
+  tracker = Tracker(first, second, tolerance, min_length)
+  Survey { first: first_ground, second: second_ground, lap } = survey(tracker) else return guide
+  course = Course { tracker, first: first_ground, second: second_ground, lap }
+  var runs = List<Run>()
+  for suggested in guide {
+    invariant are_in_order(runs)
+    invariant every run in runs {
+      is_travel(run.start, run.end, first, second, 4.0 * tolerance)
+    }
+
+    pairs = pair_up(first.samples, second.samples, tolerance, suggested.start, suggested.end)
+      else panic("a run stays within the tolerance")
+    var rest = pairs[..]
+    loop {
+      invariant are_in_order(runs)
+      invariant every run in runs {
+        is_travel(run.start, run.end, first, second, 4.0 * tolerance)
+      }
+
+      next = pair_after(runs)
+      rest = rest[rest.find_where(pair => course.may_start(next, pair)) else break..]
+      runs.push(course.next_run(next, rest[0], suggested) else break)
+    }
+  }
+
+  // A guide that was a lap out may have ended too soon.
+  while course.nearest_lap(pair_after(runs), F64.infinity()) is some(start) {
+    invariant are_in_order(runs)
+    invariant every run in runs {
+      is_travel(run.start, run.end, first, second, 4.0 * tolerance)
+    }
+
+    runs.push(tracker.follow(start) else panic("a trail from there was shareable"))
+  }
+
+  runs
+}
+
+// Whether the other path travels along any part of `path` that's left out before one of the runs.
+fn skips_common_ground(
+  runs: [Run],
+  path: SampledPath,
+  other: SampledPath,
+  tolerance: F64,
+  sample_of: fn(Pair) -> Size,
+) -> Bool {
+  tracker = Tracker(path, other, tolerance, 0.0)
+  var next = 0
+  for run in runs {
+    var row = List<Trail>()
+    for sample in next..sample_of(run.start) {
+      row = tracker.next_row(row, sample, _ => true)
+      if row.any(trail => trail.has_left_start) { return true }
+    }
+
+    next = sample_of(run.end) + 1
+  }
+
+  false
+}
+
+fn pair_after(runs: [Run]) -> Pair {
+  last = runs.last() else return Pair { first: 0, second: 0 }
+  Pair { first: last.end.first + 1, second: last.end.second + 1 }
+}
+
+// Two paths, of which at least one goes round laps.
+data Course { tracker: read Tracker, first: Ground, second: Ground, lap: F64 }
+
+// Returns the first run from `next` on. It takes up the guide's run at `resumed`, unless there's a
+// nearer one on a lap. The guide chose its ends so that no junction is displaced, so they aren't
+// moved for the sake of a few samples.
+fn Course.next_run(self, next: Pair, resumed: Pair, suggested: Run) -> Run? {
+  require resumed.first >= next.first, resumed.second >= next.second
+  claim if result is some(run) {
+    run.start.first >= next.first
+      and run.start.second >= next.second
+      and (run == suggested
+        or is_travel(run.start, run.end, @tracker.first, @tracker.second, @tracker.reach()))
+  }
+
+  slack = @tracker.tolerance / @tracker.first.spacing
+  nearest = @nearest_lap(next, @passed_over(next, resumed)) else resumed
+  shift = max((nearest.first - resumed.first).abs(), (nearest.second - resumed.second).abs())
+  run = try @tracker.follow(if F64(shift) <= 2.0 * slack { resumed } else { nearest })
+  gain = min(run.end.first - suggested.end.first, run.end.second - suggested.end.second)
+  if run.start == suggested.start and F64(gain) <= slack { suggested } else { run }
+}
+
+// Returns the start of the run on a lap that passes over the least, if that's less than `limit`.
+fn Course.nearest_lap(self, next: Pair, limit: F64) -> Pair? {
+  claim if result is some(start) { start.first >= next.first and start.second >= next.second }
+
+  if next.second == @tracker.second.samples.size { return none }
+  var nearest: Pair? = none, least = limit, row = List<Trail>()
+  for sample in next.first..@tracker.first.samples.size {
+    if row.is_empty() and @passed_over(next, Pair { ..next, first: sample }) >= least { break }
+    row = @tracker.next_row(row, sample, pair => {
+      // Most pairs are laps away, and this order rules them out before the costlier test.
+      pair.second >= next.second and @passed_over(next, pair) < least and @may_start(next, pair)
+    })
+
+    for trail in row {
+      Run { start, end } = trail.run
+      is_on_lap = @first.visits_twice(end.second) or @second.visits_twice(end.first)
+      if is_on_lap and @tracker.is_shareable(trail) and @passed_over(next, start) < least {
+        (nearest, least) = (start, @passed_over(next, start))
+      }
+    }
+
+    row.retain(trail => @passed_over(next, trail.run.start) < least)
+  }
+
+  nearest
+}
+
+// How much common ground the two paths leave unshared from `next` on, if a run begins at `start`.
+fn Course.passed_over(self, next: Pair, start: Pair) -> F64 {
+  require start.first >= next.first, start.second >= next.second
+
+  first = @first.followed_between(next.first, start.first)
+  second = @second.followed_between(next.second, start.second)
+  if next.first > 0 { return first + second }
+
+  // If the paths start half a lap apart, either could be the late one. A discount settles that.
+  head_start = if @does_first_set_out() { first } else { second }
+  first + second - min(head_start / 2.0, 1.5 * @tracker.tolerance)
+}
+
+// Whether laps begin at the first path's start, and not at the second's. A path that ends where it
+// began shows where they do. If neither does, it's the one that goes farther.
+fn Course.does_first_set_out(self) -> Bool {
+  if is_closed(@tracker.first, @tracker.tolerance) { return true }
+  if is_closed(@tracker.second, @tracker.tolerance) { return false }
+  @first.followed_in_all() >= @second.followed_in_all()
+}
+
+fn is_closed(path: SampledPath, tolerance: F64) -> Bool {
+  distance(path.samples[0], path.samples[path.samples.size - 1]) <= tolerance
+}
+
+fn Course.may_start(self, next: Pair, start: Pair) -> Bool {
+  if start.first < next.first or start.second < next.second { return false }
+  first = Gap { ground: @first, from: next.first, to: start.first }
+  second = Gap { ground: @second, from: next.second, to: start.second }
+  not @finishes_a_lap_behind(first, second) and not @finishes_a_lap_behind(second, first)
+}
+
+// The samples of one path between two runs.
+data Gap { ground: read Ground, from: Size, to: Size }
+
+fn Gap.followed(self) -> F64 { @ground.followed_between(@from, @to) }
+
+fn Gap.leads_to_return(self, lead: F64) -> Bool { @ground.has_returned(@to, lead) }
+
+// Whether one path has gone round again to meet the other, less than a lap before the laps
+// end. That happens when a detour takes in the end of the last lap that they share, so that there's
+// no nearer run to choose.
+fn Course.finishes_a_lap_behind(self, behind: Gap, ahead: Gap) -> Bool {
+  half = @lap / 2.0
+  if ahead.followed() <= half + min(behind.followed(), half) { return false }
+  if behind.leads_to_return(@lap) and ahead.leads_to_return(@lap) { return false }
+
+  // This looks a little way on, since the survey only sees a return once a trail has left its
+  // start, and goes on seeing it for up to two tolerances of fresh ground.
+  behind.leads_to_return(2.0 * @tracker.tolerance)
+    or behind.leads_to_return(@tracker.reach())
+    or ahead.leads_to_return(@tracker.reach())
+}

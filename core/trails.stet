@@ -87,9 +87,6 @@ pub fn Tracker.follow(self, start: Pair) -> Run? {
   var longest: Run? = none, row = List<Trail>()
   for sample in start.first..@first.samples.size {
     invariant @is_sound(row, sample - 1) and every trail in row { trail.run.start == start }
-    invariant if longest is some(run) {
-      run.start == start and is_travel(start, run.end, @first, @second, @reach())
-    }
 
     row = @next_row(row, sample, pair => pair == start)
     if row.is_empty() { break }

@@ -24,6 +24,9 @@ pub type Ground {
   // For each sample, whether the path has been there before.
   is_return: List<Bool>,
 
+  // For each sample, whether it's between two visits to a place.
+  is_in_lap: List<Bool>,
+
   // For each place, this path's visits to it.
   visits: List<Visits?>,
 }
@@ -58,6 +61,8 @@ pub fn survey(tracker: Tracker) -> Survey? {
   first.measure_followed(tracker.first.samples, first_ends, second, lap)
   second.measure_followed(tracker.second.samples, second_ends, first, lap)
   if not first.has_followed_lap(second) and not second.has_followed_lap(first) { return none }
+  first.mark_laps()
+  second.mark_laps()
   Survey { first, second, lap }
 }
 
@@ -69,6 +74,8 @@ pub fn Ground.followed_between(self, from: Size, to: Size) -> F64 {
 pub fn Ground.followed_in_all(self) -> F64 { @followed[@followed.size - 1] }
 
 pub fn Ground.visits_twice(self, place: Size) -> Bool { @visits[place]?.shortest_lap is not none }
+
+pub fn Ground.is_going_round(self, sample: Size) -> Bool { @is_in_lap[sample] }
 
 // Whether the path is on ground that it has covered before, when it's `lead` past the sample.
 pub fn Ground.has_returned(self, sample: Size, lead: F64) -> Bool {
@@ -95,6 +102,7 @@ fn Ground.new(samples: [Point], place_count: Size, tolerance: F64) -> Ground {
     followed: [0.0],
     strayed: [0.0],
     is_return: List.filled(samples.size, false),
+    is_in_lap: List.filled(samples.size, false),
     visits: List.filled(place_count, none),
   }
 }
@@ -117,6 +125,14 @@ fn Ground.visit(edit self, sample: Size, place: Size, reach: F64) {
 
 fn Ground.shortest_lap(self) -> F64 {
   @visits.filter_map(visits => visits?.shortest_lap?.length).min() else F64.infinity()
+}
+
+fn Ground.mark_laps(edit self) {
+  var marked = 0
+  for lap in @visits.filter_map(visits => visits?.shortest_lap).sorted_by(lap => lap.from) {
+    for sample in max(marked, lap.from)..lap.to { @is_in_lap[sample] = true }
+    marked = max(marked, lap.to)
+  }
 }
 
 // `ends` says where the longest run from each sample ends, or is 0 if there's none.

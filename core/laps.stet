@@ -140,8 +140,7 @@ fn Course.nearest_lap(self, next: Pair, limit: F64) -> Pair? {
 
     for trail in row {
       Run { start, end } = trail.run
-      is_on_lap = @first.visits_twice(end.second) or @second.visits_twice(end.first)
-      if is_on_lap and @tracker.is_shareable(trail) and @passed_over(next, start) < least {
+      if @is_on_lap(end) and @tracker.is_shareable(trail) and @passed_over(next, start) < least {
         (nearest, least) = (start, @passed_over(next, start))
       }
     }
@@ -150,6 +149,14 @@ fn Course.nearest_lap(self, next: Pair, limit: F64) -> Pair? {
   }
 
   nearest
+}
+
+// Whether either path passes this place twice, or is on its way round to one that it does.
+fn Course.is_on_lap(self, pair: Pair) -> Bool {
+  @first.visits_twice(pair.second)
+    or @second.visits_twice(pair.first)
+    or @first.is_going_round(pair.first)
+    or @second.is_going_round(pair.second)
 }
 
 // How much common ground the two paths leave unshared from `next` on, if a run begins at `start`.

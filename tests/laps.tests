@@ -128,6 +128,14 @@ test "the end of the last lap isn't carried to the next one when a detour missed
   expect_answer(comparison, [:shared, :detour], [(1050, 1050)], [1150])
 }
 
+test "a second lap that stops early doesn't make up for a detour on the first" {
+  detour = line([(70, 100), (70, 130), (-30, 130), (-30, 60), (0, 60)])
+  second = square(0, 2) + detour + square(4, 7) + line([(0, 50)])
+  comparison = partways.compare(square(0, 4), second, settings)
+  kinds: List<Kind> = [:shared, :detour, :shared, :detour]
+  expect_answer(comparison, kinds, [(200, 200), (380, 500)], [280])
+}
+
 test "going back within a lap doesn't start another" {
   second = square(0, 6) + line([(100, 0)]) + square(6, 12)
   comparison = partways.compare(square(0, 20), second, settings)

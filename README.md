@@ -56,7 +56,7 @@ Lengths are in the points' own unit. Project latitudes and longitudes onto a pla
 
 A stretch has a `Span` of each path, `first` and `second`, with the samples `start..end`, the distances `from` and `to`, and a `length()`. Where the paths are apart, one of the spans may be empty. A shared stretch also lists its matched samples, as `pairs`. `comparison.first` and `comparison.second` have each path's `samples` and `length`, and `point_at(distance)`.
 
-To be shared, a stretch has to take both paths at least four tolerances in a straight line, so straight lines that cross at 30° or more share nothing. Raise `min_shared_length` to rule out shallower crossings too. Paths that never part are one shared stretch, however short they are.
+To be shared, a stretch has to take both paths at least four tolerances in a straight line from where they met, so straight lines that cross at 30° or more share nothing. Raise `min_shared_length` to rule out shallower crossings too. Paths that never part are one shared stretch, however short they are.
 
 The paths count as together until they're a tolerance apart, so a stretch's ends can be about that far from a fork. Jitter in a recording is part of its length, and can make a slight shortcut a detour, so smooth a noisy path first.
 
@@ -70,9 +70,10 @@ Where less than half of a lap was followed, it may or may not be counted. Half i
 
 A marker can still land on the wrong lap in these cases:
 - It's in the last four tolerances before a road that both paths leave by, which may be matched along with the road.
-- One path's detour takes in the place where the other's laps end, and the ground there has had hardly any other visit. A marker that the detour missed may then go to a later lap, and not be displaced.
+- One path's detour takes in the place where the other's laps end, or comes back within five tolerances of it, and the other hasn't run all of that ground on an earlier lap. What the detour missed may then be matched with a later lap.
+- A path comes back from a detour within five tolerances of where its own laps end, and on a later lap the other comes back from one at about the same place. Those two may then be matched.
 - Two detours in a row miss most of one lap's length between them.
-- The laps go there and back along one line, and a detour cuts off a turn, or a start is nearly half a lap late.
+- The laps go there and back along one line, and a start is nearly half a lap late, or a detour cuts off a turn, or after a detour one path's laps end without getting five tolerances from it.
 - Both paths take the same detour on different laps, and with the part that it bypasses, it's longer than the laps in between. It's then shared as a road, and laps are counted afresh after it.
 
 ## Speed

@@ -36,7 +36,16 @@ fn turned(point: Point, turns: F64) -> Point {
 }
 
 data Fix { point: Point, along: F64, progress: Int, is_on_course: Bool }
-type Journey { rng: Rng, jitter: F64, fixes: List<Fix> = [] }
+
+// A journey runs the laps from `start` to `finish`, apart from its detours.
+type Journey {
+  start: Int,
+  finish: Int,
+  detours: List<Detour>,
+  rng: Rng,
+  jitter: F64,
+  fixes: List<Fix> = [],
+}
 
 fn Journey.add(edit self, place: Point, progress: Int, is_on_course: Bool) {
   point = place + Point { x: @rng.float() - 0.5, y: @rng.float() - 0.5 } * (2.0 * @jitter)
@@ -59,10 +68,17 @@ fn draw_detour(lap_start: Int, depth: Int, edit rng: Rng) -> Detour {
 }
 
 // The journey joins its first lap at `start`. With no road out, it stops anywhere.
-fn draw_journey(course: Course, start: Int, detours: [Detour], edit rng: Rng) -> List<Fix> {
+fn draw_journey(course: Course, start: Int, detours: [Detour], edit rng: Rng) -> Journey {
   finish = lap * (1 + rng.below(5)) + (course.exit else (4 * rng.below(lap / 4)))
   wide = F64(rng.below(3))
-  var journey = Journey { rng: random.new(u64(rng.below(1 << 32))), jitter: F64(rng.below(3)) }
+  var journey = Journey {
+    start,
+    finish,
+    detours: detours.filter(detour => detour.to < finish),
+    rng: random.new(u64(rng.below(1 << 32))),
+    jitter: F64(rng.below(3)),
+  }
+
   if course.has_road_in {
     for progress in -road..0 by 4 {
       journey.add(course.track.place(0, F64(-progress)), progress, true)
@@ -70,7 +86,7 @@ fn draw_journey(course: Course, start: Int, detours: [Detour], edit rng: Rng) ->
   }
 
   for progress in start..=finish by 4 {
-    detour = detours.first_where(other => other.from <= progress <= other.to < finish) else {
+    detour = journey.detours.first_where(other => other.from <= progress <= other.to) else {
       journey.add(course.track.place(progress, wide), progress, true)
       continue
     }
@@ -89,29 +105,86 @@ fn draw_journey(course: Course, start: Int, detours: [Detour], edit rng: Rng) ->
     }
   }
 
-  journey.fixes
+  journey
 }
 
-// Returns the first marker that goes wrong, by its progress, and the progress where it lands.
-fn first_wrong_marker(first: [Fix], second: [Fix]) -> (Int, Int?)? {
+data Race { track: Track, first: Journey, second: Journey }
+
+fn draw_race(seed: u64) -> Race {
+  var rng = random.new(seed)
+  course = Course {
+    track: Track.all[rng.below(3)],
+    has_road_in: rng.below(2) == 0,
+    exit: if rng.below(2) == 0 { 100 * rng.below(4) } else { none },
+  }
+
+  is_late = not course.has_road_in and rng.below(2) == 0
+  start = if is_late { 4 * rng.below(46) } else { 0 }
+
+  // Only one journey misses part of each lap, so that they have more than half of it in common.
+  // Their detours have different depths, since a long one that both took would be a road.
+  var detours = List.filled(2, List<Detour>())
+  for number in start.ceil_div(lap)..6 {
+    owner = rng.below(3)
+    if owner < 2 {
+      detours[owner].push(draw_detour(number * lap, 28 + 60 * owner, edit rng))
+    }
+  }
+
+  late = draw_journey(course, start, detours[0], edit rng)
+  other = draw_journey(course, 0, detours[1], edit rng)
+  (first, second) = if rng.below(2) == 0 { (late, other) } else { (other, late) }
+  Race { track: course.track, first, second }
+}
+
+// A marker that goes wrong, by its progress, and the progress where it lands if it's carried.
+data Mistake { progress: Int, landing: Int? }
+
+fn Race.mistakes(self) -> List<Mistake> {
+  (first, second) = (@first.fixes[..], @second.fixes[..])
   settings = Settings { tolerance: 10.0, spacing: 5.0 }
   comparison = partways.compare(first.map(fix => fix.point), second.map(fix => fix.point), settings)
   common = followed(first).intersection(followed(second))
+  var mistakes = List<Mistake>()
   for fix in first {
     match comparison.transfer(fix.along) {
       :carried(along) => {
         landing = second[second.partition_point(other => other.along <= along) - 1].progress
         is_at_exit = is_near_exit(first, fix.progress) or is_near_exit(second, landing)
-        if (landing - fix.progress).abs() > 60 and not is_at_exit { return (fix.progress, landing) }
+        if (landing - fix.progress).abs() > 60 and not is_at_exit {
+          mistakes.push(Mistake { progress: fix.progress, landing })
+        }
       }
-      :displaced(_) => {
-        nearby = List.filled_by(17, step => fix.progress + 4 * (step - 8))
-        if nearby.all(progress => common.has(progress)) { return (fix.progress, none) }
+      :displaced(_) => if @has_to_share(common, fix.progress) {
+        mistakes.push(Mistake { progress: fix.progress, landing: none })
       }
     }
   }
 
-  none
+  mistakes
+}
+
+// Whether both journeys ran the course on each side of a place, and got four tolerances from where
+// they met. Only a turn on the way there and back can keep them nearer than that.
+fn Race.has_to_share(self, common: Set<Int>, progress: Int) -> Bool {
+  if not List.filled_by(17, step => progress + 4 * (step - 8)).all(near => common.has(near)) {
+    return false
+  }
+
+  var met = progress, parted = progress
+  while common.has(met - 4) { met -= 4 }
+  while common.has(parted + 4) { parted += 4 }
+  @track != :there_and_back or met < 0 or parted >= road_out or @track.gets_away(met, parted)
+}
+
+// Whether part of the track leads far enough from where it begins to be sure of being shared. That
+// takes four tolerances, and one more allows for jitter and for where the paths meet.
+fn Track.gets_away(self, from: Int, to: Int) -> Bool {
+  for progress in from..=to {
+    if (@place(progress, 0.0) - @place(from, 0.0)).length() > 50.0 { return true }
+  }
+
+  false
 }
 
 // The end of each journey's last lap is also where the road out begins, so it may go with either.
@@ -124,39 +197,94 @@ fn followed(fixes: [Fix]) -> Set<Int> {
   Set.of(fixes.filter(fix => fix.is_on_course).map(fix => fix.progress))
 }
 
-fn draw_race(seed: u64) -> (List<Fix>, List<Fix>) {
-  var rng = random.new(seed)
-  course = Course {
-    track: Track.all[rng.below(3)],
-    has_road_in: rng.below(2) == 0,
-    exit: if rng.below(2) == 0 { 100 * rng.below(4) } else { none },
-  }
+// The cases in which README.md says that the count of laps can be lost.
+type Limit = detour_over_the_end | detour_just_before_the_end | two_detours | there_and_back
 
-  // There and back, a detour or a very late start can lose the count, as README.md says.
-  is_loop = course.track != :there_and_back
-  is_late = not course.has_road_in and rng.below(2) == 0
-  start = if is_late {
-    4 * rng.below(if is_loop { 46 } else { 41 })
-  } else {
-    0
-  }
+// Returns each limit that a race meets, with the progress from which it applies. This only looks at
+// how the race was drawn, and never at the comparison.
+fn Race.limits(self) -> List<(Limit, Int)> {
+  var limits = List<(Limit, Int)>()
+  for (journey, other) in [(@first, @second), (@second, @first)] {
+    if @track == :there_and_back and journey.start > 160 { limits.push((:there_and_back, 0)) }
+    for at, detour in journey.detours {
+      cuts_off_a_turn = detour.from / (lap / 2) != detour.to / (lap / 2)
+      is_at_the_end = @ends_laps(detour, journey) or @ends_laps(detour, other)
+      if @track == :there_and_back and (cuts_off_a_turn or is_at_the_end) {
+        limits.push((:there_and_back, detour.from))
+      }
 
-  // Only one journey misses part of each lap, so that they have more than half of it in common.
-  // Their detours have different depths, since a long one that both took would be a road.
-  var detours = List.filled(2, List<Detour>())
-  for number in start.ceil_div(lap)..6 {
-    owner = rng.below(3)
-    if is_loop and owner < 2 {
-      detours[owner].push(draw_detour(number * lap, 28 + 60 * owner, edit rng))
+      if journey.detours.get(at + 1) is some(next) and miss_most_of_a_lap(detour, next) {
+        limits.push((:two_detours, detour.from))
+      }
+
+      if @ends_laps(detour, other) and not other.has_run_before(detour.from) {
+        limits.push((:detour_over_the_end, detour.from))
+      }
+
+      if @ends_laps(detour, journey) and other.detours.any(later => later.rejoins_like(detour)) {
+        limits.push((:detour_just_before_the_end, detour.from))
+      }
     }
   }
 
-  late = draw_journey(course, start, detours[0], edit rng)
-  other = draw_journey(course, 0, detours[1], edit rng)
-  if rng.below(2) == 0 { (late, other) } else { (other, late) }
+  limits
 }
 
-test "a marker is carried to its own lap, wherever both journeys ran that part of it" (seed: u64) {
-  (first, second) = draw_race(seed)
-  expect first_wrong_marker(first, second) is none
+fn miss_most_of_a_lap(detour: Detour, next: Detour) -> Bool {
+  detour.to - detour.from + min(next.to, detour.from + lap) - next.from > lap / 2
+}
+
+// Whether a detour takes in the end of a journey's laps, or leaves too little of them to share.
+fn Race.ends_laps(self, detour: Detour, journey: Journey) -> Bool {
+  detour.from < journey.finish and not @track.gets_away(detour.to, journey.finish)
+}
+
+// Whether a detour comes back to the track at about the same place as another, on a later lap.
+fn Detour.rejoins_like(self, earlier: Detour) -> Bool {
+  @to - earlier.to > lap / 2 and is_same_place(@to, earlier.to)
+}
+
+// Whether a journey ran all of the ground from `from` to its finish on some earlier lap.
+fn Journey.has_run_before(self, from: Int) -> Bool {
+  List.filled_by(from / lap, at => (at + 1) * lap).any(back => {
+    from - back >= @start
+      and @detours.all(detour => detour.to < from - back or detour.from > @finish - back)
+  })
+}
+
+fn is_same_place(a: Int, b: Int) -> Bool { (a - b + 60).floor_mod(lap) <= 120 }
+
+// A limit only excuses the markers from there on, and only their lap. They still have to land on
+// the same part of the track.
+fn Race.unexcused_mistakes(self) -> List<Mistake> {
+  from = @limits().map(((_, start)) => start - 20).min() else return @mistakes()
+  @mistakes().filter(mistake => {
+    landing = mistake.landing else return not (from <= mistake.progress < road_out)
+    not (from <= min(mistake.progress, landing) and is_same_place(mistake.progress, landing))
+  })
+}
+
+test "a marker is carried to its own lap, apart from the limits that README.md lists" (seed: u64) {
+  expect draw_race(seed).unexcused_mistakes() == []
+}
+
+// Nearly every race that meets a limit comes out right too, and that shouldn't be lost unnoticed.
+test "the first thousand races have no mistake, even where a limit would excuse one" {
+  seed = u64(each(0..1000))
+  expect draw_race(seed).mistakes() == []
+}
+
+// If one of these comes right, see whether README.md can drop its limit.
+test "each limit is needed by a race that meets no other" {
+  (seed, limit, first_mistake) = each(
+    (1532, Limit.detour_over_the_end, Mistake { progress: 908, landing: 508 }),
+    (3278, Limit.detour_just_before_the_end, Mistake { progress: 664, landing: 1068 }),
+    (10291, Limit.two_detours, Mistake { progress: 768, landing: none }),
+    (19324, Limit.there_and_back, Mistake { progress: 464, landing: 864 }),
+  )
+
+  race = draw_race(u64(seed))
+  expect race.limits().all(((met, _)) => met == limit)
+  expect race.mistakes().first() == first_mistake
+  expect race.unexcused_mistakes() == []
 }

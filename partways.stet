@@ -67,6 +67,7 @@ pub type Comparison {
   arrivals: List<List<F64>>,
 }
   claim cover(@stretches, Pair { first: @first.samples.size, second: @second.samples.size })
+  claim every stretch in @stretches { stretch.is_measured_on(@first, @second) }
   claim every stretch in @stretches {
     if stretch.kind == :shared {
       stretch.is_matched(@first, @second, @tolerance)
@@ -122,7 +123,7 @@ pub fn compare(first: [Point], second: [Point], settings: Settings) -> Compariso
 
 // Carries a marker, which is a distance along the first path, over to the second.
 pub fn Comparison.transfer(self, along: F64) -> Transfer fails OffPath {
-  claim if 0.0 <= along <= @first.length and @first.length.is_finite() { succeeds }
+  claim if 0.0 <= along <= @first.length { succeeds }
   claim if succeeds {
     every stretch in @stretches {
       if stretch.first.has_sample(@first.sample_at(along)) {

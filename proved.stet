@@ -2,6 +2,7 @@
 // Comparison, which are about neighboring stretches and pairs.
 
 import ./core/pairing { Pair, is_unbroken }
+import ./core/sampling { SampledPath, Span, borders_rise, is_between_its_borders }
 import ./core/stretches { Stretch, cover }
 import ./partways { Comparison }
 
@@ -57,5 +58,34 @@ proof fn none_is_skipped(pairs: [Pair], start: Pair, end: Pair, sample: Size) {
 
   if pairs.size > 1 {
     none_is_skipped(pairs[..pairs.size - 1], start, pairs[pairs.size - 2], sample)
+  }
+}
+
+// The spans' distances go from 0 to each path's length, with no gap and no overlap.
+pub proof fn spans_leave_no_gap(comparison: Comparison) {
+  spec stretches = comparison.stretches
+  claim stretches.first() is some(start) and start.first.from == 0.0 and start.second.from == 0.0
+  claim stretches.last() is some(end)
+    and end.first.to == comparison.first.length
+    and end.second.to == comparison.second.length
+  claim every at in 1..stretches.size {
+    identical(stretches[at].first.from, stretches[at - 1].first.to)
+      and identical(stretches[at].second.from, stretches[at - 1].second.to)
+  }
+}
+
+// A span is on its path, has no length unless it has samples, and takes in each of those. Every
+// stretch's spans meet the `require`, by a claim on Comparison.
+pub proof fn a_span_holds_its_samples(path: SampledPath, span: Span, sample: Size) {
+  require span.is_measured_on(path)
+  claim 0.0 <= span.from <= span.to <= path.length and span.length() >= 0.0
+  claim if span.start == span.end { span.length() == 0.0 }
+  claim if span.has_sample(sample) { span.from <= path.distance_of(sample) <= span.to }
+
+  borders_rise(path, span.start, span.end)
+  if span.has_sample(sample) {
+    borders_rise(path, span.start, sample)
+    is_between_its_borders(path, sample)
+    borders_rise(path, sample + 1, span.end)
   }
 }

@@ -1,7 +1,7 @@
 // Carries distances along the first path over to the second, within one shared stretch.
 
 import ./plane { Point, distance }
-import ./sampling { SampledPath }
+import ./sampling { SampledPath, midway }
 import ./stretches { Stretch }
 
 // Returns the distance along the second path at which it passes each of the first path's matched
@@ -45,5 +45,3 @@ pub fn carry(stretch: Stretch, arrivals: [F64], sample: Size, lead: F64) -> F64 
 
   (arrivals[at] + lead).clamp(low, high)
 }
-
-fn midway(low: F64, high: F64) -> F64 { low + (high - low) / 2.0 }

@@ -11,6 +11,8 @@ pub type SampledPath {
   pub readonly length: F64,
   corners: List<Corner>,
 } where samples.size >= 1
+  claim @spacing > 0.0 and @spacing.is_finite()
+  claim @length >= 0.0 and @length.is_finite()
 
 // One of the polyline's own points, and how far along it that point is.
 data Corner { point: Point, along: F64 }
@@ -26,7 +28,7 @@ pub fn Span.sample_count(self) -> Int { @end - @start }
 pub fn Span.has_sample(self, sample: Int) -> Bool { @start <= sample < @end }
 
 pub fn resample(points: [Point], spacing: F64, max_samples: Size) -> SampledPath fails PathFault {
-  require spacing > 0.0
+  require spacing > 0.0, spacing.is_finite()
 
   var previous = points.first() else fail :empty
   if points.find_where(point => not point.x.is_finite() or not point.y.is_finite()) is some(index) {
@@ -35,6 +37,8 @@ pub fn resample(points: [Point], spacing: F64, max_samples: Size) -> SampledPath
 
   var corners = List<Corner>(), length = 0.0
   for point in points {
+    invariant not (length < 0.0)
+
     length += distance(previous, point)
     corners.push(Corner { point, along: length })
     previous = point
@@ -63,13 +67,16 @@ pub fn SampledPath.point_at(self, along: F64) -> Point? {
 // Returns how far along the path a sample is.
 pub fn SampledPath.distance_of(self, sample: Size) -> F64 {
   require sample < @samples.size
+  claim identical(result, @place(sample))
 
-  if sample == @samples.size - 1 { @length } else { F64(sample) * @spacing }
+  // The product is never over the length, but the proofs can't follow the rounding that shows it.
+  if sample == @samples.size - 1 { @length } else { min(F64(sample) * @spacing, @length) }
 }
 
 // Returns the part of the path that the samples `start..end` stand for.
 pub fn SampledPath.span(self, start: Size, end: Size) -> Span {
   require start <= end <= @samples.size
+  claim result.start == start and result.end == end and result.is_measured_on(self)
 
   Span { start, end, from: @border_before(start), to: @border_before(end) }
 }
@@ -77,8 +84,8 @@ pub fn SampledPath.span(self, start: Size, end: Size) -> Span {
 // Returns the sample that's nearest to a distance along the path. A tie goes to the later sample.
 pub fn SampledPath.sample_at(self, along: F64) -> Size {
   claim result < @samples.size
-  claim result == 0 or @span(result, result + 1).from <= along
-  claim result == @samples.size - 1 or not (@span(result, result + 1).to <= along)
+  claim result == 0 or @border(result) <= along
+  claim result == @samples.size - 1 or not (@border(result + 1) <= along)
 
   // This searches the borders, since dividing by the spacing could round to the other side of one.
   var low = 0, high = @samples.size
@@ -93,8 +100,63 @@ pub fn SampledPath.sample_at(self, along: F64) -> Size {
 }
 
 fn SampledPath.border_before(self, sample: Size) -> F64 {
+  require sample <= @samples.size
+  claim identical(result, @border(sample))
+
   if sample == 0 { return 0.0 }
   if sample == @samples.size { return @length }
-  before = @distance_of(sample - 1)
-  before + (@distance_of(sample) - before) / 2.0
+  midway(@distance_of(sample - 1), @distance_of(sample))
+}
+
+// Returns the distance that's halfway between two others. The `min` is only there for the proofs.
+pub fn midway(low: F64, high: F64) -> F64 {
+  claim if 0.0 <= low <= high and high.is_finite() { low <= result <= high }
+
+  min(low + (high - low) / 2.0, high)
+}
+
+// The claims above are written in terms of these definitions, which are never compiled.
+
+// How far along the path a sample should be.
+pub spec fn SampledPath.place(self, sample: Size) -> F64 {
+  if sample >= @samples.size - 1 { @length } else { min(F64(sample) * @spacing, @length) }
+}
+
+// Where the part of the path that a sample stands for begins.
+pub spec fn SampledPath.border(self, sample: Size) -> F64 {
+  opaque
+  if sample == 0 { return 0.0 }
+  if sample >= @samples.size { return @length }
+  min(@place(sample - 1) + (@place(sample) - @place(sample - 1)) / 2.0, @place(sample))
+}
+
+// Whether a span's distances are those of its samples.
+pub spec fn Span.is_measured_on(self, path: SampledPath) -> Bool {
+  @start <= @end <= path.samples.size
+    and identical(@from, path.border(@start))
+    and identical(@to, path.border(@end))
+}
+
+pub proof fn places_rise(path: SampledPath, earlier: Size, later: Size) {
+  require earlier <= later
+  claim 0.0 <= path.place(earlier) <= path.place(later) <= path.length
+}
+
+pub proof fn is_between_its_borders(path: SampledPath, sample: Size) {
+  require sample < path.samples.size
+  claim 0.0 <= path.border(sample) <= path.place(sample) <= path.border(sample + 1) <= path.length
+
+  if sample > 0 { places_rise(path, sample - 1, sample) }
+  places_rise(path, sample, sample + 1)
+}
+
+pub proof fn borders_rise(path: SampledPath, earlier: Size, later: Size) {
+  require earlier <= later <= path.samples.size
+  claim 0.0 <= path.border(earlier) <= path.border(later) <= path.length
+
+  if earlier < path.samples.size { is_between_its_borders(path, earlier) }
+  if earlier < later {
+    is_between_its_borders(path, later - 1)
+    places_rise(path, earlier, later - 1)
+  }
 }

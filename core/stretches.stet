@@ -28,6 +28,7 @@ pub fn divide(
   min_length: F64,
 ) -> List<Stretch> {
   claim cover(result, Pair { first: first.samples.size, second: second.samples.size })
+  claim every stretch in result { stretch.is_measured_on(first, second) }
   claim every stretch in result {
     if stretch.kind == :shared {
       stretch.is_matched(first, second, tolerance)
@@ -76,6 +77,7 @@ pub fn divide(
 
   for run in runs {
     invariant cover(stretches, next)
+    invariant every stretch in stretches { stretch.is_measured_on(first, second) }
     invariant every stretch in stretches {
       if stretch.kind == :shared {
         stretch.is_matched(first, second, tolerance)
@@ -123,6 +125,7 @@ fn parted_stretch(first: Traveler, second: Traveler, start: Pair, beyond: Pair) 
   claim result.kind != :shared and result.pairs.is_empty() and result.start() == start
   claim start.first <= result.first.end == beyond.first
   claim start.second <= result.second.end == beyond.second
+  claim result.is_measured_on(first.path, second.path)
 
   abandoned = first.path.span(start.first, beyond.first)
   taken = second.path.span(start.second, beyond.second)
@@ -174,6 +177,10 @@ pub spec fn Stretch.start(self) -> Pair { Pair { first: @first.start, second: @s
 spec fn end_of(stretches: [Stretch], count: Int) -> Pair {
   last = stretches.get(count - 1) else return Pair { first: 0, second: 0 }
   Pair { first: last.first.end, second: last.second.end }
+}
+
+pub spec fn Stretch.is_measured_on(self, first: SampledPath, second: SampledPath) -> Bool {
+  @first.is_measured_on(first) and @second.is_measured_on(second)
 }
 
 // Whether the pairs go through both spans without skipping a sample, and are within the tolerance.

@@ -61,6 +61,7 @@ pub type Comparison {
   pub readonly first: SampledPath,
   pub readonly second: SampledPath,
   pub readonly tolerance: F64,
+  pub readonly min_shared_length: F64,
   pub readonly stretches: List<Stretch>,
 
   // For each stretch, where the second path passes each matched sample of the first.
@@ -78,7 +79,9 @@ pub type Comparison {
 
   // A lone shared stretch means that the paths never part, so they aren't crossing.
   claim @stretches.size == 1 or every stretch in @stretches {
-    if stretch.kind == :shared { stretch.outlasts_a_crossing(@first, @second, @tolerance) }
+    if stretch.kind == :shared {
+      stretch.outlasts_a_crossing(@first, @second, @tolerance, @min_shared_length)
+    }
   }
 
 // What becomes of a marker on the first path.
@@ -100,6 +103,7 @@ const length_slack = 1e-9
 // Compares the second path with the first, which is the plan or the older revision.
 pub fn compare(first: [Point], second: [Point], settings: Settings) -> Comparison fails Problem {
   claim if succeeds { result.tolerance == settings.tolerance }
+  claim if succeeds { result.min_shared_length == settings.min_shared_length }
 
   if not (settings.tolerance > 0.0 and settings.tolerance.is_finite()) { fail :bad_tolerance }
 
@@ -116,6 +120,7 @@ pub fn compare(first: [Point], second: [Point], settings: Settings) -> Compariso
     first: first_path,
     second: second_path,
     tolerance: settings.tolerance,
+    min_shared_length: settings.min_shared_length,
     stretches: divided,
     arrivals,
   }

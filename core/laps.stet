@@ -8,7 +8,7 @@
 import ./ground { Ground, Survey, survey }
 import ./pairing { Pair, pair_up }
 import ./plane { distance }
-import ./runs { Run, are_in_order, is_travel }
+import ./runs { Run, are_in_order }
 import ./sampling { SampledPath }
 import ./trails { Tracker, Trail }
 
@@ -21,14 +21,10 @@ pub fn count_from_start(
   min_length: F64,
 ) -> List<Run> {
   proved require are_in_order(guide)
-  proved require every run in guide {
-    is_travel(run.start, run.end, first, second, 4.0 * tolerance)
-  }
+  proved require every run in guide { run.is_travel(first, second, 4.0 * tolerance, min_length) }
 
   claim are_in_order(result)
-  claim every run in result {
-    is_travel(run.start, run.end, first, second, 4.0 * tolerance)
-  }
+  claim every run in result { run.is_travel(first, second, 4.0 * tolerance, min_length) }
 
   // The survey reads every pair again, and most chains skip nothing that could be a lap.
   if not skips_common_ground(guide, first, second, tolerance, pair => pair.first)
@@ -42,18 +38,14 @@ pub fn count_from_start(
   var runs = List<Run>()
   for suggested in guide {
     invariant are_in_order(runs)
-    invariant every run in runs {
-      is_travel(run.start, run.end, first, second, 4.0 * tolerance)
-    }
+    invariant every run in runs { run.is_travel(first, second, 4.0 * tolerance, min_length) }
 
     pairs = pair_up(first.samples, second.samples, tolerance, suggested.start, suggested.end)
       else panic("a run stays within the tolerance")
     var rest = pairs[..]
     loop {
       invariant are_in_order(runs)
-      invariant every run in runs {
-        is_travel(run.start, run.end, first, second, 4.0 * tolerance)
-      }
+      invariant every run in runs { run.is_travel(first, second, 4.0 * tolerance, min_length) }
 
       next = pair_after(runs)
       rest = rest[rest.find_where(pair => course.may_start(next, pair)) else break..]
@@ -64,9 +56,7 @@ pub fn count_from_start(
   // A guide that was a lap out may have ended too soon.
   while course.nearest_lap(pair_after(runs), F64.infinity()) is some(start) {
     invariant are_in_order(runs)
-    invariant every run in runs {
-      is_travel(run.start, run.end, first, second, 4.0 * tolerance)
-    }
+    invariant every run in runs { run.is_travel(first, second, 4.0 * tolerance, min_length) }
 
     runs.push(tracker.follow(start) else panic("a trail from there was shareable"))
   }
@@ -113,8 +103,7 @@ fn Course.next_run(self, next: Pair, resumed: Pair, suggested: Run) -> Run? {
   claim if result is some(run) {
     run.start.first >= next.first
       and run.start.second >= next.second
-      and (run == suggested
-        or is_travel(run.start, run.end, @tracker.first, @tracker.second, @tracker.reach()))
+      and (run == suggested or @tracker.may_share(run))
   }
 
   slack = @tracker.tolerance / @tracker.first.spacing

@@ -41,15 +41,25 @@ pub spec fn spreads(samples: [Point], from: Int, to: Int, reach: F64) -> Bool {
   }
 }
 
-pub spec fn is_travel(
-  start: Pair,
-  end: Pair,
+// Whether a run takes both paths `reach` in a straight line, and `length` along themselves.
+pub spec fn Run.is_travel(
+  self,
   first: SampledPath,
   second: SampledPath,
   reach: F64,
+  length: F64,
 ) -> Bool {
-  spreads(first.samples, start.first, end.first, reach)
-    and spreads(second.samples, start.second, end.second, reach)
+  @goes_far(first, second, reach) and @is_long(first, second, length)
+}
+
+pub spec fn Run.goes_far(self, first: SampledPath, second: SampledPath, reach: F64) -> Bool {
+  spreads(first.samples, @start.first, @end.first, reach)
+    and spreads(second.samples, @start.second, @end.second, reach)
+}
+
+pub spec fn Run.is_long(self, first: SampledPath, second: SampledPath, length: F64) -> Bool {
+  first.place(@end.first) - first.place(@start.first) >= length
+    and second.place(@end.second) - second.place(@start.second) >= length
 }
 
 pub spec fn are_in_order(runs: [Run]) -> Bool {
@@ -67,9 +77,7 @@ pub fn find_runs(
   min_length: F64,
 ) -> List<Run> {
   claim are_in_order(result)
-  claim every run in result {
-    is_travel(run.start, run.end, first, second, 4.0 * tolerance)
-  }
+  claim every run in result { run.is_travel(first, second, 4.0 * tolerance, min_length) }
 
   reach = min_reach * tolerance
 
@@ -84,21 +92,21 @@ pub fn find_runs(
 
 fn sweep(first: SampledPath, second: SampledPath, terms: Terms) -> List<Run> {
   claim are_in_order(result)
-  claim every run in result { is_travel(run.start, run.end, first, second, terms.reach) }
+  claim every run in result { run.is_travel(first, second, terms.reach, terms.length) }
 
   grid = Grid(second.samples, terms.tolerance)
   var best = BestChains(second.samples.size), above = List<Cell>()
   var just_ended = List<Frozen<Chain>>()
   for sample, point in first.samples {
-    invariant best.is_sound(sample, first, second, terms.reach)
-    invariant every cell in above { cell.is_sound(sample - 1, first, second, terms.reach) }
+    invariant best.is_sound(sample, first, second, terms)
+    invariant every cell in above { cell.is_sound(sample - 1, first, second, terms) }
     invariant every chain in just_ended {
-      is_sound_before(chain, sample, chain.run.end.second + 1, first, second, terms.reach)
+      is_sound_before(chain, sample, chain.run.end.second + 1, first, second, terms)
     }
 
     var row = List<Cell>(), at = 0
     for partner in grid.near(point) {
-      invariant every cell in row { cell.is_sound(sample, first, second, terms.reach) }
+      invariant every cell in row { cell.is_sound(sample, first, second, terms) }
 
       pair = Pair { first: sample, second: partner }
       while at < above.size and above[at].pair.second < partner - 1 { at += 1 }
@@ -112,7 +120,7 @@ fn sweep(first: SampledPath, second: SampledPath, terms: Terms) -> List<Run> {
     // A row's runs are offered after all of its cells are known, so that none can follow another.
     just_ended = chains_ending_in(row, first, second, terms)
     for chain in just_ended {
-      invariant best.is_sound(sample + 1, first, second, terms.reach)
+      invariant best.is_sound(sample + 1, first, second, terms)
 
       best.offer(chain)
     }
@@ -182,6 +190,8 @@ pub fn is_far(first: SampledPath, second: SampledPath, start: Pair, end: Pair, r
 }
 
 pub fn is_long_enough(first: SampledPath, second: SampledPath, run: Run, min_length: F64) -> Bool {
+  claim result == run.is_long(first, second, min_length)
+
   first.distance_of(run.end.first) - first.distance_of(run.start.first) >= min_length
     and second.distance_of(run.end.second) - second.distance_of(run.start.second) >= min_length
 }
@@ -258,10 +268,10 @@ spec fn is_sound_before(
   column: Int,
   first: SampledPath,
   second: SampledPath,
-  reach: F64,
+  terms: Terms,
 ) -> Bool {
   are_in_order(listed(chain))
-    and (every run in listed(chain) { is_travel(run.start, run.end, first, second, reach) })
+    and (every run in listed(chain) { run.is_travel(first, second, terms.reach, terms.length) })
     and if chain is some(link) { link.run.end.first < row and link.run.end.second < column }
 }
 
@@ -270,14 +280,22 @@ spec fn BestChains.is_sound(
   row: Int,
   first: SampledPath,
   second: SampledPath,
-  reach: F64,
+  terms: Terms,
 ) -> Bool {
-  every column, chain in @nodes { is_sound_before(chain, row, column, first, second, reach) }
+  every column, chain in @nodes { is_sound_before(chain, row, column, first, second, terms) }
 }
 
-spec fn Cell.is_sound(self, row: Int, first: SampledPath, second: SampledPath, reach: F64) -> Bool {
+spec fn Cell.is_sound(
+  self,
+  row: Int,
+  first: SampledPath,
+  second: SampledPath,
+  terms: Terms,
+) -> Bool {
   @start.first <= @pair.first == row
     and @start.second <= @pair.second < second.samples.size
-    and is_sound_before(@earlier, @start.first, @start.second, first, second, reach)
-    and if @has_left_start { is_travel(@start, @pair, first, second, reach) }
+    and is_sound_before(@earlier, @start.first, @start.second, first, second, terms)
+    and if @has_left_start {
+      Run { start: @start, end: @pair }.goes_far(first, second, terms.reach)
+    }
 }

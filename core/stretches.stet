@@ -4,8 +4,8 @@ import ./laps { count_from_start }
 import ./pairing { Pair, is_unbroken, pair_up }
 import ./plane { distance }
 import ./retracing { Strides }
-import ./runs { Run, are_in_order, find_runs, is_travel, spreads }
-import ./sampling { SampledPath, Span }
+import ./runs { Run, are_in_order, find_runs, spreads }
+import ./sampling { SampledPath, Span, is_between_its_borders, places_rise }
 
 // What the second path did, compared with the first.
 pub type Kind =
@@ -38,7 +38,9 @@ pub fn divide(
   }
 
   claim result.size == 1 or every stretch in result {
-    if stretch.kind == :shared { stretch.outlasts_a_crossing(first, second, tolerance) }
+    if stretch.kind == :shared {
+      stretch.outlasts_a_crossing(first, second, tolerance, min_length)
+    }
   }
 
   origin = Pair { first: 0, second: 0 }
@@ -57,12 +59,14 @@ pub fn divide(
   var runs = count_from_start(best, first, second, tolerance, min_length)
   if edit runs.first() is some(run) {
     if pair_up(first.samples, second.samples, tolerance, origin, run.end) is not none {
+      proof stays_long(first, second, run, Run { ..run, start: origin }, min_length)
       run.start = origin
     }
   }
 
   if edit runs.last() is some(run) {
     if pair_up(first.samples, second.samples, tolerance, run.start, finish) is not none {
+      proof stays_long(first, second, run, Run { ..run, end: finish }, min_length)
       run.end = finish
     }
   }
@@ -71,9 +75,7 @@ pub fn divide(
   follower = Traveler { path: second, strides: Strides(second.samples, tolerance) }
   var stretches = List<Stretch>(), next = origin
   prove are_in_order(runs)
-  prove every run in runs {
-    is_travel(run.start, run.end, first, second, 4.0 * tolerance)
-  }
+  prove every run in runs { run.is_travel(first, second, 4.0 * tolerance, min_length) }
 
   for run in runs {
     invariant cover(stretches, next)
@@ -81,7 +83,7 @@ pub fn divide(
     invariant every stretch in stretches {
       if stretch.kind == :shared {
         stretch.is_matched(first, second, tolerance)
-          and stretch.outlasts_a_crossing(first, second, tolerance)
+          and stretch.outlasts_a_crossing(first, second, tolerance, min_length)
       } else {
         stretch.pairs.is_empty()
       }
@@ -93,6 +95,8 @@ pub fn divide(
 
     pairs = pair_up(first.samples, second.samples, tolerance, run.start, run.end)
       else panic("a run stays within the tolerance")
+    proof spans_are_no_shorter(first, run.start.first, run.end.first, min_length)
+    proof spans_are_no_shorter(second, run.start.second, run.end.second, min_length)
     stretches.push(shared_stretch(first, second, run, pairs))
     next = Pair { first: run.end.first + 1, second: run.end.second + 1 }
   }
@@ -200,13 +204,56 @@ pub spec fn Stretch.is_matched(
     }
 }
 
-// Whether each span has two samples that are four tolerances apart.
+// Whether each span has two samples that are four tolerances apart, and has the least length.
 pub spec fn Stretch.outlasts_a_crossing(
   self,
   first: SampledPath,
   second: SampledPath,
   tolerance: F64,
+  min_length: F64,
 ) -> Bool {
   spreads(first.samples, @first.start, @first.end - 1, 4.0 * tolerance)
     and spreads(second.samples, @second.start, @second.end - 1, 4.0 * tolerance)
+    and @first.to - @first.from >= min_length
+    and @second.to - @second.from >= min_length
+}
+
+proof fn stays_long(first: SampledPath, second: SampledPath, run: Run, longer: Run, length: F64) {
+  require longer.start.first <= run.start.first, run.end.first <= longer.end.first
+  require longer.start.second <= run.start.second, run.end.second <= longer.end.second
+  claim if run.is_long(first, second, length) { longer.is_long(first, second, length) }
+
+  places_rise(first, longer.start.first, run.start.first)
+  places_rise(first, run.end.first, longer.end.first)
+  places_rise(second, longer.start.second, run.start.second)
+  places_rise(second, run.end.second, longer.end.second)
+  widens(
+    first.place(longer.start.first),
+    first.place(run.start.first),
+    first.place(run.end.first),
+    first.place(longer.end.first),
+  )
+  widens(
+    second.place(longer.start.second),
+    second.place(run.start.second),
+    second.place(run.end.second),
+    second.place(longer.end.second),
+  )
+}
+
+proof fn spans_are_no_shorter(path: SampledPath, start: Size, end: Size, length: F64) {
+  require start <= end < path.samples.size, path.place(end) - path.place(start) >= length
+  claim path.border(end + 1) - path.border(start) >= length
+
+  is_between_its_borders(path, start)
+  is_between_its_borders(path, end)
+  widens(path.border(start), path.place(start), path.place(end), path.border(end + 1))
+}
+
+// Rounding can't make a wider interval the shorter.
+proof fn widens(earlier: F64, from: F64, to: F64, later: F64) {
+  require 0.0 <= earlier <= from, 0.0 <= to <= later, from.is_finite(), later.is_finite()
+  claim to - from <= later - earlier
+
+  prove to - from <= later - from
 }

@@ -3,7 +3,7 @@
 
 import ./grid { Grid }
 import ./pairing { Pair }
-import ./runs { Run, is_far, is_long_enough, is_travel, min_reach }
+import ./runs { Run, is_far, is_long_enough, min_reach }
 import ./sampling { SampledPath }
 
 // A run that's still open.
@@ -13,7 +13,7 @@ pub type Tracker {
   pub readonly first: read SampledPath,
   pub readonly second: read SampledPath,
   pub readonly tolerance: F64,
-  min_length: F64,
+  pub readonly min_length: F64,
   grid: Grid,
 } where grid.points.size == second.samples.size
 
@@ -80,9 +80,7 @@ fn Trail.rank(self) -> (Bool, Int) { (not @has_left_start, @run.start.first + @r
 
 // Returns the longest run from `start`, or none if the paths part too soon for it to be shared.
 pub fn Tracker.follow(self, start: Pair) -> Run? {
-  claim if result is some(run) {
-    run.start == start and is_travel(start, run.end, @first, @second, @reach())
-  }
+  claim if result is some(run) { run.start == start and @may_share(run) }
 
   var longest: Run? = none, row = List<Trail>()
   for sample in start.first..@first.samples.size {
@@ -96,13 +94,15 @@ pub fn Tracker.follow(self, start: Pair) -> Run? {
   longest
 }
 
+pub spec fn Tracker.may_share(self, run: Run) -> Bool {
+  run.is_travel(@first, @second, 4.0 * @tolerance, @min_length)
+}
+
 // The proofs' term for what each row keeps true.
 spec fn Tracker.is_sound(self, row: [Trail], sample: Int) -> Bool {
   every trail in row {
     trail.run.start.first <= trail.run.end.first == sample
       and trail.run.start.second <= trail.run.end.second
-      and if trail.has_left_start {
-        is_travel(trail.run.start, trail.run.end, @first, @second, @reach())
-      }
+      and if trail.has_left_start { trail.run.goes_far(@first, @second, @reach()) }
   }
 }

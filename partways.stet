@@ -4,10 +4,14 @@
 
 pub module
 
-import ./core/arrivals { arrivals_in, carry }
+part proofs/markers
+
+import ./core/arrivals {
+  are_arrivals, arrivals_in, carry, is_beside, landing, lands_beside, lands_in_order,
+}
 import ./core/pairing
 import ./core/plane
-import ./core/sampling
+import ./core/sampling { borders_rise, places_rise }
 import ./core/stretches { cover, divide, spans_are_in_order }
 
 pub type Point = plane.Point
@@ -84,6 +88,10 @@ pub type Comparison {
     }
   }
 
+  claim @arrivals.size == @stretches.size and every at, stretch in @stretches {
+    if stretch.kind == :shared { are_arrivals(@arrivals[at], stretch, @second) }
+  }
+
 // What becomes of a marker on the first path.
 pub type Transfer =
   | carried(F64)        // It's at this distance along the second path.
@@ -130,10 +138,13 @@ pub fn compare(first: [Point], second: [Point], settings: Settings) -> Compariso
 pub fn Comparison.transfer(self, along: F64) -> Transfer fails OffPath {
   claim if 0.0 <= along <= @first.length { succeeds }
   claim if succeeds {
+    sample = @first.sample_at(along)
     every stretch in @stretches {
-      if stretch.first.has_sample(@first.sample_at(along)) {
+      if stretch.first.has_sample(sample) {
         if stretch.kind == :shared {
-          result is :carried(_)
+          result is :carried(found)
+            and stretch.second.from <= found <= stretch.second.to
+            and is_beside(stretch, @second, sample, found, along - @first.place(sample))
         } else {
           identical(result, Transfer.displaced(stretch))
         }
@@ -151,10 +162,21 @@ pub fn Comparison.transfer(self, along: F64) -> Transfer fails OffPath {
   }
 
   sample = @first.sample_at(along)
-  at = @stretches.partition_point(stretch => stretch.first.end <= sample)
+  at = @stretch_at(sample)
   stretch = @stretches[at]
   if stretch.kind != :shared { return :displaced(stretch) }
-  :carried(carry(stretch, @arrivals[at], sample, along - @first.distance_of(sample)))
+  lead = along - @first.distance_of(sample)
+  proof places_rise(@first, sample, sample)
+  proof lands_beside(stretch, @arrivals[at], @second, sample - stretch.first.start, lead)
+  :carried(carry(stretch, @arrivals[at], sample, lead))
+}
+
+// Returns the position of the stretch that has one of the first path's samples.
+fn Comparison.stretch_at(self, sample: Size) -> Size {
+  require sample < @first.samples.size
+  claim result < @stretches.size and @stretches[result].first.has_sample(sample)
+
+  @stretches.partition_point(stretch => stretch.first.end <= sample)
 }
 
 fn resample(points: [Point], side: Side, settings: Settings) -> SampledPath fails Problem {

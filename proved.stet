@@ -4,7 +4,7 @@
 import ./core/pairing { Pair, is_unbroken }
 import ./core/sampling { SampledPath, Span, borders_rise, is_between_its_borders }
 import ./core/stretches { Stretch, cover }
-import ./partways { Comparison }
+import ./partways { Comparison, Transfer }
 
 // No sample is lost, and none is reported twice.
 pub proof fn each_sample_is_in_one_stretch(comparison: Comparison, sample: Size) {
@@ -87,5 +87,36 @@ pub proof fn a_span_holds_its_samples(path: SampledPath, span: Span, sample: Siz
     borders_rise(path, span.start, sample)
     is_between_its_borders(path, sample)
     borders_rise(path, sample + 1, span.end)
+  }
+}
+
+// A marker between the two ends of an abandoned span is never given a place.
+pub proof fn an_abandoned_marker_is_displaced(comparison: Comparison, at: Size, along: F64) {
+  require at < comparison.stretches.size, comparison.stretches[at].kind != :shared
+
+  spec stretch = comparison.stretches[at]
+  claim if stretch.first.from <= along < stretch.first.to {
+    identical(comparison.transfer(along), Transfer.displaced(stretch))
+  }
+
+  spec sample = comparison.first.sample_at(along)
+  borders_rise(comparison.first, stretch.first.start, stretch.first.end)
+  if sample < stretch.first.start {
+    borders_rise(comparison.first, sample + 1, stretch.first.start)
+  }
+
+  if sample >= stretch.first.end { borders_rise(comparison.first, stretch.first.end, sample) }
+}
+
+pub proof fn a_carried_marker_is_on_the_second_path(comparison: Comparison, along: F64) {
+  claim if comparison.transfer(along) returns :carried(found) {
+    0.0 <= found <= comparison.second.length
+  }
+
+  spec sample = comparison.first.sample_at(along)
+  each_sample_is_in_one_stretch(comparison, sample)
+  if comparison.stretches.first_where(stretch => stretch.first.has_sample(sample))
+      is some(stretch) {
+    borders_rise(comparison.second, stretch.second.start, stretch.second.end)
   }
 }

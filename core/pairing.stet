@@ -23,6 +23,19 @@ pub spec fn is_unbroken(pairs: [Pair], start: Pair, end: Pair) -> Bool {
     }
 }
 
+pub proof fn never_goes_back(pairs: [Pair], start: Pair, end: Pair) {
+  require is_unbroken(pairs, start, end)
+  claim every later in 0..pairs.size {
+    every earlier in 0..=later {
+      pairs[earlier].first <= pairs[later].first and pairs[earlier].second <= pairs[later].second
+    }
+  }
+
+  if pairs.size > 1 {
+    never_goes_back(pairs[..pairs.size - 1], start, pairs[pairs.size - 2])
+  }
+}
+
 spec fn reaches_only_near(row: Row, point: Point, second: [Point], tolerance: F64) -> Bool {
   every at, move in row.moves {
     row.from + at < second.size

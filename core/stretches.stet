@@ -1,7 +1,7 @@
 // Divides two paths into the stretches that they share and those where they're apart.
 
 import ./laps { count_from_start }
-import ./pairing { Pair, is_unbroken, pair_up }
+import ./pairing { Pair, is_unbroken, never_goes_back, pair_up }
 import ./plane { distance }
 import ./retracing { Strides }
 import ./runs { Run, are_in_order, find_runs, spreads }
@@ -187,21 +187,38 @@ pub spec fn Stretch.is_measured_on(self, first: SampledPath, second: SampledPath
   @first.is_measured_on(first) and @second.is_measured_on(second)
 }
 
-// Whether the pairs go through both spans without skipping a sample, and are within the tolerance.
+// Whether the pairs go through both spans without skipping a sample.
+pub spec fn Stretch.is_paired(self) -> Bool {
+  @first.end > 0
+    and @second.end > 0
+    and is_unbroken(@pairs, @start(), Pair { first: @first.end - 1, second: @second.end - 1 })
+}
+
+pub proof fn Stretch.pairs_are_inside(self) {
+  require @is_paired()
+  claim every pair in @pairs {
+    @first.has_sample(pair.first) and @second.has_sample(pair.second)
+  }
+
+  claim every later in 0..@pairs.size {
+    every earlier in 0..=later { @pairs[earlier].second <= @pairs[later].second }
+  }
+
+  never_goes_back(@pairs, @start(), @pairs[@pairs.size - 1])
+}
+
+// Whether it's paired, and each pair is within the tolerance.
 pub spec fn Stretch.is_matched(
   self,
   first: SampledPath,
   second: SampledPath,
   tolerance: F64,
 ) -> Bool {
-  @first.end > 0
-    and @second.end > 0
-    and is_unbroken(@pairs, @start(), Pair { first: @first.end - 1, second: @second.end - 1 })
-    and every pair in @pairs {
-      pair.first < first.samples.size
-        and pair.second < second.samples.size
-        and distance(first.samples[pair.first], second.samples[pair.second]) <= tolerance
-    }
+  @is_paired() and every pair in @pairs {
+    pair.first < first.samples.size
+      and pair.second < second.samples.size
+      and distance(first.samples[pair.first], second.samples[pair.second]) <= tolerance
+  }
 }
 
 // Whether each span has two samples that are four tolerances apart, and has the least length.

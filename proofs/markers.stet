@@ -1,0 +1,47 @@
+// A law about two markers. It's a part of partways.stet because it reads a private field.
+
+part of partways
+
+// Markers that are carried keep their order.
+pub proof fn markers_keep_their_order(comparison: Comparison, earlier: F64, later: F64) {
+  require earlier <= later
+  claim if comparison.transfer(earlier) returns :carried(a)
+      and comparison.transfer(later) returns :carried(b) {
+    a <= b
+  }
+
+  spec first = comparison.first
+  spec stretches = comparison.stretches
+  spec (from, to) = (first.sample_at(earlier), first.sample_at(later))
+  if to < from { borders_rise(first, to + 1, from) }
+  prove from <= to
+  spans_are_in_order(stretches, Pair {
+    first: first.samples.size,
+    second: comparison.second.samples.size,
+  })
+
+  spec at = comparison.stretch_at(from)
+  spec next = comparison.stretch_at(to)
+  prove at <= next
+  places_rise(first, from, to)
+  if at < next {
+    borders_rise(comparison.second, stretches[at].second.end, stretches[next].second.start)
+  } else if stretches[at].kind == :shared {
+    spec start = stretches[at].first.start
+    if from == to { subtracts_in_order(earlier, later, first.place(from)) }
+    lands_in_order(
+      stretches[at],
+      comparison.arrivals[at],
+      comparison.second,
+      from - start,
+      earlier - first.place(from),
+      to - start,
+      later - first.place(to),
+    )
+  }
+}
+
+proof fn subtracts_in_order(low: F64, high: F64, less: F64) {
+  require low <= high, less.is_finite()
+  claim low - less <= high - less
+}

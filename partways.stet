@@ -12,7 +12,7 @@ import ./core/arrivals {
 import ./core/pairing
 import ./core/plane
 import ./core/sampling { borders_rise, places_rise }
-import ./core/stretches { cover, divide, spans_are_in_order }
+import ./core/stretches { cover, divide, never_part, spans_are_in_order }
 
 pub type Point = plane.Point
 pub type SampledPath = sampling.SampledPath
@@ -79,6 +79,10 @@ pub type Comparison {
     } else {
       stretch.pairs.is_empty()
     }
+  }
+
+  claim if never_part(@first, @second, @tolerance) {
+    @stretches.size == 1 and @stretches[0].kind == :shared
   }
 
   // A lone shared stretch means that the paths never part, so they aren't crossing.

@@ -1,7 +1,8 @@
 // This file is only here for its proofs. It says in a user's terms what follows from the claims on
 // Comparison, which are about neighboring stretches and pairs.
 
-import ./core/pairing { Pair, is_unbroken }
+import ./core/pairing { Pair, is_unbroken, stay_together }
+import ./core/plane { Point, distance }
 import ./core/sampling { SampledPath, Span, borders_rise, is_between_its_borders }
 import ./core/stretches { Stretch, cover }
 import ./partways { Comparison, Transfer }
@@ -118,5 +119,45 @@ pub proof fn a_carried_marker_is_on_the_second_path(comparison: Comparison, alon
   if comparison.stretches.first_where(stretch => stretch.first.has_sample(sample))
       is some(stretch) {
     borders_rise(comparison.second, stretch.second.start, stretch.second.end)
+  }
+}
+
+// If there's any way to walk both paths from start to end within the tolerance of each other, all
+// of both is reported as one shared stretch.
+pub proof fn paths_that_never_part_are_shared(comparison: Comparison, walk: [Pair]) {
+  spec (first, second) = (comparison.first.samples, comparison.second.samples)
+
+  require is_unbroken(
+    walk,
+    Pair { first: 0, second: 0 },
+    Pair { first: first.size - 1, second: second.size - 1 },
+  )
+  require is_close(walk, first, second, comparison.tolerance)
+
+  claim comparison.stretches.size == 1 and comparison.stretches[0].kind == :shared
+
+  a_walk_stays_together(walk, first, second, comparison.tolerance)
+}
+
+spec fn is_close(walk: [Pair], first: [Point], second: [Point], tolerance: F64) -> Bool {
+  every pair in walk {
+    pair.first < first.size
+      and pair.second < second.size
+      and distance(first[pair.first], second[pair.second]) <= tolerance
+  }
+}
+
+proof fn a_walk_stays_together(walk: [Pair], first: [Point], second: [Point], tolerance: F64) {
+  require walk.size > 0
+
+  spec end = walk[walk.size - 1]
+
+  require is_unbroken(walk, walk[0], end), is_close(walk, first, second, tolerance)
+
+  claim walk[0].first <= end.first and walk[0].second <= end.second
+  claim stay_together(first, second, tolerance, walk[0], end.first, end.second)
+
+  if walk.size > 1 {
+    a_walk_stays_together(walk[..walk.size - 1], first, second, tolerance)
   }
 }

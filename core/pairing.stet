@@ -12,6 +12,182 @@ type Move = unreachable | both | first | second
 // starting at `from`. A row only spans the pairs that can be reached, so it's usually a few bytes.
 data Row { from: Size, moves: List<Move> }
 
+// Returns the closest way for both paths to go from `start` to `end` while they stay within the
+// tolerance of each other, or none if there's no way. Either path may wait for the other.
+pub fn pair_up(
+  first: [Point],
+  second: [Point],
+  tolerance: F64,
+  start: Pair,
+  end: Pair,
+) -> List<Pair>? {
+  require start.first <= end.first < first.size, start.second <= end.second < second.size
+  claim (result is not none)
+    == stay_together(first, second, tolerance, start, end.first, end.second)
+  claim if result is some(pairs) { is_unbroken(pairs, start, end) }
+  claim if result is some(pairs) {
+    every pair in pairs {
+      distance(first[pair.first], second[pair.second]) <= tolerance
+    }
+  }
+
+  spec table = Table { first, second, tolerance, start, end }
+  var rows = List<Row>(), above = Costs.before(start.second)
+  for sample in start.first..end.first + 1 {
+    invariant rows.size == sample - start.first
+    invariant start.second - 1 <= above.from and above.from + above.values.size <= end.second + 1
+    invariant table.has_costs(above, sample - 1)
+    invariant every at, row in rows { table.has_row(row, start.first + at) }
+
+    (row, costs) = next_row(first[sample], second[..end.second + 1], tolerance, start.second, above)
+    proof row_is_right(table, sample, above, row, costs)
+    if row.moves.is_empty() {
+      proof ends_for_good(table, sample, end.first, end.second)
+      return none
+    }
+
+    rows.push(row)
+    above = costs
+  }
+
+  if above.at(end.second) is none { return none }
+  trace_back(rows, start, end, proof_only(table))
+}
+
+// The cost of the best way to each pair in a row, or none where there's no way.
+data Costs { from: Int, values: List<F64?> } where -1 <= from <= 1 << 56
+
+// A row from which `sample` is one diagonal move away.
+fn Costs.before(sample: Size) -> Costs { Costs { from: sample - 1, values: [0.0] } }
+
+fn Costs.at(self, sample: Int) -> F64? {
+  if @from <= sample < @from + @values.size { @values[sample - @from] } else { none }
+}
+
+fn next_row(
+  point: Point,
+  second: [Point],
+  tolerance: F64,
+  start: Size,
+  above: Costs,
+) -> (Row, Costs) {
+  require start < second.size, above.from < second.size
+  claim start <= result.1.from and result.1.from + result.1.values.size <= second.size
+  claim result.0.from == result.1.from and result.0.moves.size == result.1.values.size
+  claim result.1.from < second.size or result.0.moves.is_empty()
+  claim every at, move in result.0.moves { (move == :unreachable) == (result.1.values[at] is none) }
+  claim every sample in start..second.size {
+    is_right_move(
+      move_at(result.0.from, result.0.moves, sample),
+      distance(point, second[sample]) <= tolerance,
+      above.has(sample - 1),
+      above.has(sample),
+      move_at(result.0.from, result.0.moves, sample - 1) != :unreachable,
+    )
+  }
+
+  var from: Size = max(above.from, start), moves = List<Move>(), values = List<F64?>()
+  var left: F64? = none
+  for sample in max(above.from, start)..second.size {
+    invariant from >= start and from + moves.size == sample and values.size == moves.size
+    invariant every at, move in moves { (move == :unreachable) == (values[at] is none) }
+    invariant (left is none) == (move_at(from, moves, sample - 1) == :unreachable)
+    invariant every done in start..sample {
+      is_right_move(
+        move_at(from, moves, done),
+        distance(point, second[done]) <= tolerance,
+        above.has(done - 1),
+        above.has(done),
+        move_at(from, moves, done - 1) != :unreachable,
+      )
+    }
+
+    if sample > above.from + above.values.size and left is none { break }
+    gap = distance(point, second[sample])
+    (move, cost) = if gap <= tolerance {
+      cheapest_move(above.at(sample - 1), above.at(sample), left, (gap / tolerance).powi(2))
+    } else {
+      (Move.unreachable, none)
+    }
+
+    left = cost
+    if move == :unreachable and moves.is_empty() {
+      from = sample + 1
+    } else {
+      moves.push(move)
+      values.push(cost)
+    }
+  }
+
+  spec untrimmed = moves
+  while moves.last() == :unreachable {
+    invariant values.size == moves.size <= untrimmed.size
+    invariant every at, move in moves { (move == :unreachable) == (values[at] is none) }
+    invariant every sample in start - 1..second.size {
+      move_at(from, moves, sample) == move_at(from, untrimmed, sample)
+    }
+
+    _ = moves.pop()
+    _ = values.pop()
+  }
+
+  (Row { from, moves }, Costs { from, values })
+}
+
+// A move of both paths pays twice. Otherwise paths that run side by side would be matched by the
+// way with the fewest pairs, and not by the closest.
+fn cheapest_move(diagonal: F64?, above: F64?, left: F64?, price: F64) -> (Move, F64?) {
+  claim (result.0 == :unreachable) == (result.1 is none)
+  claim is_right_move(result.0, true, diagonal is not none, above is not none, left is not none)
+
+  var move = Move.unreachable, cost = 0.0
+  if diagonal is some(paid) { (move, cost) = (Move.both, paid + 2.0 * price) }
+  if above is some(paid) and (move == :unreachable or paid + price < cost) {
+    (move, cost) = (Move.first, paid + price)
+  }
+
+  if left is some(paid) and (move == :unreachable or paid + price < cost) {
+    (move, cost) = (Move.second, paid + price)
+  }
+
+  (move, if move == :unreachable { none } else { cost })
+}
+
+fn trace_back(rows: [Row], start: Pair, end: Pair, table: ProofOnly<Table>) -> List<Pair> {
+  proved require table.start == start and table.end == end and table.reaches(end.first, end.second)
+  proved require start.first <= end.first and start.second <= end.second
+  proved require rows.size == end.first + 1 - start.first
+  proved require every at, row in rows { table.has_row(row, start.first + at) }
+  claim is_unbroken(result, start, end)
+  claim every pair in result { table.is_near(pair.first, pair.second) }
+
+  var pairs = List<Pair>(), pair = end
+  loop {
+    invariant start.first <= pair.first <= end.first and start.second <= pair.second <= end.second
+    invariant table.reaches(pair.first, pair.second)
+    invariant every each in pairs { table.is_near(each.first, each.second) }
+    decreases pair.first + pair.second
+
+    row = rows[pair.first - start.first]
+    prove table.has_move(move_at(row.from, row.moves, pair.second), pair.first, pair.second)
+    (first_step, second_step) = match row.moves[pair.second - row.from] {
+      :both => (1, 1)
+      :first => (1, 0)
+      :second => (0, 1)
+      :unreachable => never
+    }
+
+    pairs.push(pair)
+    if pair == start { break }
+    pair = Pair { first: pair.first - first_step, second: pair.second - second_step }
+  }
+
+  pairs.reverse()
+  pairs
+}
+
+// The claims above are written in terms of these definitions, which are never compiled.
+
 // Whether the pairs lead from `start` to `end` without skipping a sample or going back to one.
 pub spec fn is_unbroken(pairs: [Pair], start: Pair, end: Pair) -> Bool {
   pairs.size > 0
@@ -36,135 +212,135 @@ pub proof fn never_goes_back(pairs: [Pair], start: Pair, end: Pair) {
   }
 }
 
-spec fn reaches_only_near(row: Row, point: Point, second: [Point], tolerance: F64) -> Bool {
-  every at, move in row.moves {
-    row.from + at < second.size
-      and (move == :unreachable or distance(point, second[row.from + at]) <= tolerance)
-  }
-}
-
-spec fn was_reached(rows: [Row], start: Pair, pair: Pair) -> Bool {
-  at = pair.first - start.first
-  0 <= at < rows.size
-    and 0 <= pair.second - rows[at].from < rows[at].moves.size
-    and rows[at].moves[pair.second - rows[at].from] != :unreachable
-}
-
-// Returns the closest way for both paths to go from `start` to `end` while they stay within the
-// tolerance of each other, or none if there's no way. Either path may wait for the other.
-pub fn pair_up(
+// Whether the paths can go from `start` to the samples `row` and `column`, a sample at a time,
+// without ever being more than the tolerance apart. They set out from just before `start`.
+pub spec fn stay_together(
   first: [Point],
   second: [Point],
   tolerance: F64,
   start: Pair,
-  end: Pair,
-) -> List<Pair>? {
-  require start.first <= end.first < first.size, start.second <= end.second < second.size
-  claim if result is some(pairs) { is_unbroken(pairs, start, end) }
-  claim if result is some(pairs) {
-    every pair in pairs {
-      distance(first[pair.first], second[pair.second]) <= tolerance
-    }
+  row: Int,
+  column: Int,
+) -> Bool {
+  decreases max(row + column + 2, 0)
+
+  if row < start.first or column < start.second {
+    return row == start.first - 1 and column == start.second - 1
   }
 
-  var rows = List<Row>(), above = Costs.before(start.second)
-  for sample in start.first..end.first + 1 {
-    invariant rows.size == sample - start.first
-    invariant every at, row in rows {
-      reaches_only_near(row, first[start.first + at], second, tolerance)
-    }
-
-    (row, costs) = next_row(first[sample], second[..end.second + 1], tolerance, start.second, above)
-    if row.moves.is_empty() { return none }
-    rows.push(row)
-    above = costs
-  }
-
-  if not above.at(end.second).is_finite() { return none }
-  trace_back(rows, start, end)
+  row < first.size
+    and column < second.size
+    and distance(first[row], second[column]) <= tolerance
+    and (stay_together(first, second, tolerance, start, row - 1, column - 1)
+      or stay_together(first, second, tolerance, start, row - 1, column)
+      or stay_together(first, second, tolerance, start, row, column - 1))
 }
 
-// The cost of the best way to each pair in a row.
-data Costs { from: Int, values: List<F64> }
+// What `pair_up` was asked.
+spec data Table { first: [Point], second: [Point], tolerance: F64, start: Pair, end: Pair }
 
-// A row from which `sample` is one diagonal move away.
-fn Costs.before(sample: Size) -> Costs { Costs { from: sample - 1, values: [0.0] } }
-
-fn Costs.at(self, sample: Int) -> F64 { @values.get(sample - @from) else F64.infinity() }
-
-fn next_row(
-  point: Point,
-  second: [Point],
-  tolerance: F64,
-  start: Size,
-  above: Costs,
-) -> (Row, Costs) {
-  claim reaches_only_near(result.0, point, second, tolerance)
-
-  var from = max(above.from, start), moves = List<Move>(), values = List<F64>()
-  var left = F64.infinity()
-  for sample in max(above.from, start)..second.size {
-    invariant from + moves.size == sample
-    invariant every at, move in moves {
-      move == :unreachable or distance(point, second[from + at]) <= tolerance
-    }
-
-    if sample > above.from + above.values.size and not left.is_finite() { break }
-    gap = distance(point, second[sample])
-    (move, cost) = if gap <= tolerance {
-      cheapest_move(above.at(sample - 1), above.at(sample), left, (gap / tolerance).powi(2))
-    } else {
-      (Move.unreachable, F64.infinity())
-    }
-
-    left = cost
-    if move == :unreachable and moves.is_empty() {
-      from = sample + 1
-    } else {
-      moves.push(move)
-      values.push(cost)
-    }
-  }
-
-  while moves.last() == :unreachable {
-    _ = moves.pop()
-    _ = values.pop()
-  }
-
-  (Row { from, moves }, Costs { from, values })
+spec fn Table.reaches(self, row: Int, column: Int) -> Bool {
+  stay_together(@first, @second, @tolerance, @start, row, column)
 }
 
-// A move of both paths pays twice. Otherwise paths that run side by side would be matched by the
-// way with the fewest pairs, and not by the closest.
-fn cheapest_move(diagonal: F64, above: F64, left: F64, price: F64) -> (Move, F64) {
-  var move = Move.unreachable, cost = F64.infinity()
-  if diagonal + 2.0 * price < cost { (move, cost) = (Move.both, diagonal + 2.0 * price) }
-  if above + price < cost { (move, cost) = (Move.first, above + price) }
-  if left + price < cost { (move, cost) = (Move.second, left + price) }
-  (move, cost)
+spec fn Table.is_near(self, row: Int, column: Int) -> Bool {
+  0 <= row < @first.size
+    and 0 <= column < @second.size
+    and distance(@first[row], @second[column]) <= @tolerance
 }
 
-fn trace_back(rows: [Row], start: Pair, end: Pair) -> List<Pair> {
-  claim is_unbroken(result, start, end)
-  claim every pair in result { was_reached(rows, start, pair) }
+spec fn Table.has_costs(self, costs: Costs, row: Int) -> Bool {
+  every column in @start.second - 1..=@end.second { costs.has(column) == @reaches(row, column) }
+}
 
-  var pairs = List<Pair>(), pair = end
-  loop {
-    invariant every each in pairs { was_reached(rows, start, each) }
+spec fn Table.has_row(self, found: Row, row: Int) -> Bool {
+  every column in @start.second..=@end.second {
+    @has_move(move_at(found.from, found.moves, column), row, column)
+  }
+}
 
-    row = rows[pair.first - start.first]
-    (first_step, second_step) = match row.moves[pair.second - row.from] {
-      :both => (1, 1)
-      :first => (1, 0)
-      :second => (0, 1)
-      :unreachable => panic("a move only comes from a pair that was reached")
-    }
+spec fn Table.has_move(self, move: Move, row: Int, column: Int) -> Bool {
+  is_right_move(
+    move,
+    @is_near(row, column),
+    @reaches(row - 1, column - 1),
+    @reaches(row - 1, column),
+    @reaches(row, column - 1),
+  )
+}
 
-    pairs.push(pair)
-    if pair == start { break }
-    pair = Pair { first: pair.first - first_step, second: pair.second - second_step }
+// A move comes from a neighbor that was reached, and a pair that's near has one if any was.
+spec fn is_right_move(move: Move, is_near: Bool, diagonal: Bool, above: Bool, left: Bool) -> Bool {
+  match move {
+    :both => is_near and diagonal
+    :first => is_near and above
+    :second => is_near and left
+    :unreachable => not (is_near and (diagonal or above or left))
+  }
+}
+
+spec fn move_at(from: Int, moves: [Move], column: Int) -> Move {
+  moves.get(column - from) else Move.unreachable
+}
+
+spec fn Costs.has(self, column: Int) -> Bool {
+  @from <= column < @from + @values.size and @values[column - @from] is not none
+}
+
+proof fn row_is_right(table: Table, row: Int, above: Costs, found: Row, costs: Costs) {
+  require table.start.first <= row < table.first.size,
+    table.start.second <= table.end.second < table.second.size
+  require table.has_costs(above, row - 1), found.from >= table.start.second
+  require found.from == costs.from, found.moves.size == costs.values.size
+  require every at, move in found.moves { (move == :unreachable) == (costs.values[at] is none) }
+  require every column in table.start.second..table.end.second + 1 {
+    is_right_move(
+      move_at(found.from, found.moves, column),
+      table.is_near(row, column),
+      above.has(column - 1),
+      above.has(column),
+      move_at(found.from, found.moves, column - 1) != :unreachable,
+    )
   }
 
-  pairs.reverse()
-  pairs
+  claim table.has_costs(costs, row) and table.has_row(found, row)
+
+  prove every column in table.start.second - 1..=table.end.second {
+    (move_at(found.from, found.moves, column) != :unreachable) == table.reaches(row, column)
+  } by {
+    reaches_as_far(table, row, above, found, column)
+  }
+}
+
+proof fn reaches_as_far(table: Table, row: Int, above: Costs, found: Row, last: Int) {
+  require table.start.first <= row, table.start.second - 1 <= last <= table.end.second
+  require table.has_costs(above, row - 1), found.from >= table.start.second
+  require every column in table.start.second..table.end.second + 1 {
+    is_right_move(
+      move_at(found.from, found.moves, column),
+      table.is_near(row, column),
+      above.has(column - 1),
+      above.has(column),
+      move_at(found.from, found.moves, column - 1) != :unreachable,
+    )
+  }
+
+  claim (move_at(found.from, found.moves, last) != :unreachable) == table.reaches(row, last)
+  decreases last + 1
+
+  if last >= table.start.second { reaches_as_far(table, row, above, found, last - 1) }
+}
+
+// Nothing is reached after a row in which nothing was.
+proof fn ends_for_good(table: Table, empty: Int, row: Int, column: Int) {
+  require table.start.first <= empty <= row, table.start.second - 1 <= column <= table.end.second
+  require every each in table.start.second - 1..=table.end.second { not table.reaches(empty, each) }
+  claim not table.reaches(row, column)
+  decreases row + column + 1
+
+  if row > empty and column >= table.start.second {
+    ends_for_good(table, empty, row - 1, column - 1)
+    ends_for_good(table, empty, row - 1, column)
+    ends_for_good(table, empty, row, column - 1)
+  }
 }

@@ -1,7 +1,7 @@
 // Divides two paths into the stretches that they share and those where they're apart.
 
 import ./laps { count_from_start }
-import ./pairing { Pair, is_unbroken, never_goes_back, pair_up }
+import ./pairing { Pair, is_unbroken, never_goes_back, pair_up, stay_together }
 import ./plane { distance }
 import ./retracing { Strides }
 import ./runs { Run, are_in_order, find_runs, spreads }
@@ -42,6 +42,8 @@ pub fn divide(
       stretch.outlasts_a_crossing(first, second, tolerance, min_length)
     }
   }
+
+  claim if never_part(first, second, tolerance) { result.size == 1 and result[0].kind == :shared }
 
   origin = Pair { first: 0, second: 0 }
   beyond = Pair { first: first.samples.size, second: second.samples.size }
@@ -173,6 +175,18 @@ pub proof fn spans_are_in_order(stretches: [Stretch], beyond: Pair) {
   if stretches.last() is some(last) {
     spans_are_in_order(stretches[..stretches.size - 1], last.start())
   }
+}
+
+pub spec fn never_part(first: SampledPath, second: SampledPath, tolerance: F64) -> Bool {
+  origin = Pair { first: 0, second: 0 }
+  stay_together(
+    first.samples,
+    second.samples,
+    tolerance,
+    origin,
+    first.samples.size - 1,
+    second.samples.size - 1,
+  )
 }
 
 pub spec fn Stretch.start(self) -> Pair { Pair { first: @first.start, second: @second.start } }

@@ -3,13 +3,18 @@
 import ./plane { Point, distance }
 
 // The points are filed in square cells that are two radii wide, so a search usually reads four.
-pub type Grid { pub readonly points: [Point], radius: F64, cells: Map<(Int, Int), List<Size>> }
+pub type Grid {
+  pub readonly points: [Point],
+  pub readonly radius: F64,
+  cells: Map<(Int, Int), List<Size>>,
+}
 
 // How far a search looks, in cells. It's a little over a radius, to allow for rounding.
 const reach = 0.501
 
 pub fn Grid.new(points: [Point], radius: F64) -> Grid {
   require radius > 0.0
+  claim identical(result.points, points) and identical(result.radius, radius)
 
   var grid = Grid { points, radius, cells: Map() }
   for index, point in points {
@@ -22,7 +27,9 @@ pub fn Grid.new(points: [Point], radius: F64) -> Grid {
 
 // Returns the indexes of the points within the radius of `center`, in increasing order.
 pub fn Grid.near(self, center: Point) -> List<Size> {
-  claim every index in result { index < @points.size }
+  claim every index in result {
+    index < @points.size and distance(center, @points[index]) <= @radius
+  }
 
   var found = List<Size>()
   if @points.is_empty() { return found }

@@ -8,7 +8,7 @@
 import ./ground { Ground, Survey, survey }
 import ./pairing { Pair, pair_up }
 import ./plane { distance }
-import ./runs { Run, are_in_order }
+import ./runs { Run, may_be_shared }
 import ./sampling { SampledPath }
 import ./trails { Tracker, Trail }
 
@@ -20,11 +20,9 @@ pub fn count_from_start(
   tolerance: F64,
   min_length: F64,
 ) -> List<Run> {
-  proved require are_in_order(guide)
-  proved require every run in guide { run.is_travel(first, second, 4.0 * tolerance, min_length) }
+  proved require may_be_shared(guide, first, second, tolerance, min_length)
 
-  claim are_in_order(result)
-  claim every run in result { run.is_travel(first, second, 4.0 * tolerance, min_length) }
+  claim may_be_shared(result, first, second, tolerance, min_length)
 
   // The survey reads every pair again, and most chains skip nothing that could be a lap.
   if not skips_common_ground(guide, first, second, tolerance, pair => pair.first)
@@ -37,15 +35,13 @@ pub fn count_from_start(
   course = Course { tracker, first: first_ground, second: second_ground, lap }
   var runs = List<Run>()
   for suggested in guide {
-    invariant are_in_order(runs)
-    invariant every run in runs { run.is_travel(first, second, 4.0 * tolerance, min_length) }
+    invariant may_be_shared(runs, first, second, tolerance, min_length)
 
-    pairs = pair_up(first.samples, second.samples, tolerance, suggested.start, suggested.end)
-      else panic("a run stays within the tolerance")
+    pairs =
+      pair_up(first.samples, second.samples, tolerance, suggested.start, suggested.end) else never
     var rest = pairs[..]
     loop {
-      invariant are_in_order(runs)
-      invariant every run in runs { run.is_travel(first, second, 4.0 * tolerance, min_length) }
+      invariant may_be_shared(runs, first, second, tolerance, min_length)
 
       next = pair_after(runs)
       rest = rest[rest.find_where(pair => course.may_start(next, pair)) else break..]
@@ -55,8 +51,7 @@ pub fn count_from_start(
 
   // A guide that was a lap out may have ended too soon.
   while course.nearest_lap(pair_after(runs), F64.infinity()) is some(start) {
-    invariant are_in_order(runs)
-    invariant every run in runs { run.is_travel(first, second, 4.0 * tolerance, min_length) }
+    invariant may_be_shared(runs, first, second, tolerance, min_length)
 
     runs.push(tracker.follow(start) else panic("a trail from there was shareable"))
   }

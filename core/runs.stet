@@ -13,7 +13,7 @@
 // Scores can't tell one lap from another, so laps.stet goes over the chain afterward.
 
 import ./grid { Grid }
-import ./pairing { Pair }
+import ./pairing { Pair, stay_together }
 import ./plane { Point, distance }
 import ./sampling { SampledPath }
 
@@ -41,15 +41,30 @@ pub spec fn spreads(samples: [Point], from: Int, to: Int, reach: F64) -> Bool {
   }
 }
 
-// Whether a run takes both paths `reach` in a straight line, and `length` along themselves.
+// Whether a run stays within the tolerance, and takes both paths `reach` in a straight line and
+// `length` along themselves.
 pub spec fn Run.is_travel(
   self,
   first: SampledPath,
   second: SampledPath,
+  tolerance: F64,
   reach: F64,
   length: F64,
 ) -> Bool {
-  @goes_far(first, second, reach) and @is_long(first, second, length)
+  @stays_within(first, second, tolerance)
+    and @goes_far(first, second, reach)
+    and @is_long(first, second, length)
+}
+
+pub spec fn Run.stays_within(
+  self,
+  first: SampledPath,
+  second: SampledPath,
+  tolerance: F64,
+) -> Bool {
+  @start.first <= @end.first < first.samples.size
+    and @start.second <= @end.second < second.samples.size
+    and stay_together(first.samples, second.samples, tolerance, @start, @end.first, @end.second)
 }
 
 pub spec fn Run.goes_far(self, first: SampledPath, second: SampledPath, reach: F64) -> Bool {
@@ -69,6 +84,19 @@ pub spec fn are_in_order(runs: [Run]) -> Bool {
   }
 }
 
+// Whether each run meets all of the rules for a shared stretch.
+pub spec fn may_be_shared(
+  runs: [Run],
+  first: SampledPath,
+  second: SampledPath,
+  tolerance: F64,
+  min_length: F64,
+) -> Bool {
+  are_in_order(runs) and every run in runs {
+    run.is_travel(first, second, tolerance, 4.0 * tolerance, min_length)
+  }
+}
+
 // Returns the runs in travel order. No sample is in two of them.
 pub fn find_runs(
   first: SampledPath,
@@ -76,8 +104,7 @@ pub fn find_runs(
   tolerance: F64,
   min_length: F64,
 ) -> List<Run> {
-  claim are_in_order(result)
-  claim every run in result { run.is_travel(first, second, 4.0 * tolerance, min_length) }
+  claim may_be_shared(result, first, second, tolerance, min_length)
 
   reach = min_reach * tolerance
 
@@ -92,7 +119,9 @@ pub fn find_runs(
 
 fn sweep(first: SampledPath, second: SampledPath, terms: Terms) -> List<Run> {
   claim are_in_order(result)
-  claim every run in result { run.is_travel(first, second, terms.reach, terms.length) }
+  claim every run in result {
+    run.is_travel(first, second, terms.tolerance, terms.reach, terms.length)
+  }
 
   grid = Grid(second.samples, terms.tolerance)
   var best = BestChains(second.samples.size), above = List<Cell>()
@@ -271,7 +300,9 @@ spec fn is_sound_before(
   terms: Terms,
 ) -> Bool {
   are_in_order(listed(chain))
-    and (every run in listed(chain) { run.is_travel(first, second, terms.reach, terms.length) })
+    and (every run in listed(chain) {
+      run.is_travel(first, second, terms.tolerance, terms.reach, terms.length)
+    })
     and if chain is some(link) { link.run.end.first < row and link.run.end.second < column }
 }
 
@@ -292,8 +323,8 @@ spec fn Cell.is_sound(
   second: SampledPath,
   terms: Terms,
 ) -> Bool {
-  @start.first <= @pair.first == row
-    and @start.second <= @pair.second < second.samples.size
+  @pair.first == row
+    and Run { start: @start, end: @pair }.stays_within(first, second, terms.tolerance)
     and is_sound_before(@earlier, @start.first, @start.second, first, second, terms)
     and if @has_left_start {
       Run { start: @start, end: @pair }.goes_far(first, second, terms.reach)

@@ -4,7 +4,7 @@ import ./laps { count_from_start }
 import ./pairing { Pair, is_unbroken, never_goes_back, pair_up, stay_together }
 import ./plane { distance }
 import ./retracing { Strides }
-import ./runs { Run, are_in_order, find_runs, spreads }
+import ./runs { Run, find_runs, may_be_shared, spreads }
 import ./sampling { SampledPath, Span, is_between_its_borders, places_rise }
 
 // What the second path did, compared with the first.
@@ -46,19 +46,34 @@ pub fn divide(
   claim if never_part(first, second, tolerance) { result.size == 1 and result[0].kind == :shared }
 
   origin = Pair { first: 0, second: 0 }
-  beyond = Pair { first: first.samples.size, second: second.samples.size }
-  finish = Pair { first: beyond.first - 1, second: beyond.second - 1 }
+  finish = Pair { first: first.samples.size - 1, second: second.samples.size - 1 }
 
   // Paths that never part aren't crossing, so they needn't be long enough for a run.
   if pair_up(first.samples, second.samples, tolerance, origin, finish) is some(pairs) {
     return [shared_stretch(first, second, Run { start: origin, end: finish }, pairs)]
   }
 
-  // A run may leave out a few samples at the very ends of the paths, where they add nothing to its
-  // score, and those would be reported as a tiny detour. The whole run is paired again to take them
-  // in, since its own end may be a stray pair that can't be reached from there.
   best = find_runs(first, second, tolerance, min_length)
   var runs = count_from_start(best, first, second, tolerance, min_length)
+  take_in_ends(edit runs, first, second, tolerance, min_length)
+  stretches_along(runs, first, second, tolerance, min_length)
+}
+
+// A run may leave out a few samples at the very ends of the paths, where they add nothing to its
+// score, and those would be reported as a tiny detour. The whole run is paired again to take them
+// in, since its own end may be a stray pair that can't be reached from there.
+fn take_in_ends(
+  edit runs: List<Run>,
+  first: SampledPath,
+  second: SampledPath,
+  tolerance: F64,
+  min_length: F64,
+) {
+  proved require may_be_shared(runs, first, second, tolerance, min_length)
+  claim may_be_shared(runs, first, second, tolerance, min_length)
+
+  origin = Pair { first: 0, second: 0 }
+  finish = Pair { first: first.samples.size - 1, second: second.samples.size - 1 }
   if edit runs.first() is some(run) {
     if pair_up(first.samples, second.samples, tolerance, origin, run.end) is not none {
       proof stays_long(first, second, run, Run { ..run, start: origin }, min_length)
@@ -66,43 +81,60 @@ pub fn divide(
     }
   }
 
+  prove may_be_shared(runs, first, second, tolerance, min_length)
   if edit runs.last() is some(run) {
     if pair_up(first.samples, second.samples, tolerance, run.start, finish) is not none {
       proof stays_long(first, second, run, Run { ..run, end: finish }, min_length)
       run.end = finish
     }
   }
+}
+
+// Returns a shared stretch for each run, and one for each gap.
+fn stretches_along(
+  runs: [Run],
+  first: SampledPath,
+  second: SampledPath,
+  tolerance: F64,
+  min_length: F64,
+) -> List<Stretch> {
+  proved require may_be_shared(runs, first, second, tolerance, min_length)
+  claim cover(result, Pair { first: first.samples.size, second: second.samples.size })
+  claim every stretch in result { stretch.is_measured_on(first, second) }
+  claim every stretch in result { stretch.suits_its_kind(first, second, tolerance, min_length) }
 
   leader = Traveler { path: first, strides: Strides(first.samples, tolerance) }
   follower = Traveler { path: second, strides: Strides(second.samples, tolerance) }
-  var stretches = List<Stretch>(), next = origin
-  prove are_in_order(runs)
-  prove every run in runs { run.is_travel(first, second, 4.0 * tolerance, min_length) }
+  var stretches = List<Stretch>(), next = Pair { first: 0, second: 0 }
+  for at, run in runs {
+    invariant next
+      == if at == 0 {
+        Pair { first: 0, second: 0 }
+      } else {
+        Pair { first: runs[at - 1].end.first + 1, second: runs[at - 1].end.second + 1 }
+      }
 
-  for run in runs {
     invariant cover(stretches, next)
     invariant every stretch in stretches { stretch.is_measured_on(first, second) }
     invariant every stretch in stretches {
-      if stretch.kind == :shared {
-        stretch.is_matched(first, second, tolerance)
-          and stretch.outlasts_a_crossing(first, second, tolerance, min_length)
-      } else {
-        stretch.pairs.is_empty()
-      }
+      stretch.suits_its_kind(first, second, tolerance, min_length)
     }
 
     if run.start != next {
       stretches.push(parted_stretch(leader, follower, next, run.start))
     }
 
-    pairs = pair_up(first.samples, second.samples, tolerance, run.start, run.end)
-      else panic("a run stays within the tolerance")
+    pairs = pair_up(first.samples, second.samples, tolerance, run.start, run.end) else never
+    shared = shared_stretch(first, second, run, pairs)
     proof spans_are_no_shorter(first, run.start.first, run.end.first, min_length)
     proof spans_are_no_shorter(second, run.start.second, run.end.second, min_length)
-    stretches.push(shared_stretch(first, second, run, pairs))
+    prove shared.is_matched(first, second, tolerance)
+    prove shared.outlasts_a_crossing(first, second, tolerance, min_length)
+    stretches.push(shared)
     next = Pair { first: run.end.first + 1, second: run.end.second + 1 }
   }
 
+  beyond = Pair { first: first.samples.size, second: second.samples.size }
   if next != beyond {
     stretches.push(parted_stretch(leader, follower, next, beyond))
   }
@@ -247,6 +279,21 @@ pub spec fn Stretch.outlasts_a_crossing(
     and spreads(second.samples, @second.start, @second.end - 1, 4.0 * tolerance)
     and @first.to - @first.from >= min_length
     and @second.to - @second.from >= min_length
+}
+
+spec fn Stretch.suits_its_kind(
+  self,
+  first: SampledPath,
+  second: SampledPath,
+  tolerance: F64,
+  min_length: F64,
+) -> Bool {
+  if @kind == :shared {
+    @is_matched(first, second, tolerance)
+      and @outlasts_a_crossing(first, second, tolerance, min_length)
+  } else {
+    @pairs.is_empty()
+  }
 }
 
 proof fn stays_long(first: SampledPath, second: SampledPath, run: Run, longer: Run, length: F64) {

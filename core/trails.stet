@@ -15,7 +15,8 @@ pub type Tracker {
   pub readonly tolerance: F64,
   pub readonly min_length: F64,
   grid: Grid,
-} where grid.points.size == second.samples.size
+}
+  claim identical(@grid.points, @second.samples[..]) and identical(@grid.radius, @tolerance)
 
 pub fn Tracker.new(
   first: SampledPath,
@@ -95,14 +96,14 @@ pub fn Tracker.follow(self, start: Pair) -> Run? {
 }
 
 pub spec fn Tracker.may_share(self, run: Run) -> Bool {
-  run.is_travel(@first, @second, 4.0 * @tolerance, @min_length)
+  run.is_travel(@first, @second, @tolerance, 4.0 * @tolerance, @min_length)
 }
 
 // The proofs' term for what each row keeps true.
 spec fn Tracker.is_sound(self, row: [Trail], sample: Int) -> Bool {
   every trail in row {
-    trail.run.start.first <= trail.run.end.first == sample
-      and trail.run.start.second <= trail.run.end.second
+    trail.run.end.first == sample
+      and trail.run.stays_within(@first, @second, @tolerance)
       and if trail.has_left_start { trail.run.goes_far(@first, @second, @reach()) }
   }
 }

@@ -43,6 +43,8 @@ pub fn survey(tracker: Tracker) -> Survey? {
   var first_ends = List.filled(first.along.size, 0), second_ends = List.filled(second.along.size, 0)
   var row = List<Trail>()
   for sample in 0..tracker.first.samples.size {
+    invariant tracker.is_sound(row, sample - 1)
+
     row = tracker.next_row(row, sample, _ => true)
     for trail in row {
       // Crossing a place, or passing it in the other direction, isn't a visit.

@@ -53,7 +53,7 @@ pub fn count_from_start(
   while course.nearest_lap(pair_after(runs), F64.infinity()) is some(start) {
     invariant may_be_shared(runs, first, second, tolerance, min_length)
 
-    runs.push(tracker.follow(start) else panic("a trail from there was shareable"))
+    runs.push(tracker.follow(start) else never)
   }
 
   runs
@@ -72,6 +72,8 @@ fn skips_common_ground(
   for run in runs {
     var row = List<Trail>()
     for sample in next..sample_of(run.start) {
+      invariant tracker.is_sound(row, sample - 1)
+
       row = tracker.next_row(row, sample, _ => true)
       if row.any(trail => trail.has_left_start) { return true }
     }
@@ -112,10 +114,18 @@ fn Course.next_run(self, next: Pair, resumed: Pair, suggested: Run) -> Run? {
 // Returns the start of the run on a lap that passes over the least, if that's less than `limit`.
 fn Course.nearest_lap(self, next: Pair, limit: F64) -> Pair? {
   claim if result is some(start) { start.first >= next.first and start.second >= next.second }
+  claim if result is some(start) {
+    any end: Pair { @tracker.could_share(Run { start, end }) }
+  }
 
   if next.second == @tracker.second.samples.size { return none }
   var nearest: Pair? = none, least = limit, row = List<Trail>()
   for sample in next.first..@tracker.first.samples.size {
+    invariant @tracker.is_sound(row, sample - 1)
+    invariant if nearest is some(start) {
+      any end: Pair { @tracker.could_share(Run { start, end }) }
+    }
+
     if row.is_empty() and @passed_over(next, Pair { ..next, first: sample }) >= least { break }
     row = @tracker.next_row(row, sample, pair => {
       // Most pairs are laps away, and this order rules them out before the costlier test.
@@ -123,8 +133,13 @@ fn Course.nearest_lap(self, next: Pair, limit: F64) -> Pair? {
     })
 
     for trail in row {
+      invariant if nearest is some(found) {
+        any last: Pair { @tracker.could_share(Run { start: found, end: last }) }
+      }
+
       Run { start, end } = trail.run
       if @is_on_lap(end) and @tracker.is_shareable(trail) and @passed_over(next, start) < least {
+        prove @tracker.could_share(Run { start, end })
         (nearest, least) = (start, @passed_over(next, start))
       }
     }

@@ -3,6 +3,7 @@
 
 import ./grid { Grid }
 import ./pairing { Pair }
+import ./plane { distance }
 import ./runs { Run, is_far, is_long_enough, min_reach }
 import ./sampling { SampledPath }
 
@@ -42,33 +43,87 @@ pub fn Tracker.next_row(
   sample: Size,
   may_start: pure fn(Pair) -> Bool,
 ) -> List<Trail> {
-  claim if @is_sound(above, sample - 1) { @is_sound(result, sample) }
+  require sample < @first.samples.size
+  proved require @is_sound(above, sample - 1)
+  claim @is_sound(result, sample)
   claim every trail in result {
     may_start(trail.run.start) or any other in above { other.run.start == trail.run.start }
   }
 
+  claim every column in 0..@second.samples.size {
+    if @finds(sample, column) {
+      carries_on(above, result, column)
+        and if may_start(Pair { first: sample, second: column }) { stage_at(result, column) > 0 }
+    }
+  }
+
+  partners = @grid.near(@first.samples[sample])
   var row = List<Trail>(), at = 0
-  for partner in @grid.near(@first.samples[sample]) {
-    invariant if @is_sound(above, sample - 1) { @is_sound(row, sample) }
+  for done, partner in partners {
+    invariant @is_sound(row, sample)
+    invariant every trail in row { done > 0 and trail.run.end.second <= partners[done - 1] }
     invariant every trail in row {
       may_start(trail.run.start) or any other in above { other.run.start == trail.run.start }
     }
 
+    invariant 0 <= at <= above.size
+    invariant every passed in 0..at {
+      done > 0 and above[passed].run.end.second < partners[done - 1] - 1
+    }
+
+    invariant every column in partners[..done] {
+      carries_on(above, row, column)
+        and if may_start(Pair { first: sample, second: column }) { stage_at(row, column) > 0 }
+    }
+
     end = Pair { first: sample, second: partner }
-    while at < above.size and above[at].run.end.second < partner - 1 { at += 1 }
-    var oldest: Trail? = none
-    for neighbor in above[at..].first_items(2) { oldest = older(oldest, neighbor, partner) }
-    if row.last() is some(left) { oldest = older(oldest, left, partner) }
-    if oldest is some(trail) {
+    while at < above.size and above[at].run.end.second < partner - 1 {
+      invariant 0 <= at <= above.size
+      invariant every passed in 0..at { above[passed].run.end.second < partner - 1 }
+
+      at += 1
+    }
+
+    spec before = row
+    if oldest_neighbor(above[at..], row, partner) is some(trail) {
       start = trail.run.start
       has_left_start = trail.has_left_start or is_far(@first, @second, start, end, @reach())
+      proof @goes_on(trail, end)
+      proof pushing_adds_one(row, Trail { run: Run { start, end }, has_left_start })
       row.push(Trail { run: Run { start, end }, has_left_start })
     } else if may_start(end) {
+      proof pushing_adds_one(row, Trail { run: Run { start: end, end }, has_left_start: false })
       row.push(Trail { run: Run { start: end, end }, has_left_start: false })
     }
+
+    prove stage_at(above, partner - 1) == stage_at(above[at..], partner - 1)
+    prove stage_at(above, partner) == stage_at(above[at..], partner)
+    prove every column in -1..partner { stage_at(row, column) == stage_at(before, column) }
+    prove carries_on(above, row, partner)
   }
 
   row
+}
+
+// Returns the oldest trail that leads to `partner`. That's one of the first two in `above`, or the
+// last in `row` so far.
+fn oldest_neighbor(above: [Trail], row: [Trail], partner: Size) -> Trail? {
+  proved require is_in_order(above), above.is_empty() or above[0].run.end.second >= partner - 1
+  proved require is_in_order(row), every trail in row { trail.run.end.second < partner }
+  claim if result is some(trail) {
+    0 <= partner - trail.run.end.second <= 1 and (above.has(trail) or row.has(trail))
+  }
+
+  claim stage_of(result)
+    >= max(max(stage_at(above, partner - 1), stage_at(above, partner)), stage_at(row, partner - 1))
+
+  var oldest: Trail? = none
+  if above.get(0) is some(neighbor) { oldest = older(oldest, neighbor, partner) }
+  if above.get(1) is some(neighbor) { oldest = older(oldest, neighbor, partner) }
+  if row.last() is some(left) { oldest = older(oldest, left, partner) }
+  prove every at in 2..above.size { above[at].run.end.second > partner }
+  prove every at in 0..row.size - 1 { row[at].run.end.second < partner - 1 }
+  oldest
 }
 
 // Returns the neighbor if it leads to `partner` and is older than the trail that's been found.
@@ -83,27 +138,181 @@ fn Trail.rank(self) -> (Bool, Int) { (not @has_left_start, @run.start.first + @r
 pub fn Tracker.follow(self, start: Pair) -> Run? {
   claim if result is some(run) { run.start == start and @may_share(run) }
 
+  claim every end: Pair {
+    if @could_share(Run { start, end }) { result is not none }
+  }
+
   var longest: Run? = none, row = List<Trail>()
   for sample in start.first..@first.samples.size {
     invariant @is_sound(row, sample - 1) and every trail in row { trail.run.start == start }
+    invariant @keeps_up(row, start, sample - 1)
+    invariant if longest is some(run) { run.start == start and @may_share(run) }
+    invariant every end: Pair {
+      if end.first < sample and @could_share(Run { start, end }) { longest is not none }
+    }
 
+    spec above = row
     row = @next_row(row, sample, pair => pair == start)
-    if row.is_empty() { break }
+    prove @keeps_up(row, start, sample) by {
+      prove every column in -1..@second.samples.size {
+        stage_at(row, column) >= @stage(start, sample, column)
+      } by {
+        @keeps_up_as_far(above, row, start, sample, column)
+      }
+    }
+
+    if row.is_empty() {
+      prove every end: Pair {
+        if end.first >= sample { not @could_share(Run { start, end }) }
+      } by {
+        if end.second < @second.samples.size {
+          @ends_for_good(start, sample, end.first, end.second)
+        }
+      }
+
+      break
+    }
+
     if row.last_where(trail => @is_shareable(trail)) is some(trail) { longest = trail.run }
   }
 
   longest
 }
 
+// The claims above are written in terms of these definitions, which are never compiled.
+
 pub spec fn Tracker.may_share(self, run: Run) -> Bool {
   run.is_travel(@first, @second, @tolerance, 4.0 * @tolerance, @min_length)
 }
 
-// The proofs' term for what each row keeps true.
-spec fn Tracker.is_sound(self, row: [Trail], sample: Int) -> Bool {
-  every trail in row {
-    trail.run.end.first == sample
-      and trail.run.stays_within(@first, @second, @tolerance)
-      and if trail.has_left_start { trail.run.goes_far(@first, @second, @reach()) }
+// Whether a trail from the run's start could be shareable by its end.
+pub spec fn Tracker.could_share(self, run: Run) -> Bool {
+  @stage(run.start, run.end.first, run.end.second) == 2
+    and run.is_long(@first, @second, @min_length)
+}
+
+// What each row keeps true.
+pub spec fn Tracker.is_sound(self, row: [Trail], sample: Int) -> Bool {
+  is_in_order(row) and every trail in row { trail.run.end.first == sample and @is_true(trail) }
+}
+
+spec fn Tracker.is_true(self, trail: Trail) -> Bool {
+  Run { start, end } = trail.run
+  trail.run.stays_within(@first, @second, @tolerance)
+    and stage_of(trail) <= @stage(start, end.first, end.second)
+    and if trail.has_left_start {
+      trail.run.goes_far(@first, @second, @reach())
+    } else {
+      start == end or not @has_left(start, end.first, end.second)
+    }
+}
+
+spec fn is_in_order(row: [Trail]) -> Bool {
+  every later in 0..row.size {
+    every earlier in 0..later { row[earlier].run.end.second < row[later].run.end.second }
+  }
+}
+
+// A pair's stage is 0 if no trail reaches it, 2 if one does that has left its start, and else 1.
+spec fn stage_of(found: Trail?) -> Int {
+  trail = found else return 0
+  if trail.has_left_start { 2 } else { 1 }
+}
+
+spec fn stage_at(row: [Trail], column: Int) -> Int {
+  if any trail in row { trail.run.end.second == column and trail.has_left_start } { return 2 }
+  if any trail in row { trail.run.end.second == column } { 1 } else { 0 }
+}
+
+// The best stage that any trail from `start` could have at a pair.
+spec fn Tracker.stage(self, start: Pair, row: Int, column: Int) -> Int {
+  claim 0 <= result <= 2
+  decreases max(row + column + 2, 0)
+
+  if row < start.first or column < start.second or not @finds(row, column) { return 0 }
+  if row == start.first and column == start.second { return 1 }
+  best = max(
+    max(@stage(start, row - 1, column - 1), @stage(start, row - 1, column)),
+    @stage(start, row, column - 1),
+  )
+  if best > 0 and @has_left(start, row, column) { 2 } else { best }
+}
+
+spec fn Tracker.finds(self, row: Int, column: Int) -> Bool {
+  0 <= row < @first.samples.size
+    and 0 <= column < @second.samples.size
+    and @grid.finds(@first.samples[row], column)
+}
+
+spec fn Tracker.has_left(self, start: Pair, row: Int, column: Int) -> Bool {
+  start.first <= row < @first.samples.size
+    and start.second <= column < @second.samples.size
+    and distance(@first.samples[start.first], @first.samples[row]) >= @reach()
+    and distance(@second.samples[start.second], @second.samples[column]) >= @reach()
+}
+
+// Whether a pair's stage is as good as each of its neighbors'.
+spec fn carries_on(above: [Trail], row: [Trail], column: Int) -> Bool {
+  stage_at(row, column) >= stage_at(above, column - 1)
+    and stage_at(row, column) >= stage_at(above, column)
+    and stage_at(row, column) >= stage_at(row, column - 1)
+}
+
+spec fn Tracker.keeps_up(self, row: [Trail], start: Pair, sample: Int) -> Bool {
+  every column in -1..@second.samples.size {
+    stage_at(row, column) >= @stage(start, sample, column)
+  }
+}
+
+proof fn pushing_adds_one(row: [Trail], trail: Trail) {
+  claim every column: Int {
+    if column != trail.run.end.second { stage_at(row + [trail], column) == stage_at(row, column) }
+  }
+
+  claim stage_at(row + [trail], trail.run.end.second) >= stage_of(trail)
+}
+
+proof fn Tracker.goes_on(self, trail: Trail, end: Pair) {
+  require @is_true(trail), @finds(end.first, end.second), end != trail.run.end
+  require 0 <= end.first - trail.run.end.first <= 1, 0 <= end.second - trail.run.end.second <= 1
+
+  spec has_left_start = trail.has_left_start or @has_left(trail.run.start, end.first, end.second)
+  claim @is_true(Trail { run: Run { start: trail.run.start, end }, has_left_start })
+}
+
+proof fn Tracker.keeps_up_as_far(
+  self,
+  above: [Trail],
+  row: [Trail],
+  start: Pair,
+  sample: Size,
+  last: Int,
+) {
+  require @keeps_up(above, start, sample - 1), -1 <= last < @second.samples.size
+  require @is_sound(row, sample), every trail in row { trail.run.start == start }
+  require every column in 0..@second.samples.size {
+    if @finds(sample, column) {
+      carries_on(above, row, column)
+        and if sample == start.first and column == start.second { stage_at(row, column) > 0 }
+    }
+  }
+
+  claim stage_at(row, last) >= @stage(start, sample, last)
+  decreases last + 1
+
+  if last >= 0 { @keeps_up_as_far(above, row, start, sample, last - 1) }
+}
+
+// No trail comes after a row that has none.
+proof fn Tracker.ends_for_good(self, start: Pair, empty: Int, row: Int, column: Int) {
+  require start.first <= empty <= row, -1 <= column < @second.samples.size
+  require every each in -1..@second.samples.size { @stage(start, empty, each) == 0 }
+  claim @stage(start, row, column) == 0
+  decreases row + column + 1
+
+  if row > empty and column >= 0 {
+    @ends_for_good(start, empty, row - 1, column - 1)
+    @ends_for_good(start, empty, row - 1, column)
+    @ends_for_good(start, empty, row, column - 1)
   }
 }

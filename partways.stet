@@ -184,6 +184,8 @@ fn Comparison.stretch_at(self, sample: Size) -> Size {
 }
 
 fn resample(points: [Point], side: Side, settings: Settings) -> SampledPath fails Problem {
+  require settings.spacing > 0.0, settings.spacing.is_finite()
+
   sampling.resample(points, settings.spacing, settings.max_samples) catch fault {
     match fault {
       :empty => fail Problem.empty_path(side)

@@ -20,6 +20,7 @@ pub fn count_from_start(
   tolerance: F64,
   min_length: F64,
 ) -> List<Run> {
+  require tolerance > 0.0
   proved require may_be_shared(guide, first, second, tolerance, min_length)
 
   claim may_be_shared(result, first, second, tolerance, min_length)

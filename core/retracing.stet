@@ -9,7 +9,7 @@ const opposed = -0.7071
 
 // A path, in straight moves of at least a tolerance. Headings from one sample to the next would
 // point every which way where a recording jitters, and a stride passes over that.
-pub type Strides { strides: List<Stride>, tolerance: F64 }
+pub type Strides { strides: List<Stride>, tolerance: F64 } where tolerance > 0.0
 
 // `end` is the sample that the stride leads to, and `heading` has a length of 1.
 data Stride { end: Size, middle: Point, heading: Point }
@@ -32,13 +32,12 @@ pub fn Strides.new(samples: [Point], tolerance: F64) -> Strides {
 // to recognize it, so that's when a quarter of the span's strides retrace earlier ones.
 pub fn Strides.doubles_back(self, span: Span) -> Bool {
   start = @strides.partition_point(stride => stride.end < span.start)
-  end = @strides.partition_point(stride => stride.end < span.end)
-  count = end - start
+  count = @strides[start..].partition_point(stride => stride.end < span.end)
 
   // A span can only go back about as far as it is long. Ground from before that was covered on some
   // other visit, as when a route comes home by the road that it left on.
   lead_in = min(start, count + 2)
-  recent = @strides[start - lead_in..end]
+  recent = @strides[start - lead_in..start + count]
   middles = recent.map(stride => stride.middle)
 
   // Two passes along one line may each be off by a tolerance, on opposite sides.

@@ -33,6 +33,7 @@ type Cell { pair: Pair, score: Int, start: Pair, has_left_start: Bool, earlier: 
 // What a run has to meet, and what it pays. `reach` is in a straight line, and `length` is along
 // the path.
 data Terms { tolerance: F64, reach: F64, length: F64, fee: Size, rebate: Size }
+  where tolerance > 0.0 and rebate <= fee
 
 // Whether two of the samples `from..=to` are at least `reach` apart in a straight line.
 pub spec fn spreads(samples: [Point], from: Int, to: Int, reach: F64) -> Bool {
@@ -62,9 +63,13 @@ pub spec fn Run.stays_within(
   second: SampledPath,
   tolerance: F64,
 ) -> Bool {
+  @is_on(first, second)
+    and stay_together(first.samples, second.samples, tolerance, @start, @end.first, @end.second)
+}
+
+pub spec fn Run.is_on(self, first: SampledPath, second: SampledPath) -> Bool {
   @start.first <= @end.first < first.samples.size
     and @start.second <= @end.second < second.samples.size
-    and stay_together(first.samples, second.samples, tolerance, @start, @end.first, @end.second)
 }
 
 pub spec fn Run.goes_far(self, first: SampledPath, second: SampledPath, reach: F64) -> Bool {
@@ -104,6 +109,7 @@ pub fn find_runs(
   tolerance: F64,
   min_length: F64,
 ) -> List<Run> {
+  require tolerance > 0.0
   claim may_be_shared(result, first, second, tolerance, min_length)
 
   reach = min_reach * tolerance
@@ -127,6 +133,7 @@ fn sweep(first: SampledPath, second: SampledPath, terms: Terms) -> List<Run> {
   var best = BestChains(second.samples.size), above = List<Cell>()
   var just_ended = List<Frozen<Chain>>()
   for sample, point in first.samples {
+    invariant best.nodes.size == second.samples.size + 1
     invariant best.is_sound(sample, first, second, terms)
     invariant every cell in above { cell.is_sound(sample - 1, first, second, terms) }
     invariant every chain in just_ended {
@@ -149,6 +156,7 @@ fn sweep(first: SampledPath, second: SampledPath, terms: Terms) -> List<Run> {
     // A row's runs are offered after all of its cells are known, so that none can follow another.
     just_ended = chains_ending_in(row, first, second, terms)
     for chain in just_ended {
+      invariant best.nodes.size == second.samples.size + 1
       invariant best.is_sound(sample + 1, first, second, terms)
 
       best.offer(chain)
@@ -168,6 +176,10 @@ fn chains_ending_in(
   second: SampledPath,
   terms: Terms,
 ) -> List<Frozen<Chain>> {
+  proved require every cell in row {
+    Run { start: cell.start, end: cell.pair }.is_on(first, second)
+  }
+
   var chains = List<Frozen<Chain>>()
   for cell in row {
     if chains.last() is some(last) and last.score >= cell.score { continue }
@@ -183,6 +195,8 @@ fn chains_ending_in(
 // Opens a run at `pair`. It follows the best chain so far, unless the rebate makes it better to
 // follow one that ended in the row above.
 fn open_run(pair: Pair, best: Frozen<Chain>?, just_ended: [Frozen<Chain>], terms: Terms) -> Cell {
+  proved require 0 <= score_of(best), every chain in just_ended { chain.score <= pair.first }
+
   var earlier = best, score = score_of(best)
   count = just_ended.partition_point(chain => chain.run.end.second < pair.second)
   if count > 0 and just_ended[count - 1].score + terms.rebate > score {
@@ -197,6 +211,8 @@ fn open_run(pair: Pair, best: Frozen<Chain>?, just_ended: [Frozen<Chain>], terms
 // in `row` so far, and the first two in `above`. A tie goes to the new run, which leaves as much as
 // possible to the run before, so ground that's covered twice is matched with the first visit.
 fn best_cell(take opened: Cell, above: [Cell], row: [Cell]) -> Cell {
+  proved require every cell in above { cell.score <= opened.pair.first }
+
   pair = opened.pair
   var best = opened
   for neighbor in above.first_items(2) {
@@ -214,11 +230,14 @@ fn best_cell(take opened: Cell, above: [Cell], row: [Cell]) -> Cell {
 }
 
 pub fn is_far(first: SampledPath, second: SampledPath, start: Pair, end: Pair, reach: F64) -> Bool {
+  proved require Run { start, end }.is_on(first, second)
+
   distance(first.samples[start.first], first.samples[end.first]) >= reach
     and distance(second.samples[start.second], second.samples[end.second]) >= reach
 }
 
 pub fn is_long_enough(first: SampledPath, second: SampledPath, run: Run, min_length: F64) -> Bool {
+  proved require run.is_on(first, second)
   claim result == run.is_long(first, second, min_length)
 
   first.distance_of(run.end.first) - first.distance_of(run.start.first) >= min_length
@@ -251,6 +270,7 @@ fn BestChains.new(sample_count: Size) -> BestChains {
 
 // Of chains with the same score, this returns one that ends early.
 fn BestChains.before(self, sample: Size) -> Frozen<Chain>? {
+  require sample < @nodes.size
   claim any node in 0..=sample { node < @nodes.size and identical(result, @nodes[node]) }
 
   var best = 0, node = sample
@@ -266,7 +286,9 @@ fn BestChains.offer(edit self, chain: Frozen<Chain>) {
   claim @nodes.size == old @nodes.size
   claim every at, held in @nodes {
     identical(held, (old @nodes)[at])
-      or (at > chain.run.end.second and identical(held, some(chain)))
+      or (at > chain.run.end.second
+        and identical(held, some(chain))
+        and chain.score > score_of((old @nodes)[at]))
   }
 
   // Each node covers the one before it, so once the chain loses, it would lose from there on.
@@ -278,7 +300,7 @@ fn BestChains.offer(edit self, chain: Frozen<Chain>) {
 }
 
 fn lowest_bit(number: Size) -> Int {
-  claim result >= 0
+  claim 0 <= result <= number and (number == 0 or result > 0)
 
   number & -number
 }
@@ -303,7 +325,9 @@ spec fn is_sound_before(
     and (every run in listed(chain) {
       run.is_travel(first, second, terms.tolerance, terms.reach, terms.length)
     })
-    and if chain is some(link) { link.run.end.first < row and link.run.end.second < column }
+    and if chain is some(link) {
+      link.score <= row and link.run.end.first < row and link.run.end.second < column
+    }
 }
 
 spec fn BestChains.is_sound(
@@ -313,7 +337,9 @@ spec fn BestChains.is_sound(
   second: SampledPath,
   terms: Terms,
 ) -> Bool {
-  every column, chain in @nodes { is_sound_before(chain, row, column, first, second, terms) }
+  every column, chain in @nodes {
+    score_of(chain) >= 0 and is_sound_before(chain, row, column, first, second, terms)
+  }
 }
 
 spec fn Cell.is_sound(
@@ -324,6 +350,7 @@ spec fn Cell.is_sound(
   terms: Terms,
 ) -> Bool {
   @pair.first == row
+    and @score <= row + 1
     and Run { start: @start, end: @pair }.stays_within(first, second, terms.tolerance)
     and is_sound_before(@earlier, @start.first, @start.second, first, second, terms)
     and if @has_left_start {

@@ -13,6 +13,7 @@ pub type SampledPath {
 } where samples.size >= 1
   claim @spacing > 0.0 and @spacing.is_finite()
   claim @length >= 0.0 and @length.is_finite()
+  claim @corners.size > 0 and @corners[0].along == 0.0
 
 // One of the polyline's own points, and how far along it that point is.
 data Corner { point: Point, along: F64 }
@@ -35,16 +36,16 @@ pub fn resample(points: [Point], spacing: F64, max_samples: Size) -> SampledPath
     fail :not_finite(index)
   }
 
-  var corners = List<Corner>(), length = 0.0
-  for point in points {
-    invariant not (length < 0.0)
+  var corners: List<Corner> = [Corner { point: previous, along: 0.0 }], length = 0.0
+  for point in points[1..] {
+    invariant not (length < 0.0) and corners.size > 0 and corners[0].along == 0.0
 
     length += distance(previous, point)
     corners.push(Corner { point, along: length })
     previous = point
   }
 
-  steps = (length / spacing).ceil().to_int() else fail :too_many_samples
+  steps = (length / spacing).ceil().to_int(low: 0) else fail :too_many_samples
   if steps >= max_samples { fail :too_many_samples }
 
   var samples = List.filled_by(steps, step => point_along(corners, F64(step) * spacing))
@@ -53,6 +54,8 @@ pub fn resample(points: [Point], spacing: F64, max_samples: Size) -> SampledPath
 }
 
 fn point_along(corners: [Corner], along: F64) -> Point {
+  require corners.size > 0, corners[0].along <= along
+
   next = corners.partition_point(corner => corner.along <= along)
   before = corners[next - 1]
   after = corners.get(next) else return before.point

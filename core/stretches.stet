@@ -27,6 +27,7 @@ pub fn divide(
   tolerance: F64,
   min_length: F64,
 ) -> List<Stretch> {
+  require tolerance > 0.0
   claim cover(result, Pair { first: first.samples.size, second: second.samples.size })
   claim every stretch in result { stretch.is_measured_on(first, second) }
   claim every stretch in result {
@@ -98,6 +99,7 @@ fn stretches_along(
   tolerance: F64,
   min_length: F64,
 ) -> List<Stretch> {
+  require tolerance > 0.0
   proved require may_be_shared(runs, first, second, tolerance, min_length)
   claim cover(result, Pair { first: first.samples.size, second: second.samples.size })
   claim every stretch in result { stretch.is_measured_on(first, second) }
@@ -148,6 +150,8 @@ fn shared_stretch(
   run: Run,
   take pairs: List<Pair>,
 ) -> Stretch {
+  proved require run.is_on(first, second)
+
   Stretch {
     kind: :shared,
     first: first.span(run.start.first, run.end.first + 1),
@@ -160,6 +164,8 @@ fn shared_stretch(
 data Traveler { path: read SampledPath, strides: Strides }
 
 fn parted_stretch(first: Traveler, second: Traveler, start: Pair, beyond: Pair) -> Stretch {
+  require start.first <= beyond.first <= first.path.samples.size
+  require start.second <= beyond.second <= second.path.samples.size
   claim result.kind != :shared and result.pairs.is_empty() and result.start() == start
   claim start.first <= result.first.end == beyond.first
   claim start.second <= result.second.end == beyond.second

@@ -25,6 +25,8 @@ pub fn Tracker.new(
   tolerance: F64,
   min_length: F64,
 ) -> Tracker {
+  require tolerance > 0.0
+
   Tracker { first, second, tolerance, min_length, grid: Grid(second.samples, tolerance) }
 }
 
@@ -32,6 +34,8 @@ pub fn Tracker.reach(self) -> F64 { min_reach * @tolerance }
 
 // Whether a trail has gone far enough to be shared.
 pub fn Tracker.is_shareable(self, trail: Trail) -> Bool {
+  proved require trail.run.is_on(@first, @second)
+
   trail.has_left_start and is_long_enough(@first, @second, trail.run, @min_length)
 }
 

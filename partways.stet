@@ -4,6 +4,8 @@
 
 pub module
 
+must not panic
+
 part proofs/markers
 
 import ./core/arrivals {

@@ -3,6 +3,7 @@
 
 import ./plane { Point, distance }
 import ./runs { Run }
+import ./sampling { SampledPath }
 import ./trails { Tracker, Trail }
 
 // However long a detour is, it counts as no more than this many times the straight line between its
@@ -30,6 +31,11 @@ pub type Ground {
   // For each place, this path's visits to it.
   visits: List<Visits?>,
 }
+  claim @along.size > 0 and @followed.size == @along.size and @strayed.size == @along.size
+  claim @is_return.size == @along.size and @is_in_lap.size == @along.size
+  claim every found in @visits {
+    if found is some(visits) { visits.are_before(@along.size) }
+  }
 
 data Visits { latest: Size, shortest_lap: Lap? }
 
@@ -38,15 +44,26 @@ data Lap { from: Size, to: Size, length: F64 }
 
 // Returns none unless one path has a lap of which the other follows half.
 pub fn survey(tracker: Tracker) -> Survey? {
+  claim if result is some(found) {
+    found.first.fits(tracker.first, tracker.second)
+      and found.second.fits(tracker.second, tracker.first)
+  }
+
   var first = Ground(tracker.first.samples, tracker.second.samples.size, tracker.tolerance)
   var second = Ground(tracker.second.samples, tracker.first.samples.size, tracker.tolerance)
-  var first_ends = List.filled(first.along.size, 0), second_ends = List.filled(second.along.size, 0)
+  var first_ends = List.filled(first.along.size, Size(0))
+  var second_ends = List.filled(second.along.size, Size(0))
   var row = List<Trail>()
   for sample in 0..tracker.first.samples.size {
     invariant tracker.is_sound(row, sample - 1)
+    invariant first.fits(tracker.first, tracker.second)
+      and second.fits(tracker.second, tracker.first)
 
     row = tracker.next_row(row, sample, _ => true)
     for trail in row {
+      invariant first.fits(tracker.first, tracker.second)
+        and second.fits(tracker.second, tracker.first)
+
       // Crossing a place, or passing it in the other direction, isn't a visit.
       if not trail.has_left_start { continue }
       Run { start, end } = trail.run
@@ -70,17 +87,29 @@ pub fn survey(tracker: Tracker) -> Survey? {
 
 // How much of the way between two samples the other path follows.
 pub fn Ground.followed_between(self, from: Size, to: Size) -> F64 {
+  proved require from < @sample_count() and to < @sample_count()
+
   @followed[to] - @followed[from]
 }
 
 pub fn Ground.followed_in_all(self) -> F64 { @followed[@followed.size - 1] }
 
-pub fn Ground.visits_twice(self, place: Size) -> Bool { @visits[place]?.shortest_lap is not none }
+pub fn Ground.visits_twice(self, place: Size) -> Bool {
+  proved require place < @place_count()
 
-pub fn Ground.is_going_round(self, sample: Size) -> Bool { @is_in_lap[sample] }
+  @visits[place]?.shortest_lap is not none
+}
+
+pub fn Ground.is_going_round(self, sample: Size) -> Bool {
+  proved require sample < @sample_count()
+
+  @is_in_lap[sample]
+}
 
 // Whether the path is on ground that it has covered before, when it's `lead` past the sample.
 pub fn Ground.has_returned(self, sample: Size, lead: F64) -> Bool {
+  proved require sample < @sample_count()
+
   ahead = sample + @along[sample..].partition_point(along => along < @along[sample] + lead)
   ahead < @is_return.size and @is_return[ahead]
 }
@@ -88,6 +117,9 @@ pub fn Ground.has_returned(self, sample: Size, lead: F64) -> Bool {
 // Lengths are those of a point that the path tows on a rope of one tolerance. Jitter and waiting
 // barely move it, so a lap is about as long on one path as on the other.
 fn Ground.new(samples: [Point], place_count: Size, tolerance: F64) -> Ground {
+  require samples.size > 0
+  claim result.sample_count() == samples.size and result.place_count() == place_count
+
   var along = List<F64>(), towed = samples[0], length = 0.0
   for point in samples {
     gap = distance(towed, point)
@@ -101,8 +133,8 @@ fn Ground.new(samples: [Point], place_count: Size, tolerance: F64) -> Ground {
 
   Ground {
     along,
-    followed: [0.0],
-    strayed: [0.0],
+    followed: List.filled(samples.size, 0.0),
+    strayed: List.filled(samples.size, 0.0),
     is_return: List.filled(samples.size, false),
     is_in_lap: List.filled(samples.size, false),
     visits: List.filled(place_count, none),
@@ -111,6 +143,9 @@ fn Ground.new(samples: [Point], place_count: Size, tolerance: F64) -> Ground {
 
 // A path has to have gone `reach` since it was last at the place for this to be another visit.
 fn Ground.visit(edit self, sample: Size, place: Size, reach: F64) {
+  proved require sample < @sample_count() and place < @place_count()
+  claim @place_count() == (old self).place_count()
+
   edit visits = @visits[place] else {
     @visits[place] = Visits { latest: sample, shortest_lap: none }
     return
@@ -138,7 +173,9 @@ fn Ground.mark_laps(edit self) {
 }
 
 // `ends` says where the longest run from each sample ends, or is 0 if there's none.
-fn Ground.measure_followed(edit self, samples: [Point], ends: [Int], other: Ground, lap: F64) {
+fn Ground.measure_followed(edit self, samples: [Point], ends: [Size], other: Ground, lap: F64) {
+  require samples.size == @along.size, ends.size == @along.size, other.visits.size == @along.size
+
   var followed = 0.0, strayed = 0.0, end = ends[0]
   for sample in 1..samples.size {
     if sample <= end {
@@ -153,13 +190,13 @@ fn Ground.measure_followed(edit self, samples: [Point], ends: [Int], other: Grou
       // differ by a few samples in where they end and begin.
       if followed >= lap / 2.0 and (@is_return[end] or other.visits_twice(end)) {
         followed += detour
-        @followed[(end + sample + 1) / 2..].fill(followed)
+        @followed[(end + sample + 1) / 2..sample].fill(followed)
       }
     }
 
     end = max(end, ends[sample])
-    @followed.push(followed)
-    @strayed.push(strayed)
+    @followed[sample] = followed
+    @strayed[sample] = strayed
   }
 }
 
@@ -171,4 +208,18 @@ fn Ground.has_followed_lap(self, other: Ground) -> Bool {
     strayed = @strayed[lap.to] - @strayed[lap.from]
     @followed_between(lap.from, lap.to) >= min(strayed, other.followed_in_all() / 2.0)
   })
+}
+
+// The claims above are written in terms of these definitions, which are never compiled.
+
+pub spec fn Ground.sample_count(self) -> Int { @along.size }
+
+pub spec fn Ground.place_count(self) -> Int { @visits.size }
+
+pub spec fn Ground.fits(self, path: SampledPath, other: SampledPath) -> Bool {
+  @sample_count() == path.samples.size and @place_count() == other.samples.size
+}
+
+spec fn Visits.are_before(self, count: Int) -> Bool {
+  @latest < count and if @shortest_lap is some(lap) { lap.from < count and lap.to < count }
 }

@@ -86,18 +86,22 @@ fn skips_common_ground(
 }
 
 fn pair_after(runs: [Run]) -> Pair {
+  proved require every run in runs { run.end.first < 1 << 56 and run.end.second < 1 << 56 }
+
   last = runs.last() else return Pair { first: 0, second: 0 }
   Pair { first: last.end.first + 1, second: last.end.second + 1 }
 }
 
 // Two paths, of which at least one goes round laps.
-data Course { tracker: read Tracker, first: Ground, second: Ground, lap: F64 }
+type Course { tracker: read Tracker, first: Ground, second: Ground, lap: F64 }
+  claim @first.fits(@tracker.first, @tracker.second)
+    and @second.fits(@tracker.second, @tracker.first)
 
 // Returns the first run from `next` on. It takes up the guide's run at `resumed`, unless there's a
 // nearer one on a lap. The guide chose its ends so that no junction is displaced, so they aren't
 // moved for the sake of a few samples.
 fn Course.next_run(self, next: Pair, resumed: Pair, suggested: Run) -> Run? {
-  require resumed.first >= next.first, resumed.second >= next.second
+  require @is_ahead(next, resumed)
   claim if result is some(run) {
     run.start.first >= next.first
       and run.start.second >= next.second
@@ -114,7 +118,8 @@ fn Course.next_run(self, next: Pair, resumed: Pair, suggested: Run) -> Run? {
 
 // Returns the start of the run on a lap that passes over the least, if that's less than `limit`.
 fn Course.nearest_lap(self, next: Pair, limit: F64) -> Pair? {
-  claim if result is some(start) { start.first >= next.first and start.second >= next.second }
+  require next.second <= @tracker.second.samples.size
+  claim if result is some(start) { @is_ahead(next, start) }
   claim if result is some(start) {
     any end: Pair { @tracker.could_share(Run { start, end }) }
   }
@@ -123,6 +128,7 @@ fn Course.nearest_lap(self, next: Pair, limit: F64) -> Pair? {
   var nearest: Pair? = none, least = limit, row = List<Trail>()
   for sample in next.first..@tracker.first.samples.size {
     invariant @tracker.is_sound(row, sample - 1)
+    invariant every trail in row { @is_ahead(next, trail.run.start) }
     invariant if nearest is some(start) {
       any end: Pair { @tracker.could_share(Run { start, end }) }
     }
@@ -130,7 +136,7 @@ fn Course.nearest_lap(self, next: Pair, limit: F64) -> Pair? {
     if row.is_empty() and @passed_over(next, Pair { ..next, first: sample }) >= least { break }
     row = @tracker.next_row(row, sample, pair => {
       // Most pairs are laps away, and this order rules them out before the costlier test.
-      pair.second >= next.second and @passed_over(next, pair) < least and @may_start(next, pair)
+      @is_ahead(next, pair) and @passed_over(next, pair) < least and @may_start(next, pair)
     })
 
     for trail in row {
@@ -153,6 +159,8 @@ fn Course.nearest_lap(self, next: Pair, limit: F64) -> Pair? {
 
 // Whether either path passes this place twice, or is on its way round to one that it does.
 fn Course.is_on_lap(self, pair: Pair) -> Bool {
+  proved require pair.first < @first.sample_count() and pair.second < @second.sample_count()
+
   @first.visits_twice(pair.second)
     or @second.visits_twice(pair.first)
     or @first.is_going_round(pair.first)
@@ -161,7 +169,7 @@ fn Course.is_on_lap(self, pair: Pair) -> Bool {
 
 // How much common ground the two paths leave unshared from `next` on, if a run begins at `start`.
 fn Course.passed_over(self, next: Pair, start: Pair) -> F64 {
-  require start.first >= next.first, start.second >= next.second
+  require @is_ahead(next, start)
 
   first = @first.followed_between(next.first, start.first)
   second = @second.followed_between(next.second, start.second)
@@ -184,15 +192,22 @@ fn is_closed(path: SampledPath, tolerance: F64) -> Bool {
   distance(path.samples[0], path.samples[path.samples.size - 1]) <= tolerance
 }
 
+// Whether a pair is among the samples from `next` on.
+fn Course.is_ahead(self, next: Pair, pair: Pair) -> Bool {
+  next.first <= pair.first < @tracker.first.samples.size
+    and next.second <= pair.second < @tracker.second.samples.size
+}
+
 fn Course.may_start(self, next: Pair, start: Pair) -> Bool {
-  if start.first < next.first or start.second < next.second { return false }
+  if not @is_ahead(next, start) { return false }
   first = Gap { ground: @first, from: next.first, to: start.first }
   second = Gap { ground: @second, from: next.second, to: start.second }
   not @finishes_a_lap_behind(first, second) and not @finishes_a_lap_behind(second, first)
 }
 
 // The samples of one path between two runs.
-data Gap { ground: read Ground, from: Size, to: Size }
+type Gap { ground: read Ground, from: Size, to: Size }
+  claim @from <= @to < @ground.sample_count()
 
 fn Gap.followed(self) -> F64 { @ground.followed_between(@from, @to) }
 

@@ -116,6 +116,7 @@ const length_slack = 1e-9
 
 // Compares the second path with the first, which is the plan or the older revision.
 pub fn compare(first: [Point], second: [Point], settings: Settings) -> Comparison fails Problem {
+  claim terminates
   claim if succeeds { result.tolerance == settings.tolerance }
   claim if succeeds { result.min_shared_length == settings.min_shared_length }
 
@@ -142,6 +143,7 @@ pub fn compare(first: [Point], second: [Point], settings: Settings) -> Compariso
 
 // Carries a marker, which is a distance along the first path, over to the second.
 pub fn Comparison.transfer(self, along: F64) -> Transfer fails OffPath {
+  claim terminates
   claim if 0.0 <= along <= @first.length { succeeds }
   claim if succeeds {
     sample = @first.sample_at(along)

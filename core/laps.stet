@@ -43,6 +43,7 @@ pub fn count_from_start(
     var rest = pairs[..]
     loop {
       invariant may_be_shared(runs, first, second, tolerance, min_length)
+      decreases first.samples.size - (runs.last()?.end.first else -1)
 
       next = pair_after(runs)
       rest = rest[rest.find_where(pair => course.may_start(next, pair)) else break..]
@@ -53,6 +54,7 @@ pub fn count_from_start(
   // A guide that was a lap out may have ended too soon.
   while course.nearest_lap(pair_after(runs), F64.infinity()) is some(start) {
     invariant may_be_shared(runs, first, second, tolerance, min_length)
+    decreases first.samples.size - (runs.last()?.end.first else -1)
 
     runs.push(tracker.follow(start) else never)
   }

@@ -13,7 +13,7 @@ import ./core/arrivals {
 }
 import ./core/pairing
 import ./core/plane
-import ./core/sampling { borders_rise, places_rise }
+import ./core/sampling { borders_rise, can_be_sampled, places_rise }
 import ./core/stretches { cover, divide, never_part, spans_are_in_order }
 
 pub type Point = plane.Point
@@ -117,6 +117,13 @@ const length_slack = 1e-9
 // Compares the second path with the first, which is the plan or the older revision.
 pub fn compare(first: [Point], second: [Point], settings: Settings) -> Comparison fails Problem {
   claim terminates
+  claim succeeds
+    == (0.0 < settings.spacing <= settings.tolerance < F64.infinity()
+      and settings.min_shared_length >= 0.0
+      and can_be_sampled(first, settings.spacing, settings.max_samples)
+      and can_be_sampled(second, settings.spacing, settings.max_samples))
+  claim if succeeds { result.first.follows(first, settings.spacing) }
+  claim if succeeds { result.second.follows(second, settings.spacing) }
   claim if succeeds { result.tolerance == settings.tolerance }
   claim if succeeds { result.min_shared_length == settings.min_shared_length }
 
@@ -145,6 +152,10 @@ pub fn compare(first: [Point], second: [Point], settings: Settings) -> Compariso
 pub fn Comparison.transfer(self, along: F64) -> Transfer fails OffPath {
   claim terminates
   claim if 0.0 <= along <= @first.length { succeeds }
+  claim if succeeds {
+    along >= 0.0 and along - @first.length <= @first.length * 1e-9
+  }
+
   claim if succeeds {
     sample = @first.sample_at(along)
     every stretch in @stretches {

@@ -30,6 +30,10 @@ pub fn Span.has_sample(self, sample: Int) -> Bool { @start <= sample < @end }
 
 pub fn resample(points: [Point], spacing: F64, max_samples: Size) -> SampledPath fails PathFault {
   require spacing > 0.0, spacing.is_finite()
+  claim succeeds == can_be_sampled(points, spacing, max_samples)
+  claim if succeeds {
+    result.follows(points, spacing) and result.samples.size <= max_samples
+  }
 
   var previous = points.first() else fail :empty
   if points.find_where(point => not point.x.is_finite() or not point.y.is_finite()) is some(index) {
@@ -37,7 +41,12 @@ pub fn resample(points: [Point], spacing: F64, max_samples: Size) -> SampledPath
   }
 
   var corners: List<Corner> = [Corner { point: previous, along: 0.0 }], length = 0.0
-  for point in points[1..] {
+  for at, point in points[1..] {
+    invariant identical(previous, points[at]) and identical(length, length_to(points, at))
+    invariant corners.size == at + 1 and every done, corner in corners {
+      identical(corner.point, points[done]) and identical(corner.along, length_to(points, done))
+    }
+
     invariant not (length < 0.0) and corners.size > 0 and corners[0].along == 0.0
 
     length += distance(previous, point)
@@ -119,6 +128,38 @@ pub fn midway(low: F64, high: F64) -> F64 {
 }
 
 // The claims above are written in terms of these definitions, which are never compiled.
+
+// How far along a polyline one of its points is.
+spec fn length_to(points: [Point], last: Int) -> F64 {
+  decreases max(last, 0)
+
+  if not (0 < last < points.size) { return 0.0 }
+  length_to(points, last - 1) + distance(points[last - 1], points[last])
+}
+
+// How many samples come before the one at the end, or none if they're beyond counting.
+spec fn steps_along(points: [Point], spacing: F64) -> Int? {
+  (length_to(points, points.size - 1) / spacing).ceil().to_int(low: 0)
+}
+
+pub spec fn can_be_sampled(points: [Point], spacing: F64, max_samples: Int) -> Bool {
+  points.size > 0
+    and (every point in points { point.x.is_finite() and point.y.is_finite() })
+    and steps_along(points, spacing) is some(steps)
+    and steps < max_samples
+}
+
+// Whether this is the polyline's own path, with enough samples to reach its last point.
+pub spec fn SampledPath.follows(self, points: [Point], spacing: F64) -> Bool {
+  @spacing == spacing
+    and @corners.size == points.size
+    and (every at, corner in @corners {
+      identical(corner.point, points[at]) and identical(corner.along, length_to(points, at))
+    })
+    and identical(@length, length_to(points, points.size - 1))
+    and steps_along(points, spacing) == @samples.size - 1
+    and identical(@samples.last(), points.last())
+}
 
 // How far along the path a sample should be.
 pub spec fn SampledPath.place(self, sample: Size) -> F64 {

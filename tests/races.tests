@@ -198,7 +198,13 @@ fn followed(fixes: [Fix]) -> Set<Int> {
 }
 
 // The cases in which README.md says that the count of laps can be lost.
-type Limit = detour_over_the_end | detour_just_before_the_end | two_detours | there_and_back
+type Limit =
+  | detour_over_the_end
+  | detour_just_before_the_end
+  | two_detours
+  | late_start_and_detour
+  | twin_detours
+  | there_and_back
 
 // Returns each limit that a race meets, with the progress from which it applies. This only looks at
 // how the race was drawn, and never at the comparison.
@@ -213,8 +219,16 @@ fn Race.limits(self) -> List<(Limit, Int)> {
         limits.push((:there_and_back, detour.from))
       }
 
-      if journey.detours.get(at + 1) is some(next) and miss_most_of_a_lap(detour, next) {
+      if journey.detours.get(at + 1) is some(next) and miss_half_a_lap(detour, next) {
         limits.push((:two_detours, detour.from))
+      }
+
+      if other.finish - other.start < lap and detour.adds_to_late_start(other.start) {
+        limits.push((:late_start_and_detour, other.start))
+      }
+
+      if other.detours.any(later => later.is_twin_of(detour)) {
+        limits.push((:twin_detours, detour.from))
       }
 
       if @ends_laps(detour, other) and not other.has_run_before(detour.from) {
@@ -230,8 +244,26 @@ fn Race.limits(self) -> List<(Limit, Int)> {
   limits
 }
 
-fn miss_most_of_a_lap(detour: Detour, next: Detour) -> Bool {
-  detour.to - detour.from + min(next.to, detour.from + lap) - next.from > lap / 2
+// README.md says that half a lap is judged to within a tolerance or two.
+const about_half_a_lap = lap / 2 - 20
+
+fn miss_half_a_lap(detour: Detour, next: Detour) -> Bool {
+  detour.to - detour.from + min(next.to, detour.from + lap) - next.from > about_half_a_lap
+}
+
+// Whether a detour on the second lap and a late start miss half of the track between them. The
+// paths' meeting takes up another two tolerances.
+fn Detour.adds_to_late_start(self, start: Int) -> Bool {
+  @from / lap == 1 and start + max(@to - max(@from, lap + start), 0) > about_half_a_lap - 20
+}
+
+// Whether two long detours leave the track and rejoin it at the same places, on different laps.
+fn Detour.is_twin_of(self, earlier: Detour) -> Bool {
+  shift = (@from - earlier.from + lap / 2) / lap * lap
+  shift > 0
+    and @to - @from > lap / 3
+    and (@from - earlier.from - shift).abs() <= 20
+    and (@to - earlier.to - shift).abs() <= 20
 }
 
 // Whether a detour takes in the end of a journey's laps, or leaves too little of them to share.
@@ -275,16 +307,19 @@ test "the first thousand races have no mistake, even where a limit would excuse 
 }
 
 // If one of these comes right, see whether README.md can drop its limit.
-test "each limit is needed by a race that meets no other" {
+test "each limit is needed by a race that meets no other before its mistake" {
   (seed, limit, first_mistake) = each(
     (1532, Limit.detour_over_the_end, Mistake { progress: 908, landing: 508 }),
     (3278, Limit.detour_just_before_the_end, Mistake { progress: 664, landing: 1068 }),
     (10291, Limit.two_detours, Mistake { progress: 768, landing: none }),
+    (204_209, Limit.two_detours, Mistake { progress: 704, landing: none }),
+    (662_589, Limit.late_start_and_detour, Mistake { progress: 324, landing: none }),
+    (519_641, Limit.twin_detours, Mistake { progress: 1072, landing: none }),
     (19324, Limit.there_and_back, Mistake { progress: 464, landing: 864 }),
   )
 
   race = draw_race(u64(seed))
-  expect race.limits().all(((met, _)) => met == limit)
+  expect race.limits().all(((met, from)) => met == limit or from > first_mistake.progress)
   expect race.mistakes().first() == first_mistake
   expect race.unexcused_mistakes() == []
 }

@@ -250,6 +250,8 @@ test "a marker stays on its own lap" {
 test "a marker off the first path is refused, unless it's only out by rounding" {
   comparison = compare(road, road, usual)
   expect comparison.transfer(each(-0.001, 100.001, F64.nan(), F64.infinity())) fails OffPath { .. }
+  expect compare(road, there_and_back, usual).transfer(150.0) fails OffPath { length, .. }
+    and length == 100.0
   expect lands_at(comparison, 100.00000000001, 100.0)
   expect "{OffPath { along: 7.5, length: 5.0 }}" == "a marker at 7.5 isn't on a path of length 5"
 }
@@ -265,8 +267,17 @@ test "the rules about markers hold for any two paths" (a: Walk, between: Walk, b
   cell = each(0.8, 4.0)
   var first = walked(a + b, cell), second = walked(a + between + b, cell)
   if each(false, true) { swap(edit first, edit second) }
-  comparison = compare(first, second, usual)
+  expect_marker_rules(first, second, Settings { ..usual, spacing: each(0.5, 0.3, 1.0) })
+}
 
+test "the rules about markers hold on laps of any shape" (lap: Walk, detour: Walk, exit: Walk) {
+  var first = walked(lap + lap + lap + exit, 3.0), second = walked(lap + detour + lap + exit, 3.1)
+  if each(false, true) { swap(edit first, edit second) }
+  expect_marker_rules(first, second, Settings { ..usual, spacing: each(0.5, 1.0) })
+}
+
+fn expect_marker_rules(first: [Point], second: [Point], settings: Settings) {
+  comparison = compare(first, second, settings)
   borders = comparison.stretches.map(stretch => stretch.first.from)
   evenly = List.filled_by(201, step => comparison.first.length * (F64(step) / 200.0))
   var latest = 0.0
@@ -284,7 +295,7 @@ test "the rules about markers hold for any two paths" (a: Walk, between: Walk, b
         latest = found
         before = comparison.first.point_at(along) else panic("the marker is on the first path")
         after = comparison.second.point_at(found) else panic("it lands on the second path")
-        expect (after - before).length() <= usual.tolerance + 1.5 * usual.spacing
+        expect (after - before).length() <= settings.tolerance + 1.5 * settings.spacing
       }
     }
   }

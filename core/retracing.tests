@@ -13,6 +13,25 @@ test "going out and back doubles back, even on the other side of the road" {
   expect not doubles_back(line([(0, 2), (20, 2), (20, -2), (0, -2)]))
 }
 
+test "the way back may be up to two tolerances from the way out" {
+  expect doubles_back(line([(0, 0), (20, 0), (20, 1.8), (0, 1.8)]))
+  expect not doubles_back(line([(0, 0), (20, 0), (20, 2.2), (0, 2.2)]))
+}
+
+fn stride_at(degrees: F64) -> Stride {
+  angle = degrees.to_radians()
+  Stride {
+    end: 0,
+    middle: Point { x: 0.0, y: 0.0 },
+    heading: Point { x: angle.cos(), y: angle.sin() },
+  }
+}
+
+test "headings are opposed if they differ by more than 135°" {
+  expect is_opposed(stride_at(20.0), stride_at(each(156.0, 200.0, 244.0)))
+  expect not is_opposed(stride_at(20.0), stride_at(each(20.0, 154.0, 246.0)))
+}
+
 test "the way out may come just before the span" {
   expect doubles_back(line([(0, 0), (20, 0), (0, 0)]), skipped: 20.0)
 }
@@ -30,6 +49,10 @@ test "a loop on a stem doubles back if it's mostly stem" {
   ring = line([(0, 0), (10, 0), (10, 10), (0, 10), (0, 0)])
   expect doubles_back(line([(-30, 0)]) + ring + line([(-30, 0)]))
   expect not doubles_back(line([(-10, 0)]) + ring + line([(-10, 0)]))
+
+  // The ring is 40 round, so these stems are a little over and a little under half of the way.
+  expect doubles_back(line([(-22, 0)]) + ring + line([(-22, 0)]))
+  expect not doubles_back(line([(-16, 0)]) + ring + line([(-16, 0)]))
 }
 
 test "jitter within the tolerance isn't doubling back" (seed: u64) {

@@ -49,6 +49,8 @@ test "samples are in order, a spacing apart at most, and stand for themselves" (
   expect path.samples.first() == points.first() and path.samples.last() == points.last()
   for sample in 1..path.samples.size {
     expect distance(path.samples[sample - 1], path.samples[sample]) <= 0.3 + 1e-9
+    expect path.distance_of(sample - 1) == F64(sample - 1) * 0.3
+    expect path.point_at(path.distance_of(sample - 1)) == path.samples[sample - 1]
     span = path.span(sample - 1, sample)
     expect span.from <= path.distance_of(sample - 1) <= span.to
     expect path.sample_at(span.from) == sample - 1

@@ -101,6 +101,12 @@ test "of two paths that start half a lap apart, the one that isn't whole laps is
   expect partways.compare(late, whole, settings).stretches[0].second.length() > 180.0
 }
 
+test "if neither of those is whole laps, the one that goes less far is late" {
+  (long, short) = (square(0, 13), square(2, 11, each(0.0, 2.0, -2.0)))
+  expect partways.compare(long, short, settings).stretches[0].first.length() > 180.0
+  expect partways.compare(short, long, settings).stretches[0].second.length() > 180.0
+}
+
 test "half a lap is the first half lap" {
   comparison = partways.compare(square(0, 16), square(0, 2, 2.0), settings)
   expect_answer(comparison, [:shared, :shortcut], [(50, 52)], [250, 450])
@@ -134,6 +140,9 @@ test "a second lap that stops early doesn't make up for a detour on the first" {
   comparison = partways.compare(square(0, 4), second, settings)
   kinds: List<Kind> = [:shared, :detour, :shared, :detour]
   expect_answer(comparison, kinds, [(200, 200), (380, 500)], [280])
+
+  kinds_back: List<Kind> = [:shared, :shortcut, :shared, :shortcut]
+  expect_answer(partways.compare(second, square(0, 4), settings), kinds_back, [(500, 380)], [800])
 }
 
 test "going back within a lap doesn't start another" {

@@ -115,7 +115,6 @@ pub proof fn a_carried_marker_is_on_the_second_path(comparison: Comparison, alon
   }
 
   spec sample = comparison.first.sample_at(along)
-  each_sample_is_in_one_stretch(comparison, sample)
   if comparison.stretches.first_where(stretch => stretch.first.has_sample(sample))
       is some(stretch) {
     borders_rise(comparison.second, stretch.second.start, stretch.second.end)

@@ -32,9 +32,6 @@ pub fn arrivals_in(stretch: Stretch, first: SampledPath, second: SampledPath) ->
     invariant stretch.second.from <= latest <= stretch.second.to
     invariant every arrival in arrivals { stretch.second.from <= arrival <= latest }
     invariant every later in 1..arrivals.size { arrivals[later - 1] <= arrivals[later] }
-    invariant every done, arrival in arrivals {
-      is_beside(stretch, second, stretch.first.start + done, arrival, 0.0)
-    }
 
     point = first.samples[pair.first]
     gap = distance(point, second.samples[pair.second])
@@ -161,7 +158,6 @@ pub proof fn lands_beside(
   claim is_beside(stretch, second, stretch.first.start + at, found, lead)
 
   lands_between_fences(stretch, arrivals, at, lead)
-  prove is_beside(stretch, second, stretch.first.start + at, arrivals[at], 0.0)
   spec partner = stretch.pairs.find_where(pair => {
     pair.first == stretch.first.start + at
       and pair.second < second.samples.size
@@ -194,6 +190,8 @@ proof fn is_beside_a_partner(
 
   is_between_its_borders(second, pair.second)
   adds_in_order(second.border(pair.second), arrival, min(lead, 0.0))
+
+  // The same goes for the far border.
   adds_in_order(arrival, second.border(pair.second + 1), max(lead, 0.0))
 }
 
@@ -216,19 +214,14 @@ pub proof fn lands_in_order(
   claim landing(stretch, arrivals, at, lead) <= landing(stretch, arrivals, later, later_lead)
   decreases later - at
 
-  lands_between_fences(stretch, arrivals, at, lead)
   lands_between_fences(stretch, arrivals, later, later_lead)
   if at < later {
+    // The fence before `later` is between the two samples' markers.
     lands_between_fences(stretch, arrivals, later - 1, lead)
     lands_in_order(stretch, arrivals, second, at, lead, later - 1, lead)
   } else {
     spec (low, high) = (fence(stretch, arrivals, at), fence(stretch, arrivals, at + 1))
     clamps_in_order(arrivals[at], lead, later_lead, low, high)
-    prove identical(landing(stretch, arrivals, at, lead), (arrivals[at] + lead).clamp(low, high))
-    prove identical(
-      landing(stretch, arrivals, later, later_lead),
-      (arrivals[at] + later_lead).clamp(low, high),
-    )
   }
 }
 

@@ -70,7 +70,6 @@ pub fn Grid.near(self, center: Point) -> List<Size> {
       indexes = @cells.get((column, row)) else continue
       spec before = found
       for at, index in indexes {
-        invariant are_distinct(found)
         invariant every each in found {
           @finds(center, each)
             and (home(@points, each, @radius) < (column, row) or indexes[..at].has(each))

@@ -55,15 +55,8 @@ pub fn survey(tracker: Tracker) -> Survey? {
   var second_ends = List.filled(second.along.size, Size(0))
   var row = List<Trail>()
   for sample in 0..tracker.first.samples.size {
-    invariant tracker.is_sound(row, sample - 1)
-    invariant first.fits(tracker.first, tracker.second)
-      and second.fits(tracker.second, tracker.first)
-
     row = tracker.next_row(row, sample, _ => true)
     for trail in row {
-      invariant first.fits(tracker.first, tracker.second)
-        and second.fits(tracker.second, tracker.first)
-
       // Crossing a place, or passing it in the other direction, isn't a visit.
       if not trail.has_left_start { continue }
       Run { start, end } = trail.run

@@ -34,10 +34,7 @@ pub fn pair_up(
   spec table = Table { first, second, tolerance, start, end }
   var rows = List<Row>(), above = Costs.before(start.second)
   for sample in start.first..end.first + 1 {
-    invariant rows.size == sample - start.first
-    invariant start.second - 1 <= above.from and above.from + above.values.size <= end.second + 1
     invariant table.has_costs(above, sample - 1)
-    invariant every at, row in rows { table.has_row(row, start.first + at) }
 
     (row, costs) = next_row(first[sample], second[..end.second + 1], tolerance, start.second, above)
     proof row_is_right(table, sample, above, row, costs)
@@ -90,7 +87,6 @@ fn next_row(
   var left: F64? = none
   for sample in max(above.from, start)..second.size {
     invariant from >= start and from + moves.size == sample and values.size == moves.size
-    invariant every at, move in moves { (move == :unreachable) == (values[at] is none) }
     invariant (left is none) == (move_at(from, moves, sample - 1) == :unreachable)
     invariant every done in start..sample {
       is_right_move(
@@ -119,14 +115,7 @@ fn next_row(
     }
   }
 
-  spec untrimmed = moves
   while moves.last() == :unreachable {
-    invariant values.size == moves.size <= untrimmed.size
-    invariant every at, move in moves { (move == :unreachable) == (values[at] is none) }
-    invariant every sample in start - 1..second.size {
-      move_at(from, moves, sample) == move_at(from, untrimmed, sample)
-    }
-
     _ = moves.pop()
     _ = values.pop()
   }
@@ -163,13 +152,10 @@ fn trace_back(rows: [Row], start: Pair, end: Pair, table: ProofOnly<Table>) -> L
 
   var pairs = List<Pair>(), pair = end
   loop {
-    invariant start.first <= pair.first <= end.first and start.second <= pair.second <= end.second
     invariant table.reaches(pair.first, pair.second)
-    invariant every each in pairs { table.is_near(each.first, each.second) }
     decreases pair.first + pair.second
 
     row = rows[pair.first - start.first]
-    prove table.has_move(move_at(row.from, row.moves, pair.second), pair.first, pair.second)
     (first_step, second_step) = match row.moves[pair.second - row.from] {
       :both => (1, 1)
       :first => (1, 0)
@@ -307,28 +293,7 @@ proof fn row_is_right(table: Table, row: Int, above: Costs, found: Row, costs: C
 
   prove every column in table.start.second - 1..=table.end.second {
     (move_at(found.from, found.moves, column) != :unreachable) == table.reaches(row, column)
-  } by {
-    reaches_as_far(table, row, above, found, column)
   }
-}
-
-proof fn reaches_as_far(table: Table, row: Int, above: Costs, found: Row, last: Int) {
-  require table.start.first <= row, table.start.second - 1 <= last <= table.end.second
-  require table.has_costs(above, row - 1), found.from >= table.start.second
-  require every column in table.start.second..table.end.second + 1 {
-    is_right_move(
-      move_at(found.from, found.moves, column),
-      table.is_near(row, column),
-      above.has(column - 1),
-      above.has(column),
-      move_at(found.from, found.moves, column - 1) != :unreachable,
-    )
-  }
-
-  claim (move_at(found.from, found.moves, last) != :unreachable) == table.reaches(row, last)
-  decreases last + 1
-
-  if last >= table.start.second { reaches_as_far(table, row, above, found, last - 1) }
 }
 
 // Nothing is reached after a row in which nothing was.

@@ -102,8 +102,6 @@ pub fn SampledPath.sample_at(self, along: F64) -> Size {
   // This searches the borders, since dividing by the spacing could round to the other side of one.
   var low = 0, high = @samples.size
   while high - low > 1 {
-    invariant 0 <= low < high <= @samples.size
-
     middle = (low + high) / 2
     if @border_before(middle) <= along { low = middle } else { high = middle }
   }

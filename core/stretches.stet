@@ -85,6 +85,7 @@ fn take_in_ends(
   prove may_be_shared(runs, first, second, tolerance, min_length)
   if edit runs.last() is some(run) {
     if pair_up(first.samples, second.samples, tolerance, run.start, finish) is not none {
+      // As at the start, taking in more samples keeps the run long enough.
       proof stays_long(first, second, run, Run { ..run, end: finish }, min_length)
       run.end = finish
     }
@@ -108,19 +109,8 @@ fn stretches_along(
   leader = Traveler { path: first, strides: Strides(first.samples, tolerance) }
   follower = Traveler { path: second, strides: Strides(second.samples, tolerance) }
   var stretches = List<Stretch>(), next = Pair { first: 0, second: 0 }
-  for at, run in runs {
-    invariant next
-      == if at == 0 {
-        Pair { first: 0, second: 0 }
-      } else {
-        Pair { first: runs[at - 1].end.first + 1, second: runs[at - 1].end.second + 1 }
-      }
-
+  for run in runs {
     invariant cover(stretches, next)
-    invariant every stretch in stretches { stretch.is_measured_on(first, second) }
-    invariant every stretch in stretches {
-      stretch.suits_its_kind(first, second, tolerance, min_length)
-    }
 
     if run.start != next {
       stretches.push(parted_stretch(leader, follower, next, run.start))
@@ -255,8 +245,6 @@ pub proof fn Stretch.pairs_are_inside(self) {
   claim every later in 0..@pairs.size {
     every earlier in 0..=later { @pairs[earlier].second <= @pairs[later].second }
   }
-
-  never_goes_back(@pairs, @start(), @pairs[@pairs.size - 1])
 }
 
 // Whether it's paired, and each pair is within the tolerance.
@@ -317,6 +305,8 @@ proof fn stays_long(first: SampledPath, second: SampledPath, run: Run, longer: R
     first.place(run.end.first),
     first.place(longer.end.first),
   )
+
+  // The same goes for the second path.
   widens(
     second.place(longer.start.second),
     second.place(run.start.second),

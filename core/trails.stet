@@ -66,11 +66,7 @@ pub fn Tracker.next_row(
   for done, partner in partners {
     invariant @is_sound(row, sample)
     invariant every trail in row { done > 0 and trail.run.end.second <= partners[done - 1] }
-    invariant every trail in row {
-      may_start(trail.run.start) or any other in above { other.run.start == trail.run.start }
-    }
 
-    invariant 0 <= at <= above.size
     invariant every passed in 0..at {
       done > 0 and above[passed].run.end.second < partners[done - 1] - 1
     }
@@ -81,14 +77,8 @@ pub fn Tracker.next_row(
     }
 
     end = Pair { first: sample, second: partner }
-    while at < above.size and above[at].run.end.second < partner - 1 {
-      invariant 0 <= at <= above.size
-      invariant every passed in 0..at { above[passed].run.end.second < partner - 1 }
+    while at < above.size and above[at].run.end.second < partner - 1 { at += 1 }
 
-      at += 1
-    }
-
-    spec before = row
     if oldest_neighbor(above[at..], row, partner) is some(trail) {
       start = trail.run.start
       has_left_start = trail.has_left_start or is_far(@first, @second, start, end, @reach())
@@ -99,11 +89,6 @@ pub fn Tracker.next_row(
       proof pushing_adds_one(row, Trail { run: Run { start: end, end }, has_left_start: false })
       row.push(Trail { run: Run { start: end, end }, has_left_start: false })
     }
-
-    prove stage_at(above, partner - 1) == stage_at(above[at..], partner - 1)
-    prove stage_at(above, partner) == stage_at(above[at..], partner)
-    prove every column in -1..partner { stage_at(row, column) == stage_at(before, column) }
-    prove carries_on(above, row, partner)
   }
 
   row
@@ -125,8 +110,6 @@ fn oldest_neighbor(above: [Trail], row: [Trail], partner: Size) -> Trail? {
   if above.get(0) is some(neighbor) { oldest = older(oldest, neighbor, partner) }
   if above.get(1) is some(neighbor) { oldest = older(oldest, neighbor, partner) }
   if row.last() is some(left) { oldest = older(oldest, left, partner) }
-  prove every at in 2..above.size { above[at].run.end.second > partner }
-  prove every at in 0..row.size - 1 { row[at].run.end.second < partner - 1 }
   oldest
 }
 

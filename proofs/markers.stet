@@ -14,7 +14,6 @@ pub proof fn markers_keep_their_order(comparison: Comparison, earlier: F64, late
   spec stretches = comparison.stretches
   spec (from, to) = (first.sample_at(earlier), first.sample_at(later))
   if to < from { borders_rise(first, to + 1, from) }
-  prove from <= to
   spans_are_in_order(stretches, Pair {
     first: first.samples.size,
     second: comparison.second.samples.size,

@@ -70,8 +70,13 @@ fn skips_common_ground(
   tolerance: F64,
   sample_of: fn(Pair) -> Size,
 ) -> Bool {
+  require tolerance > 0.0
+  proved require every run in runs {
+    sample_of(run.start) <= sample_of(run.end) < path.samples.size
+  }
+
   tracker = Tracker(path, other, tolerance, 0.0)
-  var next = 0
+  var next: Size = 0
   for run in runs {
     var row = List<Trail>()
     for sample in next..sample_of(run.start) {

@@ -185,19 +185,6 @@ pub spec fn is_unbroken(pairs: [Pair], start: Pair, end: Pair) -> Bool {
     }
 }
 
-pub proof fn never_goes_back(pairs: [Pair], start: Pair, end: Pair) {
-  require is_unbroken(pairs, start, end)
-  claim every later in 0..pairs.size {
-    every earlier in 0..=later {
-      pairs[earlier].first <= pairs[later].first and pairs[earlier].second <= pairs[later].second
-    }
-  }
-
-  if pairs.size > 1 {
-    never_goes_back(pairs[..pairs.size - 1], start, pairs[pairs.size - 2])
-  }
-}
-
 // Whether the paths can go from `start` to the samples `row` and `column`, a sample at a time,
 // without ever being more than the tolerance apart. They set out from just before `start`.
 pub spec fn stay_together(

@@ -1,7 +1,7 @@
 // Divides two paths into the stretches that they share and those where they're apart.
 
 import ./laps { count_from_start }
-import ./pairing { Pair, is_unbroken, never_goes_back, pair_up, stay_together }
+import ./pairing { Pair, is_unbroken, pair_up, stay_together }
 import ./plane { distance }
 import ./retracing { Strides }
 import ./runs { Run, find_runs, may_be_shared, spreads }

@@ -164,8 +164,8 @@ fn Race.mistakes(self) -> List<Mistake> {
   mistakes
 }
 
-// Whether both journeys ran the course on each side of a place, and got four tolerances from where
-// they met. Only a turn on the way there and back can keep them nearer than that.
+// Whether both journeys ran the course on each side of a place, and got well away from where
+// they met. Only a turn on the way there and back can keep them from that.
 fn Race.has_to_share(self, common: Set<Int>, progress: Int) -> Bool {
   if not List.filled_by(17, step => progress + 4 * (step - 8)).all(near => common.has(near)) {
     return false

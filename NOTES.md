@@ -2,6 +2,7 @@
 
 ## Open questions about the spec
 - **Does the count of laps go on when both paths leave a track by the same road, after different numbers of laps, and come back to it?** They can't both share the road and keep the count. Here the count goes on, and the road is a detour on each path, unless the road and the part of the lap that it bypasses are longer than the laps in between. Then the road is shared, and laps are counted afresh after it.
+- **Are the limits that README.md lists under Laps acceptable?** They're exceptions to rules 7 and 8 below, and tests/races.tests keeps a race for most of them. Here they're left as they are.
 
 ## Rules that must always hold
 1. Every sample of each path is in exactly one stretch, and the stretches are in travel order on both paths.

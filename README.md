@@ -54,7 +54,7 @@ Lengths are in the points' own unit. Project latitudes and longitudes onto a pla
 | `shortcut` | It went a shorter way, or left this part out, as when a recording starts late or stops early. |
 | `detour` | It went another way that's longer, or the same length to within a spacing, or it went beyond the first path's ends. |
 
-A stretch has a `Span` of each path, `first` and `second`, with the samples `start..end`, the distances `from` and `to`, and a `length()`. Where the paths are apart, one of the spans may be empty. A shared stretch also lists its matched samples, as `pairs`. `comparison.first` and `comparison.second` have each path's `samples` and `length`, and `point_at(distance)`.
+A stretch has a `Span` of each path, `first` and `second`, with the samples `start..end`, the distances `from` and `to`, and a `length()`. Where the paths are apart, one of the spans may be empty. A shared stretch also lists its matched samples, as `pairs`. `comparison.first` and `comparison.second` have each path's `samples` and `length`, and `point_at(distance)`. The comparison also keeps its `tolerance` and `min_shared_length`.
 
 To be shared, a stretch has to take both paths at least four tolerances in a straight line from where they met, so straight lines that cross at 30° or more share nothing. Raise `min_shared_length` to rule out shallower crossings too. Paths that never part are one shared stretch, however short they are.
 
@@ -66,7 +66,7 @@ The paths count as together until they're a tolerance apart, so a stretch's ends
 ## Laps
 Laps are counted from the start. The first lap of one path goes with the first of the other, the second with the second, and so on, and the laps that either path has left over are its last ones. That also holds where a road leads to the laps or away from them. Jitter, running wide and a detour within a lap don't change the count.
 
-Where less than half of a lap was followed, it may or may not be counted. Half is judged to within a tolerance or two. If the paths start half a lap apart, the one that ends where it began is taken to have started on time.
+Where less than half of a lap was followed, it may or may not be counted. Half is judged to within a tolerance or two. If the paths start half a lap apart, the one that ends where it began is taken to have started on time, or if neither does, the one that goes farther.
 
 A marker can still land on the wrong lap, or be displaced from one that both paths ran, in these cases:
 - It's in the last four tolerances before a road that both paths leave by, which may be matched along with the road.
@@ -81,17 +81,31 @@ A marker can still land on the wrong lap, or be displaced from one that both pat
 Time and memory grow with the number of pairs of samples that are within the tolerance. That's usually a few for each sample, and two paths of a million samples take about a second. It's quadratic where both paths stay in one place or go round many laps, and `max_samples` doesn't bound that tightly: a wait of 2,600 samples on both takes a second too. Counting laps can nearly double the time, and so can doubling back along the route, which has to be told apart from a lap.
 
 ## What's proved
-These hold for every comparison that's returned.
-- Every sample of each path is in exactly one stretch, and the stretches are in order on both paths.
-- Every sample in a shared stretch is matched with one of the other path's in that stretch, in order, and matched samples are within the tolerance.
-- Unless it's the only stretch, a shared stretch has two samples on each path that are at least four tolerances apart.
-- A marker is displaced, and reported with its stretch, exactly when its nearest sample isn't in a shared stretch.
+These hold for any input. proved.stet and proofs/markers.stet state several of them as laws.
 
-The rest is only tested:
-- Where the samples fall, the distance between two points, and the spans' distances and lengths, which also decide a marker's nearest sample.
-- That shared travel is found at all, that the best of it is chosen, and `min_shared_length`. The searches are compared with slow, exhaustive ones.
-- That laps are counted from the start, on drawn races with roads, late starts, detours and jitter.
-- That straight lines which cross at 30° or more share nothing, and that paths which never part are one stretch.
-- Telling detours, shortcuts and doubling back apart, including on noisy recordings.
-- That carried markers keep their order, and land within the tolerance plus one and a half spacings of where they were.
-- Which input is refused, and that nothing panics. Some indexes and sums are checked as the code runs.
+**Calls**
+- Nothing in the package panics, and `compare` and `transfer` always come to an end. They can still run out of memory, or take a long time.
+- `compare` succeeds exactly when the settings are in range and each path has points, all finite, and fits in `max_samples`. Each sampled path keeps the points that it was given, and its length is the sum of the distances between them.
+- `transfer` accepts every distance from 0 to the first path's length, and refuses any that's off it by more than a billionth of that length.
+
+**Stretches**
+- Every sample of each path is in exactly one stretch, and the stretches are in order on both paths.
+- The spans' distances run from 0 to each path's length, with no gap or overlap. They meet midway between samples, no length is negative, and a span with no samples has none.
+- Every sample in a shared stretch is matched with one of the other path's in that stretch, in order, and matched samples are within the tolerance.
+- If the two paths' samples can be walked from start to end without being more than the tolerance apart, they're one shared stretch.
+- Unless it's the only stretch, a shared stretch has two samples on each path that are at least four tolerances apart, and is at least `min_shared_length` long on each.
+
+**Markers**
+- A marker is displaced, and reported with its stretch, exactly when its nearest sample isn't in a shared stretch. So one that's inside an abandoned span is never given a place.
+- A carried marker lands on the second path, within its own stretch, and carried markers keep their order.
+- It lands on the part of the second path that a partner of its nearest sample stands for, give or take the marker's own distance from that sample.
+
+## What's only tested
+The proofs know nothing of geometry. They take the distance between two points from the same function as the code does.
+- That distance, and the points at which the samples and `point_at` fall.
+- That a carried marker is therefore within the tolerance plus one and a half spacings of where it was, in the plane, apart from rounding.
+- That straight lines which cross at 30° or more share nothing.
+- That shared travel is found where the paths do part somewhere, that the best of it is chosen, and that the closest samples are matched. The searches are compared with slow, exhaustive ones.
+- That shared stretches alternate with the others, and telling detours, shortcuts and doubling back apart, including on noisy recordings.
+- Which `Problem` a refusal names.
+- That laps are counted from the start, on drawn races with roads, late starts, detours and jitter. About three races in ten meet one of the limits under Laps, and from there on the test lets a marker be displaced or on another lap. Of all races, about one in 700 does go wrong. A fixed thousand of them have to be right whatever limits they meet.

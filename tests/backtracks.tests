@@ -1,6 +1,8 @@
 // Compares a plan with a journey that goes back at some point, and then runs the rest of the plan.
 
+import math { tau }
 import partways { Comparison, Kind, Point, Settings }
+import random
 import ../core/shapes { line }
 
 const settings = Settings { tolerance: 10.0, spacing: 5.0 }
@@ -33,4 +35,57 @@ test "going back late in the last lap doesn't lose the finish" {
     laps + line([(0, 0)]),
     laps + line([(0, 60), (0, 100), (50, 100), (0, 100), (0, 0)]),
   )
+}
+
+const lap = 1000
+
+type Track = road | circle | there_and_back
+
+fn Track.place(self, progress: Int) -> Point {
+  round = progress % lap
+  angle = tau * F64(round) / F64(lap)
+  match self {
+    :road => Point { x: F64(progress), y: 0.0 }
+    :circle => Point { x: angle.cos(), y: angle.sin() } * (F64(lap) / tau)
+    :there_and_back => Point { x: F64(min(round, lap - round)), y: 0.0 }
+  }
+}
+
+// Goes along the track from its start to each of the stops in turn, forward or back.
+fn Track.journey(self, stops: [Int]) -> List<Point> {
+  var points: List<Point> = [@place(0)], progress = 0
+  for stop in stops {
+    while progress != stop {
+      progress += (stop - progress).sign()
+      points.push(@place(progress))
+    }
+  }
+
+  points
+}
+
+// The trip back is within README.md's limits. It's under half a lap in all, passes no turn, and
+// leaves over five tolerances to the finish.
+fn expect_every_marker_kept(seed: u64) {
+  var rng = random.new(seed)
+  track = Track.all[rng.below(3)]
+  (planned, run) = (lap * (1 + rng.below(3)), lap * (1 + rng.below(3)))
+  common = min(planned, run)
+  into_leg = 100 + rng.below(340)
+  turn = lap / 2 * rng.below(2 * common / lap) + into_leg
+  back = 30 + rng.below(min(into_leg - 90, 190))
+
+  (plan, journey) = (track.journey([planned]), track.journey([turn, turn - back, run]))
+  forward = partways.compare(plan, journey, settings)
+  swapped = partways.compare(journey, plan, settings)
+  for marker in 0..common by 10 {
+    if (marker - turn).abs() <= 20 { continue }
+    passed = if marker < turn { marker } else { marker + 2 * back }
+    expect forward.transfer(F64(marker)) is :carried(found) and found.is_near(F64(passed), 5.0)
+    expect swapped.transfer(F64(passed)) is :carried(origin) and origin.is_near(F64(marker), 5.0)
+  }
+}
+
+test "wherever a journey goes back, each marker is carried to where it's first passed" (seed: u64) {
+  expect_every_marker_kept(seed)
 }

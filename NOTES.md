@@ -20,7 +20,7 @@
 - Samples are matched with samples, so paths side by side are only sure to match if they're within √(tolerance² − (spacing / 2)²), which is 97% of the tolerance at half spacing.
 - Shared stretches alternate with the others, so each time that the paths part there's one stretch, of one kind.
 - If the paths cover the same places in different orders, only the most travel that's in order on both is shared, except that the count of laps comes first. Travel in opposite directions is never shared.
-- Where the second path covers some ground more than once, one visit is matched. It's the first visit, unless that was only a short meeting.
+- Where the second path covers some ground more than once, one visit is matched. It's the first visit, unless that was only a short meeting, or the path retraced it to pick up ground that it had missed.
 - After laps that are left over, a road has to go four tolerances by itself to be shared.
 - Going back by less than about two tolerances is part of the shared stretch.
 - For doubling back, the way out and the way back may be up to two tolerances apart, and their headings have to differ by more than 135°.

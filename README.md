@@ -68,6 +68,8 @@ Laps are counted from the start. The first lap of one path goes with the first o
 
 Where less than half of a lap was followed, it may or may not be counted. Half is judged to within a tolerance or two. If the paths start half a lap apart, the one that ends where it began is taken to have started on time, or if neither does, the one that goes farther.
 
+Going back isn't a lap. A path that retraces its steps to where the two parted takes up the other one there, as when a runner goes back for a glove or a missed checkpoint. On a route that itself goes there and back, such a trip does count as a lap if it gets home, or if the other path runs several laps and it covers half of one.
+
 A marker can still land on the wrong lap, or be displaced from one that both paths ran, in these cases:
 - It's in the last four tolerances before a road that both paths leave by, which may be matched along with the road.
 - One path's detour takes in the place where the other's laps end, or comes back within five tolerances of it, and the other hasn't run all of that ground on an earlier lap. What the detour missed may then be matched with a later lap.
@@ -75,6 +77,7 @@ A marker can still land on the wrong lap, or be displaced from one that both pat
 - Two detours in a row miss about half of one lap's length between them, or more. So do a late start and a detour on the other path's second lap, where the late path runs less than a lap.
 - On different laps, both paths leave the track and rejoin it at the same two places, which are over a third of a lap apart.
 - The laps go there and back along one line, and a start is nearly half a lap late, or a detour cuts off a turn, or after a detour one path's laps end without getting five tolerances from it.
+- A path goes back within five tolerances of a turn or of where either path's laps end, or the paths part again before it has gone on as far as it went back. Heavy jitter can also hide a trip back, though rarely.
 - Both paths take the same detour on different laps, and with the part that it bypasses, it's longer than the laps in between. It's then shared as a road, and laps are counted afresh after it.
 
 ## Speed

@@ -93,6 +93,13 @@ pub fn Ground.visits_twice(self, place: Size) -> Bool {
   @visits[place]?.shortest_lap is not none
 }
 
+// The shortest way round from one visit to a place until the next, or infinity if there's none.
+pub fn Ground.lap_at(self, place: Size) -> F64 {
+  proved require place < @place_count()
+
+  @visits[place]?.shortest_lap?.length else F64.infinity()
+}
+
 pub fn Ground.is_going_round(self, sample: Size) -> Bool {
   proved require sample < @sample_count()
 

@@ -3,11 +3,14 @@
 // Any lap of one path can be matched with any lap of the other, and the best chain of runs takes
 // whichever happens to fit best. So where there are laps, that chain is only a guide. Each run is
 // followed until the paths part. The next is the guide's next, unless there's one on a lap that
-// passes over less of the ground that the paths have in common.
+// passes over less of the ground that the paths have in common. Going back isn't a lap, so a path
+// that retraces its steps to where they parted takes up the other one there.
 
+import ./grid { Grid }
 import ./ground { Ground, Survey, survey }
 import ./pairing { Pair, pair_up }
 import ./plane { distance }
+import ./retracing { leaves_old_ground, way_back }
 import ./runs { Run, may_be_shared }
 import ./sampling { SampledPath }
 import ./trails { Tracker, Trail }
@@ -33,7 +36,8 @@ pub fn count_from_start(
 
   tracker = Tracker(first, second, tolerance, min_length)
   Survey { first: first_ground, second: second_ground, lap } = survey(tracker) else return guide
-  course = Course { tracker, first: first_ground, second: second_ground, lap }
+  first_grid = Grid(first.samples, tolerance)
+  course = Course { tracker, first: first_ground, second: second_ground, lap, first_grid }
   var runs = List<Run>()
   for suggested in guide {
     invariant may_be_shared(runs, first, second, tolerance, min_length)
@@ -47,16 +51,19 @@ pub fn count_from_start(
 
       next = pair_after(runs)
       rest = rest[rest.find_where(pair => course.may_start(next, pair)) else break..]
-      runs.push(course.next_run(next, rest[0], suggested) else break)
+      run = course.next_run(next, rest[0], suggested) else break
+      runs.push(course.after_going_back(next, run) else run)
     }
   }
 
   // A guide that was a lap out may have ended too soon.
-  while course.nearest_lap(pair_after(runs), F64.infinity()) is some(start) {
+  loop {
     invariant may_be_shared(runs, first, second, tolerance, min_length)
     decreases first.samples.size - (runs.last()?.end.first else -1)
 
-    runs.push(tracker.follow(start) else never)
+    next = pair_after(runs)
+    run = course.nearest_lap(next, F64.infinity()).map(start => tracker.follow(start) else never)
+    runs.push(course.after_going_back(next, run) else run else break)
   }
 
   runs
@@ -100,7 +107,8 @@ fn pair_after(runs: [Run]) -> Pair {
 }
 
 // Two paths, of which at least one goes round laps.
-type Course { tracker: read Tracker, first: Ground, second: Ground, lap: F64 }
+type Course { tracker: read Tracker, first: Ground, second: Ground, lap: F64, first_grid: Grid }
+  claim identical(@first_grid.points, @tracker.first.samples[..])
   claim @first.fits(@tracker.first, @tracker.second)
     and @second.fits(@tracker.second, @tracker.first)
 
@@ -117,10 +125,104 @@ fn Course.next_run(self, next: Pair, resumed: Pair, suggested: Run) -> Run? {
 
   slack = @tracker.tolerance / @tracker.first.spacing
   nearest = @nearest_lap(next, @passed_over(next, resumed)) else resumed
-  shift = max((nearest.first - resumed.first).abs(), (nearest.second - resumed.second).abs())
-  run = try @tracker.follow(if F64(shift) <= 2.0 * slack { resumed } else { nearest })
+  run = try @tracker.follow(if @is_same_meeting(nearest, resumed) { resumed } else { nearest })
   gain = min(run.end.first - suggested.end.first, run.end.second - suggested.end.second)
   if run.start == suggested.start and F64(gain) <= slack { suggested } else { run }
+}
+
+// Returns the run that goes on from `next` once one path has gone out and back, unless there's none
+// or `rival` is better. That's the run which would come next otherwise.
+fn Course.after_going_back(self, next: Pair, rival: Run?) -> Run? {
+  proved require if rival is some(run) { @may_follow(next, run) }
+  claim if result is some(run) { @may_follow(next, run) }
+
+  if next.first == 0 or next.second == 0 { return none }
+  var best: Run? = none
+  for start in @ways_back(next) {
+    invariant if best is some(run) { @may_follow(next, run) }
+
+    best = @in_place_of(best else rival, next, start) else best
+  }
+
+  best
+}
+
+// Returns the pair at which each path is back where the last run left the other, if it comes back.
+// The one that passes over less comes first.
+fn Course.ways_back(self, next: Pair) -> List<Pair> {
+  claim every start in result { @is_ahead(next, start) }
+
+  var starts = List<Pair>()
+  if not @is_ahead(next, next) { return starts }
+  if way_back(@tracker.grid, next.second, @tracker.first.samples[next.first]) is some(second) {
+    starts.push(Pair { ..next, second })
+  }
+
+  if way_back(@first_grid, next.first, @tracker.second.samples[next.second]) is some(first) {
+    starts.push(Pair { ..next, first })
+  }
+
+  if starts.size == 2 and @passed_over(next, starts[1]) < @passed_over(next, starts[0]) {
+    starts.swap(0, 1)
+  }
+
+  starts
+}
+
+// Returns the run from `start`, where a path has come back, if it's better than the rival.
+fn Course.in_place_of(self, rival: Run?, next: Pair, start: Pair) -> Run? {
+  require @is_ahead(next, start), next.first > 0, next.second > 0
+  proved require if rival is some(run) { @may_follow(next, run) }
+  claim if result is some(run) { @may_follow(next, run) }
+
+  // Where laps go there and back, a trip that covers half of one is a lap itself.
+  trip = @passed_over(next, start)
+  did_first_wait = start.first == next.first
+  var lap = @lap_at(Pair { first: next.first - 1, second: next.second - 1 }, did_first_wait)
+  if rival is some(run) { lap = min(lap, @lap_at(run.end, did_first_wait)) }
+  if trip >= lap / 2.0 { return none }
+
+  other = rival else return @tracker.follow(start)
+  if @is_same_meeting(start, other.start) { return none }
+  if trip < @passed_over(next, other.start) { return @tracker.follow(start) }
+
+  // A nearer rival only gives way if it's over before the trip is, and doesn't finish a lap.
+  if @is_ahead(start, other.end) or @gets_home(other.end, did_first_wait) { return none }
+
+  // A short run mustn't spoil a longer one, unless it's only short because the laps end.
+  run = try @tracker.follow(start)
+  is_as_long = run.end.first - start.first >= other.end.first - other.start.first
+  if is_as_long or (lap.is_finite() and @is_at_a_finish(run.end)) { run } else { none }
+}
+
+// The length of one path's lap through the place where a pair is, or infinity if it has none.
+fn Course.lap_at(self, pair: Pair, of_first: Bool) -> F64 {
+  proved require pair.first < @first.sample_count() and pair.second < @second.sample_count()
+
+  if of_first { @first.lap_at(pair.second) } else { @second.lap_at(pair.first) }
+}
+
+// Whether one path comes to a pair over ground that it has covered before, and then stops or
+// leaves.
+fn Course.gets_home(self, pair: Pair, of_first: Bool) -> Bool {
+  reach = (@tracker.reach() / @tracker.first.spacing).to_int_clamped(0, 1 << 56)
+  if of_first {
+    leaves_old_ground(@first_grid, pair.first, reach)
+  } else {
+    leaves_old_ground(@tracker.grid, pair.second, reach)
+  }
+}
+
+// Whether two pairs are within two tolerances of each other along both paths.
+fn Course.is_same_meeting(self, a: Pair, b: Pair) -> Bool {
+  shift = max((a.first - b.first).abs(), (a.second - b.second).abs())
+  F64(shift) <= 2.0 * (@tracker.tolerance / @tracker.first.spacing)
+}
+
+// Whether either path has too little left after a pair for any more to be shared.
+fn Course.is_at_a_finish(self, pair: Pair) -> Bool {
+  left = min(@tracker.first.samples.size - pair.first, @tracker.second.samples.size - pair.second)
+  F64(left) * @tracker.first.spacing <= @tracker.reach()
 }
 
 // Returns the start of the run on a lap that passes over the least, if that's less than `limit`.
@@ -233,4 +335,8 @@ fn Course.finishes_a_lap_behind(self, behind: Gap, ahead: Gap) -> Bool {
   behind.leads_to_return(2.0 * @tracker.tolerance)
     or behind.leads_to_return(@tracker.reach())
     or ahead.leads_to_return(@tracker.reach())
+}
+
+spec fn Course.may_follow(self, next: Pair, run: Run) -> Bool {
+  @is_ahead(next, run.start) and @tracker.may_share(run)
 }

@@ -54,3 +54,53 @@ pub fn Strides.doubles_back(self, span: Span) -> Bool {
 }
 
 fn is_opposed(a: Stride, b: Stride) -> Bool { a.heading.dot(b.heading) < opposed }
+
+// Returns the sample at which a path next passes `place`, if it goes away after the sample `from`
+// and comes back the way that it went. The grid has the path's samples and the tolerance.
+pub fn way_back(path: Grid, from: Size, place: Point) -> Size? {
+  require from <= path.points.size
+  claim if result is some(sample) { from <= sample < path.points.size }
+
+  samples = path.points
+  apart = 2.0 * path.radius
+  gone = from + try samples[from..].find_where(point => distance(point, place) > apart)
+  back = try path.near(place).first_where(sample => sample > gone)
+
+  // Beside a turn, one visit passes the place twice. The first pass counts unless it's much wider.
+  gaps = staying_near(samples[back..], place, apart).map(point => distance(point, place))
+  least = try gaps.min()
+  nearing = back + try gaps.find_where(gap => gap <= least + path.radius / 2.0)
+  pass = staying_near(samples[nearing..], samples[nearing], path.radius)
+  closest = nearing + try pass.find_min_by(point => distance(point, place))
+  if is_out_and_back(samples[from..closest], apart) { closest } else { none }
+}
+
+// Returns the samples before the first one that's out of range.
+fn staying_near(samples: [Point], center: Point, range: F64) -> [Point] {
+  samples[..samples.find_where(point => distance(point, center) > range) else samples.size]
+}
+
+// Walks inward from both ends. The way out leads, and the way back follows to stay within `apart`.
+fn is_out_and_back(samples: [Point], apart: F64) -> Bool {
+  var out = 0, back = samples.size - 1
+  while out < back {
+    decreases back - out
+
+    gap = distance(samples[out], samples[back])
+    if gap > 2.0 * apart { return false }
+    if gap <= apart { out += 1 } else { back -= 1 }
+  }
+
+  true
+}
+
+// Whether a path is on its own earlier ground just before a sample, and isn't `reach` samples
+// later.
+pub fn leaves_old_ground(path: Grid, sample: Size, reach: Size) -> Bool {
+  is_old_ground(path, sample - reach / 2, reach) and not is_old_ground(path, sample + reach, reach)
+}
+
+fn is_old_ground(path: Grid, sample: Int, reach: Size) -> Bool {
+  point = path.points.get(sample) else return false
+  path.near(point).any(earlier => earlier + reach < sample)
+}

@@ -15,7 +15,7 @@ pub type Tracker {
   pub readonly second: read SampledPath,
   pub readonly tolerance: F64,
   pub readonly min_length: F64,
-  grid: Grid,
+  pub readonly grid: Grid,
 }
   claim identical(@grid.points, @second.samples[..]) and identical(@grid.radius, @tolerance)
 

@@ -37,6 +37,22 @@ test "going back late in the last lap doesn't lose the finish" {
   )
 }
 
+test "a trip that gets home, or covers half of a planned lap, still counts as a lap" {
+  home = partways.compare(shuttle([0, 500, 0]), shuttle([0, 400, 0, 500, 0]), settings)
+  expect home.transfer(500.0) is :displaced(_) and home.transfer(900.0) == :carried(700.0)
+
+  cut = shuttle([0, 450, 50, 500, 0, 500, 0])
+  comparison = partways.compare(shuttle([0, 500, 0, 500, 0]), cut, settings)
+  expect comparison.transfer(500.0) is :displaced(_)
+  expect comparison.transfer(1400.0) == :carried(1200.0)
+}
+
+test "going back for a checkpoint and stopping there doesn't spoil the longer way that was run" {
+  plan = line([(0, 0), (200, 0), (250, 80), (300, 0), (1000, 0)])
+  journey = line([(0, 0), (150, 0), (50, 0), (800, 0), (200, 0), (250, 80)])
+  expect partways.compare(plan, journey, settings).transfer(700.0) is :carried(_)
+}
+
 const lap = 1000
 
 type Track = road | circle | there_and_back

@@ -306,6 +306,10 @@ test "the first thousand races have no mistake, even where a limit would excuse 
   expect draw_race(seed).mistakes() == []
 }
 
+test "a lap whose detours mirror each other isn't taken for going back" {
+  expect draw_race(u64(each(2304, 2362, 32461, 75980))).mistakes() == []
+}
+
 // If one of these comes right, see whether README.md can drop its limit.
 test "each limit is needed by a race that meets no other before its mistake" {
   (seed, limit, first_mistake) = each(

@@ -28,3 +28,32 @@ test "a finish that the second path runs through is carried, even if the first l
   expect comparison.transfer(comparison.first.length) is :carried(found)
     and found.is_near(600.0, 5.0)
 }
+
+// The paths meet, part, meet again and part for good, and each has a point at every fork.
+fn expect_same_story(seed: u64) {
+  var rng = random.new(seed)
+  var first = line([(0, 0), (100, 0), (300, 0), (600, 0), (600, 400), (600, 600), (600, 800)])
+  var second = line([(100, 0), (300, 0), (600, 400), (600, 600)])
+  fork = second[rng.below(4)]
+  if rng.below(2) == 0 { swap(edit first, edit second) }
+  expected = partways.compare(first, second, settings).stretches
+
+  edit waiting = if rng.below(2) == 0 { first } else { second }
+  at = waiting.find(fork) else panic("each path has every fork")
+  waiting = with_wait(waiting, at, rng.below(400), seed)
+  found = partways.compare(first, second, settings).stretches
+  expect found.map(stretch => stretch.kind) == expected.map(stretch => stretch.kind)
+  for index, stretch in found {
+    if stretch.kind == :shared { continue }
+
+    // A wait is up to 80 tolerances long, and README.md lets four of those be left out.
+    expect stretch.first.length().is_near(expected[index].first.length(), 40.0)
+    expect stretch.second.length().is_near(expected[index].second.length(), 40.0)
+  }
+}
+
+test "a wait where the paths meet or part doesn't change what's said of the way between" (
+  seed: u64,
+) {
+  expect_same_story(seed)
+}

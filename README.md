@@ -58,7 +58,7 @@ A stretch has a `Span` of each path, `first` and `second`, with the samples `sta
 
 To be shared, a stretch has to take both paths at least four tolerances in a straight line from where they met, so straight lines that cross at 30° or more share nothing. Raise `min_shared_length` to rule out shallower crossings too. Paths that never part are one shared stretch, however short they are.
 
-The paths count as together until they're a tolerance apart, so a stretch's ends can be about that far from a fork. Jitter in a recording is part of its length, and can make a slight shortcut a detour, so smooth a noisy path first.
+The paths count as together until they're a tolerance apart, so a stretch's ends can be about that far from a fork. A wait at a fork is part of the shared stretch, except for up to about four tolerances of its length. Jitter in a recording is part of its length, and can make a slight shortcut a detour, so smooth a noisy path first.
 
 ## Markers
 `comparison.transfer(distance)` takes a distance along the first path. On a shared stretch it returns `:carried` with the distance at which the second path passes that place, on the same lap if there are several. Anywhere else it returns `:displaced` with the stretch, whose `second` span says where the second path left and came back. It fails with `OffPath` if the distance isn't on the first path.

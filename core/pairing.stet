@@ -51,6 +51,23 @@ pub fn pair_up(
   trace_back(rows, start, end, proof_only(table))
 }
 
+// Returns the pairs at which the paths could part, if they set out together from their first
+// samples. That's the last one that can be reached for each sample of the first path.
+pub fn farthest_pairs(first: [Point], second: [Point], tolerance: F64) -> List<Pair> {
+  require second.size > 0
+  claim every pair in result { pair.first < first.size and pair.second < second.size }
+
+  var pairs = List<Pair>(), above = Costs.before(0)
+  for sample, point in first {
+    (row, costs) = next_row(point, second, tolerance, 0, above)
+    if row.moves.is_empty() { break }
+    pairs.push(Pair { first: sample, second: row.from + row.moves.size - 1 })
+    above = costs
+  }
+
+  pairs
+}
+
 // The cost of the best way to each pair in a row, or none where there's no way.
 data Costs { from: Int, values: List<F64?> } where -1 <= from <= 1 << 56
 

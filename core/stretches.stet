@@ -6,6 +6,7 @@ import ./plane { distance }
 import ./retracing { Strides }
 import ./runs { Run, find_runs, may_be_shared, spreads }
 import ./sampling { SampledPath, Span, is_between_its_borders, places_rise }
+import ./waits { take_in_waits }
 
 // What the second path did, compared with the first.
 pub type Kind =
@@ -56,6 +57,7 @@ pub fn divide(
 
   best = find_runs(first, second, tolerance, min_length)
   var runs = count_from_start(best, first, second, tolerance, min_length)
+  take_in_waits(edit runs, first, second, tolerance, min_length)
   take_in_ends(edit runs, first, second, tolerance, min_length)
   stretches_along(runs, first, second, tolerance, min_length)
 }

@@ -310,6 +310,10 @@ test "a lap whose detours mirror each other isn't taken for going back" {
   expect draw_race(u64(each(2304, 2362, 32461, 75980))).mistakes() == []
 }
 
+test "looking for a wait doesn't draw the road's stretch back onto another lap" {
+  expect draw_race(u64(each(13802, 34311, 38619))).mistakes() == []
+}
+
 // If one of these comes right, see whether README.md can drop its limit.
 test "each limit is needed by a race that meets no other before its mistake" {
   (seed, limit, first_mistake) = each(

@@ -1,0 +1,157 @@
+// Moves the ends of each run out to where the paths really meet and part.
+//
+// A run only scores while both paths move on, so it leaves out whatever one of them does alone at
+// its ends. That may be a few samples of jitter, or a long wait that would pass for a detour.
+
+import ./pairing { Pair, farthest_pairs, pair_up }
+import ./plane { Point, distance }
+import ./runs { Run, is_long_enough, may_be_shared, min_reach, spreads }
+import ./sampling { SampledPath }
+
+// To take in one path's wait, the other's end may have to move to be in range of all of it. Each
+// sample that it moves costs this many of the wait's, so that jitter can't wear a run away.
+const cost_of_moving = 3
+
+pub fn take_in_waits(
+  edit runs: List<Run>,
+  first: SampledPath,
+  second: SampledPath,
+  tolerance: F64,
+  min_length: F64,
+) {
+  proved require may_be_shared(runs, first, second, tolerance, min_length)
+  claim may_be_shared(runs, first, second, tolerance, min_length)
+
+  for at in 0..runs.size {
+    invariant runs.size == old runs.size
+    invariant may_be_shared(runs, first, second, tolerance, min_length)
+
+    var room = Run {
+      start: Pair { first: 0, second: 0 },
+      end: Pair { first: first.samples.size - 1, second: second.samples.size - 1 },
+    }
+
+    if runs.get(at - 1) is some(before) {
+      room.start = Pair { first: before.end.first + 1, second: before.end.second + 1 }
+    }
+
+    if runs.get(at + 1) is some(after) {
+      room.end = Pair { first: after.start.first - 1, second: after.start.second - 1 }
+    }
+
+    wider = widened(runs[at], room, first, second, tolerance)
+
+    // Shared stretches have to alternate with the others.
+    leaves_gaps =
+      (at == 0 or wider.start != room.start) and (at == runs.size - 1 or wider.end != room.end)
+    if wider == runs[at] or not leaves_gaps { continue }
+    if is_travel(wider, first, second, tolerance, min_length) { runs[at] = wider }
+  }
+}
+
+// Returns the run with the best end and then the best start that there's room for.
+fn widened(run: Run, room: Run, first: SampledPath, second: SampledPath, tolerance: F64) -> Run {
+  proved require is_inside(run, room), room.is_on(first, second)
+  claim is_inside(result, room)
+
+  // An end can be this many samples from a fork even where nobody waits.
+  slack = (2.0 * tolerance / first.spacing).ceil().to_int_clamped()
+  ahead = best_end(
+    first.samples[run.start.first..room.end.first + 1],
+    second.samples[run.start.second..room.end.second + 1],
+    Pair { first: run.end.first - run.start.first, second: run.end.second - run.start.second },
+    Search { tolerance, slack, ends_first_path: room.end.first == first.samples.size - 1 },
+  )
+  end = Pair { first: run.start.first + ahead.first, second: run.start.second + ahead.second }
+
+  behind = best_end(
+    first.samples[room.start.first..end.first + 1].reversed(),
+    second.samples[room.start.second..end.second + 1].reversed(),
+    ahead,
+    Search { tolerance, slack, ends_first_path: room.start.first == 0 },
+  )
+  Run { start: Pair { first: end.first - behind.first, second: end.second - behind.second }, end }
+}
+
+// `ends_first_path` says that the samples being searched lead to the first path's start or finish.
+data Search { tolerance: F64, slack: Int, ends_first_path: Bool }
+
+// Returns where a run from the first of these samples should end. That's `known`, unless one path
+// goes on alone for more than the slack, or the first path's own end is in reach.
+fn best_end(first: [Point], second: [Point], known: Pair, search: Search) -> Pair {
+  require known.first < first.size, known.second < second.size
+  claim result.first < first.size and result.second < second.size
+
+  // The search starts a little before the end, so that a long run isn't paired all over again.
+  from_first = backed_up(first, known.first, second[known.second], search)
+  from_second = backed_up(second, known.second, first[from_first], search)
+
+  // An end that uses up the first path beats any other, since it displaces no marker.
+  var best = known, most = (known.first == first.size - 1, 0)
+  for found in farthest_pairs(first[from_first..], second[from_second..], search.tolerance) {
+    pair = Pair { first: from_first + found.first, second: from_second + found.second }
+    (first_gain, second_gain) = (pair.first - known.first, pair.second - known.second)
+    (waited, moved) = (max(first_gain, second_gain), min(first_gain, second_gain).abs())
+    gain = waited - cost_of_moving * moved
+    uses_up_first = pair.first == first.size - 1
+    reaches_the_end =
+      search.ends_first_path and uses_up_first and first_gain > 0 and moved <= search.slack
+    if (gain > search.slack or reaches_the_end) and (uses_up_first, gain) > most {
+      (best, most) = (pair, (uses_up_first, gain))
+    }
+  }
+
+  best
+}
+
+// Goes back from a sample for as long as the path is in range of a place, but only by the slack.
+fn backed_up(samples: [Point], from: Size, place: Point, search: Search) -> Size {
+  require from < samples.size
+  claim result <= from
+
+  var at = from
+  while at > 0
+      and from - at < search.slack
+      and distance(samples[at - 1], place) <= search.tolerance {
+    at -= 1
+  }
+
+  at
+}
+
+// A run that has given up samples may no longer be one that can be shared.
+fn is_travel(
+  run: Run,
+  first: SampledPath,
+  second: SampledPath,
+  tolerance: F64,
+  min_length: F64,
+) -> Bool {
+  proved require run.is_on(first, second)
+  claim if result {
+    run.is_travel(first, second, tolerance, 4.0 * tolerance, min_length)
+  }
+
+  gets_away(first.samples, run.start.first, run.end.first, min_reach * tolerance)
+    and gets_away(second.samples, run.start.second, run.end.second, min_reach * tolerance)
+    and is_long_enough(first, second, run, min_length)
+    and pair_up(first.samples, second.samples, tolerance, run.start, run.end) is not none
+}
+
+// Whether one of the samples `from..=to` is `reach` from the first of them or from the last.
+fn gets_away(samples: [Point], from: Size, to: Size, reach: F64) -> Bool {
+  require from <= to < samples.size
+  claim if result { spreads(samples, from, to, reach) }
+
+  for at in from..to + 1 {
+    if distance(samples[from], samples[at]) >= reach { return true }
+    if distance(samples[at], samples[to]) >= reach { return true }
+  }
+
+  false
+}
+
+spec fn is_inside(run: Run, room: Run) -> Bool {
+  room.start.first <= run.start.first <= run.end.first <= room.end.first
+    and room.start.second <= run.start.second <= run.end.second <= room.end.second
+}

@@ -53,6 +53,13 @@ test "going back for a checkpoint and stopping there doesn't spoil the longer wa
   expect partways.compare(plan, journey, settings).transfer(700.0) is :carried(_)
 }
 
+test "a lap that's left over isn't doubling back because of a trip back on the lap before" {
+  round = line([(100, 0), (100, 100), (0, 100), (0, 0)])
+  journey = line([(0, 0), (100, 0), (100, 100), (60, 100), (100, 100)]) + round + round
+  comparison = partways.compare(line([(0, 0)]) + round, journey, settings)
+  expect kinds(comparison) == [:shared, :doubling_back, :shared, :detour]
+}
+
 const lap = 1000
 
 type Track = road | circle | there_and_back

@@ -55,6 +55,25 @@ test "a loop on a stem doubles back if it's mostly stem" {
   expect not doubles_back(line([(-16, 0)]) + ring + line([(-16, 0)]))
 }
 
+type Leg = Int where 0 <= it <= 100
+
+// The span goes back along the road, leaves it for fresh ground, and ends by going out and back.
+test "a span doubles back if half of it is on ground that's covered both ways" (
+  back: Leg,
+  fresh: Leg,
+  spur: Leg,
+) {
+  (x, y) = (F64(200 - back), F64(fresh))
+  points = line([(0, 0), (200, 0), (x, 0), (x, y + F64(spur)), (x, y)])
+  both_ways = back + 2 * spur
+
+  // Fresh ground counts as covered for up to two tolerances at each of its ends, which puts the two
+  // out by 8, and a stride can add 2.
+  if (both_ways - fresh).abs() > 10 {
+    expect doubles_back(points, skipped: 200.0) == (both_ways > fresh)
+  }
+}
+
 test "jitter within the tolerance isn't doubling back" (seed: u64) {
   var rng = random.new(seed), points = List<Point>()
   for step in 0..400 {

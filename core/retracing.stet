@@ -12,7 +12,7 @@ const opposed = -0.7071
 pub type Strides { strides: List<Stride>, tolerance: F64 } where tolerance > 0.0
 
 // `end` is the sample that the stride leads to, and `heading` has a length of 1.
-data Stride { end: Size, middle: Point, heading: Point }
+data Stride { end: Size, middle: Point, heading: Point, length: F64 }
 
 pub fn Strides.new(samples: [Point], tolerance: F64) -> Strides {
   require samples.size > 0, tolerance > 0.0
@@ -21,15 +21,15 @@ pub fn Strides.new(samples: [Point], tolerance: F64) -> Strides {
   for end, to in samples {
     length = distance(from, to)
     if length < tolerance { continue }
-    strides.push(Stride { end, middle: from.mix(to, 0.5), heading: (to - from) / length })
+    strides.push(Stride { end, middle: from.mix(to, 0.5), heading: (to - from) / length, length })
     from = to
   }
 
   Strides { strides, tolerance }
 }
 
-// Whether at least half of the span is spent going out and back. One way of such a trip is enough
-// to recognize it, so that's when a quarter of the span's strides retrace earlier ones.
+// Whether at least half of the span is spent going out and back. A stride counts if another goes
+// over its ground the other way, in the span or just before it.
 pub fn Strides.doubles_back(self, span: Span) -> Bool {
   start = @strides.partition_point(stride => stride.end < span.start)
   count = @strides[start..].partition_point(stride => stride.end < span.end)
@@ -42,16 +42,15 @@ pub fn Strides.doubles_back(self, span: Span) -> Bool {
 
   // Two passes along one line may each be off by a tolerance, on opposite sides.
   grid = Grid(middles, 2.0 * @tolerance)
-  var retraced = 0
-  for at in lead_in..recent.size {
-    stride = recent[at]
-    if grid.near(stride.middle).any(other => other < at and is_opposed(stride, recent[other])) {
-      retraced += 1
-    }
-  }
+  own = recent[lead_in..]
+  retraced = own.filter(stride => {
+    grid.near(stride.middle).any(other => is_opposed(stride, recent[other]))
+  })
 
-  retraced > 0 and 4 * retraced >= count
+  retraced.size > 0 and length_of(retraced) >= length_of(own) / 2.0
 }
+
+fn length_of(strides: [Stride]) -> F64 { strides.sum(stride => stride.length) }
 
 fn is_opposed(a: Stride, b: Stride) -> Bool { a.heading.dot(b.heading) < opposed }
 

@@ -24,6 +24,7 @@ fn stride_at(degrees: F64) -> Stride {
     end: 0,
     middle: Point { x: 0.0, y: 0.0 },
     heading: Point { x: angle.cos(), y: angle.sin() },
+    length: 1.0,
   }
 }
 

@@ -104,6 +104,11 @@ test "each lap is matched once" {
   expect kinds(laps(2), laps(3)) == [:shared, :detour]
 }
 
+// Comparing each of these laps with every other would take minutes.
+test "thousands of laps that are left over are one detour, and don't take long" {
+  expect kinds(laps(1), laps(4000)) == [:shared, :detour]
+}
+
 test "paths of a single point are shared only if they're close" {
   expect kinds(line([(0, 0)]), line([(0, 1)])) == [:shared]
   expect kinds(line([(0, 0)]), line([(0, 2)])) == [:detour]

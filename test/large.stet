@@ -7,6 +7,7 @@ import random
 const settings = Settings { tolerance: 1.0, spacing: 0.5 }
 
 data WrongAnswer { name: Text }
+data GrowsTooFast { name: Text }
 
 fn check(name: Str, first: [Point], second: [Point], kind: Kind, count: Int) {
   start = Clock.monotonic()
@@ -16,6 +17,28 @@ fn check(name: Str, first: [Point], second: [Point], kind: Kind, count: Int) {
   samples = comparison.first.samples.size.with_commas()
   Console.print("{name}: {samples} samples, {found} of kind {kind.name}, in {elapsed}")
   if found != count { fail WrongAnswer { name } }
+}
+
+// Where only one path repeats itself, 16 times as much of it should take about 16 times as long,
+// whichever path that is. Quadratic work would take 256 times, and the limit is between the two.
+fn check_growth(name: Str, plain: [Point], repeating: fn(Size) -> List<Point>) {
+  small = best_time(plain, repeating(1))
+  large = best_time(plain, repeating(16))
+  Console.print("{name}: {small}, and {large} for 16 times as much")
+  if large > small * 80 { fail GrowsTooFast { name } }
+}
+
+// Takes the best of three tries, since the machine may be busy.
+fn best_time(a: [Point], b: [Point]) -> Duration {
+  var best = 24h
+  for _ in 0..3 {
+    start = Clock.monotonic()
+    _ = partways.compare(a, b, settings)
+    _ = partways.compare(b, a, settings)
+    best = min(best, Clock.monotonic() - start)
+  }
+
+  best
 }
 
 fn point(x: F64, y: F64) -> Point { Point { x, y } }
@@ -68,4 +91,12 @@ fn main() {
 
   first = with_wait(1, 5_000, point(100.0, 0.0))
   check("waiting together", first, with_wait(2, 5_000, point(80.0, 30.0)), :detour, 1)
+
+  street = [point(0.0, 0.0), point(0.0, -100.0)]
+  check_growth("laps left over", laps(1), times => laps(60 * times))
+  check_growth("laps elsewhere", street, times => laps(60 * times))
+  check_growth("lengths of one street", street, times => street.repeat(30 * times))
+  check_growth("milling about", street, times => {
+    with_wait(3, 3_000 * times, point(100.0, 0.0)).map(fix => fix * 4.0)
+  })
 }

@@ -23,6 +23,6 @@
 - Where the second path covers some ground more than once, one visit is matched. It's the first visit, unless that was only a short meeting, or the path retraced it to pick up ground that it had missed.
 - After laps that are left over, a road has to go four tolerances by itself to be shared.
 - Going back by less than about two tolerances is part of the shared stretch.
-- For doubling back, the way out and the way back may be up to two tolerances apart, and their headings have to differ by more than 135°. The way out may come just before the stretch, but only ground inside the stretch counts toward its half.
+- For doubling back, the way out and the way back may be up to two tolerances apart, and their headings have to differ by more than 135°. The way out may come just before the stretch, but only ground inside the stretch counts toward its half. Where a path covers ground many times, passes within about a third of a tolerance and 20° of each other may be taken as one.
 - A second path that gives up and goes home is doubling back, even though it's the shorter.
 - A marker that's past the end of the first path by a billionth of its length or less is taken to be at the end.

@@ -38,19 +38,36 @@ pub fn Strides.doubles_back(self, span: Span) -> Bool {
   // other visit, as when a route comes home by the road that it left on.
   lead_in = min(start, count + 2)
   recent = @strides[start - lead_in..start + count]
-  middles = recent.map(stride => stride.middle)
+
+  // One stride stands for all that are like it. Otherwise each lap of a track would be compared
+  // with every other.
+  var seen = Set<(Int, Int, Int, Int)>(), distinct = List<Stride>()
+  for stride in recent {
+    if seen.add(@likeness(stride, recent[0].middle)) { distinct.push(stride) }
+  }
+
+  middles = distinct.map(stride => stride.middle)
 
   // Two passes along one line may each be off by a tolerance, on opposite sides.
   grid = Grid(middles, 2.0 * @tolerance)
   own = recent[lead_in..]
   retraced = own.filter(stride => {
-    grid.near(stride.middle).any(other => is_opposed(stride, recent[other]))
+    grid.near(stride.middle).any(other => is_opposed(stride, distinct[other]))
   })
 
   retraced.size > 0 and length_of(retraced) >= length_of(own) / 2.0
 }
 
 fn length_of(strides: [Stride]) -> F64 { strides.sum(stride => stride.length) }
+
+// Strides are alike if they're in the same place to a quarter of a tolerance, and have the same
+// heading to within 20°.
+fn Strides.likeness(self, stride: Stride, origin: Point) -> (Int, Int, Int, Int) {
+  place = (stride.middle - origin) / @tolerance
+  (quarters(place.x), quarters(place.y), quarters(stride.heading.x), quarters(stride.heading.y))
+}
+
+fn quarters(number: F64) -> Int { (4.0 * number).floor().to_int_clamped() }
 
 fn is_opposed(a: Stride, b: Stride) -> Bool { a.heading.dot(b.heading) < opposed }
 

@@ -35,6 +35,11 @@ test "another way of the same length is a detour" {
   expect kinds(first, second) == [:shared, :detour, :shared]
 }
 
+test "a way that's shorter by less than a spacing is a detour" {
+  first = line([(0, 0), (each(100.00000000000001, 100.1), 0)])
+  expect kinds(first, line([(0, 0), (50, 0), (50, 50)])) == [:shared, :detour]
+}
+
 test "starting late or stopping early is a shortcut, and going too far is a detour" {
   expect kinds(road, line([(20, 0), (80, 0)])) == [:shortcut, :shared, :shortcut]
   expect kinds(road, line([(-20, 0), (120, 0)])) == [:detour, :shared, :detour]

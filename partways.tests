@@ -200,7 +200,11 @@ fn expect_stretch_rules(first: [Point], second: [Point], settings: Settings) {
       expect (stretch.kind == :shared) != (found[at - 1].kind == :shared)
     }
 
-    if stretch.kind == :shortcut { expect stretch.extra_length() < 0.0 }
+    if stretch.kind == :shortcut {
+      expect stretch.extra_length() < 0.0
+      expect stretch.extra_length() < -settings.spacing or stretch.second.sample_count() == 0
+    }
+
     if stretch.kind == :detour { expect stretch.extra_length() >= -settings.spacing }
     if stretch.kind != :shared {
       expect stretch.pairs.is_empty()

@@ -205,7 +205,7 @@ fn expect_stretch_rules(first: [Point], second: [Point], settings: Settings) {
       expect stretch.extra_length() < -settings.spacing or stretch.second.sample_count() == 0
     }
 
-    if stretch.kind == :detour { expect stretch.extra_length() >= -settings.spacing }
+    if stretch.kind == :detour { expect stretch.extra_length() >= -settings.spacing - 1e-9 }
     if stretch.kind != :shared {
       expect stretch.pairs.is_empty()
       continue

@@ -166,10 +166,11 @@ fn parted_stretch(first: Traveler, second: Traveler, start: Pair, beyond: Pair) 
   abandoned = first.path.span(start.first, beyond.first)
   taken = second.path.span(start.second, beyond.second)
 
-  // Counts are compared, since rounding could make either of two equal lengths the shorter.
+  // Sampling can make one of two equal ways a spacing shorter, and rounding a hair more than that.
+  is_shorter = abandoned.length() - taken.length() > first.path.spacing * 1.000001
   kind: Kind = if second.strides.doubles_back(taken) and not first.strides.doubles_back(abandoned) {
     :doubling_back
-  } else if taken.sample_count() < abandoned.sample_count() {
+  } else if is_shorter or taken.sample_count() == 0 {
     :shortcut
   } else {
     :detour

@@ -87,7 +87,7 @@ Time and memory grow with the number of pairs of samples that are within the tol
 These hold for any input. proved.stet and proofs/markers.stet state several of them as laws.
 
 **Calls**
-- Nothing in the package panics, and `compare` and `transfer` always come to an end. They can still run out of memory, or take a long time.
+- `compare` and `transfer` never panic, and always come to an end. They can still run out of memory, or take a long time. A sampled path's `distance_of` and `span` do panic if they're asked for samples that it doesn't have.
 - `compare` succeeds exactly when the settings are in range and each path has points, all finite, and fits in `max_samples`. Each sampled path keeps the points that it was given, and its length is the sum of the distances between them.
 - `transfer` accepts every distance from 0 to the first path's length, and refuses any that's off it by more than a billionth of that length.
 
@@ -109,6 +109,7 @@ The proofs know nothing of geometry. They take the distance between two points f
 - That a carried marker is therefore within the tolerance plus one and a half spacings of where it was, in the plane, apart from rounding.
 - That straight lines which cross at 30° or more share nothing.
 - That shared travel is found where the paths do part somewhere, that the best of it is chosen, and that the closest samples are matched. The searches are compared with slow, exhaustive ones.
+- That a wait at a fork is shared, and that a path which goes back takes up the other where it left off.
 - That shared stretches alternate with the others, and telling detours, shortcuts and doubling back apart, including on noisy recordings.
 - Which `Problem` a refusal names.
-- That laps are counted from the start, on drawn races with roads, late starts, detours and jitter. About three races in ten meet one of the limits under Laps, and from there on the test lets a marker be displaced or on another lap. Of all races, about one in 700 does go wrong. A fixed thousand of them have to be right whatever limits they meet.
+- That laps are counted from the start, on drawn races with roads, late starts, detours and jitter. About three races in ten meet one of the limits under Laps, and from there on the test lets a marker be displaced or on another lap. Of all races, about one in 650 does go wrong. A fixed thousand of them have to be right whatever limits they meet.

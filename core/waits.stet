@@ -23,7 +23,6 @@ pub fn take_in_waits(
   claim may_be_shared(runs, first, second, tolerance, min_length)
 
   for at in 0..runs.size {
-    invariant runs.size == old runs.size
     invariant may_be_shared(runs, first, second, tolerance, min_length)
 
     var room = Run {

@@ -18,7 +18,7 @@ fn expect_nothing_missed(plan: [Point], journey: [Point]) {
 }
 
 // A path along one line, by the places where it turns.
-fn shuttle(turns: [F64]) -> List<Point> { turns.map(x => Point { x, y: 0.0 }) }
+pub fn shuttle(turns: [F64]) -> List<Point> { turns.map(x => Point { x, y: 0.0 }) }
 
 test "going back on the way out isn't turning for home" {
   expect_nothing_missed(shuttle([0, 500, 0]), shuttle([0, 400, 200, 500, 0]))

@@ -7,13 +7,13 @@ import ../core/shapes { line }
 const settings = Settings { tolerance: 10.0, spacing: 5.0 }
 
 // A square lap's corners, numbered on from lap to lap, so `square(0, 8)` is two laps of 400.
-fn square(from: Size, to: Size, wide_by: F64 = 0.0) -> List<Point> {
+pub fn square(from: Size, to: Size, wide_by: F64 = 0.0) -> List<Point> {
   (low, high) = (-wide_by, 100.0 + wide_by)
   corners = line([(low, low), (high, low), (high, high), (low, high)])
   List.filled_by(to - from + 1, at => corners[(from + at) % 4])
 }
 
-fn expect_answer(
+pub fn expect_answer(
   comparison: Comparison,
   kinds: [Kind],
   carried: [(F64, F64)],

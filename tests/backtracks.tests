@@ -60,11 +60,11 @@ test "a lap that's left over isn't doubling back because of a trip back on the l
   expect kinds(comparison) == [:shared, :doubling_back, :shared, :detour]
 }
 
-const lap = 1000
+pub const lap = 1000
 
-type Track = road | circle | there_and_back
+pub type Track = road | circle | there_and_back
 
-fn Track.place(self, progress: Int) -> Point {
+pub fn Track.place(self, progress: Int) -> Point {
   round = progress % lap
   angle = tau * F64(round) / F64(lap)
   match self {
@@ -75,7 +75,7 @@ fn Track.place(self, progress: Int) -> Point {
 }
 
 // Goes along the track from its start to each of the stops in turn, forward or back.
-fn Track.journey(self, stops: [Int]) -> List<Point> {
+pub fn Track.journey(self, stops: [Int]) -> List<Point> {
   var points: List<Point> = [@place(0)], progress = 0
   for stop in stops {
     while progress != stop {

@@ -1,8 +1,9 @@
 // Compares a plan with a journey that turns back just short of the finish, and then gets there.
 
 import partways { Comparison, Kind, Point, Settings }
+import random
 import ../core/shapes { line }
-import ./backtracks { shuttle }
+import ./backtracks { Track, lap, shuttle }
 import ./laps { expect_answer, square }
 
 fn compare(first: [Point], second: [Point], min_shared_length: F64 = 0.0) -> Comparison {
@@ -47,4 +48,116 @@ test "a finish that's never reached, or only met, is displaced" {
 
   from_the_side = line([(0, 0), (900, 0), (900, 40), (1000, 40), (1000, 0)])
   expect_answer(compare(shuttle([0, 1000]), from_the_side), [:shared, :detour], [], [1000])
+}
+
+// A journey that turns back short of the finish, once or twice, and ends there or beyond it.
+data Ending { track: Track, finish: Int, stops: List<Int>, min_length: Int }
+
+// The last approach is always long enough to be shared. Where laps go there and back, the trip
+// passes no turn and is under half a lap, or README.md would count it as one.
+fn draw_ending(edit rng: random.Rng) -> Ending {
+  track = Track.all[rng.below(3)]
+  finish = lap * (1 + rng.below(3))
+  min_length = 75 * rng.below(3)
+  could_be_a_lap = track == :there_and_back and finish > lap
+  var stops = List<Int>()
+  for _ in 0..if could_be_a_lap { 1 } else { 1 + rng.below(2) } {
+    short = 16 + rng.below(105)
+    least = max(30, max(min_length, 40) + 20 - short)
+    most = if could_be_a_lap { 220 } else { 350 }
+    stops.extend([finish - short, finish - short - least - rng.below(most - least)])
+  }
+
+  stops.push(finish + rng.below(2) * rng.below(300))
+  Ending { track, finish, stops, min_length }
+}
+
+// How far the journey has gone when it first gets to a place, leaving out its first few legs.
+fn Ending.passes(self, place: Int, skipped_legs: Int = 0) -> Int {
+  var gone = 0, from = 0
+  for leg, to in @stops {
+    if leg >= skipped_legs and from <= place <= to { return gone + place - from }
+    (gone, from) = (gone + (to - from).abs(), to)
+  }
+
+  panic("the journey runs all of the plan")
+}
+
+fn expect_finish_carried(seed: u64) {
+  var rng = random.new(seed)
+  ending = draw_ending(edit rng)
+  Ending { track, finish, stops, min_length } = ending
+  (plan, journey) = (track.journey([finish]), track.journey(stops))
+  forward = compare(plan, journey, F64(min_length))
+  swapped = compare(journey, plan, F64(min_length))
+
+  needed_from = finish - max(min_length, 40)
+  for marker in 0..finish by 10 {
+    is_early = marker < min(stops[0], needed_from) - 20
+    is_late = marker > max(stops[0], stops[stops.size - 3]) + 20 or marker > needed_from + 20
+    if not is_early and not is_late { continue }
+    passed = ending.passes(marker, if is_early { 0 } else { stops.size - 1 })
+    expect forward.transfer(F64(marker)) is :carried(found) and found.is_near(F64(passed), 5.0)
+    expect swapped.transfer(F64(passed)) is :carried(origin) and origin.is_near(F64(marker), 5.0)
+  }
+
+  // A runner who goes on past the finish may be matched with it as soon as it's in range.
+  expect forward.transfer(forward.first.length) is :carried(found)
+    and found.is_near(F64(ending.passes(finish)), 10.0)
+  expect shares_second_end(swapped)
+}
+
+// The second path has no markers, so beside a turn any stretch may leave out its last few samples.
+fn shares_second_end(comparison: Comparison) -> Bool {
+  last = comparison.stretches.last_where(stretch => stretch.kind == :shared) else return false
+  comparison.second.samples.size - last.second.end <= 3
+}
+
+test "the last approach takes the finish and what else it needs, and no more" (seed: u64) {
+  expect_finish_carried(seed)
+}
+
+// Keeps one point in four, and moves it by up to 2 along both axes.
+fn jittered(points: [Point], edit rng: random.Rng) -> List<Point> {
+  points.chunks(4).map(chunk => {
+    chunk[chunk.size - 1] + Point { x: rng.float() - 0.5, y: rng.float() - 0.5 } * 4.0
+  })
+}
+
+fn expect_noisy_finish_shared(seed: u64) {
+  var rng = random.new(seed)
+  Ending { track, finish, stops, min_length } = draw_ending(edit rng)
+  plan = jittered(track.journey([finish]), edit rng)
+  journey = jittered(track.journey(stops), edit rng)
+
+  forward = compare(plan, journey, F64(min_length))
+  expect forward.transfer(forward.first.length) is :carried(_)
+  expect shares_second_end(compare(journey, plan, F64(min_length)))
+}
+
+test "noise doesn't let the last approach take more than it needs" {
+  var rng = random.new(u64(each(0..200)))
+  (turn, back) = (F64(850 + rng.below(90)), F64(40 + rng.below(300)))
+  plan = jittered(Track.road.journey([1000]), edit rng)
+  comparison = compare(plan, shuttle([0, turn, turn - back, 1000]))
+  expect comparison.stretches[0].second.to.is_near(turn, 20.0)
+}
+
+test "the finish is shared through the noise" (seed: u64) { expect_noisy_finish_shared(seed) }
+
+// The journey skirts the finish of the plan's last lap, and gets to it a lap later.
+test "going back on a later lap doesn't make up for a finish that was missed" (seed: u64) {
+  var rng = random.new(seed)
+  finish = lap * (1 + rng.below(2))
+  turn = finish + lap - 16 - rng.below(300)
+  journey = Track.circle.journey([finish - 16 - rng.below(10)])
+    + [Track.circle.place(finish) * 1.5]
+    + Track.circle.journey([turn, turn - rng.below(300), finish + lap])[finish + 50..]
+
+  plan = Track.circle.journey([finish])
+  min_length = F64(75 * rng.below(3))
+  forward = compare(plan, journey, min_length)
+  expect forward.transfer(forward.first.length) is :displaced(_)
+  swapped = compare(journey, plan, min_length)
+  expect swapped.transfer(swapped.first.length) is :displaced(_)
 }

@@ -71,6 +71,34 @@ fn quarters(number: F64) -> Int { (4.0 * number).floor().to_int_clamped() }
 
 fn is_opposed(a: Stride, b: Stride) -> Bool { a.heading.dot(b.heading) < opposed }
 
+fn is_aligned(a: Stride, b: Stride) -> Bool { a.heading.dot(b.heading) > -opposed }
+
+// How far a path goes along a route in each direction, and whether it ever leaves it. Going back
+// where the route itself does counts as `forward`, and `both_ways` is the part on such ground.
+pub data Travel {
+  forward: F64 = 0.0,
+  backward: F64 = 0.0,
+  both_ways: F64 = 0.0,
+  strays: Bool = false,
+}
+
+pub fn Strides.along(self, route: Strides) -> Travel {
+  middles = route.strides.map(stride => stride.middle)
+  grid = Grid(middles, 2.0 * @tolerance)
+  var travel = Travel {}
+  for stride in @strides {
+    near = grid.near(stride.middle)
+    is_forward = near.any(other => is_aligned(stride, route.strides[other]))
+    is_backward = near.any(other => is_opposed(stride, route.strides[other]))
+    if is_forward { travel.forward += stride.length }
+    if is_backward and is_forward { travel.both_ways += stride.length }
+    if is_backward and not is_forward { travel.backward += stride.length }
+    if near.is_empty() { travel.strays = true }
+  }
+
+  travel
+}
+
 // Returns the sample at which a path next passes `place`, if it goes away after the sample `from`
 // and comes back the way that it went. The grid has the path's samples and the tolerance.
 pub fn way_back(path: Grid, from: Size, place: Point) -> Size? {
@@ -81,14 +109,31 @@ pub fn way_back(path: Grid, from: Size, place: Point) -> Size? {
   apart = 2.0 * path.radius
   gone = from + try samples[from..].find_where(point => distance(point, place) > apart)
   back = try path.near(place).first_where(sample => sample > gone)
+  closest = back + try closest_pass(samples[back..], place, path.radius)
+  if is_out_and_back(samples[from..closest], apart) { closest } else { none }
+}
+
+// Returns the sample at which a path next passes `place`, by any way, once it has gone away after
+// the sample `from`.
+pub fn next_pass(samples: [Point], from: Size, place: Point, tolerance: F64) -> Size? {
+  require from < samples.size
+  claim if result is some(sample) { from < sample < samples.size }
+
+  gone = from + try samples[from..].find_where(point => distance(point, place) > 2.0 * tolerance)
+  back = gone + 1 + try samples[gone + 1..].find_where(point => distance(point, place) <= tolerance)
+  back + try closest_pass(samples[back..], place, tolerance)
+}
+
+// Returns the closest sample of the visit to `place` that begins with the first of these.
+fn closest_pass(samples: [Point], place: Point, tolerance: F64) -> Size? {
+  claim if result is some(sample) { sample < samples.size }
 
   // Beside a turn, one visit passes the place twice. The first pass counts unless it's much wider.
-  gaps = staying_near(samples[back..], place, apart).map(point => distance(point, place))
+  gaps = staying_near(samples, place, 2.0 * tolerance).map(point => distance(point, place))
   least = try gaps.min()
-  nearing = back + try gaps.find_where(gap => gap <= least + path.radius / 2.0)
-  pass = staying_near(samples[nearing..], samples[nearing], path.radius)
-  closest = nearing + try pass.find_min_by(point => distance(point, place))
-  if is_out_and_back(samples[from..closest], apart) { closest } else { none }
+  nearing = try gaps.find_where(gap => gap <= least + tolerance / 2.0)
+  pass = staying_near(samples[nearing..], samples[nearing], tolerance)
+  nearing + try pass.find_min_by(point => distance(point, place))
 }
 
 // Returns the samples before the first one that's out of range.

@@ -1,5 +1,6 @@
 // Divides two paths into the stretches that they share and those where they're apart.
 
+import ./finishes { take_in_finish }
 import ./laps { count_from_start }
 import ./pairing { Pair, is_unbroken, pair_up, stay_together }
 import ./plane { distance }
@@ -57,6 +58,7 @@ pub fn divide(
 
   best = find_runs(first, second, tolerance, min_length)
   var runs = count_from_start(best, first, second, tolerance, min_length)
+  take_in_finish(edit runs, first, second, tolerance, min_length)
   take_in_waits(edit runs, first, second, tolerance, min_length)
   take_in_ends(edit runs, first, second, tolerance, min_length)
   stretches_along(runs, first, second, tolerance, min_length)

@@ -119,7 +119,7 @@ fn backed_up(samples: [Point], from: Size, place: Point, search: Search) -> Size
 }
 
 // A run that has given up samples may no longer be one that can be shared.
-fn is_travel(
+pub fn is_travel(
   run: Run,
   first: SampledPath,
   second: SampledPath,
@@ -131,10 +131,22 @@ fn is_travel(
     run.is_travel(first, second, tolerance, 4.0 * tolerance, min_length)
   }
 
+  goes_far_enough(run, first, second, tolerance, min_length)
+    and pair_up(first.samples, second.samples, tolerance, run.start, run.end) is not none
+}
+
+pub fn goes_far_enough(
+  run: Run,
+  first: SampledPath,
+  second: SampledPath,
+  tolerance: F64,
+  min_length: F64,
+) -> Bool {
+  proved require run.is_on(first, second)
+
   gets_away(first.samples, run.start.first, run.end.first, min_reach * tolerance)
     and gets_away(second.samples, run.start.second, run.end.second, min_reach * tolerance)
     and is_long_enough(first, second, run, min_length)
-    and pair_up(first.samples, second.samples, tolerance, run.start, run.end) is not none
 }
 
 // Whether one of the samples `from..=to` is `reach` from the first of them or from the last.

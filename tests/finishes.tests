@@ -50,6 +50,64 @@ test "a finish that's never reached, or only met, is displaced" {
   expect_answer(compare(shuttle([0, 1000]), from_the_side), [:shared, :detour], [], [1000])
 }
 
+test "the way back may be wide, go past the start or step off the plan" {
+  way_back = line(
+    each(
+      [(970, 15), (500, 15), (500, 0)],
+      [(970, 60), (900, 60), (900, 0), (500, 0)],
+      [(500, 0), (500, 80), (500, 0)],
+      [(500, 0), (800, 0), (700, 0)],
+      [(-100, 0)],
+      [(945, 0)],
+    )
+  )
+  comparison = compare(shuttle([0, 1000]), shuttle([0, 970]) + way_back + shuttle([1000]))
+  expect_answer(comparison, finished, [(900, 900), (1000, comparison.second.length)])
+}
+
+test "coming round by another way, or back from a wrong turn, isn't going back along the plan" {
+  aside = line(
+    each([(970, 60), (500, 60), (500, 0)], [(970, 60), (940, 60), (940, 0)], [(970, 80), (970, 0)])
+  )
+  comparison = compare(shuttle([0, 1000]), shuttle([0, 970]) + aside + shuttle([1050]))
+  expect comparison.transfer(1000.0) is :displaced(_)
+}
+
+test "going back most of the way round the last lap doesn't lose the finish" {
+  journey = square(0, 7) + square(4, 7).reversed() + square(5, 8)
+  expect_answer(compare(square(0, 8), journey), finished, [(650, 650), (750, 1350), (800, 1400)])
+}
+
+test "where laps go there and back, a trip of half a lap or one from home is still a lap" {
+  two_laps = compare(shuttle([0, 500, 0, 500, 0]), shuttle([0, 500, 0, 500, 30, 400, 0]))
+  expect_answer(two_laps, unfinished, [(1950, 1950)], [2000])
+
+  with_road = compare(shuttle([0, 500, -100]), shuttle([0, 500, 0, 500, -100]), 200.0)
+  expect_answer(with_road, unfinished, [(950, 950)], [1100])
+}
+
+test "a first visit that comes within the tolerance of the finish keeps it" {
+  journey = shuttle([0, 4992, 4500, 5000])
+  expect_answer(compare(five_km, journey), unfinished, [(5000, 4992)])
+  expect compare(journey, five_km).stretches[0].second.length() == 5000.0
+}
+
+test "the second path's end is shared, though the first turns there for another lap" {
+  comparison = compare(shuttle([0, 500, 119, 234, 0, 288]), shuttle([0, 500, 0]))
+  expect comparison.stretches[2].second.to == 1000.0
+}
+
+test "a stretch that's too short, between two trips back, doesn't lose the finish" {
+  comparison =
+    compare(shuttle([0, 2000]), shuttle([0, 1896, 1554, 1967, each(1903.0, 1920.0), 2180]), 75.0)
+  expect comparison.transfer(2000.0) is :carried(_)
+}
+
+test "if there's no room for two stretches, the one with the finish is shared" {
+  comparison = compare(shuttle([0, 150]), shuttle([0, 120, 40, 150]), 100.0)
+  expect_answer(comparison, [:doubling_back, :shared], [(45, 205), (150, 310)], [10])
+}
+
 // A journey that turns back short of the finish, once or twice, and ends there or beyond it.
 data Ending { track: Track, finish: Int, stops: List<Int>, min_length: Int }
 

@@ -1,9 +1,11 @@
 // Checks that `min_shared_length` only rules stretches out.
 
-import partways { Comparison, Kind, Point, Settings }
-import ../core/shapes { line }
+import partways { Comparison, Kind, Point, Settings, Stretch }
+import random
+import ../core/shapes { Walk, line, walked }
 import ./backtracks { shuttle }
 import ./laps { expect_answer }
+import ./races { race_paths }
 
 const fine = Settings { tolerance: 1.0, spacing: 0.5 }
 const coarse = Settings { tolerance: 10.0, spacing: 5.0 }
@@ -44,4 +46,94 @@ test "the stretch between two trips back is shared if it's long enough" {
     [:shared, :doubling_back, :shared, :doubling_back, :shared],
     [(280, 280), (320, 376), (430, 486), (900, 1222)],
   )
+}
+
+fn shared(comparison: Comparison) -> List<Stretch> {
+  comparison.stretches.filter(stretch => stretch.kind == :shared)
+}
+
+// Sets the highest minimum that every shared stretch exceeds by two tolerances.
+fn expect_no_change(first: [Point], second: [Point]) {
+  free = compare(first, second, coarse, 0.0)
+  lengths = shared(free).map(stretch => min(stretch.first.length(), stretch.second.length()))
+  minimum = max((lengths.min() else 100.0) - 20.0, 0.0)
+  expect compare(first, second, coarse, minimum).stretches == free.stretches
+}
+
+test "a minimum that rules nothing out changes nothing, on any streets" (
+  a: Walk,
+  b: Walk,
+  c: Walk,
+) {
+  expect_no_change(walked(a + b + c, 80.0), walked(c + a + b + a, 80.0))
+}
+
+test "a minimum that rules nothing out changes nothing, on laps" (seed: u64) {
+  (first, second) = race_paths(seed)
+  expect_no_change(first, second)
+}
+
+// The journey goes back a few times, and then leaves the plan and crosses it at a shallow angle.
+test "a minimum that rules out a crossing leaves the other stretches" (seed: u64) {
+  var rng = random.new(seed), turns: List<F64> = [0.0], farthest = 0
+  for _ in 0..1 + rng.below(4) {
+    farthest += 180 + rng.below(120)
+    turns.extend([F64(farthest), F64(farthest - 30 - rng.below(120))])
+  }
+
+  var first = shuttle([0, 3000])
+  var second = shuttle(turns) + line([(1500, 0), (1500, 50), (2000, -50)])
+  if rng.below(2) == 0 { swap(edit first, edit second) }
+
+  free = shared(compare(first, second, coarse, 0.0))
+  found = shared(compare(first, second, coarse, 150.0))
+  expect found.size == free.size - 1
+  for at, stretch in found {
+    for (span, expected) in [(stretch.first, free[at].first), (stretch.second, free[at].second)] {
+      expect span.from.is_near(expected.from, 20.0) and span.to.is_near(expected.to, 20.0)
+    }
+  }
+}
+
+// A part of the x axis.
+data Piece { from: F64, length: F64 }
+
+// Runs each piece in turn, and keeps well away from the axis in between.
+fn tour(pieces: [Piece]) -> List<Point> {
+  pieces.flat_map(piece => {
+    (from, to) = (piece.from, piece.from + piece.length)
+    line([(from, 30), (from, 0), (to, 0), (to, 30)])
+  })
+}
+
+// The most travel that's in order and long enough, found by trying it with and without each piece.
+fn most_travel(pieces: [Piece], from: F64, minimum: F64) -> F64 {
+  piece = pieces.first() else return 0.0
+  without = most_travel(pieces[1..], from, minimum)
+  if piece.from < from or piece.length < minimum { return without }
+  max(without, piece.length + most_travel(pieces[1..], piece.from + piece.length, minimum))
+}
+
+// Lengths are multiples of 30, so neither a stretch's ends nor its fee can tip the choice.
+fn draw_pieces(edit rng: random.Rng, apart: Int) -> List<Piece> {
+  var pieces = List.filled_by(5, at => {
+    Piece { from: F64(10 + apart * at), length: F64(30 * (1 + rng.below(5))) }
+  })
+
+  rng.shuffle(edit pieces)
+  pieces
+}
+
+fn shared_travel(pieces: [Piece], minimum: F64, is_swapped: Bool) -> F64 {
+  var first = shuttle([0, 900]), second = tour(pieces)
+  if is_swapped { swap(edit first, edit second) }
+  shared(compare(first, second, fine, minimum)).sum(stretch => stretch.first.length())
+}
+
+test "of the pieces that are long enough, the most travel that's in order is shared" (seed: u64) {
+  var rng = random.new(seed)
+  pieces = draw_pieces(edit rng, 170)
+  minimum = F64(20 + 30 * rng.below(4))
+  found = shared_travel(pieces, minimum, each(false, true))
+  expect found.is_near(most_travel(pieces, 0.0, minimum), 14.0)
 }

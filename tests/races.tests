@@ -137,6 +137,11 @@ fn draw_race(seed: u64) -> Race {
   Race { track: course.track, first, second }
 }
 
+pub fn race_paths(seed: u64) -> (List<Point>, List<Point>) {
+  race = draw_race(seed)
+  (race.first.fixes.map(fix => fix.point), race.second.fixes.map(fix => fix.point))
+}
+
 // A marker that goes wrong, by its progress, and the progress where it lands if it's carried.
 data Mistake { progress: Int, landing: Int? }
 

@@ -2,9 +2,10 @@
 //
 // A run is a way through the pairs of samples that are within the tolerance, on which neither path
 // skips a sample or goes back. It scores a point each time that both paths move on, and pays an
-// entry fee of about the shortest length that may be shared. The best chain of runs that's in order
-// on both paths is found in one sweep, as in a local alignment of two sequences. So an early
-// encounter can't spoil a longer one, and a run is only broken where that gains more than the fee.
+// entry fee of about four tolerances. The best chain of runs that's in order on both paths is found
+// in one sweep, as in a local alignment of two sequences. So an early encounter can't spoil a
+// longer one, and a run is only broken where that gains more than the fee. The caller's minimum
+// length rules runs out, and has no part in their scores.
 //
 // A run gets a rebate if it takes up the first path right where the run before left it. Otherwise
 // noise could make it pay to drop a few samples where the second path turns off and comes back, and
@@ -28,7 +29,18 @@ pub data Run { start: Pair, end: Pair }
 type Chain { run: Run, score: Int, earlier: Frozen<Chain>? }
 
 // The best way to arrive at a pair, in a run that's still open.
-type Cell { pair: Pair, score: Int, start: Pair, has_left_start: Bool, earlier: Frozen<Chain>? }
+type Cell {
+  pair: Pair,
+  score: Int,
+  start: Pair,
+  has_left_start: Bool,
+  earlier: Frozen<Chain>?,
+  fallback: Frozen<Fallback>? = none,
+}
+
+// An older run that gave way to a new one at that one's start, where it scored `lag` less. It can
+// go on by the same way, and takes over if the new one ends short of the minimum length.
+type Fallback { start: Pair, lag: Size, earlier: Frozen<Chain>?, next: Frozen<Fallback>? }
 
 // What a run has to meet, and what it pays. `reach` is in a straight line, and `length` is along
 // the path.
@@ -114,9 +126,9 @@ pub fn find_runs(
 
   reach = min_reach * tolerance
 
-  // The shortest run that counts scores 1. A fee of all the path's steps already rules out every
+  // A run that just has the reach scores 1. A fee of all the path's steps already rules out every
   // run, so it needn't be higher.
-  steps = (max(reach, min_length) / first.spacing).ceil().to_int_clamped(1, first.samples.size)
+  steps = (reach / first.spacing).ceil().to_int_clamped(1, first.samples.size)
 
   // Dropping samples gains at most about a tolerance's worth of steps on each side of the junction.
   rebate = (2.0 * tolerance / first.spacing).ceil().to_int_clamped(0, steps - 1)
@@ -147,7 +159,7 @@ fn sweep(first: SampledPath, second: SampledPath, terms: Terms) -> List<Run> {
       pair = Pair { first: sample, second: partner }
       while at < above.size and above[at].pair.second < partner - 1 { at += 1 }
       opened = open_run(pair, best.before(partner), just_ended, terms)
-      var cell = best_cell(opened, above[at..], row)
+      var cell = best_cell(opened, going_on(pair, above[at..], row), first, second, terms)
       cell.has_left_start =
         cell.has_left_start or is_far(first, second, cell.start, pair, terms.reach)
       row.push(cell)
@@ -176,20 +188,57 @@ fn chains_ending_in(
   second: SampledPath,
   terms: Terms,
 ) -> List<Frozen<Chain>> {
-  proved require every cell in row {
-    Run { start: cell.start, end: cell.pair }.is_on(first, second)
+  proved require every cell in row { cell.is_sound(row[0].pair.first, first, second, terms) }
+  claim every chain in result {
+    row.size > 0
+      and is_sound_before(
+        chain,
+        row[0].pair.first + 1,
+        chain.run.end.second + 1,
+        first,
+        second,
+        terms,
+      )
   }
 
   var chains = List<Frozen<Chain>>()
   for cell in row {
-    if chains.last() is some(last) and last.score >= cell.score { continue }
-    run = Run { start: cell.start, end: cell.pair }
-    if cell.has_left_start and is_long_enough(first, second, run, terms.length) {
-      chains.push(Frozen.of(Chain { run, score: cell.score, earlier: cell.earlier }))
+    to_beat = chains.last()?.score else Int.min_value()
+    if cell.score <= to_beat or not cell.has_left_start { continue }
+    if cell.long_chain(first, second, terms) is some(chain) and chain.score > to_beat {
+      chains.push(chain)
     }
   }
 
   chains
+}
+
+// Ends the cell's run, or else the first of its fallbacks that has the minimum length.
+fn Cell.long_chain(self, first: SampledPath, second: SampledPath, terms: Terms) -> Frozen<Chain>? {
+  proved require @has_left_start, @is_sound(@pair.first, first, second, terms)
+  claim is_sound_before(result, @pair.first + 1, @pair.second + 1, first, second, terms)
+  claim if result is some(chain) { chain.run.end == @pair }
+
+  var run = Run { start: @start, end: @pair }, score = @score, earlier = @earlier, rest = @fallback
+  while not is_long_enough(first, second, run, terms.length) {
+    invariant run.end == @pair and score <= @score
+    invariant run.stays_within(first, second, terms.tolerance)
+    invariant run.goes_far(first, second, terms.reach)
+    invariant is_sound_before(earlier, run.start.first, run.start.second, first, second, terms)
+    invariant leads_to(rest, run.start, first, second, terms)
+
+    older = try rest
+
+    // A chain that scores less than nothing is never the best.
+    if older.lag > score { return none }
+    proof joins_up(
+      first, second, terms.tolerance, older.start, run.start, @pair.first, @pair.second,
+    )
+    (run.start, score, earlier) = (older.start, score - older.lag, older.earlier)
+    rest = older.next
+  }
+
+  Frozen.of(Chain { run, score, earlier })
 }
 
 // Opens a run at `pair`. It follows the best chain so far, unless the rebate makes it better to
@@ -207,26 +256,83 @@ fn open_run(pair: Pair, best: Frozen<Chain>?, just_ended: [Frozen<Chain>], terms
   Cell { pair, score: score - terms.fee, start: pair, has_left_start: false, earlier }
 }
 
-// Chooses between a newly opened run and going on with one from a neighbor. Those are the last cell
-// in `row` so far, and the first two in `above`. A tie goes to the new run, which leaves as much as
-// possible to the run before, so ground that's covered twice is matched with the first visit.
-fn best_cell(take opened: Cell, above: [Cell], row: [Cell]) -> Cell {
-  proved require every cell in above { cell.score <= opened.pair.first }
+// Returns the best way to go on to `pair` from a neighbor. Those are the first two cells in
+// `above`, and the last in `row` so far.
+fn going_on(pair: Pair, above: [Cell], row: [Cell]) -> Cell? {
+  proved require every cell in above { cell.score <= pair.first }
+  claim if result is some(cell) {
+    cell.pair == pair
+      and ((any neighbor in above {
+        cell.carries_on(neighbor, pair.second - neighbor.pair.second)
+      })
+        or (row.last() is some(left)
+          and left.pair.second == pair.second - 1
+          and cell.carries_on(left, 0)))
+  }
 
-  pair = opened.pair
-  var best = opened
+  var best: Cell? = none, most = Int.min_value()
   for neighbor in above.first_items(2) {
     step = pair.second - neighbor.pair.second
-    if 0 <= step <= 1 and neighbor.score + step > best.score {
-      best = Cell { ..neighbor, pair, score: neighbor.score + step }
+    if 0 <= step <= 1 and neighbor.score + step > most {
+      most = neighbor.score + step
+      best = Cell { ..neighbor, pair, score: most }
     }
   }
 
-  if row.last() is some(left) and left.pair.second == pair.second - 1 and left.score > best.score {
+  if row.last() is some(left) and left.pair.second == pair.second - 1 and left.score > most {
     best = Cell { ..left, pair }
   }
 
   best
+}
+
+// Chooses between a newly opened run and an older one. A tie goes to the new run, which leaves as
+// much as possible to the run before, so ground that's covered twice is matched with the first
+// visit.
+fn best_cell(
+  take opened: Cell,
+  take ongoing: Cell?,
+  first: SampledPath,
+  second: SampledPath,
+  terms: Terms,
+) -> Cell {
+  spec row = (old opened).pair.first
+  proved require opened.start == opened.pair, opened.is_sound(row, first, second, terms)
+  proved require if ongoing is some(cell) {
+    cell.pair == opened.pair and cell.is_sound(row, first, second, terms)
+  }
+
+  claim result.pair == (old opened).pair and result.is_sound(row, first, second, terms)
+
+  older = ongoing else return opened
+  if older.score > opened.score { return older }
+  if terms.length <= terms.reach { return opened }
+
+  // A run isn't made long enough at the expense of the one before it. So if both of these follow
+  // the same one, the older only passes on its own fallback.
+  var fallback = Fallback {
+    start: older.start,
+    lag: 0,
+    earlier: older.earlier,
+    next: older.fallback,
+  }
+
+  if older.earlier?.run.start == opened.earlier?.run.start {
+    passed = older.fallback else return opened
+    proof joins_up(
+      first, second, terms.tolerance, passed.start, older.start, row, opened.pair.second,
+    )
+    fallback = Fallback {
+      start: passed.start,
+      lag: passed.lag,
+      earlier: passed.earlier,
+      next: passed.next,
+    }
+  }
+
+  // A lag that doesn't fit is more than any run could make up.
+  fallback.lag = Size.of(fallback.lag + opened.score - older.score) else return opened
+  Cell { ..opened, fallback: Frozen.of(fallback) }
 }
 
 pub fn is_far(first: SampledPath, second: SampledPath, start: Pair, end: Pair, reach: F64) -> Bool {
@@ -350,10 +456,57 @@ spec fn Cell.is_sound(
   terms: Terms,
 ) -> Bool {
   @pair.first == row
-    and @score <= row + 1
+    and -terms.fee <= @score <= row + 1
     and Run { start: @start, end: @pair }.stays_within(first, second, terms.tolerance)
     and is_sound_before(@earlier, @start.first, @start.second, first, second, terms)
+    and leads_to(@fallback, @start, first, second, terms)
     and if @has_left_start {
       Run { start: @start, end: @pair }.goes_far(first, second, terms.reach)
     }
+}
+
+spec fn Cell.carries_on(self, neighbor: Cell, step: Int) -> Bool {
+  0 <= step <= 1
+    and @score == neighbor.score + step
+    and identical(self, Cell { ..neighbor, pair: @pair, score: @score })
+}
+
+// Whether each fallback follows a good chain, and stays within the tolerance as far as `pair`.
+spec fn leads_to(
+  fallback: Frozen<Fallback>?,
+  pair: Pair,
+  first: SampledPath,
+  second: SampledPath,
+  terms: Terms,
+) -> Bool {
+  older = fallback else return true
+  Run { start: older.start, end: pair }.stays_within(first, second, terms.tolerance)
+    and is_sound_before(older.earlier, older.start.first, older.start.second, first, second, terms)
+    and leads_to(older.next, older.start, first, second, terms)
+}
+
+// Two ways that meet at a pair make one.
+proof fn joins_up(
+  first: SampledPath,
+  second: SampledPath,
+  tolerance: F64,
+  start: Pair,
+  middle: Pair,
+  row: Int,
+  column: Int,
+) {
+  require Run { start, end: middle }.stays_within(first, second, tolerance)
+  claim if row >= middle.first
+      and column >= middle.second
+      and stay_together(first.samples, second.samples, tolerance, middle, row, column) {
+    stay_together(first.samples, second.samples, tolerance, start, row, column)
+  }
+
+  decreases max(row + column + 2, 0)
+
+  if row >= middle.first and column >= middle.second {
+    joins_up(first, second, tolerance, start, middle, row - 1, column - 1)
+    joins_up(first, second, tolerance, start, middle, row - 1, column)
+    joins_up(first, second, tolerance, start, middle, row, column - 1)
+  }
 }

@@ -1,3 +1,4 @@
+import random
 import ./pairing { pair_up }
 import ./plane { Point }
 import ./shapes { Walk, line, sampled, walked }
@@ -25,6 +26,23 @@ test "a run that's shorter than the caller's minimum is left out" {
 test "a short visit to the far end doesn't spoil the longer run that follows it" {
   second = line([(90, 0), (100, 0), (100, 9), (0, 9), (0, 0), (50, 0)])
   expect ranges(road, second) == [(0, 50)]
+}
+
+// What one piece adds to the other may be too short, though the whole of it isn't.
+test "two pieces that overlap share at least as much as the longer, if it's long enough" (
+  seed: u64,
+) {
+  var rng = random.new(seed), first = road, second = List<Point>(), longest = 0
+  for _ in 0..2 {
+    (from, length) = (rng.below(40), 5 + rng.below(50))
+    (left, right) = (F64(from), F64(from + length))
+    second.append(line([(left, 9), (left, 0), (right, 0), (right, 9)]))
+    longest = max(longest, length)
+  }
+
+  if each(false, true) { swap(edit first, edit second) }
+  found = ranges(first, second, F64(rng.below(longest - 1)))
+  expect found.sum(((start, end)) => end - start) >= longest - 2
 }
 
 test "travel in the opposite direction isn't shared" { expect ranges(road, road.reversed()) == [] }

@@ -5,7 +5,7 @@ import ./laps { count_from_start }
 import ./pairing { Pair, is_unbroken, pair_up, stay_together }
 import ./plane { distance }
 import ./retracing { Strides }
-import ./runs { Run, find_runs, may_be_shared, spreads }
+import ./runs { Run, find_runs, is_long_enough, may_be_shared, spreads }
 import ./sampling { SampledPath, Span, is_between_its_borders, places_rise }
 import ./waits { take_in_waits }
 
@@ -56,12 +56,31 @@ pub fn divide(
     return [shared_stretch(first, second, Run { start: origin, end: finish }, pairs)]
   }
 
+  // Laps, waits and the finish all change a run's length after it's chosen, so only the finished
+  // choice shows whether the minimum rules anything out.
+  var runs = choose_runs(first, second, tolerance, 0.0)
+  if not runs.all(run => is_long_enough(first, second, run, min_length)) {
+    runs = choose_runs(first, second, tolerance, min_length)
+  }
+
+  stretches_along(runs, first, second, tolerance, min_length)
+}
+
+fn choose_runs(
+  first: SampledPath,
+  second: SampledPath,
+  tolerance: F64,
+  min_length: F64,
+) -> List<Run> {
+  require tolerance > 0.0
+  claim may_be_shared(result, first, second, tolerance, min_length)
+
   best = find_runs(first, second, tolerance, min_length)
   var runs = count_from_start(best, first, second, tolerance, min_length)
   take_in_finish(edit runs, first, second, tolerance, min_length)
   take_in_waits(edit runs, first, second, tolerance, min_length)
   take_in_ends(edit runs, first, second, tolerance, min_length)
-  stretches_along(runs, first, second, tolerance, min_length)
+  runs
 }
 
 // A run may leave out a few samples at the very ends of the paths, where they add nothing to its

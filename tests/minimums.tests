@@ -4,7 +4,7 @@ import partways { Comparison, Kind, Point, Settings, Stretch }
 import random
 import ../core/shapes { Walk, line, walked }
 import ./backtracks { shuttle }
-import ./laps { expect_answer }
+import ./laps { expect_answer, square }
 import ./races { race_paths }
 
 const fine = Settings { tolerance: 1.0, spacing: 0.5 }
@@ -46,6 +46,13 @@ test "the stretch between two trips back is shared if it's long enough" {
     [:shared, :doubling_back, :shared, :doubling_back, :shared],
     [(280, 280), (320, 376), (430, 486), (900, 1222)],
   )
+}
+
+test "ruling out the start of the first lap doesn't move the rest to the second" {
+  aside = line([(100, 70), (160, 70), (160, 160), (70, 160), (70, 100)])
+  second = square(0, 1) + aside + square(3, 16)
+  comparison = compare(square(0, 12), second, coarse, each(0.0, 200.0))
+  expect lands_at(comparison, 350.0, 590.0) and lands_at(comparison, 1150.0, 1390.0)
 }
 
 fn shared(comparison: Comparison) -> List<Stretch> {

@@ -80,6 +80,20 @@ test "a minimum that rules nothing out changes nothing, on laps" (seed: u64) {
   expect_no_change(first, second)
 }
 
+// The races are fixed, since about one in 4,000 goes wrong at one of README.md's limits on laps.
+test "a minimum that rules out parts of laps leaves the other parts on their laps" {
+  (first, second) = race_paths(u64(each(0..500)))
+  free = shared(compare(first, second, coarse, 0.0))
+  for minimum in [100.0, 200.0] {
+    comparison = compare(first, second, coarse, minimum)
+    for stretch in free {
+      if min(stretch.first.length(), stretch.second.length()) < minimum + 20.0 { continue }
+      expect comparison.transfer((stretch.first.from + stretch.first.to) / 2.0) is :carried(found)
+        and found.is_near((stretch.second.from + stretch.second.to) / 2.0, 100.0)
+    }
+  }
+}
+
 // The journey goes back a few times, and then leaves the plan and crosses it at a shallow angle.
 test "a minimum that rules out a crossing leaves the other stretches" (seed: u64) {
   var rng = random.new(seed), turns: List<F64> = [0.0], farthest = 0

@@ -178,12 +178,12 @@ fn Race.goes_back(self, parting: Pair, approach: Run, caught_up: Size) -> Bool {
   // of two tolerances, and the parting is one more ahead of the turn.
   if trip.backward + trip.both_ways < (trip.forward - 3.0 * @tolerance) / 2.0 { return false }
 
-  // Neither path may pass over half of one of the route's laps.
+  // Neither path may gain half of one of the route's laps on the other.
   laps = survey(Tracker(@route, @runner, @tolerance, 0.0)) else return true
-  skipped = F64(approach.start.first - parting.first) * @route.spacing
-  passed_over = max(trip.forward - trip.backward, skipped)
+  skipped = F64(max(approach.start.first - parting.first, 0)) * @route.spacing
+  gain = (trip.forward - trip.backward - skipped).abs()
   for place in parting.second..approach.end.second {
-    if passed_over >= laps.first.lap_at(place) / 2.0 { return false }
+    if gain >= laps.first.lap_at(place) / 2.0 { return false }
   }
 
   true

@@ -11,7 +11,7 @@ import ./ground { Ground, Survey, survey }
 import ./pairing { Pair, pair_up }
 import ./plane { distance }
 import ./retracing { leaves_old_ground, way_back }
-import ./runs { Run, may_be_shared }
+import ./runs { Run, is_long_enough, may_be_shared }
 import ./sampling { SampledPath }
 import ./trails { Tracker, Trail }
 
@@ -23,7 +23,7 @@ pub fn count_from_start(
   tolerance: F64,
   min_length: F64,
 ) -> List<Run> {
-  require tolerance > 0.0
+  require tolerance > 0.0, min_length >= 0.0
   proved require may_be_shared(guide, first, second, tolerance, min_length)
 
   claim may_be_shared(result, first, second, tolerance, min_length)
@@ -34,10 +34,76 @@ pub fn count_from_start(
     return guide
   }
 
-  tracker = Tracker(first, second, tolerance, min_length)
-  Survey { first: first_ground, second: second_ground, lap } = survey(tracker) else return guide
-  first_grid = Grid(first.samples, tolerance)
-  course = Course { tracker, first: first_ground, second: second_ground, lap, first_grid }
+  // Part of a lap counts even if it's too short to be shared.
+  lenient = Tracker(first, second, tolerance, 0.0)
+  course = Course.of(lenient) else return guide
+  counted = course.runs_along(guide)
+  long = long_runs(counted, lenient, min_length)
+  if long.size == counted.size { return long }
+
+  // Without the short runs, later visits can take over their ground. That mustn't cost a long run,
+  // or move anything to another lap.
+  strict = Tracker(first, second, tolerance, min_length)
+  chosen = Course.of(strict).map(other => other.runs_along(guide)) else guide
+  keeps_long_runs = long.all(run => {
+    course.ending_with(chosen, run) is some(kept)
+      and (kept.start.first <= run.start.first or course.is_same_meeting(kept.start, run.start))
+  })
+
+  changes_lap = chosen.any(
+    run => course.is_on_laps_of_both(run.end) and course.ending_with(counted, run) is none
+  )
+  if keeps_long_runs and not changes_lap { chosen } else { long }
+}
+
+fn long_runs(runs: [Run], tracker: Tracker, min_length: F64) -> List<Run> {
+  proved require may_be_shared(runs, tracker.first, tracker.second, tracker.tolerance, 0.0)
+  claim may_be_shared(result, tracker.first, tracker.second, tracker.tolerance, min_length)
+
+  var long = List<Run>()
+  for at, run in runs {
+    invariant may_be_shared(long, tracker.first, tracker.second, tracker.tolerance, min_length)
+    invariant if long.last() is some(last) {
+      at > 0
+        and last.end.first <= runs[at - 1].end.first
+        and last.end.second <= runs[at - 1].end.second
+    }
+
+    if is_long_enough(tracker.first, tracker.second, run, min_length) { long.push(run) }
+  }
+
+  long
+}
+
+// Returns none if neither path goes round laps.
+fn Course.of(tracker: Tracker) -> Course? {
+  require tracker.tolerance > 0.0
+
+  Survey { first, second, lap } = try survey(tracker)
+  Course { tracker, first, second, lap, first_grid: Grid(tracker.first.samples, tracker.tolerance) }
+}
+
+// Returns the one of `runs` that ends where `run` does, and so is the same visit.
+fn Course.ending_with(self, runs: [Run], run: Run) -> Run? {
+  after = runs.partition_point(other => other.end.first < run.end.first)
+  runs[max(after - 1, 0)..].first_items(2)
+    .first_where(other => @is_same_meeting(other.end, run.end))
+}
+
+fn Course.is_on_laps_of_both(self, pair: Pair) -> Bool {
+  proved require pair.first < @first.sample_count() and pair.second < @second.sample_count()
+
+  @first.visits_twice(pair.second) and @second.visits_twice(pair.first)
+}
+
+// Follows each run until the paths part, and takes the next from the guide or from a nearer lap.
+fn Course.runs_along(self, guide: [Run]) -> List<Run> {
+  proved require every run in guide { @tracker.may_share(run) }
+  claim may_be_shared(
+    result, @tracker.first, @tracker.second, @tracker.tolerance, @tracker.min_length,
+  )
+
+  Tracker { first, second, tolerance, min_length, .. } = @tracker
   var runs = List<Run>()
   for suggested in guide {
     invariant may_be_shared(runs, first, second, tolerance, min_length)
@@ -50,9 +116,9 @@ pub fn count_from_start(
       decreases first.samples.size - (runs.last()?.end.first else -1)
 
       next = pair_after(runs)
-      rest = rest[rest.find_where(pair => course.may_start(next, pair)) else break..]
-      run = course.next_run(next, rest[0], suggested) else break
-      runs.push(course.after_going_back(next, run) else run)
+      rest = rest[rest.find_where(pair => @may_start(next, pair)) else break..]
+      run = @next_run(next, rest[0], suggested) else break
+      runs.push(@after_going_back(next, run) else run)
     }
   }
 
@@ -62,8 +128,8 @@ pub fn count_from_start(
     decreases first.samples.size - (runs.last()?.end.first else -1)
 
     next = pair_after(runs)
-    run = course.nearest_lap(next, F64.infinity()).map(start => tracker.follow(start) else never)
-    runs.push(course.after_going_back(next, run) else run else break)
+    run = @nearest_lap(next, F64.infinity()).map(start => @tracker.follow(start) else never)
+    runs.push(@after_going_back(next, run) else run else break)
   }
 
   runs

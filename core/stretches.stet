@@ -29,7 +29,7 @@ pub fn divide(
   tolerance: F64,
   min_length: F64,
 ) -> List<Stretch> {
-  require tolerance > 0.0
+  require tolerance > 0.0, min_length >= 0.0
   claim cover(result, Pair { first: first.samples.size, second: second.samples.size })
   claim every stretch in result { stretch.is_measured_on(first, second) }
   claim every stretch in result {
@@ -72,7 +72,7 @@ fn choose_runs(
   tolerance: F64,
   min_length: F64,
 ) -> List<Run> {
-  require tolerance > 0.0
+  require tolerance > 0.0, min_length >= 0.0
   claim may_be_shared(result, first, second, tolerance, min_length)
 
   best = find_runs(first, second, tolerance, min_length)

@@ -68,7 +68,10 @@ data Race { route: read SampledPath, runner: read SampledPath, tolerance: F64, m
 // That takes the place of `run` and of the `rival`, which is the run that follows it so far.
 fn Race.ending(self, run: Run, rival: Run?) -> Ending? {
   proved require run.is_on(@route, @runner)
-  proved require if rival is some(next) { next.is_on(@route, @runner) }
+  proved require if rival is some(next) {
+    @is_in_order(run.start, Ending { visit: run, finish: next })
+  }
+
   claim if result is some(ending) { @is_in_order(run.start, ending) }
 
   if not @is_worth_a_look(run, rival) { return none }
@@ -78,8 +81,32 @@ fn Race.ending(self, run: Run, rival: Run?) -> Ending? {
   caught_up = pairs.find_last_where(pair => pair.first <= visit.end.first + 1) else 0
   count = pairs[..caught_up + 1].partition_point(start => @is_enough(Run { ..approach, start }))
   finish = Run { ..approach, start: try pairs.get(count - 1) }
-  if rival is some(next) and not @is_misplaced(next, finish, run, visit) { return none }
-  if not @goes_back(visit.end, approach, pairs[caught_up].second) { return none }
+
+  var ending = try @divided(visit, finish, approach)
+  if rival is some(next) {
+    if next.end.second < finish.start.second or finish.end.second < next.start.second {
+      return none
+    }
+
+    // The rival is on this approach. It keeps its start if it can, unless it takes more than a
+    // tolerance of the first visit that it doesn't need.
+    lost = min(visit.end.first - run.end.first, visit.end.second - run.end.second)
+    if F64(min(lost, finish.start.first - next.start.first)) * @route.spacing <= @tolerance {
+      if next.end.first == finish.end.first { return none }
+      extended = Run { ..next, end: finish.end }
+      if is_travel(extended, @route, @runner, @tolerance, @min_length) {
+        ending = Ending { visit: run, finish: extended }
+      }
+    }
+  }
+
+  if @goes_back(visit.end, approach, pairs[caught_up].second) { ending } else { none }
+}
+
+// Gives the first visit all that comes before `finish`, which is the part of the approach that's
+// needed.
+fn Race.divided(self, visit: Run, finish: Run, approach: Run) -> Ending? {
+  proved require visit.is_on(@route, @runner)
 
   // A first visit that came within the tolerance of the end keeps it.
   if visit.end.first == finish.end.first { return Ending { visit: none, finish: visit } }
@@ -145,15 +172,6 @@ fn Race.approach_after(self, visit: Run) -> Run? {
     if @is_enough(Run { start, end }) { return Run { start, end } }
     from = arrival
   }
-}
-
-// Whether the rival is the wrong part of the same approach as `finish`. Either it stops before the
-// end, or it cuts `run` short of the whole first visit, by over a tolerance that it doesn't need.
-fn Race.is_misplaced(self, rival: Run, finish: Run, run: Run, visit: Run) -> Bool {
-  if rival.end.second < finish.start.second { return false }
-  lost = min(visit.end.first - run.end.first, visit.end.second - run.end.second)
-  needless = min(lost, finish.start.first - rival.start.first)
-  rival.end.first < finish.end.first or F64(needless) * @route.spacing > @tolerance
 }
 
 // Whether the runner goes back along the route between the parting and its sample `caught_up`,

@@ -97,6 +97,13 @@ test "the second path's end is shared, though the first turns there for another 
   expect comparison.stretches[2].second.to == 1000.0
 }
 
+test "a detour that runs against the plan's last leg doesn't move the stretches beside it" {
+  plan = line([(200, 300), (0, 200), (0, 0), (0, 300)])
+  journey = line([(200, 300), (0, 200), (100, 300), (0, 0), (0, 300)])
+  parted = compare(plan, journey).stretches[1]
+  expect (parted.kind, parted.first.from, parted.second.from) == (:detour, 227.5, 227.5)
+}
+
 test "a stretch that's too short, between two trips back, doesn't lose the finish" {
   comparison =
     compare(shuttle([0, 2000]), shuttle([0, 1896, 1554, 1967, each(1903.0, 1920.0), 2180]), 75.0)

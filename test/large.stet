@@ -9,9 +9,16 @@ const settings = Settings { tolerance: 1.0, spacing: 0.5 }
 data WrongAnswer { name: Text }
 data GrowsTooFast { name: Text }
 
-fn check(name: Str, first: [Point], second: [Point], kind: Kind, count: Int) {
+fn check(
+  name: Str,
+  first: [Point],
+  second: [Point],
+  kind: Kind,
+  count: Int,
+  min_shared_length: F64 = 0.0,
+) {
   start = Clock.monotonic()
-  comparison = partways.compare(first, second, settings)
+  comparison = partways.compare(first, second, Settings { ..settings, min_shared_length })
   elapsed = Clock.monotonic() - start
   found = comparison.stretches.count(stretch => stretch.kind == kind)
   samples = comparison.first.samples.size.with_commas()
@@ -84,6 +91,9 @@ fn main() {
   road = [point(0.0, 0.0), point(1e6, 0.0)]
   check("side trips", road, with_side_trips(50_000), :doubling_back, 50_000)
 
+  back_again = [0.0, 99_997.0, 100.0, 1e5].map(x => point(x, 0.0))
+  check("back before the finish", [back_again[0], back_again[3]], back_again, :shared, 2, 20_000.0)
+
   pocket = spiral(230)
   check("spiral", pocket, pocket[..50_000] + pocket[50_500..], :shortcut, 1)
   check("laps", laps(100), laps(99), :shortcut, 1)
@@ -96,6 +106,10 @@ fn main() {
   check_growth("laps left over", laps(1), times => laps(60 * times))
   check_growth("laps elsewhere", street, times => laps(60 * times))
   check_growth("lengths of one street", street, times => street.repeat(30 * times))
+  check_growth("tries at the finish", street, times => {
+    [street[0], point(0.0, -97.0)].repeat(30 * times) + street
+  })
+
   check_growth("milling about", street, times => {
     with_wait(3, 3_000 * times, point(100.0, 0.0)).map(fix => fix * 4.0)
   })

@@ -41,7 +41,7 @@ Lengths are in the points' own unit. Project latitudes and longitudes onto a pla
 |-|-|
 | `tolerance` | How far apart two matched samples may be. |
 | `spacing` | The distance between samples, which is at most the tolerance. Half of it is a good choice. |
-| `min_shared_length` | A stretch that's shorter than this on either path isn't shared, unless the paths never part. It's 0 by default. |
+| `min_shared_length` | A stretch that's shorter than this on either path isn't shared, unless the paths never part. It only rules stretches out, and the choice among the rest is made as at 0, which is the default. |
 | `max_samples` | The most samples that a path may have. There's no limit by default, so set one for paths from strangers. |
 
 `compare` fails with a `Problem` if a setting is out of range, or a path is empty, has a point that isn't finite or needs too many samples.
@@ -60,15 +60,17 @@ To be shared, a stretch has to take both paths at least four tolerances in a str
 
 The paths count as together until they're a tolerance apart, so a stretch's ends can be about that far from a fork. A wait at a fork is part of the shared stretch, except for up to about four tolerances of its length. Jitter in a recording is part of its length, and can make a slight shortcut a detour, so smooth a noisy path first.
 
+Where a path goes back and covers some ground again, the first visit is matched. If it then follows the other path to its end, that end is shared, however near to it the path turned back. The last approach has to be long enough to be shared, and takes only as much ground from the first visit as that needs.
+
 ## Markers
 `comparison.transfer(distance)` takes a distance along the first path. On a shared stretch it returns `:carried` with the distance at which the second path passes that place, on the same lap if there are several. Anywhere else it returns `:displaced` with the stretch, whose `second` span says where the second path left and came back. It fails with `OffPath` if the distance isn't on the first path.
 
 ## Laps
-Laps are counted from the start. The first lap of one path goes with the first of the other, the second with the second, and so on, and the laps that either path has left over are its last ones. That also holds where a road leads to the laps or away from them. Jitter, running wide and a detour within a lap don't change the count.
+Laps are counted from the start. The first lap of one path goes with the first of the other, the second with the second, and so on, and the laps that either path has left over are its last ones. That also holds where a road leads to the laps or away from them. Jitter, running wide and a detour within a lap don't change the count, and part of a lap still counts if `min_shared_length` rules it out.
 
 Where less than half of a lap was followed, it may or may not be counted. Half is judged to within a tolerance or two. If the paths start half a lap apart, the one that ends where it began is taken to have started on time, or if neither does, the one that goes farther.
 
-Going back isn't a lap. A path that retraces its steps to where the two parted takes up the other one there, as when a runner goes back for a glove or a missed checkpoint. On a route that itself goes there and back, such a trip does count as a lap if it gets home, or if the other path runs several laps and it covers half of one.
+Going back isn't a lap. A path that retraces its steps to where the two parted takes up the other one there, as when a runner goes back for a glove or a missed checkpoint. On a route that itself goes there and back, such a trip does count as a lap if it gets home, or if the other path runs several laps and it covers half of one. A second try by another way round is another lap.
 
 A marker can still land on the wrong lap, or be displaced from one that both paths ran, in these cases:
 - It's in the last four tolerances before a road that both paths leave by, which may be matched along with the road.
@@ -77,11 +79,11 @@ A marker can still land on the wrong lap, or be displaced from one that both pat
 - Two detours in a row miss about half of one lap's length between them, or more. So do a late start and a detour on the other path's second lap, where the late path runs less than a lap.
 - On different laps, both paths leave the track and rejoin it at the same two places, which are over a third of a lap apart.
 - The laps go there and back along one line, and a start is nearly half a lap late, or a detour cuts off a turn, or after a detour one path's laps end without getting five tolerances from it.
-- A path goes back within five tolerances of a turn or of where either path's laps end, or the paths part again before it has gone on as far as it went back. Heavy jitter can also hide a trip back, though rarely.
+- A path goes back within five tolerances of a turn or of where either path's laps end, or the paths part again before it has gone on as far as it went back. That doesn't lose a finish that it then follows the other path to. Heavy jitter can also hide a trip back, though rarely.
 - Both paths take the same detour on different laps, and with the part that it bypasses, it's longer than the laps in between. It's then shared as a road, and laps are counted afresh after it.
 
 ## Speed
-Time and memory grow with the number of pairs of samples that are within the tolerance. That's usually a few for each sample, and two paths of a million samples take about a second. It's quadratic where both paths stay in one place or go round many laps, and `max_samples` doesn't bound that tightly: a wait of 2,600 samples on both takes a second too. Counting laps can nearly double the time, and so can doubling back along the route, which has to be told apart from a lap.
+Time and memory grow with the number of pairs of samples that are within the tolerance. That's usually a few for each sample, and two paths of a million samples take about a second. It's quadratic where both paths stay in one place or go round many laps, and `max_samples` doesn't bound that tightly: a wait of 2,600 samples on both takes a second too. Counting laps can nearly double the time, and so can doubling back along the route, which has to be told apart from a lap. A `min_shared_length` that rules something out takes two to four times as long as 0 does, since the choice is made again.
 
 ## What's proved
 These hold for any input. proved.stet and proofs/markers.stet state several of them as laws.
@@ -110,6 +112,8 @@ The proofs know nothing of geometry. They take the distance between two points f
 - That straight lines which cross at 30° or more share nothing.
 - That shared travel is found where the paths do part somewhere, that the best of it is chosen, and that the closest samples are matched. The searches are compared with slow, exhaustive ones.
 - That a wait at a fork is shared, and that a path which goes back takes up the other where it left off.
+- That a finish is shared after going back, and takes no more of the second visit than it needs. On noisy recordings, about one in 10,000 is still lost, and a few take a little more.
+- That a `min_shared_length` which rules nothing out changes nothing, and that one which does leaves the other stretches on their laps. That fails in up to one race in 800, on routes that go there and back.
 - That shared stretches alternate with the others, and telling detours, shortcuts and doubling back apart, including on noisy recordings.
 - Which `Problem` a refusal names.
 - That laps are counted from the start, on drawn races with roads, late starts, detours and jitter. About three races in ten meet one of the limits under Laps, and from there on the test lets a marker be displaced or on another lap. Of all races, about one in 650 does go wrong. A fixed thousand of them have to be right whatever limits they meet.

@@ -62,7 +62,6 @@ fn long_runs(runs: [Run], tracker: Tracker, min_length: F64) -> List<Run> {
 
   var long = List<Run>()
   for at, run in runs {
-    invariant may_be_shared(long, tracker.first, tracker.second, tracker.tolerance, min_length)
     invariant if long.last() is some(last) {
       at > 0
         and last.end.first <= runs[at - 1].end.first

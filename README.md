@@ -113,7 +113,8 @@ The proofs know nothing of geometry. They take the distance between two points f
 - That shared travel is found where the paths do part somewhere, that the best of it is chosen, and that the closest samples are matched. The searches are compared with slow, exhaustive ones.
 - That a wait at a fork is shared, and that a path which goes back takes up the other where it left off.
 - That a finish is shared after going back, and takes no more of the second visit than it needs. On noisy recordings, about one in 10,000 is still lost, and a few take a little more.
-- That a `min_shared_length` which rules nothing out changes nothing, and that one which does leaves the other stretches on their laps. That fails in up to one race in 800, on routes that go there and back.
+- That a `min_shared_length` which rules nothing out changes nothing.
+- That one which does rule something out leaves the other stretches on their laps. On routes that go there and back, it rarely doesn't: in one drawn race in 4,000 at a minimum of half a lap, and one in 800 at a whole lap.
 - That shared stretches alternate with the others, and telling detours, shortcuts and doubling back apart, including on noisy recordings.
 - Which `Problem` a refusal names.
 - That laps are counted from the start, on drawn races with roads, late starts, detours and jitter. About three races in ten meet one of the limits under Laps, and from there on the test lets a marker be displaced or on another lap. Of all races, about one in 650 does go wrong. A fixed thousand of them have to be right whatever limits they meet.

@@ -7,13 +7,16 @@ None.
 1. Every sample of each path is in exactly one stretch, and the stretches are in travel order on both paths.
 2. In a shared stretch, every sample is matched with one on the other path that's within the tolerance.
 3. A brief crossing never counts as shared travel.
-4. A marker on a stretch that the second path abandoned is reported as displaced, and is never given a place.
-5. Every other marker lands beside where it was, and markers keep their order.
+4. A marker on a stretch that the second path abandoned is never carried. `transfer` reports it as displaced, even if the coverage finds it moved.
+5. A marker that's given a place lands inside its stretch, beside where it was. Carried markers keep their order, and so do those of one moved stretch, backwards if it's reversed.
 6. Paths that never part are one shared stretch.
 7. A marker is carried to the same lap that it was on, counting from the start.
 8. When one path runs fewer laps than the other, the laps that aren't shared are the last ones.
 9. A finish that's reached along the other path after going back is shared, if that last approach is long enough to be shared and isn't another lap.
 10. A minimum length that rules nothing out changes no stretch's kind, and moves no end by more than two tolerances.
+11. In a coverage, every sample of each path is in exactly one shared stretch, moved stretch, or missed or extra span, so each path's totals add up to its length, apart from rounding.
+12. A moved stretch's matched samples are within the tolerance, and a brief crossing never counts as moved.
+13. A marker on missed or extra ground is never given a place.
 
 ## Other rules
 - Each path has a sample at every multiple of the spacing, and one at its end. One point is a path of length 0.
@@ -33,3 +36,6 @@ None.
 - For doubling back, the way out and the way back may be up to two tolerances apart, and their headings have to differ by more than 135°. The way out may come just before the stretch, but only ground inside the stretch counts toward its half. Where a path covers ground many times, passes within about a third of a tolerance and 20° of each other may be taken as one.
 - A second path that gives up and goes home is doubling back, even though it's the shorter.
 - A marker that's past the end of the first path by a billionth of its length or less is taken to be at the end.
+- A moved stretch's four tolerances are between any two of its samples, on each path, so going on round a turn at its end never rules it out. Its minimum length is from its first sample to its last, as for a shared stretch.
+- Where a moved stretch could end in several ways, it takes the most samples of the first path that leave it long enough on both, and then the most of the second.
+- Moved stretches compete if they have any sample in common. If they have samples of both paths in common, as on laps, the one that starts earlier on the first path wins, or else the one that does on the second. Starts that are within four tolerances along a path count as the same visit there.

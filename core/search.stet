@@ -1,0 +1,161 @@
+// Finds where the unused samples of two paths travel together, in any order.
+//
+// A search goes in one direction. If that's reversed, its pairs count the second path's samples
+// from the end, so a run always goes forward on both. A row is the pairs that one sample of the
+// first path makes, and a column is the same for the second.
+
+import ./pairing { Pair }
+import ./plane { Point, distance }
+import ./remainder { Remainder }
+import ./runs { Run, is_long_enough }
+import ./sampling { SampledPath, Span }
+
+// Which way the second path went, compared with the first.
+pub type Direction = same_way | reversed
+
+pub type Search {
+  pub readonly first: Remainder,
+  pub readonly second: Remainder,
+  pub readonly tolerance: F64,
+  pub readonly min_length: F64,
+  pub readonly direction: Direction,
+
+  // The second path's samples, in the order of the columns.
+  pub readonly columns: List<Point>,
+}
+
+pub fn Search.new(
+  first: SampledPath,
+  second: SampledPath,
+  tolerance: F64,
+  min_length: F64,
+) -> Search {
+  require tolerance > 0.0
+
+  Search {
+    first: Remainder(first, tolerance),
+    second: Remainder(second, tolerance),
+    tolerance,
+    min_length,
+    direction: :same_way,
+    columns: second.samples,
+  }
+}
+
+pub fn Search.face(edit self, direction: Direction) {
+  if direction != @direction { @columns.reverse() }
+  @direction = direction
+}
+
+pub fn Search.use_up(edit self, first: Span, second: Span) {
+  @first.use_up(first)
+  @second.use_up(second)
+}
+
+// Turns a column into a sample of the second path, or a sample into its column.
+pub fn Search.flip(self, index: Size) -> Size {
+  require index < @columns.size
+
+  if @direction == :reversed { @columns.size - 1 - index } else { index }
+}
+
+// Returns the earliest and the latest sample that a run has of each path.
+fn Search.bounds(self, run: Run) -> Run {
+  (from, to) = (@flip(run.start.second), @flip(run.end.second))
+  Run {
+    start: Pair { ..run.start, second: min(from, to) },
+    end: Pair { ..run.end, second: max(from, to) },
+  }
+}
+
+pub fn Search.spans(self, run: Run) -> (Span, Span) {
+  Run { start, end } = @bounds(run)
+  (@first.path.span(start.first, end.first + 1), @second.path.span(start.second, end.second + 1))
+}
+
+// Whether a run is as long as a shared stretch has to be. If so, any run that contains it is too.
+fn Search.is_long(self, run: Run) -> Bool {
+  bounds = @bounds(run)
+  @first.spread.is_wide(bounds.start.first, bounds.end.first + 1)
+    and @second.spread.is_wide(bounds.start.second, bounds.end.second + 1)
+    and is_long_enough(@first.path, @second.path, bounds, @min_length)
+}
+
+// Whether a run may go through a pair.
+fn Search.is_open(self, row: Int, column: Int) -> Bool {
+  0 <= row < @first.path.samples.size
+    and 0 <= column < @columns.size
+    and not @first.is_used[row]
+    and not @second.is_used[@flip(column)]
+    and distance(@first.path.samples[row], @columns[column]) <= @tolerance
+}
+
+// The columns `from..end` of a row, which a run from `start` can get to.
+data Front { start: Pair, from: Size, end: Size }
+
+// Returns the longest run from any of some starts, or none if no run is long enough. The starts are
+// in order, by row and then by column. A tie goes to the longer on the second path, so the run
+// can't go on any farther.
+pub fn Search.longest_from(self, starts: [Pair]) -> Run? {
+  var longest: Run? = none, fronts = List<Front>(), next = 0
+  for row in (try starts.first()).first..@first.path.samples.size {
+    var ways_in = fronts.map(front => Front { ..front, end: front.end + 1 })
+    while starts.get(next) is some(start) and start.first == row {
+      ways_in.push(Front { start, from: start.second, end: start.second + 1 })
+      next += 1
+    }
+
+    if ways_in.is_empty() and next == starts.size { break }
+    ways_in.sort_by(front => front.from)
+    fronts = @fronts_in(row, ways_in)
+    for front in fronts {
+      run = Run { start: front.start, end: Pair { first: row, second: front.end - 1 } }
+      if longest is some(other) and steps_in(other) >= steps_in(run) { continue }
+      if @is_long(run) { longest = run }
+    }
+  }
+
+  longest
+}
+
+fn steps_in(run: Run) -> (Int, Int) {
+  (run.end.first - run.start.first, run.end.second - run.start.second)
+}
+
+// Returns a row's fronts from left to right, given the columns at which each run can come into it.
+fn Search.fronts_in(self, row: Size, ways_in: [Front]) -> List<Front> {
+  var fronts = List<Front>(), column: Size = 0
+  for at, leftmost in ways_in {
+    column = max(column, leftmost.from)
+    while column < leftmost.end {
+      var end = column
+      while @is_open(row, end) { end += 1 }
+      for way in ways_in[at..] {
+        from = max(way.from, column)
+        if from >= end { break }
+        if from < way.end {
+          add_front(edit fronts, Front { start: way.start, from, end })
+        }
+      }
+
+      column = end + 1
+    }
+  }
+
+  fronts
+}
+
+// Where runs merge, more than one may go on, since the longer on the first path could turn out to
+// be too short on the second.
+fn add_front(edit fronts: List<Front>, front: Front) {
+  while fronts.last() is some(last) and front.outdoes(last) { _ = fronts.pop() }
+  if not (fronts.last() is some(last) and last.outdoes(front)) { fronts.push(front) }
+}
+
+// Whether it gets to all of the other's columns, from a start that's no later on either path.
+fn Front.outdoes(self, other: Front) -> Bool {
+  @from <= other.from
+    and @end >= other.end
+    and @start.first <= other.start.first
+    and @start.second <= other.start.second
+}

@@ -74,15 +74,19 @@ pub fn Search.spans(self, run: Run) -> (Span, Span) {
 }
 
 // Whether a run is as long as a shared stretch has to be. If so, any run that contains it is too.
-fn Search.is_long(self, run: Run) -> Bool {
-  bounds = @bounds(run)
-  @first.spread.is_wide(bounds.start.first, bounds.end.first + 1)
-    and @second.spread.is_wide(bounds.start.second, bounds.end.second + 1)
-    and is_long_enough(@first.path, @second.path, bounds, @min_length)
+pub fn Search.is_long(self, run: Run) -> Bool {
+  @is_wide(run) == (true, true)
+    and is_long_enough(@first.path, @second.path, @bounds(run), @min_length)
+}
+
+// Whether a run has two samples that are four tolerances apart, for each path.
+pub fn Search.is_wide(self, run: Run) -> (Bool, Bool) {
+  Run { start, end } = @bounds(run)
+  (@first.spread.is_wide(start.first, end.first + 1), @second.spread.is_wide(start.second, end.second + 1))
 }
 
 // Whether a run may go through a pair.
-fn Search.is_open(self, row: Int, column: Int) -> Bool {
+pub fn Search.is_open(self, row: Int, column: Int) -> Bool {
   0 <= row < @first.path.samples.size
     and 0 <= column < @columns.size
     and not @first.is_used[row]

@@ -37,5 +37,5 @@ None.
 - A second path that gives up and goes home is doubling back, even though it's the shorter.
 - A marker that's past the end of the first path by a billionth of its length or less is taken to be at the end.
 - A moved stretch's four tolerances are between any two of its samples, on each path, so going on round a turn at its end never rules it out. Its minimum length is from its first sample to its last, as for a shared stretch.
-- Where a moved stretch could end in several ways, it takes the most samples of the first path that leave it long enough on both, and then the most of the second.
-- Moved stretches compete if they have any sample in common. If they have samples of both paths in common, as on laps, the one that starts earlier on the first path wins, or else the one that does on the second. Starts that are within four tolerances along a path count as the same visit there.
+- Where a moved stretch could end in several ways, it takes as much of the first path as leaves it long enough on both.
+- Moved stretches compete if they have any sample in common. If they have samples of both paths in common, as on laps, the earlier visit is the one whose starts on the two paths add up to less. If those starts are within four tolerances along each path, it's one visit, and the longer wins.

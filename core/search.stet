@@ -82,7 +82,10 @@ pub fn Search.is_long(self, run: Run) -> Bool {
 // Whether a run has two samples that are four tolerances apart, for each path.
 pub fn Search.is_wide(self, run: Run) -> (Bool, Bool) {
   Run { start, end } = @bounds(run)
-  (@first.spread.is_wide(start.first, end.first + 1), @second.spread.is_wide(start.second, end.second + 1))
+  (
+    @first.spread.is_wide(start.first, end.first + 1),
+    @second.spread.is_wide(start.second, end.second + 1),
+  )
 }
 
 // Whether a run may go through a pair.
@@ -98,10 +101,10 @@ pub fn Search.is_open(self, row: Int, column: Int) -> Bool {
 data Front { start: Pair, from: Size, end: Size }
 
 // Returns the longest run from any of some starts, or none if no run is long enough. The starts are
-// in order, by row and then by column. A tie goes to the longer on the second path, so the run
-// can't go on any farther.
+// in order, by row and then by column. A tie goes to the run with more samples, so it can't go on
+// any farther.
 pub fn Search.longest_from(self, starts: [Pair]) -> Run? {
-  var longest: Run? = none, fronts = List<Front>(), next = 0
+  var longest: Run? = none, most = (0.0, 0), fronts = List<Front>(), next = 0
   for row in (try starts.first()).first..@first.path.samples.size {
     var ways_in = fronts.map(front => Front { ..front, end: front.end + 1 })
     while starts.get(next) is some(start) and start.first == row {
@@ -114,16 +117,19 @@ pub fn Search.longest_from(self, starts: [Pair]) -> Run? {
     fronts = @fronts_in(row, ways_in)
     for front in fronts {
       run = Run { start: front.start, end: Pair { first: row, second: front.end - 1 } }
-      if longest is some(other) and steps_in(other) >= steps_in(run) { continue }
-      if @is_long(run) { longest = run }
+      extent = @extent(run)
+      if extent > most and @is_long(run) { (longest, most) = (run, extent) }
     }
   }
 
   longest
 }
 
-fn steps_in(run: Run) -> (Int, Int) {
-  (run.end.first - run.start.first, run.end.second - run.start.second)
+// Returns a run's length on the first path, and then its steps on both.
+fn Search.extent(self, run: Run) -> (F64, Int) {
+  Run { start, end } = run
+  length = @first.path.span(start.first, end.first + 1).length()
+  (length, end.first - start.first + end.second - start.second)
 }
 
 // Returns a row's fronts from left to right, given the columns at which each run can come into it.

@@ -34,6 +34,16 @@ test "the longest run is as long as any that the model finds" (a: Walk, b: Walk,
 
   search.face(each(Direction.all))
   longest = search.longest_from(search.every_pair())
-  expect longest.map(run => sample_counts(search.spans(run)))
-    == model.choices(search.direction == :reversed).map(sample_counts).max()
+  choices = model.choices(search.direction == :reversed)
+  expect longest.map(run => search.spans(run).0.length())
+    == choices.map(spans => spans.0.length()).max()
+  if longest is some(run) { expect choices.has(search.spans(run)) }
+}
+
+test "a run is measured by its length, to which a path's first sample adds only half a spacing" {
+  first = sampled(walked([(1, 0), (3, 3), (1, 0), (0, 3)], 2.0), 0.7)
+  second = sampled(walked([(2, 2), (2, 1), (1, 0), (3, 1), (1, 0), (3, 3)], 2.0), 0.7)
+  search = Search(first, second, 1.03, 7.0)
+  starts = [Pair { first: 0, second: 19 }, Pair { first: 1, second: 18 }]
+  expect search.longest_from(starts)?.start == starts[1]
 }

@@ -1,19 +1,22 @@
 // Compares two polylines in travel order, such as a planned route and a recorded one. It finds the
 // stretches that they share, says what the second path did in between, and carries distances along
-// the first path over to the second.
+// the first path over to the second. A comparison's coverage adds what was covered backwards or out
+// of order, and what was missed.
 
 pub module
 
 must not panic
 
-part proofs/markers
+part coverage, proofs/markers
 
 import ./core/arrivals {
   are_arrivals, arrivals_in, carry, is_beside, landing, lands_beside, lands_in_order,
 }
+import ./core/moves { take_moved }
 import ./core/pairing
 import ./core/plane
 import ./core/sampling { borders_rise, can_be_sampled, places_rise }
+import ./core/search { Search }
 import ./core/stretches { cover, divide, never_part, spans_are_in_order }
 
 pub type Point = plane.Point

@@ -1,0 +1,152 @@
+// Asks for the coverage of journeys whose story is known, as a user of the package would.
+
+import partways { Coverage, Direction, Point, Settings, Span }
+
+fn path(corners: [(F64, F64)]) -> List<Point> { corners.map(((x, y)) => Point { x, y }) }
+
+fn on_axis(places: [F64]) -> List<Point> { places.map(x => Point { x, y: 0.0 }) }
+
+fn coverage_of(first: [Point], second: [Point], min_shared_length: F64 = 0.0) -> Coverage {
+  settings = Settings { tolerance: 10.0, spacing: 5.0, min_shared_length }
+  partways.compare(first, second, settings).coverage()
+}
+
+type Ends = (F64, F64)
+
+fn expect_spans(spans: [Span], expected: [Ends]) {
+  expect spans.size == expected.size
+  for at, (from, to) in expected {
+    expect spans[at].from.is_near(from, 20.0) and spans[at].to.is_near(to, 20.0)
+  }
+}
+
+fn expect_moved(coverage: Coverage, expected: [(Direction, Ends, Ends)]) {
+  expect coverage.moved.map(stretch => stretch.direction) == expected.map(it => it.0)
+  expect_spans(coverage.moved.map(stretch => stretch.first), expected.map(it => it.1))
+  expect_spans(coverage.moved.map(stretch => stretch.second), expected.map(it => it.2))
+}
+
+test "a road that's run backwards is one reversed stretch" {
+  coverage = coverage_of(on_axis([0, 1000]), on_axis([1000, 0]))
+  expect coverage.comparison.stretches.map(stretch => stretch.kind) == [:detour]
+  expect coverage.comparison.transfer(300.0) is :displaced(_)
+  expect_moved(coverage, [(:reversed, (0, 1000), (0, 1000))])
+  expect coverage.missed == [] and coverage.extra == []
+}
+
+test "a loop that's taken the other way is reversed" {
+  first = path([(-200, 0), (0, 0), (0, 100), (200, 100), (200, -100), (0, -100), (0, 0), (-200, 0)])
+  coverage = coverage_of(first, first.map(point => Point { ..point, y: -point.y }))
+  expect_moved(coverage, [(:reversed, (207, 993), (207, 993))])
+  expect coverage.missed == [] and coverage.extra == []
+}
+
+test "a lap that starts at another corner has one side moved" {
+  first = path([(0, 0), (400, 0), (400, 400), (0, 400), (0, 0)])
+  coverage = coverage_of(first, first[1..] + [first[1]])
+  expect_moved(coverage, [(:same_way, (0, 393), (1207, 1600))])
+}
+
+test "cuts in the opposite order are moved, and the travel between them is missed or extra" {
+  coverage = coverage_of(
+    path([(0, 0), (800, 0), (800, 300), (0, 300), (0, 600), (400, 600)]),
+    path([(0, 600), (900, 600), (900, 300), (-100, 300), (-100, 0), (800, 0)]),
+  )
+  expect coverage.comparison.stretches.map(stretch => stretch.kind == :shared)
+    == [false, true, false]
+  expect_moved(coverage, [(:same_way, (0, 812), (2588, 3400)), (:same_way, (2188, 2600), (0, 412))])
+  expect_spans(coverage.missed, [(812, 1092), (1908, 2188)])
+  expect_spans(coverage.extra, [(412, 1292), (2108, 2588)])
+  for (totals, unmatched) in [
+    (coverage.totals(:first), 560.0),
+    (coverage.totals(:second), 1360.0),
+  ] {
+    expect totals.shared.is_near(815.0, 20.0) and totals.same_way.is_near(1225.0, 40.0)
+    expect totals.reversed == 0.0 and totals.unmatched.is_near(unmatched, 40.0)
+  }
+}
+
+test "a crossing isn't moved, and nor is a stretch that's under the minimum" {
+  first = on_axis([0, 1000])
+  second = path([(600, 100), (600, 0), (500, 0), (500, -100), (200, -100), (200, 100)])
+  coverage = coverage_of(first, second)
+  expect coverage.moved.map(stretch => stretch.direction) == [:reversed]
+
+  strict = coverage_of(first, second, 200.0)
+  expect strict.moved == []
+  expect strict.missed == [Span { start: 0, end: 201, from: 0.0, to: 1000.0 }]
+  expect strict.extra == [Span { start: 0, end: 161, from: 0.0, to: 800.0 }]
+}
+
+test "covering ground again is extra" {
+  coverage = coverage_of(on_axis([0, 1000]), on_axis([0, 600, 400, 1000]))
+  expect coverage.moved == [] and coverage.missed == []
+  expect_spans(coverage.extra, [(607, 997)])
+}
+
+fn laps(count: Size) -> List<Point> {
+  path([(0, 0)]) + path([(100, 0), (100, 100), (0, 100), (0, 0)]).repeat(count)
+}
+
+test "laps that are run the other way match the first ones, and the last is missed" {
+  coverage = coverage_of(laps(3), laps(2).reversed())
+  expect_moved(coverage, [(:reversed, (0, 812), (0, 800))])
+  expect_spans(coverage.missed, [(812, 1200)])
+  expect coverage.extra == []
+}
+
+test "a same-way stretch is taken before a longer reversed one" {
+  second = path([(1000, 0), (2000, 0), (2000, 100), (500, 100), (500, 0), (0, 0), (300, 0)])
+  coverage = coverage_of(on_axis([0, 2000]), second)
+  expect_moved(coverage, [
+    (:same_way, (0, 312), (3188, 3500)),
+    (:reversed, (312, 512), (2698, 2898)),
+  ])
+}
+
+test "the earliest laps win on either path, though later ones are slightly longer" {
+  (many, two) = (laps(each(3, 4, 7)), laps(2).reversed())
+  expect_moved(coverage_of(many, two), [(:reversed, (0, 812), (0, 800))])
+  expect_moved(coverage_of(two, many), [(:reversed, (0, 800), (0, 812))])
+}
+
+test "an earlier visit wins only if it's within two tolerances of the longest" {
+  (shortfall, second_span) = each((20.0, (100.0, 380.0)), (25.0, (855.0, 1155.0)))
+  second = path([
+    (500, 100),
+    (500, 0),
+    (200.0 + shortfall, 0),
+    (200.0 + shortfall, 100),
+    (500, 100),
+    (500, 0),
+    (200, 0),
+    (200, 100),
+  ])
+  coverage = coverage_of(on_axis([0, 1000]), second)
+  expect_spans(coverage.moved.map(stretch => stretch.second), [second_span])
+}
+
+test "what's left of a shorter visit is moved too" {
+  second = path([(1000, 0), (500, 0), (500, 100), (700, 100), (700, 0), (0, 0)])
+  coverage = coverage_of(on_axis([0, 1000]), second)
+  expect_moved(coverage, [(:reversed, (0, 712), (900, 1600)), (:reversed, (712, 1000), (0, 298))])
+  expect coverage.missed == []
+}
+
+test "a short path that's run backwards gets no exception" {
+  (length, count) = each((35.0, 0), (40.0, 1))
+  expect coverage_of(on_axis([0, length]), on_axis([length, 0])).moved.size == count
+}
+
+test "a single point that's off the other path is missed" {
+  coverage = coverage_of(on_axis([0]), on_axis([50]))
+  expect coverage.missed == [Span { start: 0, end: 1, from: 0.0, to: 0.0 }]
+  expect coverage.extra == coverage.missed
+}
+
+test "straight lines that cross at 30° or more have nothing moved" {
+  angle = F64(each(30..151)).to_radians()
+  heading = Point { x: angle.cos(), y: angle.sin() }
+  second = [heading * each(-200.0, -201.0, -202.5), heading * 200.0]
+  expect coverage_of(on_axis([-200, 200]), second).moved == []
+}

@@ -12,6 +12,7 @@ part coverage, proofs/markers
 import ./core/arrivals {
   are_arrivals, arrivals_in, carry, is_beside, landing, lands_beside, lands_in_order,
 }
+import ./core/carriers { Carrier }
 import ./core/moves { take_moved }
 import ./core/pairing
 import ./core/plane
@@ -106,7 +107,7 @@ pub type Transfer =
   | carried(F64)        // It's at this distance along the second path.
   | displaced(Stretch)  // It's on this stretch, which the second path didn't travel.
 
-// A marker's distance was NaN, or wasn't between 0 and the first path's length.
+// A marker's distance was NaN, or wasn't between 0 and its path's length.
 pub data OffPath { along: F64, length: F64 }
 
 OffPath is Shown {
@@ -140,7 +141,10 @@ pub fn compare(first: [Point], second: [Point], settings: Settings) -> Compariso
   first_path = resample(first, :first, settings)
   second_path = resample(second, :second, settings)
   divided = divide(first_path, second_path, settings.tolerance, settings.min_shared_length)
-  arrivals = divided.map(stretch => arrivals_in(stretch, first_path, second_path))
+  arrivals = divided.map(stretch => {
+    arrivals_in(stretch, first_path.samples[stretch.first.start..stretch.first.end], second_path)
+  })
+
   Comparison {
     first: first_path,
     second: second_path,
@@ -179,11 +183,7 @@ pub fn Comparison.transfer(self, along: F64) -> Transfer fails OffPath {
     second: @second.samples.size,
   })
 
-  if not (along >= 0.0 and along - @first.length <= @first.length * length_slack) {
-    fail OffPath { along, length: @first.length }
-  }
-
-  sample = @first.sample_at(along)
+  sample = sample_of_marker(@first, along)
   at = @stretch_at(sample)
   stretch = @stretches[at]
   if stretch.kind != :shared { return :displaced(stretch) }
@@ -191,6 +191,14 @@ pub fn Comparison.transfer(self, along: F64) -> Transfer fails OffPath {
   proof places_rise(@first, sample, sample)
   proof lands_beside(stretch, @arrivals[at], @second, sample - stretch.first.start, lead)
   :carried(carry(stretch, @arrivals[at], sample, lead))
+}
+
+fn sample_of_marker(path: SampledPath, along: F64) -> Size fails OffPath {
+  if not (along >= 0.0 and along - path.length <= path.length * length_slack) {
+    fail OffPath { along, length: path.length }
+  }
+
+  path.sample_at(along)
 }
 
 // Returns the position of the stretch that has one of the first path's samples.

@@ -4,10 +4,11 @@ import ./plane { Point, distance }
 import ./sampling { SampledPath, borders_rise, is_between_its_borders, midway }
 import ./stretches { Stretch }
 
-// Returns the distance along the second path at which it passes each of the first path's matched
-// samples. The distances never decrease, even where the first path jitters backward.
-pub fn arrivals_in(stretch: Stretch, first: SampledPath, second: SampledPath) -> List<F64> {
-  proved require stretch.is_measured_on(first, second)
+// Returns the distance along the second path at which it passes each of `points`, which are the
+// samples of the stretch's first span. The distances never decrease, even where the first path
+// jitters backward.
+pub fn arrivals_in(stretch: Stretch, points: [Point], second: SampledPath) -> List<F64> {
+  proved require points.size == stretch.first.sample_count(), stretch.second.is_measured_on(second)
   proved require stretch.pairs.is_empty() or stretch.is_paired()
   claim stretch.pairs.is_empty() or are_arrivals(result, stretch, second)
 
@@ -33,7 +34,7 @@ pub fn arrivals_in(stretch: Stretch, first: SampledPath, second: SampledPath) ->
     invariant every arrival in arrivals { stretch.second.from <= arrival <= latest }
     invariant every later in 1..arrivals.size { arrivals[later - 1] <= arrivals[later] }
 
-    point = first.samples[pair.first]
+    point = points[pair.first - stretch.first.start]
     gap = distance(point, second.samples[pair.second])
     proof borders_rise(second, pairs[closest].second + 1, pair.second + 1)
     if gap < least { (closest, least) = (at, gap) }

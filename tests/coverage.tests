@@ -1,6 +1,6 @@
 // Asks for the coverage of journeys whose story is known, as a user of the package would.
 
-import partways { Coverage, Direction, Point, Settings, Span }
+import partways { Coverage, Direction, OffPath, Point, Settings, Side, Span }
 
 fn path(corners: [(F64, F64)]) -> List<Point> { corners.map(((x, y)) => Point { x, y }) }
 
@@ -26,12 +26,23 @@ fn expect_moved(coverage: Coverage, expected: [(Direction, Ends, Ends)]) {
   expect_spans(coverage.moved.map(stretch => stretch.second), expected.map(it => it.2))
 }
 
+fn Coverage.carries(self, side: Side, along: F64, expected: F64) -> Bool {
+  @locate(side, along) is :carried(found) and found.is_near(expected, 5.0)
+}
+
+fn Coverage.moves(self, side: Side, along: F64, expected: F64) -> Bool {
+  @locate(side, along) is :moved(found, _) and found.is_near(expected, 5.0)
+}
+
 test "a road that's run backwards is one reversed stretch" {
   coverage = coverage_of(on_axis([0, 1000]), on_axis([1000, 0]))
   expect coverage.comparison.stretches.map(stretch => stretch.kind) == [:detour]
   expect coverage.comparison.transfer(300.0) is :displaced(_)
   expect_moved(coverage, [(:reversed, (0, 1000), (0, 1000))])
   expect coverage.missed == [] and coverage.extra == []
+  expect coverage.moves(:first, 0, 1000) and coverage.moves(:first, 300, 700)
+  expect coverage.moves(:second, 100, 900)
+  expect coverage.locate(:second, 1001.0) fails OffPath { .. }
 }
 
 test "a loop that's taken the other way is reversed" {
@@ -39,12 +50,16 @@ test "a loop that's taken the other way is reversed" {
   coverage = coverage_of(first, first.map(point => Point { ..point, y: -point.y }))
   expect_moved(coverage, [(:reversed, (207, 993), (207, 993))])
   expect coverage.missed == [] and coverage.extra == []
+  expect coverage.carries(:first, 100, 100) and coverage.carries(:first, 1100, 1100)
+  expect coverage.moves(:first, 400, 800)
 }
 
 test "a lap that starts at another corner has one side moved" {
   first = path([(0, 0), (400, 0), (400, 400), (0, 400), (0, 0)])
   coverage = coverage_of(first, first[1..] + [first[1]])
   expect_moved(coverage, [(:same_way, (0, 393), (1207, 1600))])
+  expect coverage.moves(:first, 200, 1400) and coverage.carries(:first, 1000, 600)
+  expect coverage.carries(:second, 600, 1000) and coverage.moves(:second, 1400, 200)
 }
 
 test "cuts in the opposite order are moved, and the travel between them is missed or extra" {
@@ -64,6 +79,10 @@ test "cuts in the opposite order are moved, and the travel between them is misse
     expect totals.shared.is_near(815.0, 20.0) and totals.same_way.is_near(1225.0, 40.0)
     expect totals.reversed == 0.0 and totals.unmatched.is_near(unmatched, 40.0)
   }
+
+  expect coverage.moves(:first, 400, 3000) and coverage.moves(:first, 2400, 200)
+  expect coverage.locate(:first, 950.0) == :unmatched(coverage.missed[0])
+  expect coverage.locate(:second, 650.0) == :unmatched(coverage.extra[0])
 }
 
 test "a crossing isn't moved, and nor is a stretch that's under the minimum" {
@@ -71,6 +90,7 @@ test "a crossing isn't moved, and nor is a stretch that's under the minimum" {
   second = path([(600, 100), (600, 0), (500, 0), (500, -100), (200, -100), (200, 100)])
   coverage = coverage_of(first, second)
   expect coverage.moved.map(stretch => stretch.direction) == [:reversed]
+  expect coverage.moves(:first, 550, 150) and coverage.locate(:first, 200.0) is :unmatched(_)
 
   strict = coverage_of(first, second, 200.0)
   expect strict.moved == []
@@ -82,6 +102,7 @@ test "covering ground again is extra" {
   coverage = coverage_of(on_axis([0, 1000]), on_axis([0, 600, 400, 1000]))
   expect coverage.moved == [] and coverage.missed == []
   expect_spans(coverage.extra, [(607, 997)])
+  expect coverage.locate(:second, 700.0) is :unmatched(_) and coverage.carries(:second, 1200, 800)
 }
 
 fn laps(count: Size) -> List<Point> {
@@ -93,6 +114,8 @@ test "laps that are run the other way match the first ones, and the last is miss
   expect_moved(coverage, [(:reversed, (0, 812), (0, 800))])
   expect_spans(coverage.missed, [(812, 1200)])
   expect coverage.extra == []
+  expect coverage.moves(:first, 50, 750) and coverage.moves(:first, 450, 350)
+  expect coverage.locate(:first, 1050.0) is :unmatched(_)
 }
 
 test "a same-way stretch is taken before a longer reversed one" {
@@ -102,6 +125,9 @@ test "a same-way stretch is taken before a longer reversed one" {
     (:same_way, (0, 312), (3188, 3500)),
     (:reversed, (312, 512), (2698, 2898)),
   ])
+  expect coverage.moves(:first, 100, 3300) and coverage.moves(:first, 400, 2800)
+  expect coverage.locate(:first, 700.0) is :unmatched(_) and coverage.carries(:first, 1500, 500)
+  expect coverage.moves(:second, 2800, 400) and coverage.locate(:second, 3100.0) is :unmatched(_)
 }
 
 test "the earliest laps win on either path, though later ones are slightly longer" {
@@ -149,4 +175,23 @@ test "straight lines that cross at 30° or more have nothing moved" {
   heading = Point { x: angle.cos(), y: angle.sin() }
   second = [heading * each(-200.0, -201.0, -202.5), heading * 200.0]
   expect coverage_of(on_axis([-200, 200]), second).moved == []
+}
+
+test "a moved marker goes straight across, even between samples" {
+  coverage = coverage_of(on_axis([0, 1000]), path([(1102, 8), (-100, 8)]))
+  along = each(0.0, 1.0, 333.3, 999.0, 1000.0)
+  expect coverage.locate(:first, along) is :moved(there, _) and there.is_near(1102.0 - along, 1e-9)
+
+  // The samples beyond the first path's ends all land on them, and markers have to keep their
+  // order.
+  slack = if 5.0 < along < 995.0 { 1e-9 } else { 2.5 }
+  expect coverage.locate(:second, 1102.0 - along) is :moved(back, _) and back.is_near(along, slack)
+}
+
+test "a marker off its own path is refused, unless it's only out by rounding" {
+  coverage = coverage_of(on_axis([0, 1000]), on_axis([500, 0]))
+  (side, end) = each((Side.first, 1000.0), (Side.second, 500.0))
+  along = each(-0.001, end + 0.001, F64.nan(), F64.infinity())
+  expect coverage.locate(side, along) fails OffPath { length, .. } and length == end
+  expect coverage.moves(:second, 500.00000000001, 0)
 }

@@ -1,6 +1,6 @@
 // Checks the rules that every coverage has to keep, on generated paths.
 
-import partways { Coverage, MovedStretch, Point, SampledPath, Settings, Span, Totals }
+import partways { Coverage, MovedStretch, Point, SampledPath, Settings, Side, Span, Totals }
 import ../core/shapes { Walk, walked }
 
 fn drawn_coverage(a: Walk, b: Walk, c: Walk) -> Coverage {
@@ -54,4 +54,54 @@ test "moved stretches are in order, and match all of their samples" (a: Walk, b:
 fn expect_walk(take samples: List<Size>, span: Span) {
   samples.dedup()
   expect samples == List.filled_by(span.sample_count(), step => span.start + step)
+}
+
+test "the rules about markers hold from either path" (a: Walk, b: Walk, c: Walk) {
+  coverage = drawn_coverage(a, b, c)
+  for side in Side.all { expect_marker_rules(coverage, side) }
+}
+
+// Returns the marker's own one, and then the other path's.
+fn seen_from<T: Copy>(side: Side, first: T, second: T) -> (T, T) {
+  if side == :first { (first, second) } else { (second, first) }
+}
+
+fn expect_marker_rules(coverage: Coverage, side: Side) {
+  comparison = coverage.comparison
+  (path, other) = seen_from(side, comparison.first, comparison.second)
+  borders = List.filled_by(path.samples.size, sample => path.span(sample, sample).from)
+  evenly = List.filled_by(101, step => path.length * (F64(step) / 100.0))
+  var last_carried = 0.0, last_moved = Map<Size, F64>()
+  for along in (borders + evenly).sorted() {
+    sample = path.sample_at(along)
+    (found, (own, onto)) = match coverage.locate(side, along) {
+      :unmatched(span) => {
+        expect span.has_sample(sample)
+          and seen_from(side, coverage.missed, coverage.extra).0.has(span)
+        continue
+      }
+      :carried(place) => {
+        stretch = comparison.stretches.first_where(it => {
+          seen_from(side, it.first, it.second).0.has_sample(sample)
+        }) else panic("every sample has a stretch")
+
+        expect stretch.kind == :shared and place >= last_carried
+        if side == :first { expect comparison.transfer(along) == :carried(place) }
+        last_carried = place
+        (place, seen_from(side, stretch.first, stretch.second))
+      }
+      :moved(place, stretch) => {
+        last = last_moved.get(stretch.first.start) else place
+        expect if stretch.direction == :reversed { place <= last } else { place >= last }
+        if side == :first { expect comparison.transfer(along) is :displaced(_) }
+        last_moved[stretch.first.start] = place
+        (place, seen_from(side, stretch.first, stretch.second))
+      }
+    }
+
+    expect own.has_sample(sample) and onto.from <= found <= onto.to
+    before = path.point_at(along) else panic("the marker is on its path")
+    after = other.point_at(found) else panic("it lands on the other path")
+    expect (after - before).length() <= comparison.tolerance + 1.5 * path.spacing
+  }
 }

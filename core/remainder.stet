@@ -21,7 +21,7 @@ pub fn Remainder.new(path: SampledPath, tolerance: F64) -> Remainder {
   Remainder {
     path,
     is_used: List.filled(path.samples.size, false),
-    spread: Spread(path, min_reach * tolerance),
+    spread: Spread(path.samples, min_reach * tolerance),
     grid: Grid(path.samples, tolerance),
   }
 }

@@ -156,10 +156,15 @@ fn Search.fronts_in(self, row: Size, ways_in: [Front]) -> List<Front> {
 }
 
 // Where runs merge, more than one may go on, since the longer on the first path could turn out to
-// be too short on the second.
+// be too short on the second. The rest have to go, or they'd double at each gap that runs go round.
 fn add_front(edit fronts: List<Front>, front: Front) {
-  while fronts.last() is some(last) and front.outdoes(last) { _ = fronts.pop() }
-  if not (fronts.last() is some(last) and last.outdoes(front)) { fronts.push(front) }
+  for at in reverse 0..fronts.size {
+    if fronts[at].outdoes(front) { return }
+    if fronts[at].from < front.from { break }
+    if front.outdoes(fronts[at]) { _ = fronts.remove(at) }
+  }
+
+  fronts.push(front)
 }
 
 // Whether it gets to all of the other's columns, from a start that's no later on either path.

@@ -1,4 +1,6 @@
+import random
 import ./exhaustive { Model }
+import ./pairing { farthest_pairs }
 import ./shapes { Walk, line, sampled, walked }
 
 fn Search.every_pair(self) -> List<Pair> {
@@ -46,4 +48,24 @@ test "a run is measured by its length, to which a path's first sample adds only 
   search = Search(first, second, 1.03, 7.0)
   starts = [Pair { first: 0, second: 19 }, Pair { first: 1, second: 18 }]
   expect search.longest_from(starts)?.start == starts[1]
+}
+
+// Keeping both copies of a run that has gone round a gap would take more memory than there is.
+test "runs that part and merge all along a jittery road don't pile up" (seed: u64) {
+  var rng = random.new(seed)
+  roads = List.filled_by(2, _ => {
+    fixes = List.filled_by(1000, at => Point { x: F64(at) * 0.2 + rng.float(), y: rng.float() })
+    sampled(fixes, 0.35)
+  })
+
+  search = Search(roads[0], roads[1], 0.7, 0.0)
+  var fronts =
+    List.filled_by(4, at => Front { start: Pair { first: 3 - at, second: at }, from: at, end: 20 })
+
+  // The jitter does part the roads in the end.
+  together = farthest_pairs(roads[0].samples[3..], roads[1].samples[3..], 0.7).size
+  for row in 3..3 + together {
+    fronts = search.fronts_in(row, fronts.map(front => Front { ..front, end: front.end + 1 }))
+    expect 0 < fronts.size < 100
+  }
 }

@@ -2,7 +2,6 @@
 
 import ./plane { Point, distance }
 import ./runs { spreads }
-import ./sampling { SampledPath }
 
 // A huddle is a row of samples, no two of which are the reach apart.
 pub type Spread {
@@ -17,15 +16,21 @@ pub type Spread {
     start == 0 or spreads(@samples, start - 1, end, @reach)
   }
 
-// It holds all of the huddle so far. A sample near its center is then known to belong without being
-// compared with the rest, which would make a long wait take quadratic time.
 data Circle { center: Point, radius: F64 }
 
-pub fn Spread.new(path: SampledPath, reach: F64) -> Spread {
-  claim identical(result.samples, path.samples[..]) and identical(result.reach, reach)
+// A circle round each block of `width` samples.
+data Level { width: Size, circles: List<Circle> } where width > 0
 
-  var huddle_starts = List<Size>(), start: Size = 0, circles = List<Circle>()
-  for sample, point in path.samples {
+pub fn Spread.new(samples: [Point], reach: F64) -> Spread {
+  claim identical(result.samples, samples) and identical(result.reach, reach)
+
+  levels = levels_of(samples, reach)
+  var huddle_starts = List<Size>(), start: Size = 0
+
+  // Each of these holds all of the huddle so far. A sample near a center is then known to belong
+  // without looking back, which could make a long wait take quadratic time.
+  var circles = List<Circle>()
+  for sample, point in samples {
     var belongs = false
     for edit circle in circles {
       gap = distance(circle.center, point)
@@ -34,7 +39,7 @@ pub fn Spread.new(path: SampledPath, reach: F64) -> Spread {
     }
 
     if not belongs {
-      (far, radius) = look_back(path, start, sample, reach)
+      (far, radius) = look_back(samples, levels, start, sample, reach)
       if far is some(earlier) {
         start = earlier + 1
         circles.clear()
@@ -46,7 +51,7 @@ pub fn Spread.new(path: SampledPath, reach: F64) -> Spread {
     huddle_starts.push(start)
   }
 
-  Spread { samples: path.samples, reach, huddle_starts }
+  Spread { samples, reach, huddle_starts }
 }
 
 // Whether two of the samples `start..end` are at least the reach apart.
@@ -59,22 +64,61 @@ pub fn Spread.is_wide(self, start: Size, end: Size) -> Bool {
 
 // Returns the latest sample since `start` that's the reach from `sample`, if there is one, and a
 // distance from `sample` that none after that one exceeds.
-fn look_back(path: SampledPath, start: Size, sample: Size, reach: F64) -> (Size?, F64) {
-  require sample < path.samples.size
+fn look_back(
+  samples: [Point],
+  levels: [Level],
+  start: Size,
+  sample: Size,
+  reach: F64,
+) -> (Size?, F64) {
+  require sample < samples.size
   claim if result.0 is some(far) {
-    far <= sample and distance(path.samples[far], path.samples[sample]) >= reach
+    far <= sample and distance(samples[far], samples[sample]) >= reach
   }
 
-  var earlier: Int = sample, radius = 0.0
-  while earlier >= start {
-    gap = distance(path.samples[earlier], path.samples[sample])
-    if gap >= reach { return (earlier, radius) }
+  point = samples[sample]
+  var end: Int = sample, widest = 0.0, radius = 0.0
+  while end > start {
+    gap = distance(samples[end - 1], point)
+    if gap >= reach { return (end - 1, radius) }
+    widest = max(widest, gap)
 
-    // A step adds at most a spacing to the gap, so this many can only get halfway to the reach.
-    skipped = ((reach - gap) / 2.0 / path.spacing).floor().to_int_clamped(0, earlier - start)
-    radius = max(radius, gap + F64(skipped) * path.spacing)
-    earlier -= skipped + 1
+    // A block is only skipped if it's well inside the reach, so that the radius stays of some use.
+    var step = 1, bound = gap
+    for level in levels {
+      if end % level.width != 0 { break }
+      circle = level.circles[end / level.width - 1]
+      rim = distance(circle.center, point) + circle.radius
+      if not (rim < widest / 2.0 + reach / 2.0) { break }
+      (step, bound) = (level.width, rim)
+    }
+
+    radius = max(radius, bound)
+    end -= step
   }
 
   (none, radius)
+}
+
+// Returns ever wider blocks, for as long as any is small enough to be skipped.
+fn levels_of(samples: [Point], reach: F64) -> List<Level> {
+  var levels = List<Level>(), width: Size = 4
+  while width <= samples.size {
+    circles = List.filled_by(
+      samples.size / width,
+      at => circle_round(samples[at * width..(at + 1) * width]),
+    )
+    if not circles.any(circle => circle.radius < reach) { break }
+    levels.push(Level { width, circles })
+    width *= 4
+  }
+
+  levels
+}
+
+fn circle_round(points: [Point]) -> Circle {
+  var center = Point { x: 0.0, y: 0.0 }, radius = 0.0
+  for point in points { center += point / F64(points.size) }
+  for point in points { radius = max(radius, distance(center, point)) }
+  Circle { center, radius }
 }

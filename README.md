@@ -1,5 +1,5 @@
 # partways
-Compares two polylines in travel order, such as a planned route and a recorded one, or two revisions of a cutting path. It finds the stretches that they share, says what the second path did in between, and carries distances along the first path over to the second.
+Compares two polylines in travel order, such as a planned route and a recorded one, or two revisions of a cutting path. It finds the stretches that they share, says what the second path did in between, and carries distances along the first path over to the second. It can also tell ground that was covered backwards or out of order from ground that was missed.
 
 Add it to your project with `stet add DIR local/partways`, where DIR is this folder.
 
@@ -32,7 +32,7 @@ shared: 40.75 became 40.75
 45 was displaced by a detour
 80 is now at 100
 ```
-demo/main.stet is a longer example, with every kind of stretch.
+demo/main.stet is a longer example, with every kind of stretch, and a coverage.
 
 ## Settings
 Lengths are in the points' own unit. Project latitudes and longitudes onto a plane first.
@@ -82,8 +82,64 @@ A marker can still land on the wrong lap, or be displaced from one that both pat
 - A path goes back within five tolerances of a turn or of where either path's laps end, or the paths part again before it has gone on as far as it went back. That doesn't lose a finish that it then follows the other path to. Heavy jitter can also hide a trip back, though rarely.
 - Both paths take the same detour on different laps, and with the part that it bypasses, it's longer than the laps in between. It's then shared as a road, and laps are counted afresh after it.
 
+## Coverage
+Shared stretches are in order on both paths, so a loop that's run the other way is a detour, as if it had never been run. `comparison.coverage()` says what was really left out.
+
+```stet
+import partways { Point, Settings }
+
+fn path(corners: [(F64, F64)]) -> List<Point> { corners.map(((x, y)) => Point { x, y }) }
+
+fn main() {
+  planned = path([(0, 0), (100, 0)])
+  recorded = path([(100, 0), (40, 0), (40, 20)])
+  comparison = partways.compare(planned, recorded, Settings { tolerance: 1.0, spacing: 0.5 })
+  coverage = comparison.coverage()
+
+  totals = coverage.totals(:first)
+  Console.print("{totals.reversed} was reversed, and {totals.unmatched} was missed")
+
+  for photo in [10.0, 70.0] {
+    match coverage.locate(:second, photo) {
+      :carried(along) => Console.print("{photo} is at {along} on the plan")
+      :moved(along, stretch) => Console.print("{photo} is at {along}, {stretch.direction}")
+      :unmatched(span) => Console.print("{photo} is on an extra {span.length()}")
+    }
+  }
+}
+```
+```text
+61.25 was reversed, and 38.75 was missed
+10 is at 90, reversed
+70 is on an extra 19.75
+```
+
+| Part | Meaning |
+|-|-|
+| `moved` | What both paths covered outside the shared stretches, in the first path's order. Each `MovedStretch` has the spans `first` and `second`, its matched `pairs`, and a `direction`, which is `same_way` or `reversed`. A reversed one's pairs go through the second span from its end to its start. |
+| `missed` | The rest of the first path, in order, as spans that are as long as they can be. A lap that wasn't run is missed. |
+| `extra` | The rest of the second path, likewise. Covering ground again is extra. |
+| `totals(side)` | How much of the `:first` or `:second` path is `shared`, moved the `same_way`, `reversed`, and `unmatched`, which is missed or extra. |
+| `comparison` | The comparison that it came from. |
+
+A moved stretch has to be as long as a shared one on both paths, with no exception for short paths, and goes on for as long as the paths stay together over samples that no other stretch has. Same-way stretches are taken first, and then reversed ones, each time the longest on the first path. Where several within two tolerances of the longest compete for the same ground, the earliest visit wins, on whichever path came more than once.
+
+Laps aren't counted from the start in a moved stretch. A reversed stretch of several laps matches one path's first lap with the other's last.
+
+`coverage.locate(side, distance)` looks up a marker on either path. It belongs with its nearest sample, and the call fails with `OffPath` if the distance isn't on that path.
+
+| Answer | Where the marker is |
+|-|-|
+| `:carried(along)` | In a shared stretch, at this distance on the other path. From the first path, that's exactly what `transfer` gives. |
+| `:moved(along, stretch)` | In this moved stretch, at this distance on the other path. `transfer` still reports it as displaced. |
+| `:unmatched(span)` | In this missed or extra span. |
+
+Carried markers keep their order. So do the markers of one moved stretch, backwards if it's reversed.
+
 ## Speed
 Time and memory grow with the number of pairs of samples that are within the tolerance. That's usually a few for each sample, and two paths of a million samples take about a second. It's quadratic where both paths stay in one place or go round many laps, and `max_samples` doesn't bound that tightly: a wait of 2,600 samples on both takes a second too. Counting laps can nearly double the time, and so can doubling back along the route, which has to be told apart from a lap. A `min_shared_length` that rules something out takes two to four times as long as 0 does, since the choice is made again.
+
+Finding the coverage takes up to about three times as long as comparing: a second for a reversed path of a million samples, and half that for a thousand shuffled parts.
 
 ## What's proved
 These hold for any input. proved.stet and proofs/markers.stet state several of them as laws.

@@ -139,15 +139,15 @@ Carried markers keep their order. So do the markers of one moved stretch, backwa
 ## Speed
 Time and memory grow with the number of pairs of samples that are within the tolerance. That's usually a few for each sample, and two paths of a million samples take about a second. It's quadratic where both paths stay in one place or go round many laps, and `max_samples` doesn't bound that tightly: a wait of 2,600 samples on both takes a second too. Counting laps can nearly double the time, and so can doubling back along the route, which has to be told apart from a lap. A `min_shared_length` that rules something out takes two to four times as long as 0 does, since the choice is made again.
 
-Finding the coverage takes up to about three times as long as comparing: a second for a reversed path of a million samples, and half that for a thousand shuffled parts.
+Finding the coverage takes up to about three times as long as comparing: a second for a reversed path of a million samples, and half that for a thousand shuffled parts. Two kinds of input can take 10 to 15 times as long, since comparing them is so quick. One is paths that never meet, at a very fine spacing, where it's still about a second for a million samples. The other is a reversed spiral whose turns are within the tolerance of each other. That takes about as long as comparing the spiral with itself, so the ratio grows with the number of turns.
 
 ## What's proved
 These hold for any input. proved.stet and proofs/markers.stet state several of them as laws.
 
 **Calls**
-- `compare` and `transfer` never panic, and always come to an end. They can still run out of memory, or take a long time. A sampled path's `distance_of` and `span` do panic if they're asked for samples that it doesn't have.
+- `compare`, `transfer`, `coverage`, `totals` and `locate` never panic, and always come to an end. They can still run out of memory, or take a long time. A sampled path's `distance_of` and `span` do panic if they're asked for samples that it doesn't have.
 - `compare` succeeds exactly when the settings are in range and each path has points, all finite, and fits in `max_samples`. Each sampled path keeps the points that it was given, and its length is the sum of the distances between them.
-- `transfer` accepts every distance from 0 to the first path's length, and refuses any that's off it by more than a billionth of that length.
+- `transfer` accepts every distance from 0 to the first path's length, and refuses any that's off it by more than a billionth of that length. `locate` does the same for either path.
 
 **Stretches**
 - Every sample of each path is in exactly one stretch, and the stretches are in order on both paths.
@@ -161,16 +161,25 @@ These hold for any input. proved.stet and proofs/markers.stet state several of t
 - A carried marker lands on the second path, within its own stretch, and carried markers keep their order.
 - It lands on the part of the second path that a partner of its nearest sample stands for, give or take the marker's own distance from that sample.
 
+**Coverage**
+- Every sample of each path is in exactly one shared stretch, moved stretch, or missed or extra span. No missed or extra span is empty.
+- A moved stretch's pairs go through both of its spans in its direction, skip no sample, and are within the tolerance.
+- A moved stretch has two samples on each path that are at least four tolerances apart, and is at least `min_shared_length` long on each.
+- `locate` answers for the stretch or span that has the marker's nearest sample, and any place that it gives is within that stretch. So a marker on missed or extra ground is never given a place.
+
 ## What's only tested
 The proofs know nothing of geometry. They take the distance between two points from the same function as the code does.
 - That distance, and the points at which the samples and `point_at` fall.
 - That a carried marker is therefore within the tolerance plus one and a half spacings of where it was, in the plane, apart from rounding.
-- That straight lines which cross at 30° or more share nothing.
+- That straight lines which cross at 30° or more share nothing, and have nothing moved.
 - That shared travel is found where the paths do part somewhere, that the best of it is chosen, and that the closest samples are matched. The searches are compared with slow, exhaustive ones.
 - That a wait at a fork is shared, and that a path which goes back takes up the other where it left off.
 - That a finish is shared after going back, and takes no more of the second visit than it needs. On noisy recordings, about one in 10,000 is still lost, and a few take a little more.
 - That a `min_shared_length` which rules nothing out changes nothing.
 - That one which does rule something out leaves the other stretches on their laps. On routes that go there and back, it rarely doesn't: in one drawn race in 4,000 at a minimum of half a lap, and one in 800 at a whole lap.
 - That shared stretches alternate with the others, and telling detours, shortcuts and doubling back apart, including on noisy recordings.
+- That moved stretches are found until none is left, go on as far as they can, and are chosen in the right order. That's compared with a slow, exhaustive search.
+- That a coverage's lists are in order, its missed and extra spans are as long as they can be, and its totals are right and add up.
+- That the markers which `locate` places keep their order and are as near as carried ones, and that it agrees with `transfer`.
 - Which `Problem` a refusal names.
 - That laps are counted from the start, on drawn races with roads, late starts, detours and jitter. About three races in ten meet one of the limits under Laps, and from there on the test lets a marker be displaced or on another lap. Of all races, about one in 650 does go wrong. A fixed thousand of them have to be right whatever limits they meet.

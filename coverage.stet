@@ -19,6 +19,24 @@ pub type Coverage {
   first: Lookup,
   second: Lookup,
 }
+  // No sample is lost, and none is reported twice.
+  claim @comparison.is_divided(:first, @moved, @missed)
+  claim @comparison.is_divided(:second, @moved, @extra)
+
+  claim every stretch in @moved {
+    stretch.is_travel(
+      @comparison.first, @comparison.second, @comparison.tolerance, @comparison.min_shared_length,
+    )
+  }
+
+  claim every span in @missed {
+    span.start < span.end and span.is_measured_on(@comparison.first)
+  }
+  claim every span in @extra {
+    span.start < span.end and span.is_measured_on(@comparison.second)
+  }
+  claim @first.is_of(@comparison, :first, @moved, @missed)
+  claim @second.is_of(@comparison, :second, @moved, @extra)
 
 // Where a marker on one path is on the other. Each distance is along that other path. The stretch
 // is borrowed, so that looking up a marker doesn't copy all of its pairs.
@@ -39,8 +57,26 @@ type Fate = shared(Carrier) | moved(Carrier, Size) | unmatched
 pub data Totals { shared: F64, same_way: F64, reversed: F64, unmatched: F64 }
 
 pub fn Comparison.coverage(self) -> Coverage {
+  claim terminates
+  claim identical(result.comparison, self)
+
+  proof spans_are_in_order(@stretches, Pair {
+    first: @first.samples.size,
+    second: @second.samples.size,
+  })
+
   var rest = Search(@first, @second, @tolerance, @min_shared_length)
-  for stretch in @stretches {
+  spec fresh = rest
+  for at, stretch in @stretches {
+    invariant rest.is_like(fresh)
+    invariant every sample, is_used in rest.first.is_used {
+      Int(is_used) == times_shared(@stretches[..at], :first, sample)
+    }
+
+    invariant every sample, is_used in rest.second.is_used {
+      Int(is_used) == times_shared(@stretches[..at], :second, sample)
+    }
+
     if stretch.kind == :shared { rest.use_up(stretch.first, stretch.second) }
   }
 
@@ -53,8 +89,15 @@ pub fn Comparison.coverage(self) -> Coverage {
 
 // Looks up a marker, which is a distance along one of the paths.
 pub fn Coverage.locate(self, side: Side, along: F64) -> Location fails OffPath {
+  claim terminates
+  spec own = side.pick(@comparison.first, @comparison.second)
+  claim if 0.0 <= along <= own.length { succeeds }
+  claim if succeeds { along >= 0.0 and along - own.length <= own.length * 1e-9 }
+  claim if succeeds { @is_location(result, side, own.sample_at(along)) }
+
   path = side.pick(@comparison.first, @comparison.second)
   sample = sample_of_marker(path, along)
+  proof places_rise(path, sample, sample)
   lead = along - path.distance_of(sample)
   lookup = side.pick(@first, @second)
   found = lookup.parts[lookup.part_of[sample]]
@@ -66,6 +109,8 @@ pub fn Coverage.locate(self, side: Side, along: F64) -> Location fails OffPath {
 }
 
 pub fn Coverage.totals(self, side: Side) -> Totals {
+  claim terminates
+
   var totals = Totals { shared: 0.0, same_way: 0.0, reversed: 0.0, unmatched: 0.0 }
   for stretch in @comparison.stretches {
     if stretch.kind == :shared {
@@ -86,14 +131,36 @@ pub fn Coverage.totals(self, side: Side) -> Totals {
 }
 
 fn Comparison.parts(self, side: Side, moved: [MovedStretch], unmatched: [Span]) -> List<Part> {
+  proved require every stretch in moved {
+    stretch.is_travel(@first, @second, @tolerance, @min_shared_length)
+  }
+
+  claim every each in result { each.is_of(self, side, moved, unmatched) }
+  claim every sample: Size {
+    result.count(each => each.span.has_sample(sample))
+      == @times_listed(side, sample, moved, unmatched)
+  }
+
   var parts = unmatched.map(span => Part { span, fate: :unmatched })
-  for stretch in @stretches {
+  for at, stretch in @stretches {
+    invariant every sample: Size {
+      parts.count(each => each.span.has_sample(sample))
+        == unmatched.count(span => span.has_sample(sample))
+          + times_shared(@stretches[..at], side, sample)
+    }
+
     if stretch.kind != :shared { continue }
+    proof stretch.pairs_are_inside()
     carrier = @carrier(side, stretch.first, stretch.second, stretch.pairs, :same_way)
     parts.push(Part { span: carrier.stretch.first, fate: :shared(carrier) })
   }
 
   for at, stretch in moved {
+    invariant every sample: Size {
+      parts.count(each => each.span.has_sample(sample))
+        == @times_listed(side, sample, moved[..at], unmatched)
+    }
+
     carrier = @carrier(side, stretch.first, stretch.second, stretch.pairs, stretch.direction)
     parts.push(Part { span: carrier.stretch.first, fate: :moved(carrier, at) })
   }
@@ -109,6 +176,10 @@ fn Comparison.carrier(
   pairs: [Pair],
   direction: Direction,
 ) -> Carrier {
+  proved require first.is_measured_on(@first), second.is_measured_on(@second)
+  proved require are_paired(pairs, first, second, direction)
+  claim joins(result, from, first, second)
+
   if from == :first {
     ordered = if direction == :reversed { pairs.reversed() } else { copy pairs }
     return Carrier(first, @first, second, @second, ordered, direction)
@@ -119,8 +190,21 @@ fn Comparison.carrier(
 }
 
 fn Lookup.new(take parts: List<Part>, sample_count: Size) -> Lookup {
+  proved require every each in parts { each.span.end <= sample_count }
+  proved require every sample in 0..sample_count {
+    parts.count(each => each.span.has_sample(sample)) > 0
+  }
+
+  claim identical(result.parts, old parts) and result.finds(sample_count)
+
   var part_of = List<Size>.filled(sample_count, 0)
   for at, each in parts {
+    invariant part_of.size == sample_count and every sample, found in part_of {
+      if any done in parts[..at] { done.span.has_sample(sample) } {
+        found < parts.size and parts[found].span.has_sample(sample)
+      }
+    }
+
     for sample in each.span.start..each.span.end { part_of[sample] = at }
   }
 
@@ -129,4 +213,96 @@ fn Lookup.new(take parts: List<Part>, sample_count: Size) -> Lookup {
 
 fn Side.pick<T>(self, first: T, second: T) -> read T {
   if self == :first { first } else { second }
+}
+
+// The claims above are written in terms of these definitions, which are never compiled.
+
+spec fn times_shared(divided: [Stretch], side: Side, sample: Int) -> Int {
+  match side {
+    :first => divided.count(it => it.kind == :shared and it.first.has_sample(sample))
+    :second => divided.count(it => it.kind == :shared and it.second.has_sample(sample))
+  }
+}
+
+spec fn Comparison.times_listed(
+  self,
+  side: Side,
+  sample: Int,
+  moved: [MovedStretch],
+  unmatched: [Span],
+) -> Int {
+  times_moved = match side {
+    :first => moved.count(it => it.first.has_sample(sample))
+    :second => moved.count(it => it.second.has_sample(sample))
+  }
+
+  times_shared(@stretches, side, sample)
+    + times_moved
+    + unmatched.count(span => span.has_sample(sample))
+}
+
+spec fn Comparison.is_divided(self, side: Side, moved: [MovedStretch], unmatched: [Span]) -> Bool {
+  every sample in 0..side.pick(@first, @second).samples.size {
+    @times_listed(side, sample, moved, unmatched) == 1
+  }
+}
+
+// Whether an answer names what has the sample, and any place in it is inside the same stretch.
+spec fn Coverage.is_location(self, location: Location, side: Side, sample: Int) -> Bool {
+  match location {
+    :carried(found) => any stretch in @comparison.stretches {
+      stretch.kind == :shared and goes_across(side, sample, found, stretch.first, stretch.second)
+    }
+    :moved(found, named) => any stretch in @moved {
+      identical(stretch, named) and goes_across(side, sample, found, stretch.first, stretch.second)
+    }
+    :unmatched(named) => any span in side.pick(@missed, @extra) {
+      identical(span, named) and span.has_sample(sample)
+    }
+  }
+}
+
+spec fn goes_across(side: Side, sample: Int, found: F64, first: Span, second: Span) -> Bool {
+  (own, other) = (side.pick(first, second), side.pick(second, first))
+  own.has_sample(sample) and other.from <= found <= other.to
+}
+
+spec fn joins(carrier: Carrier, side: Side, first: Span, second: Span) -> Bool {
+  identical(carrier.stretch.first, side.pick(first, second))
+    and identical(carrier.stretch.second, side.pick(second, first))
+}
+
+spec fn Lookup.finds(self, sample_count: Int) -> Bool {
+  @part_of.size == sample_count
+    and every sample, at in @part_of { at < @parts.size and @parts[at].span.has_sample(sample) }
+}
+
+spec fn Lookup.is_of(
+  self,
+  comparison: Comparison,
+  side: Side,
+  moved: [MovedStretch],
+  unmatched: [Span],
+) -> Bool {
+  @finds(side.pick(comparison.first, comparison.second).samples.size)
+    and every each in @parts { each.is_of(comparison, side, moved, unmatched) }
+}
+
+spec fn Part.is_of(
+  self,
+  comparison: Comparison,
+  side: Side,
+  moved: [MovedStretch],
+  unmatched: [Span],
+) -> Bool {
+  match @fate {
+    :shared(carrier) => identical(@span, carrier.stretch.first)
+      and any stretch in comparison.stretches {
+        stretch.kind == :shared and joins(carrier, side, stretch.first, stretch.second)
+      }
+    :moved(carrier, at) => identical(@span, carrier.stretch.first)
+      and at < moved.size
+      and joins(carrier, side, moved[at].first, moved[at].second)
+    :unmatched => any span in unmatched { identical(@span, span) }
+  }
 }

@@ -13,7 +13,7 @@ import ./core/arrivals {
   are_arrivals, arrivals_in, carry, is_beside, landing, lands_beside, lands_in_order,
 }
 import ./core/carriers { Carrier }
-import ./core/moves { take_moved }
+import ./core/moves { are_paired, take_moved }
 import ./core/pairing
 import ./core/plane
 import ./core/sampling { borders_rise, can_be_sampled, places_rise }
@@ -77,6 +77,7 @@ pub type Comparison {
   // For each stretch, where the second path passes each matched sample of the first.
   arrivals: List<List<F64>>,
 }
+  claim @tolerance > 0.0
   claim cover(@stretches, Pair { first: @first.samples.size, second: @second.samples.size })
   claim every stretch in @stretches { stretch.is_measured_on(@first, @second) }
   claim every stretch in @stretches {

@@ -114,7 +114,7 @@ pub spec fn are_arrivals(arrivals: [F64], stretch: Stretch, second: SampledPath)
     }
 }
 
-spec fn are_rising(arrivals: [F64], stretch: Stretch) -> Bool {
+pub spec fn are_rising(arrivals: [F64], stretch: Stretch) -> Bool {
   0.0 <= stretch.second.from
     and stretch.second.to.is_finite()
     and (every arrival in arrivals { stretch.second.from <= arrival <= stretch.second.to })
@@ -134,7 +134,7 @@ spec fn fence(stretch: Stretch, arrivals: [F64], at: Int) -> F64 {
   midway(arrivals[at - 1], arrivals[at])
 }
 
-proof fn lands_between_fences(stretch: Stretch, arrivals: [F64], at: Int, lead: F64) {
+pub proof fn lands_between_fences(stretch: Stretch, arrivals: [F64], at: Int, lead: F64) {
   require are_rising(arrivals, stretch), 0 <= at < arrivals.size, not lead.is_nan()
 
   spec (low, high) = (fence(stretch, arrivals, at), fence(stretch, arrivals, at + 1))

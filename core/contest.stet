@@ -4,7 +4,7 @@
 // Each group of starts bids its longest run. Taking one run can only shorten the others, so a bid
 // isn't made again until it could win.
 
-import ./pairing { Pair }
+import ./pairing { Pair, stay_together }
 import ./runs { Run, min_reach }
 import ./sampling { Span }
 import ./search { Search }
@@ -24,10 +24,16 @@ pub type Contest {
   // since a row of equal parts would otherwise be gone through again for each of them.
   leaders: List<Bid> = [],
 }
+  claim every bid in @queue.items() { bid.group < @groups.size }
+  claim every bid in @leaders { bid.group < @groups.size }
+  claim @on_first.is_below(@groups.size) and @on_second.is_below(@groups.size)
 
 pub fn Contest.new() -> Contest { Contest {} }
 
 pub fn Contest.enter(edit self, take groups: List<List<Pair>>, search: Search) {
+  proved require @is_sound(search)
+  claim @is_sound(search)
+
   for starts in take groups {
     @groups.push(Group { starts, bid: none })
     if @make_bid(@groups.size - 1, search) is some(bid) { @queue.push(bid, is_longer) }
@@ -36,6 +42,10 @@ pub fn Contest.enter(edit self, take groups: List<List<Pair>>, search: Search) {
 
 // Returns the run to take next, or none if there's none left.
 pub fn Contest.winner(edit self, search: Search) -> Bid? {
+  proved require @is_sound(search)
+  claim @is_sound(search)
+  claim if result is some(bid) { bid.can_be_taken(search) }
+
   longest = try @longest(search)
   if @leaders.first() != longest { @leaders.clear() }
 
@@ -64,6 +74,10 @@ pub fn Contest.winner(edit self, search: Search) -> Bid? {
 }
 
 fn Contest.longest(edit self, search: Search) -> Bid? {
+  proved require @is_sound(search)
+  claim @is_sound(search) and @groups.size == old @groups.size
+  claim if result is some(bid) { bid.group < @groups.size and bid.can_be_taken(search) }
+
   var longest: Bid? = none, checked = List<Bid>()
   while @queue.pop(is_longer) is some(queued) {
     if longest is some(best) and is_longer(best, queued) {
@@ -82,6 +96,10 @@ fn Contest.longest(edit self, search: Search) -> Bid? {
 
 // Returns the bids that beat the leader, and are no shorter than `least`.
 fn Contest.rivals(edit self, leader: Bid, least: F64, search: Search) -> List<Bid> {
+  proved require @is_sound(search)
+  claim @is_sound(search) and @groups.size == old @groups.size
+  claim every bid in result { bid.group < @groups.size and bid.can_be_taken(search) }
+
   var groups = @on_first.around(leader.first) + @on_second.around(leader.second)
   groups.sort()
   groups.dedup()
@@ -98,12 +116,20 @@ fn Contest.rivals(edit self, leader: Bid, least: F64, search: Search) -> List<Bi
 
 // Returns a group's bid, after making it again if any of its samples have been used.
 fn Contest.current_bid(edit self, group: Size, search: Search) -> Bid? {
+  proved require @is_sound(search), group < @groups.size
+  claim @is_sound(search) and @groups.size == old @groups.size
+  claim if result is some(bid) { bid.group < @groups.size and bid.can_be_taken(search) }
+
   bid = try @groups[group].bid
   if search.first.has(bid.first) and search.second.has(bid.second) { return bid }
   @make_bid(group, search)
 }
 
 fn Contest.make_bid(edit self, group: Size, search: Search) -> Bid? {
+  proved require @is_sound(search), group < @groups.size
+  claim @is_sound(search) and @groups.size == old @groups.size
+  claim if result is some(bid) { bid.group < @groups.size and bid.can_be_taken(search) }
+
   @groups[group].bid = none
   run = try search.longest_from(@groups[group].starts)
   (first, second) = search.spans(run)
@@ -159,4 +185,32 @@ fn Index.around(self, span: Span) -> List<Size> {
   }
 
   groups
+}
+
+// The claims above are written in terms of these definitions, which are never compiled.
+
+pub spec fn Contest.is_sound(self, search: Search) -> Bool {
+  every at, group in @groups {
+    if group.bid is some(bid) { bid.group == at and bid.is_sound(search) }
+  }
+}
+
+// What stays true of a bid when samples are used up.
+spec fn Bid.is_sound(self, search: Search) -> Bool {
+  Run { start, end } = @run
+  search.outlasts_a_crossing(@run)
+    and identical((@first, @second), search.spans(@run))
+    and stay_together(
+      search.first.path.samples, search.columns, search.tolerance, start, end.first, end.second,
+    )
+}
+
+pub spec fn Bid.can_be_taken(self, search: Search) -> Bool {
+  @is_sound(search) and search.first.has(@first) and search.second.has(@second)
+}
+
+spec fn Index.is_below(self, count: Int) -> Bool {
+  every _, groups in @blocks {
+    every group in groups { group < count }
+  }
 }

@@ -72,6 +72,7 @@ fn look_back(
   reach: F64,
 ) -> (Size?, F64) {
   require sample < samples.size
+  proved require every level in levels { level.circles.size == samples.size / level.width }
   claim if result.0 is some(far) {
     far <= sample and distance(samples[far], samples[sample]) >= reach
   }
@@ -102,6 +103,8 @@ fn look_back(
 
 // Returns ever wider blocks, for as long as any is small enough to be skipped.
 fn levels_of(samples: [Point], reach: F64) -> List<Level> {
+  claim every level in result { level.circles.size == samples.size / level.width }
+
   var levels = List<Level>(), width: Size = 4
   while width <= samples.size {
     circles = List.filled_by(

@@ -15,6 +15,8 @@ data Cell { column: Size, farthest: Pair }
 pub fn find_starts(search: Search) -> List<List<Pair>> {
   var groups = Map<Pair, List<Pair>>(), below = List<Cell>()
   for row in reverse 0..search.first.path.samples.size {
+    invariant every cell in below { cell.is_in(search, 0) }
+
     cells = cells_in(search, row, below)
     for cell in reverse cells {
       start = Pair { first: row, second: cell.column }
@@ -30,6 +32,9 @@ pub fn find_starts(search: Search) -> List<List<Pair>> {
 }
 
 fn cells_in(search: Search, row: Size, below: [Cell]) -> List<Cell> {
+  proved require row < search.first.path.samples.size, every cell in below { cell.is_in(search, 0) }
+  claim every cell in result { cell.is_in(search, row) }
+
   var cells = List<Cell>(), at = below.size
   for column in reverse open_columns(search, row) {
     var farthest = Pair { first: row, second: column }
@@ -54,6 +59,8 @@ fn by_way_of(neighbor: Cell, column: Size, farthest: Pair) -> Pair {
 
 // Returns the starts that are made by using up a run, where it cuts through others.
 pub fn starts_after(search: Search, run: Run) -> List<List<Pair>> {
+  proved require search.holds(run)
+
   (row, column) = (run.end.first + 1, run.end.second + 1)
   below = open_columns(search, row).map(second => Pair { first: row, second })
   beside = open_rows(search, column).map(first => Pair { first, second: column })
@@ -63,8 +70,14 @@ pub fn starts_after(search: Search, run: Run) -> List<List<Pair>> {
 // Groups the starts among some pairs that are in order. A path only makes another visit after it
 // has been four tolerances away.
 fn by_visit(search: Search, pairs: [Pair]) -> List<List<Pair>> {
+  proved require every later, end in pairs {
+    every start in pairs[..later] { search.holds(Run { start, end }) }
+  }
+
   var groups = List<List<Pair>>()
-  for pair in pairs {
+  for at, pair in pairs {
+    invariant every group in groups { group.size > 0 and pairs[..at].has(group[0]) }
+
     if not is_start(search, pair) { continue }
     if edit groups.last() is some(group)
         and search.is_wide(Run { start: group[0], end: pair }) == (false, false) {
@@ -85,6 +98,10 @@ fn is_start(search: Search, pair: Pair) -> Bool {
 }
 
 fn open_columns(search: Search, row: Size) -> List<Size> {
+  claim result.is_sorted() and every column in result {
+    row < search.first.path.samples.size and column < search.columns.size
+  }
+
   if row >= search.first.path.samples.size or search.first.is_used[row] { return [] }
   var columns = search.second.near(search.first.path.samples[row])
   for edit column in columns { column = search.flip(column) }
@@ -95,4 +112,8 @@ fn open_columns(search: Search, row: Size) -> List<Size> {
 fn open_rows(search: Search, column: Size) -> List<Size> {
   if column >= search.columns.size or search.second.is_used[search.flip(column)] { return [] }
   search.first.near(search.columns[column])
+}
+
+spec fn Cell.is_in(self, search: Search, row: Size) -> Bool {
+  search.holds(Run { start: Pair { first: row, second: @column }, end: @farthest })
 }

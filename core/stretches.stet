@@ -339,7 +339,7 @@ proof fn stays_long(first: SampledPath, second: SampledPath, run: Run, longer: R
   )
 }
 
-proof fn spans_are_no_shorter(path: SampledPath, start: Size, end: Size, length: F64) {
+pub proof fn spans_are_no_shorter(path: SampledPath, start: Size, end: Size, length: F64) {
   require start <= end < path.samples.size, path.place(end) - path.place(start) >= length
   claim path.border(end + 1) - path.border(start) >= length
 

@@ -1,4 +1,4 @@
-// A law about two markers. It's a part of partways.stet because it reads a private field.
+// Laws about markers. They're a part of partways.stet because they use its private names.
 
 part of partways
 
@@ -38,6 +38,39 @@ pub proof fn markers_keep_their_order(comparison: Comparison, earlier: F64, late
       later - first.place(to),
     )
   }
+}
+
+// A marker whose nearest sample is missed or extra is never given a place.
+pub proof fn an_unmatched_marker_has_no_place(coverage: Coverage, side: Side, along: F64) {
+  spec path = if side == :first { coverage.comparison.first } else { coverage.comparison.second }
+  spec spans = if side == :first { coverage.missed } else { coverage.extra }
+
+  require any span in spans { span.has_sample(path.sample_at(along)) }
+
+  claim if coverage.locate(side, along) returns found { found is :unmatched(_) }
+
+  is_only_unmatched(coverage.comparison, side, path.sample_at(along), coverage.moved, spans)
+}
+
+proof fn is_only_unmatched(
+  comparison: Comparison,
+  side: Side,
+  sample: Size,
+  moved: [MovedStretch],
+  unmatched: [Span],
+) {
+  require comparison.times_listed(side, sample, moved, unmatched) == 1
+  require any span in unmatched { span.has_sample(sample) }
+  claim every it in moved { not side.pick(it.first, it.second).has_sample(sample) }
+  claim every it in comparison.stretches {
+    it.kind != :shared or not side.pick(it.first, it.second).has_sample(sample)
+  }
+
+  count_range(unmatched, span => span.has_sample(sample))
+  count_range(moved, it => it.first.has_sample(sample))
+  count_range(moved, it => it.second.has_sample(sample))
+  count_range(comparison.stretches, it => it.kind == :shared and it.first.has_sample(sample))
+  count_range(comparison.stretches, it => it.kind == :shared and it.second.has_sample(sample))
 }
 
 proof fn subtracts_in_order(low: F64, high: F64, less: F64) {

@@ -134,7 +134,7 @@ spec fn fence(stretch: Stretch, arrivals: [F64], at: Int) -> F64 {
   midway(arrivals[at - 1], arrivals[at])
 }
 
-pub proof fn lands_between_fences(stretch: Stretch, arrivals: [F64], at: Int, lead: F64) {
+proof fn lands_between_fences(stretch: Stretch, arrivals: [F64], at: Int, lead: F64) {
   require are_rising(arrivals, stretch), 0 <= at < arrivals.size, not lead.is_nan()
 
   spec (low, high) = (fence(stretch, arrivals, at), fence(stretch, arrivals, at + 1))

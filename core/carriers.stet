@@ -1,6 +1,6 @@
 // Carries markers across a shared or moved stretch, from either path to the other.
 
-import ./arrivals { are_rising, arrivals_in, carry, lands_between_fences }
+import ./arrivals { are_rising, arrivals_in, carry }
 import ./pairing { Pair }
 import ./sampling { SampledPath, Span }
 import ./search { Direction }
@@ -45,7 +45,6 @@ pub fn Carrier.place(self, sample: Size, lead: F64) -> F64 {
 
   turned_sample = turned(sample, @stretch.first, @direction)
   turned_lead = if @direction == :reversed { -lead } else { lead }
-  proof lands_between_fences(@stretch, @arrivals, turned_sample - @stretch.first.start, turned_lead)
   carry(@stretch, @arrivals, turned_sample, turned_lead)
 }
 

@@ -34,9 +34,9 @@ fn take_all(edit search: Search, direction: Direction) -> List<MovedStretch> {
   var moved = List<MovedStretch>(), contest = Contest()
   contest.enter(find_starts(search), search)
   while contest.winner(search) is some(bid) {
-    invariant contest.is_sound(search) and search.is_like(old search)
-    invariant every stretch in moved { stretch.is_sound(search) }
+    // This is why no sample ends up in two stretches, or is lost.
     invariant accounts_for(moved, old search, search)
+    invariant every stretch in moved { stretch.is_sound(search) }
     decreases search.first.is_used.count(is_used => not is_used)
 
     moved.push(stretch_for(bid, search))

@@ -130,7 +130,6 @@ pub fn Search.longest_from(self, starts: [Pair]) -> Run? {
     invariant every front in fronts { @is_front(front, row - 1) }
 
     var ways_in = fronts.map(front => Front { ..front, end: front.end + 1 })
-    prove every way in ways_in { @is_way_in(way, row) }
     while starts.get(next) is some(start) and start.first == row {
       invariant every way in ways_in { @is_way_in(way, row) }
 

@@ -67,10 +67,6 @@ proof fn is_only_unmatched(
   }
 
   count_range(unmatched, span => span.has_sample(sample))
-  count_range(moved, it => it.first.has_sample(sample))
-  count_range(moved, it => it.second.has_sample(sample))
-  count_range(comparison.stretches, it => it.kind == :shared and it.first.has_sample(sample))
-  count_range(comparison.stretches, it => it.kind == :shared and it.second.has_sample(sample))
 }
 
 proof fn subtracts_in_order(low: F64, high: F64, less: F64) {

@@ -1,14 +1,14 @@
 # Notes
 
 ## Open questions about the spec
-None.
+- Should a marker snap to a point that's outside its stretch? The ticket on snapping takes any point within the snap distance, but just past a fork that would put a marker on a detour, against rule 5, which the ticket doesn't change. So those points are passed over, and the marker takes the nearest one in reach inside its stretch, or stays where it was placed.
 
 ## Rules that must always hold
 1. Every sample of each path is in exactly one stretch, and the stretches are in travel order on both paths.
 2. In a shared stretch, every sample is matched with one on the other path that's within the tolerance.
 3. A brief crossing never counts as shared travel.
 4. A marker on a stretch that the second path abandoned is never carried. `transfer` reports it as displaced, even if the coverage finds it moved.
-5. A marker that's given a place lands inside its stretch, beside where it was. Carried markers keep their order, and so do those of one moved stretch, backwards if it's reversed.
+5. A marker that's given a place lands inside its stretch, beside where it was, give or take the snap distance. Carried markers keep their order, and so do those of one moved stretch, backwards if it's reversed. Several may land in one place.
 6. Paths that never part are one shared stretch.
 7. A marker is carried to the same lap that it was on, counting from the start.
 8. When one path runs fewer laps than the other, the laps that aren't shared are the last ones.
@@ -17,6 +17,8 @@ None.
 11. In a coverage, every sample of each path is in exactly one shared stretch, moved stretch, or missed or extra span, so each path's totals add up to its length, apart from rounding.
 12. A moved stretch's matched samples are within the tolerance, and a brief crossing never counts as moved.
 13. A marker on missed or extra ground is never given a place.
+14. Snapping never moves a marker along its path by more than the snap distance, so at 0 it moves none.
+15. The snap distance changes no stretch, span or total, nor which markers are given a place.
 
 ## Other rules
 - Each path has a sample at every multiple of the spacing, and one at its end. One point is a path of length 0.
@@ -39,3 +41,5 @@ None.
 - A moved stretch's four tolerances are between any two of its samples, on each path, so going on round a turn at its end never rules it out. Its minimum length is from its first sample to its last, as for a shared stretch.
 - Where a moved stretch could end in several ways, it takes as much of the first path as leaves it long enough on both.
 - Moved stretches compete if they have any sample in common. If they have samples of both paths in common, as on laps, the earlier visit is the one whose starts on the two paths add up to less. If those starts are within four tolerances along each path, it's one visit, and the longer wins.
+- A point that's exactly at either end of a stretch's span is inside it, so a marker may snap there.
+- A marker's lap is settled before it's snapped. Laps have no start line, so a marker late in one lap may snap on to the path's next point, early in the following one. It never jumps to another visit of the same place.

@@ -109,6 +109,26 @@ pub fn SampledPath.sample_at(self, along: F64) -> Size {
   low
 }
 
+// Returns the distance of the nearest of the polyline's own points that's inside the span and
+// within `reach` of `along`, or else `along` itself. A tie goes to the earlier point.
+pub fn snap(along: F64, path: SampledPath, span: Span, reach: F64) -> F64 {
+  // This saves the search for callers who don't snap.
+  if reach == 0.0 { return along }
+
+  // Only the point on each side can be the nearest.
+  next = path.corners.partition_point(corner => corner.along <= along)
+  var nearest = along, least = F64.infinity()
+  for at in max(next - 1, 0)..min(next + 1, path.corners.size) {
+    place = path.corners[at].along
+    gap = (place - along).abs()
+    if span.from <= place <= span.to and gap <= reach and gap < least {
+      (nearest, least) = (place, gap)
+    }
+  }
+
+  nearest
+}
+
 fn SampledPath.border_before(self, sample: Size) -> F64 {
   require sample <= @samples.size
   claim identical(result, @border(sample))

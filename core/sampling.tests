@@ -1,4 +1,4 @@
-import ./shapes { Walk, line, sampled, walked }
+import ./shapes { Coordinate, Walk, line, sampled, walked }
 
 test "samples fall at multiples of the spacing, around corners, and at the end" {
   path = sampled(line([(0, 0), (3, 0), (3, 4)]), 2.0)
@@ -54,5 +54,38 @@ test "samples are in order, a spacing apart at most, and stand for themselves" (
     span = path.span(sample - 1, sample)
     expect span.from <= path.distance_of(sample - 1) <= span.to
     expect path.sample_at(span.from) == sample - 1
+  }
+}
+
+test "a distance snaps to the nearest point in reach, and a tie goes to the earlier" {
+  path = sampled(line([(0, 0), (3, 0), (3, 0), (3, 2), (3, 7)]), 2.0)
+  whole = path.span(0, path.samples.size)
+  expect [0.5, 1.5, 2.0, 3.0, 4.0, 4.5, 8.0, 9.0, 10.0].map(along => snap(along, path, whole, 1.0))
+    == [0.0, 1.5, 3.0, 3.0, 3.0, 5.0, 8.0, 10.0, 10.0]
+}
+
+test "a point outside the span is passed over, and one at its end isn't" {
+  path = sampled(line([(0, 0), (3, 0), (7.5, 0), (10, 0)]), 2.0)
+  expect snap(6.5, path, path.span(2, 4), 3.0) == 6.5
+  expect snap(6.5, path, path.span(2, 4), 3.5) == 3.0
+  expect snap(2.0, path, path.span(1, 2), 9.0) == 3.0
+}
+
+type Strides = List<Coordinate> where it.size <= 6
+
+// Everything here is a multiple of a half, so there are many ties and nothing is rounded.
+test "snapping agrees with trying every point" (strides: Strides, a: u8, b: u8) {
+  places = List.filled_by(strides.size + 1, count => F64(strides[..count].sum()))
+  path = sampled(places.map(x => Point { x, y: 0.0 }), 2.0)
+  (one, other) = (Int(a) % path.samples.size, Int(b) % path.samples.size)
+  span = path.span(min(one, other), max(one, other) + 1)
+  for reach in [0.0, 0.5, 1.0, 2.5, F64.max_value()] {
+    var along = span.from
+    while along <= span.to {
+      in_reach = places.filter(x => span.from <= x <= span.to and (x - along).abs() <= reach)
+      nearest = in_reach.min_by(x => ((x - along).abs(), x)) else along
+      expect snap(along, path, span, reach) == nearest
+      along += 0.5
+    }
   }
 }

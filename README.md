@@ -43,6 +43,7 @@ Lengths are in the points' own unit. Project latitudes and longitudes onto a pla
 | `spacing` | The distance between samples, which is at most the tolerance. Half of it is a good choice. |
 | `min_shared_length` | A stretch that's shorter than this on either path isn't shared, unless the paths never part. It only rules stretches out, and the choice among the rest is made as at 0, which is the default. |
 | `max_samples` | The most samples that a path may have. There's no limit by default, so set one for paths from strangers. |
+| `snap_distance` | How far a marker may be moved along the path that it lands on, to put it on one of that path's own points. It's 0 by default, and can be any finite number from 0 up, even one above the tolerance. See Markers. |
 
 `compare` fails with a `Problem` if a setting is out of range, or a path is empty, has a point that isn't finite or needs too many samples.
 
@@ -54,7 +55,7 @@ Lengths are in the points' own unit. Project latitudes and longitudes onto a pla
 | `shortcut` | It went a shorter way, or left this part out, as when a recording starts late or stops early. |
 | `detour` | It went another way that's longer, or the same length to within a spacing, or it went beyond the first path's ends. |
 
-A stretch has a `Span` of each path, `first` and `second`, with the samples `start..end`, the distances `from` and `to`, and a `length()`. Where the paths are apart, one of the spans may be empty. A shared stretch also lists its matched samples, as `pairs`. `comparison.first` and `comparison.second` have each path's `samples` and `length`, and `point_at(distance)`. The comparison also keeps its `tolerance` and `min_shared_length`.
+A stretch has a `Span` of each path, `first` and `second`, with the samples `start..end`, the distances `from` and `to`, and a `length()`. Where the paths are apart, one of the spans may be empty. A shared stretch also lists its matched samples, as `pairs`. `comparison.first` and `comparison.second` have each path's `samples` and `length`, and `point_at(distance)`. The comparison also keeps its `tolerance`, `min_shared_length` and `snap_distance`.
 
 To be shared, a stretch has to take both paths at least four tolerances in a straight line from where they met, so straight lines that cross at 30° or more share nothing. Raise `min_shared_length` to rule out shallower crossings too. Paths that never part are one shared stretch, however short they are.
 
@@ -64,6 +65,12 @@ Where a path goes back and covers some ground again, the first visit is matched.
 
 ## Markers
 `comparison.transfer(distance)` takes a distance along the first path. On a shared stretch it returns `:carried` with the distance at which the second path passes that place, on the same lap if there are several. Anywhere else it returns `:displaced` with the stretch, whose `second` span says where the second path left and came back. It fails with `OffPath` if the distance isn't on the first path.
+
+Set `snap_distance` to have markers land on points, as between two of a cutter's moves. A marker is placed as usual, and then takes the distance of the nearest point that's no more than `snap_distance` from there, measured along the path that it landed on. So it can end up that much farther from where it was. If a part is grown by 0.3, so that a corner at 100 is now at 100.3, a `snap_distance` of 0.5 carries that corner's marker to 100.3.
+- The points are those that you gave, with both ends, and not the samples. They needn't be corners.
+- Of two that are equally near, the earlier on that path wins. Several markers may land on one point.
+- Only points inside the marker's stretch count, so a marker by a fork is never snapped onto the detour.
+- Snapping changes no stretch, span or total, nor which markers are given a place.
 
 ## Laps
 Laps are counted from the start. The first lap of one path goes with the first of the other, the second with the second, and so on, and the laps that either path has left over are its last ones. That also holds where a road leads to the laps or away from them. Jitter, running wide and a detour within a lap don't change the count, and part of a lap still counts if `min_shared_length` rules it out.
@@ -134,7 +141,7 @@ Laps aren't counted from the start in a moved stretch. A reversed stretch of sev
 | `:moved(along, stretch)` | In this moved stretch, at this distance on the other path. `transfer` still reports it as displaced. |
 | `:unmatched(span)` | In this missed or extra span. |
 
-Carried markers keep their order. So do the markers of one moved stretch, backwards if it's reversed.
+Carried markers keep their order. So do the markers of one moved stretch, backwards if it's reversed. With a `snap_distance`, both kinds are snapped to the other path's points.
 
 ## Speed
 Time and memory grow with the number of pairs of samples that are within the tolerance. That's usually a few for each sample, and two paths of a million samples take about a second. It's quadratic where both paths stay in one place or go round many laps, and `max_samples` doesn't bound that tightly: a wait of 2,600 samples on both takes a second too. Counting laps can nearly double the time, and so can doubling back along the route, which has to be told apart from a lap. A `min_shared_length` that rules something out takes two to four times as long as 0 does, since the choice is made again.

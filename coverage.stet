@@ -102,8 +102,8 @@ pub fn Coverage.locate(self, side: Side, along: F64) -> Location fails OffPath {
   lookup = side.pick(@first, @second)
   found = lookup.parts[lookup.part_of[sample]]
   match found.fate {
-    :shared(carrier) => :carried(carrier.place(sample, lead))
-    :moved(carrier, at) => :moved(carrier.place(sample, lead), @moved[at])
+    :shared(carrier) => :carried(@comparison.land(carrier, side, sample, lead))
+    :moved(carrier, at) => :moved(@comparison.land(carrier, side, sample, lead), @moved[at])
     :unmatched => :unmatched(found.span)
   }
 }
@@ -128,6 +128,14 @@ pub fn Coverage.totals(self, side: Side) -> Totals {
 
   for span in side.pick(@missed, @extra) { totals.unmatched += span.length() }
   totals
+}
+
+// Carries a marker that's `lead` past one of its path's samples, and snaps it on the other path.
+fn Comparison.land(self, carrier: Carrier, from: Side, sample: Size, lead: F64) -> F64 {
+  proved require carrier.stretch.first.has_sample(sample), not lead.is_nan()
+
+  onto = from.pick(@second, @first)
+  snap(carrier.place(sample, lead), onto, carrier.stretch.second, @snap_distance)
 }
 
 fn Comparison.parts(self, side: Side, moved: [MovedStretch], unmatched: [Span]) -> List<Part> {

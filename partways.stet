@@ -16,7 +16,7 @@ import ./core/carriers { Carrier }
 import ./core/moves { are_paired, take_moved }
 import ./core/pairing
 import ./core/plane
-import ./core/sampling { borders_rise, can_be_sampled, places_rise }
+import ./core/sampling { borders_rise, can_be_sampled, places_rise, snap }
 import ./core/search { Search }
 import ./core/stretches { cover, divide, never_part, spans_are_in_order }
 
@@ -42,6 +42,10 @@ pub data Settings {
   // The most samples that a path may have. Set it if the paths come from strangers, since two
   // points can ask for any amount of memory. The default is all that a list can hold.
   max_samples: Size = 1 << 48,
+
+  // How far a marker may be moved along the path that it lands on, to put it on one of that path's
+  // own points. It stays inside its stretch.
+  snap_distance: F64 = 0.0,
 }
 
 pub type Side = first | second
@@ -50,6 +54,7 @@ pub type Problem =
   | bad_tolerance
   | bad_spacing
   | bad_min_shared_length
+  | bad_snap_distance
   | empty_path(Side)
   | not_finite(Side, Size)
   | too_many_samples(Side)
@@ -60,6 +65,7 @@ Problem is Shown {
       :bad_tolerance => "tolerance has to be a finite number above 0"
       :bad_spacing => "spacing has to be above 0, and no more than the tolerance"
       :bad_min_shared_length => "min_shared_length has to be 0 or more"
+      :bad_snap_distance => "snap_distance has to be a finite number, and 0 or more"
       :empty_path(side) => "the {side.name} path has no points"
       :not_finite(side, index) => "the {side.name} path's point at index {index} isn't finite"
       :too_many_samples(side) => "the {side.name} path needs more than max_samples at this spacing"
@@ -72,6 +78,7 @@ pub type Comparison {
   pub readonly second: SampledPath,
   pub readonly tolerance: F64,
   pub readonly min_shared_length: F64,
+  pub readonly snap_distance: F64,
   pub readonly stretches: List<Stretch>,
 
   // For each stretch, where the second path passes each matched sample of the first.
@@ -125,12 +132,14 @@ pub fn compare(first: [Point], second: [Point], settings: Settings) -> Compariso
   claim succeeds
     == (0.0 < settings.spacing <= settings.tolerance < F64.infinity()
       and settings.min_shared_length >= 0.0
+      and 0.0 <= settings.snap_distance < F64.infinity()
       and can_be_sampled(first, settings.spacing, settings.max_samples)
       and can_be_sampled(second, settings.spacing, settings.max_samples))
   claim if succeeds { result.first.follows(first, settings.spacing) }
   claim if succeeds { result.second.follows(second, settings.spacing) }
   claim if succeeds { result.tolerance == settings.tolerance }
   claim if succeeds { result.min_shared_length == settings.min_shared_length }
+  claim if succeeds { result.snap_distance == settings.snap_distance }
 
   if not (settings.tolerance > 0.0 and settings.tolerance.is_finite()) { fail :bad_tolerance }
 
@@ -138,6 +147,9 @@ pub fn compare(first: [Point], second: [Point], settings: Settings) -> Compariso
   // step.
   if not (0.0 < settings.spacing <= settings.tolerance) { fail :bad_spacing }
   if not (settings.min_shared_length >= 0.0) { fail :bad_min_shared_length }
+  if not (settings.snap_distance >= 0.0 and settings.snap_distance.is_finite()) {
+    fail :bad_snap_distance
+  }
 
   first_path = resample(first, :first, settings)
   second_path = resample(second, :second, settings)
@@ -151,6 +163,7 @@ pub fn compare(first: [Point], second: [Point], settings: Settings) -> Compariso
     second: second_path,
     tolerance: settings.tolerance,
     min_shared_length: settings.min_shared_length,
+    snap_distance: settings.snap_distance,
     stretches: divided,
     arrivals,
   }
@@ -191,7 +204,8 @@ pub fn Comparison.transfer(self, along: F64) -> Transfer fails OffPath {
   lead = along - @first.distance_of(sample)
   proof places_rise(@first, sample, sample)
   proof lands_beside(stretch, @arrivals[at], @second, sample - stretch.first.start, lead)
-  :carried(carry(stretch, @arrivals[at], sample, lead))
+  placed = carry(stretch, @arrivals[at], sample, lead)
+  :carried(snap(placed, @second, stretch.second, @snap_distance))
 }
 
 fn sample_of_marker(path: SampledPath, along: F64) -> Size fails OffPath {

@@ -146,6 +146,8 @@ Carried markers keep their order. So do the markers of one moved stretch, backwa
 ## Speed
 Time and memory grow with the number of pairs of samples that are within the tolerance. That's usually a few for each sample, and two paths of a million samples take about a second. It's quadratic where both paths stay in one place or go round many laps, and `max_samples` doesn't bound that tightly: a wait of 2,600 samples on both takes a second too. Counting laps can nearly double the time, and so can doubling back along the route, which has to be told apart from a lap. A `min_shared_length` that rules something out takes two to four times as long as 0 does, since the choice is made again.
 
+Placing a marker on a path of a million points takes about a microsecond, or two to three with snapping.
+
 Finding the coverage takes up to about three times as long as comparing: a second for a reversed path of a million samples, and half that for a thousand shuffled parts. Two kinds of input can take 10 to 15 times as long, since comparing them is so quick. One is paths that never meet, at a very fine spacing, where it's still about a second for a million samples. The other is a reversed spiral whose turns are within the tolerance of each other. That takes about as long as comparing the spiral with itself, so the ratio grows with the number of turns.
 
 ## What's proved

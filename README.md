@@ -167,8 +167,8 @@ These hold for any input. proved.stet and proofs/markers.stet state several of t
 
 **Markers**
 - A marker is displaced, and reported with its stretch, exactly when its nearest sample isn't in a shared stretch. So one that's inside an abandoned span is never given a place.
-- A carried marker lands on the second path, within its own stretch, and carried markers keep their order.
-- It lands on the part of the second path that a partner of its nearest sample stands for, give or take the marker's own distance from that sample.
+- A carried marker lands on the second path, within its own stretch, and carried markers keep their order, whatever the snap distance is.
+- Before it's snapped, it lands on the part of the second path that a partner of its nearest sample stands for, give or take the marker's own distance from that sample.
 
 **Coverage**
 - Every sample of each path is in exactly one shared stretch, moved stretch, or missed or extra span. No missed or extra span is empty.
@@ -176,10 +176,15 @@ These hold for any input. proved.stet and proofs/markers.stet state several of t
 - A moved stretch has two samples on each path that are at least four tolerances apart, and is at least `min_shared_length` long on each.
 - `locate` answers for the stretch or span that has the marker's nearest sample, and any place that it gives is within that stretch. So a marker on missed or extra ground is never given a place.
 
+**Snapping**
+- A carried or moved marker takes the nearest of the other path's own points that's inside its stretch and within the snap distance, or the earlier of two. If there's none, it stays where it was placed.
+- It's never more than the snap distance from where it lands with a snap distance of 0. Here and above, the gap between two distances is their difference as an F64.
+- The snap distance changes no stretch or span, nor whether a marker is carried, moved or given no place.
+
 ## What's only tested
 The proofs know nothing of geometry. They take the distance between two points from the same function as the code does.
 - That distance, and the points at which the samples and `point_at` fall.
-- That a carried marker is therefore within the tolerance plus one and a half spacings of where it was, in the plane, apart from rounding.
+- That a carried marker is therefore within the tolerance plus one and a half spacings of where it was, in the plane, apart from rounding. Snapping can add the snap distance to that.
 - That straight lines which cross at 30° or more share nothing, and have nothing moved.
 - That shared travel is found where the paths do part somewhere, that the best of it is chosen, and that the closest samples are matched. The searches are compared with slow, exhaustive ones.
 - That a wait at a fork is shared, and that a path which goes back takes up the other where it left off.
@@ -188,7 +193,7 @@ The proofs know nothing of geometry. They take the distance between two points f
 - That one which does rule something out leaves the other stretches on their laps. On routes that go there and back, it rarely doesn't: in one drawn race in 4,000 at a minimum of half a lap, and one in 800 at a whole lap.
 - That shared stretches alternate with the others, and telling detours, shortcuts and doubling back apart, including on noisy recordings.
 - That moved stretches are found until none is left, go on as far as they can, and are chosen in the right order. That's compared with a slow, exhaustive search.
-- That a coverage's lists are in order, its missed and extra spans are as long as they can be, and its totals are right and add up.
+- That a coverage's lists are in order, its missed and extra spans are as long as they can be, and its totals are right, add up and don't depend on the snap distance.
 - That the markers which `locate` places keep their order and are as near as carried ones, and that it agrees with `transfer`.
 - Which `Problem` a refusal names.
 - That laps are counted from the start, on drawn races with roads, late starts, detours and jitter. About three races in ten meet one of the limits under Laps, and from there on the test lets a marker be displaced or on another lap. Of all races, about one in 650 does go wrong. A fixed thousand of them have to be right whatever limits they meet.

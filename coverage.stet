@@ -94,6 +94,7 @@ pub fn Coverage.locate(self, side: Side, along: F64) -> Location fails OffPath {
   claim if 0.0 <= along <= own.length { succeeds }
   claim if succeeds { along >= 0.0 and along - own.length <= own.length * 1e-9 }
   claim if succeeds { @is_location(result, side, own.sample_at(along)) }
+  claim if succeeds { @is_snapped_location(result, side, along) }
 
   path = side.pick(@comparison.first, @comparison.second)
   sample = sample_of_marker(path, along)
@@ -267,6 +268,23 @@ spec fn Coverage.is_location(self, location: Location, side: Side, sample: Int) 
     :unmatched(named) => any span in side.pick(@missed, @extra) {
       identical(span, named) and span.has_sample(sample)
     }
+  }
+}
+
+// Whether an answer is of its part's kind, and any place in it is snapped on the other path.
+spec fn Coverage.is_snapped_location(self, location: Location, side: Side, along: F64) -> Bool {
+  path = side.pick(@comparison.first, @comparison.second)
+  onto = side.pick(@comparison.second, @comparison.first)
+  sample = path.sample_at(along)
+  lead = along - path.place(sample)
+  lookup = side.pick(@first, @second)
+  reach = @comparison.snap_distance
+  match lookup.parts[lookup.part_of[sample]].fate {
+    :shared(carrier) => location is :carried(found)
+      and is_snapped(found, carrier.landing(sample, lead), onto, carrier.stretch.second, reach)
+    :moved(carrier, _) => location is :moved(found, _)
+      and is_snapped(found, carrier.landing(sample, lead), onto, carrier.stretch.second, reach)
+    :unmatched => location is :unmatched(_)
   }
 }
 

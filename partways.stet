@@ -16,7 +16,9 @@ import ./core/carriers { Carrier }
 import ./core/moves { are_paired, take_moved }
 import ./core/pairing
 import ./core/plane
-import ./core/sampling { borders_rise, can_be_sampled, places_rise, snap }
+import ./core/sampling {
+  borders_rise, can_be_sampled, is_snapped, places_rise, snap, snaps_in_order,
+}
 import ./core/search { Search }
 import ./core/stretches { cover, divide, never_part, spans_are_in_order }
 
@@ -85,6 +87,7 @@ pub type Comparison {
   arrivals: List<List<F64>>,
 }
   claim @tolerance > 0.0
+  claim 0.0 <= @snap_distance < F64.infinity()
   claim cover(@stretches, Pair { first: @first.samples.size, second: @second.samples.size })
   claim every stretch in @stretches { stretch.is_measured_on(@first, @second) }
   claim every stretch in @stretches {
@@ -179,12 +182,14 @@ pub fn Comparison.transfer(self, along: F64) -> Transfer fails OffPath {
 
   claim if succeeds {
     sample = @first.sample_at(along)
+    plain = @unsnapped(along)
     every stretch in @stretches {
       if stretch.first.has_sample(sample) {
         if stretch.kind == :shared {
           result is :carried(found)
             and stretch.second.from <= found <= stretch.second.to
-            and is_beside(stretch, @second, sample, found, along - @first.place(sample))
+            and is_beside(stretch, @second, sample, plain, along - @first.place(sample))
+            and is_snapped(found, plain, @second, stretch.second, @snap_distance)
         } else {
           identical(result, Transfer.displaced(stretch))
         }
@@ -204,8 +209,17 @@ pub fn Comparison.transfer(self, along: F64) -> Transfer fails OffPath {
   lead = along - @first.distance_of(sample)
   proof places_rise(@first, sample, sample)
   proof lands_beside(stretch, @arrivals[at], @second, sample - stretch.first.start, lead)
+  proof borders_rise(@second, stretch.second.start, stretch.second.end)
   placed = carry(stretch, @arrivals[at], sample, lead)
   :carried(snap(placed, @second, stretch.second, @snap_distance))
+}
+
+// Where a marker in a shared stretch is placed before it's snapped.
+spec fn Comparison.unsnapped(self, along: F64) -> F64 {
+  sample = @first.sample_at(along)
+  at = @stretch_at(sample)
+  stretch = @stretches[at]
+  landing(stretch, @arrivals[at], sample - stretch.first.start, along - @first.place(sample))
 }
 
 fn sample_of_marker(path: SampledPath, along: F64) -> Size fails OffPath {

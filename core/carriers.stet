@@ -1,6 +1,6 @@
 // Carries markers across a shared or moved stretch, from either path to the other.
 
-import ./arrivals { are_rising, arrivals_in, carry }
+import ./arrivals { are_rising, arrivals_in, carry, landing }
 import ./pairing { Pair }
 import ./sampling { SampledPath, Span }
 import ./search { Direction }
@@ -42,6 +42,7 @@ pub fn Carrier.new(
 pub fn Carrier.place(self, sample: Size, lead: F64) -> F64 {
   proved require @stretch.first.has_sample(sample), not lead.is_nan()
   claim @stretch.second.from <= result <= @stretch.second.to
+  claim identical(result, @landing(sample, lead))
 
   turned_sample = turned(sample, @stretch.first, @direction)
   turned_lead = if @direction == :reversed { -lead } else { lead }
@@ -52,6 +53,15 @@ fn turned(sample: Size, span: Span, direction: Direction) -> Size {
   require span.has_sample(sample)
 
   if direction == :reversed { span.start + (span.end - 1 - sample) } else { sample }
+}
+
+// What `place` returns, for use in claims.
+pub spec fn Carrier.landing(self, sample: Int, lead: F64) -> F64 {
+  if @direction == :reversed {
+    landing(@stretch, @arrivals, @stretch.first.end - 1 - sample, -lead)
+  } else {
+    landing(@stretch, @arrivals, sample - @stretch.first.start, lead)
+  }
 }
 
 // Whether the pairs skip no sample, as they go forward through `onto` and either way through

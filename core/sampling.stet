@@ -14,6 +14,7 @@ pub type SampledPath {
   claim @spacing > 0.0 and @spacing.is_finite()
   claim @length >= 0.0 and @length.is_finite()
   claim @corners.size > 0 and @corners[0].along == 0.0
+  claim rise_to(@corners, @length)
 
 // One of the polyline's own points, and how far along it that point is.
 data Corner { point: Point, along: F64 }
@@ -48,6 +49,7 @@ pub fn resample(points: [Point], spacing: F64, max_samples: Size) -> SampledPath
     }
 
     invariant not (length < 0.0) and corners.size > 0 and corners[0].along == 0.0
+    invariant length.is_nan() or rise_to(corners, length)
 
     length += distance(previous, point)
     corners.push(Corner { point, along: length })
@@ -112,22 +114,44 @@ pub fn SampledPath.sample_at(self, along: F64) -> Size {
 // Returns the distance of the nearest of the polyline's own points that's inside the span and
 // within `reach` of `along`, or else `along` itself. A tie goes to the earlier point.
 pub fn snap(along: F64, path: SampledPath, span: Span, reach: F64) -> F64 {
+  proved require 0.0 <= span.from <= along <= span.to,
+    along.is_finite(),
+    0.0 <= reach < F64.infinity()
+  claim is_snapped(result, along, path, span, reach)
+
   // This saves the search for callers who don't snap.
   if reach == 0.0 { return along }
 
   // Only the point on each side can be the nearest.
   next = path.corners.partition_point(corner => corner.along <= along)
-  var nearest = along, least = F64.infinity()
-  for at in max(next - 1, 0)..min(next + 1, path.corners.size) {
-    place = path.corners[at].along
-    gap = (place - along).abs()
-    if span.from <= place <= span.to and gap <= reach and gap < least {
-      (nearest, least) = (place, gap)
+  behind = path.corners[next - 1].along
+  prove every corner in path.corners {
+    if corner.along <= along {
+      corner.along <= behind and gap(behind, along) <= gap(corner.along, along)
     }
+  } by {
+    gaps_grow(corner.along, behind, along)
   }
 
-  nearest
+  can_go_back = span.from <= behind and gap(behind, along) <= reach
+  if next < path.corners.size {
+    ahead = path.corners[next].along
+    prove every corner in path.corners {
+      if along < corner.along {
+        ahead <= corner.along and gap(ahead, along) <= gap(corner.along, along)
+      }
+    } by {
+      gaps_grow(along, ahead, corner.along)
+    }
+
+    can_go_on = ahead <= span.to and gap(ahead, along) <= reach
+    if can_go_on and (not can_go_back or gap(ahead, along) < gap(behind, along)) { return ahead }
+  }
+
+  if can_go_back { behind } else { along }
 }
+
+fn gap(a: F64, b: F64) -> F64 { (a - b).abs() }
 
 fn SampledPath.border_before(self, sample: Size) -> F64 {
   require sample <= @samples.size
@@ -153,6 +177,39 @@ spec fn length_to(points: [Point], last: Int) -> F64 {
 
   if not (0 < last < points.size) { return 0.0 }
   length_to(points, last - 1) + distance(points[last - 1], points[last])
+}
+
+spec fn rise_to(corners: [Corner], length: F64) -> Bool {
+  every at, corner in corners {
+    0.0 <= corner.along <= length
+      and every earlier in 0..at { corners[earlier].along <= corner.along }
+  }
+}
+
+// Whether `found` is where snapping should put a marker that was placed at `along`.
+pub spec fn is_snapped(found: F64, along: F64, path: SampledPath, span: Span, reach: F64) -> Bool {
+  is_in_reach(found, along, span, reach)
+    and (reach != 0.0 or identical(found, along))
+    and (found == along or any corner in path.corners { corner.along == found })
+    and every corner in path.corners {
+      if is_in_reach(corner.along, along, span, reach) {
+        (any taken in path.corners { taken.along == found }) and beats(found, corner.along, along)
+      }
+    }
+}
+
+spec fn is_in_reach(place: F64, along: F64, span: Span, reach: F64) -> Bool {
+  span.from <= place <= span.to and gap(place, along) <= reach
+}
+
+// Whether `place` is at least as near to `along` as its rival, and nearer if the rival is earlier.
+// Two on the same side are compared directly, since their gaps could round to the same number.
+spec fn beats(place: F64, rival: F64, along: F64) -> Bool {
+  if place <= along {
+    rival <= place or (along < rival and gap(place, along) <= gap(rival, along))
+  } else {
+    place <= rival or (rival <= along and gap(place, along) < gap(rival, along))
+  }
 }
 
 // How many samples come before the one at the end, or none if they're beyond counting.
@@ -220,5 +277,37 @@ pub proof fn borders_rise(path: SampledPath, earlier: Size, later: Size) {
   if earlier < later {
     is_between_its_borders(path, later - 1)
     places_rise(path, earlier, later - 1)
+  }
+}
+
+pub proof fn snaps_in_order(
+  path: SampledPath,
+  span: Span,
+  reach: F64,
+  earlier: F64,
+  earlier_found: F64,
+  later: F64,
+  later_found: F64,
+) {
+  require span.from <= earlier <= later <= span.to, earlier.is_finite(), later.is_finite()
+  require is_snapped(earlier_found, earlier, path, span, reach)
+  require is_snapped(later_found, later, path, span, reach)
+  claim earlier_found <= later_found
+
+  gaps_grow(earlier, later, earlier_found)
+  gaps_grow(later_found, earlier, later)
+  gaps_grow(earlier, later_found, earlier_found)
+  gaps_grow(later_found, earlier_found, later)
+}
+
+// Rounding never makes the farther of two places seem the nearer.
+proof fn gaps_grow(low: F64, middle: F64, high: F64) {
+  require low.is_finite(), high.is_finite()
+  claim if low <= middle <= high {
+    gap(middle, low) <= gap(high, low) and gap(middle, high) <= gap(low, high)
+  }
+
+  claim if low <= middle <= high {
+    gap(low, middle) <= gap(low, high) and gap(high, middle) <= gap(high, low)
   }
 }

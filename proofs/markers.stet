@@ -37,7 +37,91 @@ pub proof fn markers_keep_their_order(comparison: Comparison, earlier: F64, late
       to - start,
       later - first.place(to),
     )
+
+    if comparison.transfer(earlier) returns :carried(a)
+        and comparison.transfer(later) returns :carried(b) {
+      lands_beside(
+        stretches[at],
+        comparison.arrivals[at],
+        comparison.second,
+        from - start,
+        earlier - first.place(from),
+      )
+      lands_beside(
+        stretches[at],
+        comparison.arrivals[at],
+        comparison.second,
+        to - start,
+        later - first.place(to),
+      )
+      snaps_in_order(
+        comparison.second,
+        stretches[at].second,
+        comparison.snap_distance,
+        comparison.unsnapped(earlier),
+        a,
+        comparison.unsnapped(later),
+        b,
+      )
+    }
   }
+}
+
+// Comparing only keeps the snap distance for later, so it changes no stretch or span.
+pub proof fn snapping_changes_no_stretch(first: [Point], second: [Point], settings: Settings) {
+  claim if compare(first, second, Settings { ..settings, snap_distance: 0.0 }) returns plain
+      and compare(first, second, settings) returns snapping {
+    is_without_snapping(plain, snapping)
+  }
+}
+
+// Nor does it change what's moved, missed or extra.
+pub proof fn snapping_changes_no_coverage(plain: Comparison, snapping: Comparison) {
+  require is_without_snapping(plain, snapping)
+  claim if plain.coverage() returns a and snapping.coverage() returns b {
+    identical(
+      (a.moved, a.missed, a.extra, a.first, a.second),
+      (b.moved, b.missed, b.extra, b.first, b.second),
+    )
+  }
+}
+
+// Snapping moves a carried marker by no more than the snap distance, and changes no other answer.
+pub proof fn snapping_only_nudges_a_transfer(plain: Comparison, snapping: Comparison, along: F64) {
+  require is_without_snapping(plain, snapping)
+  claim if plain.transfer(along) returns before and snapping.transfer(along) returns after {
+    match before {
+      :carried(a) => after is :carried(b) and (b - a).abs() <= snapping.snap_distance
+      :displaced(_) => identical(after, before)
+    }
+  }
+}
+
+// The same goes for a coverage's markers, from either path.
+pub proof fn snapping_only_nudges_a_location(
+  plain: Coverage,
+  snapping: Coverage,
+  side: Side,
+  along: F64,
+) {
+  require is_without_snapping(plain.comparison, snapping.comparison)
+  require identical(
+    (plain.moved, plain.first, plain.second),
+    (snapping.moved, snapping.first, snapping.second),
+  )
+
+  spec reach = snapping.comparison.snap_distance
+  claim if plain.locate(side, along) returns before and snapping.locate(side, along) returns after {
+    match before {
+      :carried(a) => after is :carried(b) and (b - a).abs() <= reach
+      :moved(a, _) => after is :moved(b, _) and (b - a).abs() <= reach
+      :unmatched(_) => after is :unmatched(_)
+    }
+  }
+}
+
+spec fn is_without_snapping(plain: Comparison, snapping: Comparison) -> Bool {
+  identical(plain, Comparison { ..snapping, snap_distance: 0.0 })
 }
 
 // A marker whose nearest sample is missed or extra is never given a place.

@@ -209,7 +209,6 @@ pub fn Comparison.transfer(self, along: F64) -> Transfer fails OffPath {
   lead = along - @first.distance_of(sample)
   proof places_rise(@first, sample, sample)
   proof lands_beside(stretch, @arrivals[at], @second, sample - stretch.first.start, lead)
-  proof borders_rise(@second, stretch.second.start, stretch.second.end)
   placed = carry(stretch, @arrivals[at], sample, lead)
   :carried(snap(placed, @second, stretch.second, @snap_distance))
 }

@@ -153,6 +153,8 @@ Finding the coverage takes up to about three times as long as comparing: a secon
 ## What's proved
 These hold for any input. proved.stet and proofs/markers.stet state several of them as laws.
 
+If the paths part anywhere, it isn't proved that the ground they have in common is found. So a marker that's given no place could still be on ground that both paths covered. REVIEWS.md has known cases.
+
 **Calls**
 - `compare`, `transfer`, `coverage`, `totals` and `locate` never panic, and always come to an end. They can still run out of memory, or take a long time. A sampled path's `distance_of` and `span` do panic if they're asked for samples that it doesn't have.
 - `compare` succeeds exactly when the settings are in range and each path has points, all finite, and fits in `max_samples`. Each sampled path keeps the points that it was given, and its length is the sum of the distances between them.
@@ -165,10 +167,10 @@ These hold for any input. proved.stet and proofs/markers.stet state several of t
 - If the two paths' samples can be walked from start to end without being more than the tolerance apart, they're one shared stretch.
 - Unless it's the only stretch, a shared stretch has two samples on each path that are at least four tolerances apart, and is at least `min_shared_length` long on each.
 
-**Markers**
+**Markers from `transfer`**
 - A marker is displaced, and reported with its stretch, exactly when its nearest sample isn't in a shared stretch. So one that's inside an abandoned span is never given a place.
 - A carried marker lands on the second path, within its own stretch, and carried markers keep their order, whatever the snap distance is.
-- Before it's snapped, it lands on the part of the second path that a partner of its nearest sample stands for, give or take the marker's own distance from that sample.
+- Before it's snapped, it lands beside a sample that its own nearest sample is matched with: within about one spacing, measured along the second path. That may not be where the second path comes closest to it.
 
 **Coverage**
 - Every sample of each path is in exactly one shared stretch, moved stretch, or missed or extra span. No missed or extra span is empty.
@@ -178,8 +180,10 @@ These hold for any input. proved.stet and proofs/markers.stet state several of t
 
 **Snapping**
 - A carried or moved marker takes the nearest of the other path's own points that's inside its stretch and within the snap distance, or the earlier of two. If there's none, it stays where it was placed.
-- It's never more than the snap distance from where it lands with a snap distance of 0. Here and above, the gap between two distances is their difference as an F64.
+- Snapping never moves a marker along its path by more than the snap distance.
 - The snap distance changes no stretch or span, nor whether a marker is carried, moved or given no place.
+
+These distances are compared as F64s, so rounding can break a tie, or put a point that's just the snap distance away out of reach. A `snap_distance` of 0.3 doesn't take a marker from 10 to 10.3, so allow a little extra.
 
 ## What's only tested
 The proofs know nothing of geometry. They take the distance between two points from the same function as the code does.

@@ -41,3 +41,54 @@ These are gaps that README.md or NOTES.md names. The limits under Laps, the four
 4. **Is quadratic time acceptable for a job of many layers?** With a tolerance of 0.2 and a spacing of 0.1, 500 laps of a square of side 20, against 499 and a way out, took 136 s. That's 2,001 points and 400,000 samples. A wait of 10,000 samples on both paths took 24 s, so `max_samples` is little protection from a stranger's paths.
 5. **Should paths just inside the tolerance always be shared?** 0 → 1000 against (2.5, 9.8), (1002.5, 9.8) is one detour, with everything missed. At a spacing of 10, so is (5, 8.7), (1005, 8.7). Only NOTES.md warns of this.
 6. **Should jitter be able to turn a large shortcut into a detour?** README.md says that it can for a slight one. A corner cut from 400 to 283 was a detour in all of 500 recordings with a fix every 3 that's off by up to 4 along each axis. With errors of up to 2, or a fix every 10, it was always a shortcut.
+
+## 2027-01-08, a second review, at 9bfcdc0
+The code is as it was above, so those bugs and questions are still open. The tolerance is 10 and the spacing is 5, unless a case says otherwise.
+
+### What was tried
+Everything went through a built caller, which isn't committed. This review looked at going back, the minimum length, other spacings and tightly packed cutting paths.
+- 24,000 winding routes with several trips back, spurs and detours, at spacings from 1 to 10, and about 35,000 with one trip back that ends near the start. These found bug 1.
+- 8,000 such routes with and without a minimum, and about 29,000 straight ones that turn back near the finish. These found bug 2.
+- 24,000 winding routes with a wait at a fork or an end, or a finish after going back. All were right.
+- 9,360 rasters, spirals, pockets, combs, switchbacks and figures of eight, with passes 4 to 75 apart, each shifted, cut short or given a spur, a detour, a way in or a way out. In 38, some markers near a spur or a detour differed from the drawn answer. In those that I looked at, it had run along the path itself. Identical paths carried every marker exactly.
+- 6,000 sheets with their parts shuffled and reversed. Of 194,000 markers, none landed too far from where it was, and 329 were unmatched (see question 2).
+- Warm-ups, false starts and giving up, by hand, and the times for 20 shapes at three sizes and with four minimums. These found bug 3. Nothing panicked.
+
+### Bugs
+**1. Going back to near the start can lose all of the first visit.**
+
+The first path is 0 → 5000, and the second is 0 → 1001 → 15 → 5000, as when a runner goes back to the car for something.
+- Right: markers 0, 500 and 990 are carried to 0, 500 and 990. README.md says that "where a path goes back and covers some ground again, the first visit is matched". This visit is no short meeting, and it missed nothing. The plan has no laps or turns, so the limits under Laps don't apply.
+- Seen: the answer begins with doubling back for 1982.5. Markers 500 and 990 are carried to 2472 and 2962, so their splits are wrong, with no sign of that. Marker 0 is displaced, and the coverage calls it missed, though both paths start there.
+- It's right if the runner turns at 1000 and not 1001.
+- With the paths swapped, every marker on the first visit is displaced by a shortcut. That way round, it also happens on going back to 40.
+- It also happens on going back to near the end of a detour. With (0, 0), (300, 0), (300, 100), (500, 100) and then 500 → 1701 → 515 → 5000 as the second path, marker 1000 is carried to 3572, and not to 1200.
+
+Take recordings with a fix every 10 that's off by up to 2 along each axis, which turn back between 500 and 2000. Marker 250 was wrong in 116 of 500 that went back to 15, in 20 of 500 that went back to 0, and in none that went back to 30 or 60.
+
+**2. A minimum length drops a first visit that's well over it, after a detour.**
+
+The first path is 0 → 1000. The second goes (0, 0), (330, 0), (330, 100), (430, 100), and then 430 → 850 → 550 → 1000. The minimum is 200.
+- Right: the stretches are shared, detour, shared, doubling back, shared, and markers 500, 700 and 1000 are carried to 700, 900 and 1800. README.md says that the minimum only rules stretches out, and that the last approach "takes only as much ground from the first visit as that needs". It needs 800 to 1000, which leaves the first visit about 370.
+- Seen: the stretches are shared, doubling back, shared. Marker 500 is displaced, and 700 is carried to 1500. The coverage calls 337.5 to 547.5 missed, though the runner covered it from 430 on, in order.
+- It's right at a minimum of 0 or 100, and wrong at 150 and 200. At 200 it's wrong with the paths swapped too.
+
+After that detour, 57 of 522 trips back near the finish went wrong at a minimum of 200. None of 2,232 did without the detour.
+
+**3. A minimum length takes quadratic time on a route that goes there and back.**
+
+The first path is 0 → 200n → 0 → 200n. The second goes out from 0 to 200n with a detour in each 200, from (100, 0) by (100, 50) and (160, 50) to (160, 0), and comes home through the same points. A minimum of 100 rules out just one stretch, at the turn.
+
+| n | Samples on each path | At 0 | At 100 |
+|-|-|-|-|
+| 250 | 30,001 | 0.08 s | 0.75 s |
+| 1,000 | 120,001 | 0.33 s | 8.9 s |
+| 4,000 | 480,001 | 1.4 s | 147 s |
+
+- Right: a few seconds. README.md says that a minimum which rules something out "takes two to four times as long as 0 does". There's no wait, and no ground is covered more than three times, so this isn't the quadratic case that it names.
+- Seen: 100 times as long at the largest size. Laps of a loop with the same detours took at most about four times as long.
+
+### For the owner to decide
+Both follow from rules that README.md gives, and both report ground as missed that was cut.
+1. **Should passes that are closer than the tolerance count as laps?** The tolerance is 1 and the spacing is 0.5. The first path is a raster of 20 rows, each 50 long and 0.4 from the last. The second is that job resumed: exactly its last 14 rows. It's matched two rows early, so marker 327.4 is carried to 125.8 and not to 25, and the last two rows are reported as missed. With rows 0.6 apart it's right.
+2. **Should the scraps that a slight meeting leaves be missed?** With the same settings, the first path goes (0, 0), (20, 0), (20, 4), (0, 4), (0, 8), (20, 8), (20, -50). The second cuts the first six of those points backwards. The first path's way out shares 5.5 with it, which splits the reversed stretch in two. So 19.75 to 23.25 is missed and marker 22 is unmatched, though the second path goes exactly through it.

@@ -37,3 +37,13 @@ test "going back to near the end of a detour keeps the first visit" {
   expect comparison.transfer(400.0) is :displaced(_)
   expect_carried(comparison, [(1000, 1200)])
 }
+
+test "a minimum length keeps a first visit that's well over it, after a detour" {
+  plan = shuttle([0, 1000])
+  journey = line([(0, 0), (330, 0), (330, 100), (430, 100)]) + shuttle([430, 850, 550, 1000])
+  minimum = each(100.0, 150.0, 200.0)
+  comparison = compare(plan, journey, minimum)
+  expect kinds(comparison) == [:shared, :detour, :shared, :doubling_back, :shared]
+  expect_carried(comparison, [(500, 700), (700, 900), (1000, 1800)])
+  expect_carried(compare(journey, plan, minimum), [(700, 500), (900, 700), (1800, 1000)])
+}

@@ -19,6 +19,7 @@
 13. A marker on missed or extra ground is never given a place.
 14. Snapping never moves a marker along its path by more than the snap distance, so at 0 it moves none.
 15. The snap distance changes no stretch, span or total, nor which markers are given a place.
+16. Going back never loses a first visit that's long enough to be shared, wherever it goes back to and whatever the minimum length, apart from the exceptions below and in README.md.
 
 ## Other rules
 - Each path has a sample at every multiple of the spacing, and one at its end. One point is a path of length 0.
@@ -27,6 +28,8 @@
 - Shared stretches alternate with the others, so each time that the paths part there's one stretch, of one kind.
 - If the paths cover the same places in different orders, only the most travel that's in order on both is shared, except that the count of laps comes first. For that, each stretch counts for its length less four tolerances, whatever the minimum length is. Travel in opposite directions is never shared.
 - Where the second path covers some ground more than once, one visit is matched. It's the first visit, unless that was only a short meeting, or the path retraced it to pick up ground that it had missed, or a finish needs the ground.
+- A first visit that the path went back over is never a short meeting. One that it came round to again by another way is kept if it's at least half as long as that way, and keeping it costs no travel.
+- Going back to within about two tolerances before the place where a detour came back doesn't count as picking up missed ground, unless it makes up for the whole detour.
 - Anywhere but at the other path's end, what's left after going back has to be long enough by itself.
 - If a finish would leave the stretch before it too short, that one is dropped, and the last approach takes its ground.
 - A first visit that comes within the tolerance of the finish keeps it.

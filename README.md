@@ -61,7 +61,7 @@ To be shared, a stretch has to take both paths at least four tolerances in a str
 
 The paths count as together until they're a tolerance apart, so a stretch's ends can be about that far from a fork. A wait at a fork is part of the shared stretch, except for up to about four tolerances of its length. Jitter in a recording is part of its length, and can make a slight shortcut a detour, so smooth a noisy path first.
 
-Where a path goes back and covers some ground again, the first visit is matched. If it then follows the other path to its end, that end is shared, however near to it the path turned back. The last approach has to be long enough to be shared, and takes only as much ground from the first visit as that needs.
+Where a path goes back and covers some ground again, the first visit is matched, however far back it goes, unless it goes back for ground that it had missed. If it then follows the other path to its end, that end is shared, however near to it the path turned back. The last approach has to be long enough to be shared, and takes only as much ground from the first visit as that needs.
 
 ## Markers
 `comparison.transfer(distance)` takes a distance along the first path. On a shared stretch it returns `:carried` with the distance at which the second path passes that place, on the same lap if there are several. Anywhere else it returns `:displaced` with the stretch, whose `second` span says where the second path left and came back. It fails with `OffPath` if the distance isn't on the first path.
@@ -191,7 +191,7 @@ The proofs know nothing of geometry. They take the distance between two points f
 - That a carried marker is therefore within the tolerance plus one and a half spacings of where it was, in the plane, apart from rounding. Snapping can add the snap distance to that.
 - That straight lines which cross at 30° or more share nothing, and have nothing moved.
 - That shared travel is found where the paths do part somewhere, that the best of it is chosen, and that the closest samples are matched. The searches are compared with slow, exhaustive ones.
-- That a wait at a fork is shared, and that a path which goes back takes up the other where it left off.
+- That a wait at a fork is shared, and that a path which goes back keeps its first visit and takes up the other where it left off.
 - That a finish is shared after going back, and takes no more of the second visit than it needs. On noisy recordings, about one in 10,000 is still lost, and a few take a little more.
 - That a `min_shared_length` which rules nothing out changes nothing.
 - That one which does rule something out leaves the other stretches on their laps. On routes that go there and back, it rarely doesn't: in one drawn race in 4,000 at a minimum of half a lap, and one in 800 at a whole lap.

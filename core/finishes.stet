@@ -8,7 +8,7 @@ import ./ground { survey }
 import ./pairing { Pair, farthest_pairs, pair_up }
 import ./plane { distance }
 import ./retracing { Strides, leaves_old_ground, next_pass }
-import ./runs { Run, may_be_shared, min_reach }
+import ./runs { Run, flipped, may_be_shared, min_reach }
 import ./sampling { SampledPath }
 import ./trails { Tracker }
 import ./waits { goes_far_enough, is_travel }
@@ -51,13 +51,6 @@ data Ending { visit: Run?, finish: Run }
 
 fn Ending.flipped(self) -> Ending {
   Ending { visit: @visit.map(flipped), finish: flipped(@finish) }
-}
-
-fn flipped(run: Run) -> Run {
-  Run {
-    start: Pair { first: run.start.second, second: run.start.first },
-    end: Pair { first: run.end.second, second: run.end.first },
-  }
 }
 
 // The runner is the path that may have gone back. Here a pair has the route's sample first.

@@ -11,11 +11,12 @@ import ./ground { Ground, Survey, survey }
 import ./pairing { Pair, pair_up }
 import ./plane { distance }
 import ./retracing { leaves_old_ground, way_back }
-import ./runs { Run, is_long_enough, may_be_shared }
+import ./runs { Run, is_long_enough, may_be_shared, pair_after }
 import ./sampling { SampledPath }
 import ./trails { Tracker, Trail }
+import ./visits { with_first_visits }
 
-// Returns the runs in travel order. They're the guide's own unless a path goes round laps.
+// Returns the runs in travel order. They're the guide's own unless a path covers some ground again.
 pub fn count_from_start(
   take guide: List<Run>,
   first: SampledPath,
@@ -36,23 +37,44 @@ pub fn count_from_start(
 
   // Part of a lap counts even if it's too short to be shared.
   lenient = Tracker(first, second, tolerance, 0.0)
-  course = Course.of(lenient) else return guide
-  counted = course.runs_along(guide)
-  long = long_runs(counted, lenient, min_length)
+  course = Course.of(lenient)
+    else return with_first_visits(guide, first, second, tolerance, min_length, (_, _) => true)
+
+  runs = course.long_runs_along(guide, min_length)
+  with_first_visits(
+    runs,
+    first,
+    second,
+    tolerance,
+    min_length,
+    (next, start) => course.may_start(next, start),
+  )
+}
+
+// Counts the laps on a course that has no minimum length, and returns the runs that have this one.
+fn Course.long_runs_along(self, guide: [Run], min_length: F64) -> List<Run> {
+  require min_length >= 0.0
+  proved require @tracker.min_length == 0.0
+  proved require may_be_shared(
+    guide, @tracker.first, @tracker.second, @tracker.tolerance, min_length,
+  )
+  claim may_be_shared(result, @tracker.first, @tracker.second, @tracker.tolerance, min_length)
+
+  counted = @runs_along(guide)
+  long = long_runs(counted, @tracker, min_length)
   if long.size == counted.size { return long }
 
   // Without the short runs, later visits can take over their ground. That mustn't cost a long run,
   // or move anything to another lap.
-  strict = Tracker(first, second, tolerance, min_length)
+  strict = Tracker(@tracker.first, @tracker.second, @tracker.tolerance, min_length)
   chosen = Course.of(strict).map(other => other.runs_along(guide)) else guide
   keeps_long_runs = long.all(run => {
-    course.ending_with(chosen, run) is some(kept)
-      and (kept.start.first <= run.start.first or course.is_same_meeting(kept.start, run.start))
+    @ending_with(chosen, run) is some(kept)
+      and (kept.start.first <= run.start.first or @is_same_meeting(kept.start, run.start))
   })
 
-  changes_lap = chosen.any(
-    run => course.is_on_laps_of_both(run.end) and course.ending_with(counted, run) is none
-  )
+  changes_lap =
+    chosen.any(run => @is_on_laps_of_both(run.end) and @ending_with(counted, run) is none)
   if keeps_long_runs and not changes_lap { chosen } else { long }
 }
 
@@ -162,13 +184,6 @@ fn skips_common_ground(
   }
 
   false
-}
-
-fn pair_after(runs: [Run]) -> Pair {
-  proved require every run in runs { run.end.first < 1 << 56 and run.end.second < 1 << 56 }
-
-  last = runs.last() else return Pair { first: 0, second: 0 }
-  Pair { first: last.end.first + 1, second: last.end.second + 1 }
 }
 
 // Two paths, of which at least one goes round laps.

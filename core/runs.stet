@@ -25,6 +25,17 @@ pub const min_reach = 4.0
 // Both ends are in the run.
 pub data Run { start: Pair, end: Pair }
 
+// Returns the same run, with the paths the other way round.
+pub fn flipped(run: Run) -> Run { Run { start: run.start.flipped(), end: run.end.flipped() } }
+
+// Returns the first samples that come after all of the runs.
+pub fn pair_after(runs: [Run]) -> Pair {
+  proved require every run in runs { run.end.first < 1 << 56 and run.end.second < 1 << 56 }
+
+  last = runs.last() else return Pair { first: 0, second: 0 }
+  Pair { first: last.end.first + 1, second: last.end.second + 1 }
+}
+
 // A run, and the best runs before it. Chains share their tails, and those that lose are freed.
 type Chain { run: Run, score: Int, earlier: Frozen<Chain>? }
 

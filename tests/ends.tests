@@ -1,6 +1,7 @@
 // Compares paths of which one starts or finishes at a place that the other goes on through.
 
-import partways { Point, Settings }
+import partways { Coverage, Point, Settings, Side }
+import random { Rng }
 import ./backtracks { shuttle }
 import ./visits { expect_carried }
 
@@ -24,4 +25,55 @@ test "a piece from the middle of the first path is shared to its end" {
   comparison = partways.compare(recording, course, settings)
   expect_carried(comparison, [(100, 0), (1095, 995), (1100, 1000)])
   expect comparison.transfer(1150.0) is :displaced(_)
+}
+
+// A straight or winding route, with a point every 2.5 or every 8.
+fn draw_route(edit rng: Rng) -> List<Point> {
+  (step, bend) = ([2.5, 8.0][rng.below(2)], 0.3 * F64(rng.below(2)))
+  var points = shuttle([0]), heading = 0.0
+  for at in 0..300 {
+    heading = (heading + bend * (rng.float() - 0.5)).clamp(-1.0, 1.0)
+    points.push(points[at] + Point { x: heading.cos(), y: heading.sin() } * step)
+  }
+
+  points
+}
+
+// Half of the time, this moves each point by up to 1 along both axes.
+fn record(points: [Point], edit rng: Rng) -> List<Point> {
+  width = 2.0 * F64(rng.below(2))
+  points.map(point => point + Point { x: rng.float() - 0.5, y: rng.float() - 0.5 } * width)
+}
+
+fn length_of(points: [Point]) -> F64 {
+  List.filled_by(points.size - 1, at => (points[at + 1] - points[at]).length()).sum()
+}
+
+fn expect_placed(coverage: Coverage, side: Side, marker: F64, expected: F64, within: F64) {
+  expect coverage.locate(side, marker) is :carried(found) and found.is_near(expected, within)
+}
+
+// The piece starts and finishes on points of the whole path, and may take a detour on the way.
+fn expect_ends_matched(seed: u64) {
+  var rng = random.new(seed)
+  route = draw_route(edit rng)
+  whole = record(route, edit rng)
+  (from, to) = (rng.below(2) * rng.below(80), 300 - rng.below(80))
+  var piece = [whole[from]] + record(route[from + 1..to], edit rng) + [whole[to]]
+  if rng.below(2) == 0 { piece[piece.size / 2].y += 100.0 }
+
+  spacing = [1.0, 3.3, 5.0, 10.0][rng.below(4)]
+  forward = partways.compare(piece, whole, Settings { ..settings, spacing }).coverage()
+  swapped = partways.compare(whole, piece, Settings { ..settings, spacing }).coverage()
+  for (end, point) in [(0.0, from), (length_of(piece), to)] {
+    place = length_of(whole[..point + 1])
+    expect_placed(forward, :first, end, place, 3.0)
+    expect_placed(forward, :second, place, end, 3.0)
+    expect_placed(swapped, :first, place, end, 3.0)
+    expect_placed(swapped, :second, end, place, 3.0)
+  }
+}
+
+test "each end of a piece is matched with its place on the whole path, both ways" (seed: u64) {
+  expect_ends_matched(seed)
 }

@@ -166,16 +166,15 @@ fn expect_finish_carried(seed: u64) {
     expect swapped.transfer(F64(passed)) is :carried(origin) and origin.is_near(F64(marker), 5.0)
   }
 
-  // A runner who goes on past the finish may be matched with it as soon as it's in range.
   expect forward.transfer(forward.first.length) is :carried(found)
-    and found.is_near(F64(ending.passes(finish)), 10.0)
+    and found.is_near(F64(ending.passes(finish)), 5.0)
   expect shares_second_end(swapped)
 }
 
-// The second path has no markers, so beside a turn any stretch may leave out its last few samples.
 fn shares_second_end(comparison: Comparison) -> Bool {
-  last = comparison.stretches.last_where(stretch => stretch.kind == :shared) else return false
-  comparison.second.samples.size - last.second.end <= 3
+  comparison.stretches.any(stretch => {
+    stretch.kind == :shared and stretch.second.end == comparison.second.samples.size
+  })
 }
 
 test "the last approach takes the finish and what else it needs, and no more" (seed: u64) {

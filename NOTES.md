@@ -20,6 +20,7 @@
 14. Snapping never moves a marker along its path by more than the snap distance, so at 0 it moves none.
 15. The snap distance changes no stretch, span or total, nor which markers are given a place.
 16. Going back never loses a first visit that's long enough to be shared, wherever it goes back to and whatever the minimum length, apart from the exceptions below and in README.md.
+17. Where either path starts or ends on a shared stretch, at a place that the other goes on through, that end is matched with that place.
 
 ## Other rules
 - Each path has a sample at every multiple of the spacing, and one at its end. One point is a path of length 0.

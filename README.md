@@ -59,7 +59,7 @@ A stretch has a `Span` of each path, `first` and `second`, with the samples `sta
 
 To be shared, a stretch has to take both paths at least four tolerances in a straight line from where they met, so straight lines that cross at 30° or more share nothing. Raise `min_shared_length` to rule out shallower crossings too. Paths that never part are one shared stretch, however short they are.
 
-The paths count as together until they're a tolerance apart, so a stretch's ends can be about that far from a fork. A wait at a fork is part of the shared stretch, except for up to about four tolerances of its length. Jitter in a recording is part of its length, and can make a slight shortcut a detour, so smooth a noisy path first.
+The paths count as together until they're a tolerance apart, so a stretch's ends can be about that far from a fork. Where one path starts or ends at a place that the other goes on through, that end is matched with that place. A wait at a fork is part of the shared stretch, except for up to about four tolerances of its length. Jitter in a recording is part of its length, and can make a slight shortcut a detour, so smooth a noisy path first.
 
 Where a path goes back and covers some ground again, the first visit is matched, however far back it goes, unless it goes back for ground that it had missed. If it then follows the other path to its end, that end is shared, however near to it the path turned back. The last approach has to be long enough to be shared, and takes only as much ground from the first visit as that needs.
 
@@ -192,6 +192,7 @@ The proofs know nothing of geometry. They take the distance between two points f
 - That straight lines which cross at 30° or more share nothing, and have nothing moved.
 - That shared travel is found where the paths do part somewhere, that the best of it is chosen, and that the closest samples are matched. The searches are compared with slow, exhaustive ones.
 - That a wait at a fork is shared, and that a path which goes back keeps its first visit and takes up the other where it left off.
+- That a path's start and end are matched with their places on a path that goes on through them. A marker at such a place may land about a quarter of a spacing short of the end. With heavy jitter, about one in 2,000 is given no place.
 - That a finish is shared after going back, and takes no more of the second visit than it needs. On noisy recordings, about one in 10,000 is still lost, and a few take a little more.
 - That a `min_shared_length` which rules nothing out changes nothing.
 - That one which does rule something out leaves the other stretches on their laps. On routes that go there and back, it rarely doesn't: in one drawn race in 4,000 at a minimum of half a lap, and one in 800 at a whole lap.

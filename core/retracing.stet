@@ -125,7 +125,7 @@ pub fn next_pass(samples: [Point], from: Size, place: Point, tolerance: F64) -> 
 }
 
 // Returns the closest sample of the visit to `place` that begins with the first of these.
-fn closest_pass(samples: [Point], place: Point, tolerance: F64) -> Size? {
+pub fn closest_pass(samples: [Point], place: Point, tolerance: F64) -> Size? {
   claim if result is some(sample) { sample < samples.size }
 
   // Beside a turn, one visit passes the place twice. The first pass counts unless it's much wider.

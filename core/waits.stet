@@ -1,10 +1,12 @@
 // Moves the ends of each run out to where the paths really meet and part.
 //
 // A run only scores while both paths move on, so it leaves out whatever one of them does alone at
-// its ends. That may be a few samples of jitter, or a long wait that would pass for a detour.
+// its ends. That may be a few samples of jitter, or a long wait that would pass for a detour. Where
+// one path ends, it may also be the other's last few steps up to that place.
 
 import ./pairing { Pair, farthest_pairs, pair_up }
 import ./plane { Point, distance }
+import ./retracing { closest_pass }
 import ./runs { Run, is_long_enough, may_be_shared, min_reach, spreads }
 import ./sampling { SampledPath }
 
@@ -59,7 +61,7 @@ fn widened(run: Run, room: Run, first: SampledPath, second: SampledPath, toleran
     first.samples[run.start.first..room.end.first + 1],
     second.samples[run.start.second..room.end.second + 1],
     Pair { first: run.end.first - run.start.first, second: run.end.second - run.start.second },
-    Search { tolerance, slack, ends_first_path: room.end.first == first.samples.size - 1 },
+    Search { tolerance, slack, has_the_ends: room.end.first == first.samples.size - 1 },
   )
   end = Pair { first: run.start.first + ahead.first, second: run.start.second + ahead.second }
 
@@ -67,16 +69,16 @@ fn widened(run: Run, room: Run, first: SampledPath, second: SampledPath, toleran
     first.samples[room.start.first..end.first + 1].reversed(),
     second.samples[room.start.second..end.second + 1].reversed(),
     ahead,
-    Search { tolerance, slack, ends_first_path: room.start.first == 0 },
+    Search { tolerance, slack, has_the_ends: room.start.first == 0 },
   )
   Run { start: Pair { first: end.first - behind.first, second: end.second - behind.second }, end }
 }
 
-// `ends_first_path` says that the samples being searched lead to the first path's start or finish.
-data Search { tolerance: F64, slack: Int, ends_first_path: Bool }
+// `has_the_ends` says that the samples being searched lead to the paths' starts or finishes.
+data Search { tolerance: F64, slack: Int, has_the_ends: Bool }
 
 // Returns where a run from the first of these samples should end. That's `known`, unless one path
-// goes on alone for more than the slack, or the first path's own end is in reach.
+// goes on alone for more than the slack, or either path's own end is in reach.
 fn best_end(first: [Point], second: [Point], known: Pair, search: Search) -> Pair {
   require known.first < first.size, known.second < second.size
   claim result.first < first.size and result.second < second.size
@@ -85,22 +87,50 @@ fn best_end(first: [Point], second: [Point], known: Pair, search: Search) -> Pai
   from_first = backed_up(first, known.first, second[known.second], search)
   from_second = backed_up(second, known.second, first[from_first], search)
 
-  // An end that uses up the first path beats any other, since it displaces no marker.
-  var best = known, most = (known.first == first.size - 1, 0)
+  // An end that uses up a path beats any other, since it leaves none of that one's markers out.
+  last = Pair { first: first.size - 1, second: second.size - 1 }
+  var best = known
+  var most = (known.first == last.first, search.has_the_ends and known.second == last.second, 0)
   for found in farthest_pairs(first[from_first..], second[from_second..], search.tolerance) {
     pair = Pair { first: from_first + found.first, second: from_second + found.second }
     (first_gain, second_gain) = (pair.first - known.first, pair.second - known.second)
     (waited, moved) = (max(first_gain, second_gain), min(first_gain, second_gain).abs())
     gain = waited - cost_of_moving * moved
-    uses_up_first = pair.first == first.size - 1
-    reaches_the_end =
-      search.ends_first_path and uses_up_first and first_gain > 0 and moved <= search.slack
-    if (gain > search.slack or reaches_the_end) and (uses_up_first, gain) > most {
-      (best, most) = (pair, (uses_up_first, gain))
+    uses_up_first = pair.first == last.first
+    is_at_the_ends = search.has_the_ends and moved <= search.slack
+
+    // To reach the second path's end, the first gives up only the tolerance that it may be ahead.
+    uses_up_second =
+      is_at_the_ends and pair.second == last.second and -first_gain <= search.slack / 2
+    reaches_an_end =
+      (is_at_the_ends and uses_up_first and first_gain > 0) or (uses_up_second and second_gain > 0)
+    if (gain > search.slack or reaches_an_end) and (uses_up_first, uses_up_second, gain) > most {
+      (best, most) = (pair, (uses_up_first, uses_up_second, gain))
     }
   }
 
+  if search.has_the_ends and best.first == last.first {
+    best.second = up_to(first[last.first], second, best.second, search)
+  } else if search.has_the_ends and best.second == last.second {
+    best.first = up_to(second[last.second], first, best.first, search)
+  }
+
   best
+}
+
+// Goes on from a sample that's in range of a place, unless the path has passed that already. If the
+// place is between two samples, this takes in both, since a marker there may go with either.
+fn up_to(place: Point, samples: [Point], from: Size, search: Search) -> Size {
+  require from < samples.size
+  claim result < samples.size
+
+  entry = backed_up(samples, from, place, search)
+  closest = entry + (closest_pass(samples[entry..], place, search.tolerance) else return from)
+  is_short = closest > 0
+    and closest + 1 < samples.size
+    and distance(samples[closest + 1], place)
+      < min(distance(samples[closest - 1], place), search.tolerance)
+  max(from, if is_short { closest + 1 } else { closest })
 }
 
 // Goes back from a sample for as long as the path is in range of a place, but only by the slack.

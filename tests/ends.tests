@@ -68,9 +68,11 @@ fn expect_ends_matched(seed: u64) {
   for (end, point) in [(0.0, from), (length_of(piece), to)] {
     place = length_of(whole[..point + 1])
     expect_placed(forward, :first, end, place, 3.0)
-    expect_placed(forward, :second, place, end, 3.0)
-    expect_placed(swapped, :first, place, end, 3.0)
     expect_placed(swapped, :second, end, place, 3.0)
+
+    // A marker at the place goes by its nearest sample, which may be beyond the piece's end.
+    expect_placed(forward, :second, place, end, 3.0 + spacing / 4.0)
+    expect_placed(swapped, :first, place, end, 3.0 + spacing / 4.0)
   }
 }
 

@@ -1,7 +1,9 @@
 // Compares paths of which one goes round laps, and the other only follows a small part of one.
 
 import partways { Point, Settings }
+import random
 import ../core/shapes { line }
+import ./backtracks { Track, lap }
 import ./laps { square }
 import ./visits { expect_carried }
 
@@ -29,4 +31,71 @@ test "a move along the edge of a part that's left out doesn't cost another part"
   comparison = partways.compare(first, cut(0.0, 1) + cut(60.0, 1), fine)
   expect_carried(comparison, [(220, 30), (440, 170)])
   expect comparison.transfer(300.0) is :displaced(_)
+}
+
+// One path runs some laps and then a road. The other runs fewer or none, takes the same road, and
+// comes back to follow less than half of a lap, which is also less than the road.
+fn expect_road_shared(seed: u64) {
+  var rng = random.new(seed)
+  (laps, touch) = (2 + rng.below(9), 45 + rng.below(400))
+  (run, road) = (rng.below(2) * rng.below(laps), touch + 40 + rng.below(600))
+  home = Track.circle.place(0)
+  way_out: List<Point> = [home, home + Point { x: F64(road), y: 0.0 }]
+
+  // The way back keeps well outside the track.
+  joins_at = 100 + rng.below(lap - 200 - touch)
+  way_back = Track.circle.journey([joins_at]).map(point => point * (3.0 + F64(road) / 100.0))
+  lapping = Track.circle.journey([lap * laps]) + way_out
+  touching = Track.circle.journey([lap * run])
+    + way_out
+    + line([(way_out[1].x, 100)])
+    + way_back[50..]
+    + Track.circle.journey([joins_at + touch])[joins_at..]
+
+  forward = partways.compare(lapping, touching, coarse)
+  swapped = partways.compare(touching, lapping, coarse)
+  for along in 20..road by 20 {
+    (late, early) = (F64(lap * laps + along), F64(lap * run + along))
+    expect forward.transfer(late) is :carried(found) and found.is_near(early, 5.0)
+    expect swapped.transfer(early) is :carried(found) and found.is_near(late, 5.0)
+  }
+}
+
+test "less than half of a lap never costs a longer road" (seed: u64) { expect_road_shared(seed) }
+
+// Whether two of the moves between these places go the same way over any ground. That makes a lap
+// of all that's cut in between.
+fn repeats_a_move(places: [F64]) -> Bool {
+  moves = List.filled_by(places.size - 1, at => (places[at], places[at + 1]))
+  [25.0, 55.0, 85.0, 115.0].any(x => {
+    moves.count(((from, to)) => from < x < to) > 1 or moves.count(((from, to)) => to < x < from) > 1
+  })
+}
+
+// The parts are in a row, so moves go along the edges of those in between. The revision leaves some
+// out, and may make fewer passes round the others.
+fn expect_parts_shared(seed: u64) {
+  var rng = random.new(seed), places = List.filled_by(5, at => 30.0 * F64(at))
+  rng.shuffle(edit places)
+  while repeats_a_move(places) { _ = places.pop() }
+  var job = List<Point>(), revision = List<Point>(), kept = List<F64>()
+  for x in places {
+    passes = 1 + rng.below(4)
+    job.append(cut(x, passes))
+    if rng.below(3) == 0 and x != places[1] { continue }
+    revision.append(cut(x, 1 + rng.below(passes)))
+    kept.push(x)
+  }
+
+  // The middle of a part's far edge is nowhere near a move.
+  for comparison in [partways.compare(job, revision, fine), partways.compare(revision, job, fine)] {
+    shared = comparison.stretches
+      .filter(stretch => stretch.kind == :shared)
+      .flat_map(stretch => copy comparison.first.samples[stretch.first.start..stretch.first.end])
+    for x in kept { expect shared.has(Point { x: x + 10.0, y: 20.0 }) }
+  }
+}
+
+test "each part that both jobs cut is shared, whatever edges their moves follow" (seed: u64) {
+  expect_parts_shared(seed)
 }

@@ -21,6 +21,7 @@
 15. The snap distance changes no stretch, span or total, nor which markers are given a place.
 16. Going back never loses a first visit that's long enough to be shared, wherever it goes back to and whatever the minimum length, apart from the exceptions below and in README.md.
 17. Where either path starts or ends on a shared stretch, at a place that the other goes on through, that end is matched with that place.
+18. Less than half of a lap never costs longer travel that's in order on both paths.
 
 ## Other rules
 - Each path has a sample at every multiple of the spacing, and one at its end. One point is a path of length 0.
@@ -28,6 +29,7 @@
 - Samples are matched with samples, so paths side by side are only sure to match if they're within √(tolerance² − (spacing / 2)²), which is 97% of the tolerance at half spacing.
 - Shared stretches alternate with the others, so each time that the paths part there's one stretch, of one kind.
 - If the paths cover the same places in different orders, only the most travel that's in order on both is shared, except that the count of laps comes first. For that, each stretch counts for its length less four tolerances, whatever the minimum length is. Travel in opposite directions is never shared.
+- A lap that a detour or a late start leaves in pieces is judged as a whole, on all of the other path's visits together. One of its pieces may then cost more than its own length, but no more than half a lap.
 - Where the second path covers some ground more than once, one visit is matched. It's the first visit, unless that was only a short meeting, or the path retraced it to pick up ground that it had missed, or a finish needs the ground.
 - A first visit that the path went back over is never a short meeting. One that it came round to again by another way is kept if it's at least half as long as that way, and keeping it costs no travel.
 - Going back to within about two tolerances before the place where a detour came back doesn't count as picking up missed ground, unless it makes up for the whole detour.

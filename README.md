@@ -75,7 +75,7 @@ Set `snap_distance` to have markers land on points, as between two of a cutter's
 ## Laps
 Laps are counted from the start. The first lap of one path goes with the first of the other, the second with the second, and so on, and the laps that either path has left over are its last ones. That also holds where a road leads to the laps or away from them. Jitter, running wide and a detour within a lap don't change the count, and part of a lap still counts if `min_shared_length` rules it out.
 
-Where less than half of a lap was followed, it may or may not be counted. Half is judged to within a tolerance or two. If the paths start half a lap apart, the one that ends where it began is taken to have started on time, or if neither does, the one that goes farther.
+Where less than half of a lap was followed, it may or may not be counted, and it doesn't cost longer travel that's in order on both paths. A cutter's move along a part's edge may count as a pass, and two moves over the same ground make a lap of all that's cut between them. Half is judged to within a tolerance or two. If the paths start half a lap apart, the one that ends where it began is taken to have started on time, or if neither does, the one that goes farther.
 
 Going back isn't a lap. A path that retraces its steps to where the two parted takes up the other one there, as when a runner goes back for a glove or a missed checkpoint. On a route that itself goes there and back, such a trip does count as a lap if it gets home, or if the other path runs several laps and it covers half of one. A second try by another way round is another lap.
 

@@ -19,20 +19,27 @@ pub type Ground {
   along: List<F64>,
   followed: List<F64>,
 
+  // The same as `followed`, without the detours that count toward that.
+  in_common: List<F64>,
+
   // How far detours have taken the path by each sample.
   strayed: List<F64>,
 
   // For each sample, whether the path has been there before.
   is_return: List<Bool>,
 
-  // For each sample, whether it's between two visits to a place.
-  is_in_lap: List<Bool>,
+  // For each sample, a lap that it's in, if it's between two visits to a place.
+  laps: List<Lap?>,
 
   // For each place, this path's visits to it.
   visits: List<Visits?>,
 }
   claim @along.size > 0 and @followed.size == @along.size and @strayed.size == @along.size
-  claim @is_return.size == @along.size and @is_in_lap.size == @along.size
+  claim @is_return.size == @along.size and @in_common.size == @along.size
+  claim @laps.size == @along.size and every found in @laps {
+    if found is some(lap) { lap.is_before(@along.size) }
+  }
+
   claim every found in @visits {
     if found is some(visits) { visits.are_before(@along.size) }
   }
@@ -40,7 +47,7 @@ pub type Ground {
 data Visits { latest: Size, shortest_lap: Lap? }
 
 // The way round from one visit to a place until the next.
-data Lap { from: Size, to: Size, length: F64 }
+pub data Lap { from: Size, to: Size, length: F64 }
 
 // Returns none unless one path has a lap of which the other follows half.
 pub fn survey(tracker: Tracker) -> Survey? {
@@ -100,10 +107,34 @@ pub fn Ground.lap_at(self, place: Size) -> F64 {
   @visits[place]?.shortest_lap?.length else F64.infinity()
 }
 
-pub fn Ground.is_going_round(self, sample: Size) -> Bool {
+// The length of a lap that the path is part of the way round at a sample, or infinity.
+pub fn Ground.lap_around(self, sample: Size) -> F64 {
   proved require sample < @sample_count()
 
-  @is_in_lap[sample]
+  @laps[sample]?.length else F64.infinity()
+}
+
+// The lap that the path is on as it passes a place. It either passes there twice, or is on its way
+// round to somewhere that it does.
+pub fn Ground.lap_through(self, sample: Size, place: Size) -> Lap? {
+  proved require sample < @sample_count() and place < @place_count()
+  claim if result is some(lap) { lap.is_before(@sample_count()) }
+
+  @visits[place]?.shortest_lap else @laps[sample]
+}
+
+// Whether the other path, on all of its visits together, follows half of a lap.
+pub fn Ground.is_half_followed(self, lap: Lap) -> Bool {
+  proved require lap.is_before(@sample_count())
+
+  @in_common[lap.to] - @in_common[lap.from] >= @strayed[lap.to] - @strayed[lap.from]
+}
+
+// How far the path goes between two samples.
+pub fn Ground.length_between(self, from: Size, to: Size) -> F64 {
+  proved require from < @sample_count() and to < @sample_count()
+
+  @along[to] - @along[from]
 }
 
 // Whether the path is on ground that it has covered before, when it's `lead` past the sample.
@@ -134,9 +165,10 @@ fn Ground.new(samples: [Point], place_count: Size, tolerance: F64) -> Ground {
   Ground {
     along,
     followed: List.filled(samples.size, 0.0),
+    in_common: List.filled(samples.size, 0.0),
     strayed: List.filled(samples.size, 0.0),
     is_return: List.filled(samples.size, false),
-    is_in_lap: List.filled(samples.size, false),
+    laps: List.filled(samples.size, none),
     visits: List.filled(place_count, none),
   }
 }
@@ -167,7 +199,7 @@ fn Ground.shortest_lap(self) -> F64 {
 fn Ground.mark_laps(edit self) {
   var marked = 0
   for lap in @visits.filter_map(visits => visits?.shortest_lap).sorted_by(lap => lap.from) {
-    for sample in max(marked, lap.from)..lap.to { @is_in_lap[sample] = true }
+    for sample in max(marked, lap.from)..lap.to { @laps[sample] = lap }
     marked = max(marked, lap.to)
   }
 }
@@ -176,10 +208,12 @@ fn Ground.mark_laps(edit self) {
 fn Ground.measure_followed(edit self, samples: [Point], ends: [Size], other: Ground, lap: F64) {
   require samples.size == @along.size, ends.size == @along.size, other.visits.size == @along.size
 
-  var followed = 0.0, strayed = 0.0, end = ends[0]
+  var followed = 0.0, in_common = 0.0, strayed = 0.0, end = ends[0]
   for sample in 1..samples.size {
     if sample <= end {
-      followed += @along[sample] - @along[sample - 1]
+      step = @along[sample] - @along[sample - 1]
+      followed += step
+      in_common += step
     } else if ends[sample] > 0 {
       chord = distance(samples[end], samples[sample])
       detour = min(@along[sample] - @along[end], max_winding * chord)
@@ -196,6 +230,7 @@ fn Ground.measure_followed(edit self, samples: [Point], ends: [Size], other: Gro
 
     end = max(end, ends[sample])
     @followed[sample] = followed
+    @in_common[sample] = in_common
     @strayed[sample] = strayed
   }
 }
@@ -221,5 +256,7 @@ pub spec fn Ground.fits(self, path: SampledPath, other: SampledPath) -> Bool {
 }
 
 spec fn Visits.are_before(self, count: Int) -> Bool {
-  @latest < count and if @shortest_lap is some(lap) { lap.from < count and lap.to < count }
+  @latest < count and if @shortest_lap is some(lap) { lap.is_before(count) }
 }
+
+pub spec fn Lap.is_before(self, count: Int) -> Bool { @from < count and @to < count }

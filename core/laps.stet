@@ -11,7 +11,7 @@ import ./ground { Ground, Survey, survey }
 import ./pairing { Pair, pair_up }
 import ./plane { distance }
 import ./retracing { leaves_old_ground, way_back }
-import ./runs { Run, is_long_enough, may_be_shared, pair_after }
+import ./runs { Run, flipped, is_long_enough, may_be_shared, pair_after }
 import ./sampling { SampledPath }
 import ./trails { Tracker, Trail }
 import ./visits { with_first_visits }
@@ -149,7 +149,7 @@ fn Course.runs_along(self, guide: [Run]) -> List<Run> {
     decreases first.samples.size - (runs.last()?.end.first else -1)
 
     next = pair_after(runs)
-    run = @nearest_lap(next, F64.infinity()).map(start => @tracker.follow(start) else never)
+    run = @nearest_lap(next, none).map(start => @tracker.follow(start) else never)
     runs.push(@after_going_back(next, run) else run else break)
   }
 
@@ -204,7 +204,7 @@ fn Course.next_run(self, next: Pair, resumed: Pair, suggested: Run) -> Run? {
   }
 
   slack = @tracker.tolerance / @tracker.first.spacing
-  nearest = @nearest_lap(next, @passed_over(next, resumed)) else resumed
+  nearest = @nearest_lap(next, resumed) else resumed
   run = try @tracker.follow(if @is_same_meeting(nearest, resumed) { resumed } else { nearest })
   gain = min(run.end.first - suggested.end.first, run.end.second - suggested.end.second)
   if run.start == suggested.start and F64(gain) <= slack { suggested } else { run }
@@ -305,16 +305,19 @@ fn Course.is_at_a_finish(self, pair: Pair) -> Bool {
   F64(left) * @tracker.first.spacing <= @tracker.reach()
 }
 
-// Returns the start of the run on a lap that passes over the least, if that's less than `limit`.
-fn Course.nearest_lap(self, next: Pair, limit: F64) -> Pair? {
+// Returns the start of the run on a lap that passes over the least, if that's less than the guide
+// does by going on at `resumed`.
+fn Course.nearest_lap(self, next: Pair, resumed: Pair?) -> Pair? {
   require next.second <= @tracker.second.samples.size
+  require if resumed is some(pair) { @is_ahead(next, pair) }
   claim if result is some(start) { @is_ahead(next, start) }
   claim if result is some(start) {
     any end: Pair { @tracker.could_share(Run { start, end }) }
   }
 
   if next.second == @tracker.second.samples.size { return none }
-  var nearest: Pair? = none, least = limit, row = List<Trail>()
+  var least = resumed.map(pair => @passed_over(next, pair)) else F64.infinity()
+  var nearest: Pair? = none, row = List<Trail>()
   for sample in next.first..@tracker.first.samples.size {
     invariant @tracker.is_sound(row, sample - 1)
     invariant every trail in row { @is_ahead(next, trail.run.start) }
@@ -334,7 +337,9 @@ fn Course.nearest_lap(self, next: Pair, limit: F64) -> Pair? {
       }
 
       Run { start, end } = trail.run
-      if @is_on_lap(end) and @tracker.is_shareable(trail) and @passed_over(next, start) < least {
+      if @tracker.is_shareable(trail)
+          and @passed_over(next, start) < least
+          and @counts_as_lap(trail.run, resumed else start) {
         prove @tracker.could_share(Run { start, end })
         (nearest, least) = (start, @passed_over(next, start))
       }
@@ -346,14 +351,47 @@ fn Course.nearest_lap(self, next: Pair, limit: F64) -> Pair? {
   nearest
 }
 
-// Whether either path passes this place twice, or is on its way round to one that it does.
-fn Course.is_on_lap(self, pair: Pair) -> Bool {
-  proved require pair.first < @first.sample_count() and pair.second < @second.sample_count()
+// Whether a run is on a lap of either path, and may be chosen for that in place of the guide's.
+fn Course.counts_as_lap(self, run: Run, guide: Pair) -> Bool {
+  proved require run.is_on(@tracker.first, @tracker.second)
 
-  @first.visits_twice(pair.second)
-    or @second.visits_twice(pair.first)
-    or @first.is_going_round(pair.first)
-    or @second.is_going_round(pair.second)
+  // A run that begins later than the guide on one path gives up the ground in between.
+  Run { start, end } = run
+  first = Gap { ground: @first, from: min(guide.first, start.first), to: start.first }
+  second = Gap { ground: @second, from: min(guide.second, start.second), to: start.second }
+  length = @passed_over(start, end) / 2.0
+  lost = if first.followed() > second.followed() {
+    first.loss(@second)
+  } else {
+    second.loss(@first)
+  }
+
+  is_worth(lost, length, @first, run) or is_worth(lost, length, @second, flipped(run))
+}
+
+// Ground that's given up for a lap. `way` is its length, with any detours, and `lap` is the
+// shortest one that it's on itself.
+data Loss { followed: F64, way: F64, lap: F64 }
+
+// Whether a run is on one of a path's laps, and isn't just a short meeting that costs more than its
+// own length. Here a pair has that path's sample first.
+fn is_worth(lost: Loss, length: F64, ground: Ground, run: Run) -> Bool {
+  proved require run.start.first <= run.end.first < ground.sample_count()
+  proved require run.start.second <= run.end.second < ground.place_count()
+
+  Run { start, end } = run
+  lap = ground.lap_through(end.first, end.second) else return false
+  if length >= lost.followed { return true }
+
+  // The run's middle has to be on the lap too, so that a road which leads there doesn't count.
+  if ground.lap_through((start.first + end.first) / 2, (start.second + end.second) / 2)
+        is some(midway)
+      and length >= max(lap.length, midway.length) / 2.0 {
+    return true
+  }
+
+  // A detour or a late start leaves a lap in pieces, and only costs the smaller part of it.
+  ground.is_half_followed(lap) and lost.way <= min(lap.length, lost.lap) / 2.0
 }
 
 // How much common ground the two paths leave unshared from `next` on, if a run begins at `start`.
@@ -399,6 +437,15 @@ type Gap { ground: read Ground, from: Size, to: Size }
   claim @from <= @to < @ground.sample_count()
 
 fn Gap.followed(self) -> F64 { @ground.followed_between(@from, @to) }
+
+// `other` is the other path's ground.
+fn Gap.loss(self, other: Ground) -> Loss {
+  proved require other.place_count() == @ground.sample_count()
+
+  middle = (@from + @to) / 2
+  lap = min(@ground.lap_around(middle), other.lap_at(middle))
+  Loss { followed: @followed(), way: @ground.length_between(@from, @to), lap }
+}
 
 fn Gap.leads_to_return(self, lead: F64) -> Bool { @ground.has_returned(@to, lead) }
 

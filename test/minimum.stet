@@ -57,10 +57,25 @@ fn there_and_back(way: [Point], legs: Size) -> List<Point> {
   points
 }
 
+// Whichever path has the detours, and whichever has the more legs.
+fn check_all_routes(blocks: Size) {
+  (plain, winding) = (road(blocks), with_detours(blocks))
+  for (name, route, recording) in [
+    ("one way", copy plain, copy winding),
+    ("a leg short", there_and_back(plain, 3), there_and_back(winding, 2)),
+    ("a leg over", there_and_back(plain, 2), there_and_back(winding, 3)),
+  ] {
+    _ = check(name, route, recording)
+    _ = check("{name}, swapped", recording, route)
+  }
+}
+
 fn main() {
   for blocks in [1_000, 2_000] {
     name = "out and home, with {2 * blocks} detours"
     counts = check(name, there_and_back(road(blocks), 3), there_and_back(with_detours(blocks), 2))
     if counts != (4 * blocks + 2, 4 * blocks) { fail WrongAnswer { name } }
   }
+
+  check_all_routes(1_500)
 }

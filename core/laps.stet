@@ -10,7 +10,7 @@ import ./grid { Grid }
 import ./ground { Ground, Survey, survey }
 import ./pairing { Pair, pair_up }
 import ./plane { distance }
-import ./retracing { leaves_old_ground, way_back }
+import ./retracing { is_out_and_back, leaves_old_ground, way_back }
 import ./runs { Run, flipped, is_long_enough, may_be_shared, pair_after }
 import ./sampling { SampledPath }
 import ./trails { Tracker, Trail }
@@ -249,7 +249,8 @@ fn Course.ways_back(self, next: Pair) -> List<Pair> {
   starts
 }
 
-// Returns the run from `start`, where a path has come back, if it's better than the rival.
+// Returns the run from `start`, if a path has come back there the way that it went, and the run is
+// better than the rival.
 fn Course.in_place_of(self, rival: Run?, next: Pair, start: Pair) -> Run? {
   require @is_ahead(next, start), next.first > 0, next.second > 0
   proved require if rival is some(run) { @may_follow(next, run) }
@@ -262,6 +263,10 @@ fn Course.in_place_of(self, rival: Run?, next: Pair, start: Pair) -> Run? {
   if rival is some(run) { lap = min(lap, @lap_at(run.end, did_first_wait)) }
   if trip >= lap / 2.0 { return none }
 
+  // A route that goes there and back comes back to every parting, but heading the other way. That's
+  // ruled out first, since it would be slow to walk the whole trip each time.
+  if not @tracker.sets_out(start) or not @retraces(next, start) { return none }
+
   other = rival else return @tracker.follow(start)
   if @is_same_meeting(start, other.start) { return none }
   if trip < @passed_over(next, other.start) { return @tracker.follow(start) }
@@ -273,6 +278,14 @@ fn Course.in_place_of(self, rival: Run?, next: Pair, start: Pair) -> Run? {
   run = try @tracker.follow(start)
   is_as_long = run.end.first - start.first >= other.end.first - other.start.first
   if is_as_long or (lap.is_finite() and @is_at_a_finish(run.end)) { run } else { none }
+}
+
+// Whether each path comes back the way that it went between two pairs, if it moves at all.
+fn Course.retraces(self, next: Pair, start: Pair) -> Bool {
+  require @is_ahead(next, start)
+
+  is_out_and_back(@tracker.first.samples[next.first..start.first], @tracker.tolerance)
+    and is_out_and_back(@tracker.second.samples[next.second..start.second], @tracker.tolerance)
 }
 
 // The length of one path's lap through the place where a pair is, or infinity if it has none.

@@ -99,18 +99,16 @@ pub fn Strides.along(self, route: Strides) -> Travel {
   travel
 }
 
-// Returns the sample at which a path next passes `place`, if it goes away after the sample `from`
-// and comes back the way that it went. The grid has the path's samples and the tolerance.
+// Returns the sample at which a path is back at `place`, if it goes away after the sample `from`.
+// The grid has the path's samples and the tolerance, so this doesn't read the way in between.
 pub fn way_back(path: Grid, from: Size, place: Point) -> Size? {
   require from <= path.points.size
   claim if result is some(sample) { from <= sample < path.points.size }
 
   samples = path.points
-  apart = 2.0 * path.radius
-  gone = from + try samples[from..].find_where(point => distance(point, place) > apart)
+  gone = from + try samples[from..].find_where(point => distance(point, place) > 2.0 * path.radius)
   back = try path.near(place).first_where(sample => sample > gone)
-  closest = back + try closest_pass(samples[back..], place, path.radius)
-  if is_out_and_back(samples[from..closest], apart) { closest } else { none }
+  back + try closest_pass(samples[back..], place, path.radius)
 }
 
 // Returns the sample at which a path next passes `place`, by any way, once it has gone away after
@@ -141,8 +139,10 @@ fn staying_near(samples: [Point], center: Point, range: F64) -> [Point] {
   samples[..samples.find_where(point => distance(point, center) > range) else samples.size]
 }
 
-// Walks inward from both ends. The way out leads, and the way back follows to stay within `apart`.
-fn is_out_and_back(samples: [Point], apart: F64) -> Bool {
+// Whether a path comes back the way that it went. This walks inward from both ends. The way out
+// leads, and the way back follows to stay within two tolerances.
+pub fn is_out_and_back(samples: [Point], tolerance: F64) -> Bool {
+  apart = 2.0 * tolerance
   var out = 0, back = samples.size - 1
   while out < back {
     decreases back - out

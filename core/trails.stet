@@ -121,6 +121,20 @@ fn older(found: Trail?, neighbor: Trail, partner: Size) -> Trail? {
 
 fn Trail.rank(self) -> (Bool, Int) { (not @has_left_start, @run.start.first + @run.start.second) }
 
+// Whether the paths leave `start` together. Unlike `follow`, this looks no farther than it has to.
+pub fn Tracker.sets_out(self, start: Pair) -> Bool {
+  var row = List<Trail>()
+  for sample in start.first..@first.samples.size {
+    invariant @is_sound(row, sample - 1)
+
+    row = @next_row(row, sample, pair => pair == start)
+    if row.is_empty() { break }
+    if row.any(trail => trail.has_left_start) { return true }
+  }
+
+  false
+}
+
 // Returns the longest run from `start`, or none if the paths part too soon for it to be shared.
 pub fn Tracker.follow(self, start: Pair) -> Run? {
   claim if result is some(run) { run.start == start and @may_share(run) }

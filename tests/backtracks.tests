@@ -112,3 +112,8 @@ fn expect_every_marker_kept(seed: u64) {
 test "wherever a journey goes back, each marker is carried to where it's first passed" (seed: u64) {
   expect_every_marker_kept(seed)
 }
+
+test "going back most of the way round a track isn't skipping ahead to the next lap" {
+  journey = Track.circle.journey([1700, 1100, 3000])
+  expect_nothing_missed(Track.circle.journey([3000]), journey)
+}

@@ -99,6 +99,11 @@ fn expect_every_marker_kept(seed: u64) {
   back = 30 + rng.below(min(into_leg - 90, 190))
 
   (plan, journey) = (track.journey([planned]), track.journey([turn, turn - back, run]))
+  expect_markers_kept(plan, journey, common, turn, back)
+}
+
+// Both paths run as far as `common`, and the journey goes `back` from the `turn`.
+fn expect_markers_kept(plan: [Point], journey: [Point], common: Int, turn: Int, back: Int) {
   forward = partways.compare(plan, journey, settings)
   swapped = partways.compare(journey, plan, settings)
   for marker in 0..common by 10 {
@@ -116,4 +121,20 @@ test "wherever a journey goes back, each marker is carried to where it's first p
 test "going back most of the way round a track isn't skipping ahead to the next lap" {
   journey = Track.circle.journey([1700, 1100, 3000])
   expect_nothing_missed(Track.circle.journey([3000]), journey)
+}
+
+// A circle only goes one way, so a trip back is never a lap, however long it is.
+fn expect_laps_kept(seed: u64) {
+  var rng = random.new(seed)
+  planned = lap * (2 + rng.below(2))
+  turn = 100 + rng.below(planned - 200)
+  back = 50 + rng.below(min(turn, lap - 50) - 50)
+
+  plan = Track.circle.journey([planned])
+  journey = Track.circle.journey([turn, turn - back, planned])
+  expect_markers_kept(plan, journey, planned, turn, back)
+}
+
+test "however far a journey goes back round a track, its markers stay on their laps" (seed: u64) {
+  expect_laps_kept(seed)
 }

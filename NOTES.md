@@ -37,6 +37,7 @@
 - If a finish would leave the stretch before it too short, that one is dropped, and the last approach takes its ground.
 - A first visit that comes within the tolerance of the finish keeps it.
 - A second try at a finish is going back if the path went back along the other, within two tolerances, for about half as far as it runs again. Otherwise it came by another way round. Where the route goes there and back, a trip that leaves the route is another lap too.
+- Where laps only go one way, a trip back along them is never a lap, however far round it goes.
 - When a first visit is too short for the minimum, the next visit may take over its ground, unless that would change the count of laps.
 - When both paths leave a track by the same road after different numbers of laps, and come back to it, the count goes on and the road is a detour on each. README.md gives the exception for a long road.
 - After laps that are left over, a road has to go four tolerances by itself to be shared.

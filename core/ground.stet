@@ -92,6 +92,13 @@ pub fn Ground.followed_between(self, from: Size, to: Size) -> F64 {
   @followed[to] - @followed[from]
 }
 
+// The same, without the detours that count as followed.
+pub fn Ground.in_common_between(self, from: Size, to: Size) -> F64 {
+  proved require from < @sample_count() and to < @sample_count()
+
+  @in_common[to] - @in_common[from]
+}
+
 pub fn Ground.followed_in_all(self) -> F64 { @followed[@followed.size - 1] }
 
 pub fn Ground.visits_twice(self, place: Size) -> Bool {
@@ -127,7 +134,7 @@ pub fn Ground.lap_through(self, sample: Size, place: Size) -> Lap? {
 pub fn Ground.is_half_followed(self, lap: Lap) -> Bool {
   proved require lap.is_before(@sample_count())
 
-  @in_common[lap.to] - @in_common[lap.from] >= @strayed[lap.to] - @strayed[lap.from]
+  @in_common_between(lap.from, lap.to) >= @strayed[lap.to] - @strayed[lap.from]
 }
 
 // How far the path goes between two samples.

@@ -261,7 +261,8 @@ fn Course.in_place_of(self, rival: Run?, next: Pair, start: Pair) -> Run? {
   did_first_wait = start.first == next.first
   var lap = @lap_at(Pair { first: next.first - 1, second: next.second - 1 }, did_first_wait)
   if rival is some(run) { lap = min(lap, @lap_at(run.end, did_first_wait)) }
-  if trip >= lap / 2.0 { return none }
+  may_be_a_lap = not @turns_against(next, start)
+  if may_be_a_lap and trip >= lap / 2.0 { return none }
 
   // A route that goes there and back comes back to every parting, but heading the other way. That's
   // ruled out first, since it would be slow to walk the whole trip each time.
@@ -271,13 +272,31 @@ fn Course.in_place_of(self, rival: Run?, next: Pair, start: Pair) -> Run? {
   if @is_same_meeting(start, other.start) { return none }
   if trip < @passed_over(next, other.start) { return @tracker.follow(start) }
 
-  // A nearer rival only gives way if it's over before the trip is, and doesn't finish a lap.
-  if @is_ahead(start, other.end) or @gets_home(other.end, did_first_wait) { return none }
+  // On such laps, a nearer rival only gives way if it's over before the trip is, and doesn't finish
+  // a lap.
+  if may_be_a_lap and (@is_ahead(start, other.end) or @gets_home(other.end, did_first_wait)) {
+    return none
+  }
 
   // A short run mustn't spoil a longer one, unless it's only short because the laps end.
   run = try @tracker.follow(start)
   is_as_long = run.end.first - start.first >= other.end.first - other.start.first
   if is_as_long or (lap.is_finite() and @is_at_a_finish(run.end)) { run } else { none }
+}
+
+// Whether a trip between two pairs comes back along the other path but doesn't go out along it, as
+// on a one-way track. That's judged by its first and last thirds, which are clear of the turn.
+fn Course.turns_against(self, next: Pair, start: Pair) -> Bool {
+  require @is_ahead(next, start)
+
+  (first, second) = ((start.first - next.first) / 3, (start.second - next.second) / 3)
+  out = @first.in_common_between(next.first, next.first + first)
+    + @second.in_common_between(next.second, next.second + second)
+  back = @first.in_common_between(start.first - first, start.first)
+    + @second.in_common_between(start.second - second, start.second)
+  way = @first.length_between(start.first - first, start.first)
+    + @second.length_between(start.second - second, start.second)
+  out < @tracker.reach() and back - out >= max(@tracker.reach(), way / 2.0)
 }
 
 // Whether each path comes back the way that it went between two pairs, if it moves at all.

@@ -53,7 +53,7 @@ pub fn count_from_start(
 
 // Counts the laps on a course that has no minimum length, and returns the runs that have this one.
 fn Course.long_runs_along(self, guide: [Run], min_length: F64) -> List<Run> {
-  require min_length >= 0.0
+  require @tracker.tolerance > 0.0, min_length >= 0.0
   proved require @tracker.min_length == 0.0
   proved require may_be_shared(
     guide, @tracker.first, @tracker.second, @tracker.tolerance, min_length,

@@ -7,9 +7,9 @@
 import ./pairing { Pair, farthest_pairs, pair_up }
 import ./plane { Point, distance }
 import ./retracing { Strides }
-import ./runs { Run, flipped, may_be_shared, pair_after }
+import ./runs { Run, are_in_order, flipped, may_be_shared, pair_after }
 import ./sampling { SampledPath }
-import ./waits { goes_far_enough, is_travel }
+import ./waits { goes_far_enough, is_inside, is_travel }
 
 // Either path may be the one that went back. `may_start` is given the first unused samples and a
 // visit's start, and refuses one that's on the wrong lap.
@@ -28,16 +28,15 @@ pub fn with_first_visits(
   forward = Outing(first, second, tolerance, min_length)
   swapped = Outing(second, first, tolerance, min_length)
   var kept = List<Run>()
-  for run in runs {
-    before = kept.last()
-    found = forward.divided(before, run, may_start)
-      else swapped
-        .divided(before.map(flipped), flipped(run), (next, start) => {
-          may_start(next.flipped(), start.flipped())
-        })
-        .map(parts => parts.map(flipped))
+  for at, run in runs {
+    invariant may_be_shared(kept, first, second, tolerance, min_length)
+    invariant if kept.last() is some(last) {
+      at > 0
+        and last.end.first <= runs[at - 1].end.first
+        and last.end.second <= runs[at - 1].end.second
+    }
 
-    if found is some(parts)
+    if either_divided(forward, swapped, kept.last(), run, may_start) is some(parts)
         and parts.all(part => is_travel(part, first, second, tolerance, min_length)) {
       _ = kept.pop()
       kept.extend(parts)
@@ -47,6 +46,27 @@ pub fn with_first_visits(
   }
 
   kept
+}
+
+// Tries the second path as the runner, and then the first.
+fn either_divided(
+  forward: Outing,
+  swapped: Outing,
+  before: Run?,
+  run: Run,
+  may_start: pure fn(Pair, Pair) -> Bool,
+) -> List<Run>? {
+  proved require forward.are_neighbors(before, run)
+  proved require swapped.route.samples.size == forward.runner.samples.size
+  proved require swapped.runner.samples.size == forward.route.samples.size
+  claim if result is some(parts) { fit_in(parts, before, run.end) }
+
+  if forward.divided(before, run, may_start) is some(parts) { return parts }
+  parts = try swapped.divided(before.map(flipped), flipped(run), (next, start) => {
+    may_start(next.flipped(), start.flipped())
+  })
+
+  parts.map(flipped)
 }
 
 // The runner is the path that may have gone back. Here a pair has the route's sample first.
@@ -62,9 +82,12 @@ type Outing {
   // The runner's strides.
   strides: Strides,
 }
+  claim @backward.size == @route.samples.size
 
 fn Outing.new(route: SampledPath, runner: SampledPath, tolerance: F64, min_length: F64) -> Outing {
   require tolerance > 0.0
+  claim result.route.samples.size == route.samples.size
+  claim result.runner.samples.size == runner.samples.size
 
   strides = Strides(runner.samples, tolerance)
   Outing { route, runner, tolerance, min_length, backward: route.samples.reversed(), strides }
@@ -78,6 +101,9 @@ fn Outing.divided(
   run: Run,
   may_start: pure fn(Pair, Pair) -> Bool,
 ) -> List<Run>? {
+  proved require @are_neighbors(before, run)
+  claim if result is some(parts) { fit_in(parts, before, run.end) }
+
   var parts = @visits_before(before, run, may_start)
   parting = (try parts.last()).end
   if parting.first < run.start.first { return none }
@@ -100,6 +126,10 @@ fn Outing.visits_before(
   run: Run,
   may_start: pure fn(Pair, Pair) -> Bool,
 ) -> List<Run> {
+  proved require @are_neighbors(before, run)
+  spec last = Pair { first: run.end.first, second: max(run.start.second - 1, 0) }
+  claim fit_in(result, before, last) and (result.is_empty() or run.start.second > 0)
+
   var visits = List<Run>()
   if before is some(known) { visits.push(known) }
   slack = (2.0 * @tolerance / @route.spacing).ceil().to_int_clamped(0, @route.samples.size)
@@ -109,6 +139,11 @@ fn Outing.visits_before(
   // start of one run may be off by the slack from another's.
   var latest_start = if fresh == next.first { fresh } else { fresh + slack }
   while fresh + slack <= run.end.first and from < run.start.second {
+    invariant fit_in(visits, before, last) and (visits.is_empty() or run.start.second > 0)
+    invariant next == pair_after(visits) and fresh >= next.first and from >= next.second
+    invariant before is none or not visits.is_empty()
+    decreases run.start.second - from
+
     room = Run {
       start: Pair { ..next, second: from },
       end: Pair { first: run.end.first, second: run.start.second - 1 },
@@ -140,6 +175,11 @@ fn Outing.visits_before(
 // Returns the run in which the runner first passes one of the route's samples, as far as there's
 // room for it each way. With it comes the runner's last sample on any way on from there.
 fn Outing.first_pass(self, sample: Size, room: Run) -> (Run, Size)? {
+  proved require room.is_on(@route, @runner), room.start.first <= sample <= room.end.first
+  claim if result is some((pass, passed)) {
+    is_inside(pass, room) and pass.end.second <= passed <= room.end.second
+  }
+
   (route, runner) = (@route.samples[..room.end.first + 1], @runner.samples[..room.end.second + 1])
   meeting = room.start.second + try runner[room.start.second..].find_where(
     point => distance(point, route[sample]) <= @tolerance
@@ -160,6 +200,11 @@ fn Outing.first_pass(self, sample: Size, room: Run) -> (Run, Size)? {
 
 // Returns the two runs as one, if the paths stay together between them.
 fn Outing.joined(self, earlier: Run?, later: Run) -> Run? {
+  proved require @are_neighbors(earlier, later)
+  claim if result is some(run) {
+    earlier is some(known) and run.start == known.start and run.end == later.end
+  }
+
   run = Run { ..later, start: (try earlier).start }
   @pairs_in(run).map(_ => run)
 }
@@ -167,6 +212,13 @@ fn Outing.joined(self, earlier: Run?, later: Run) -> Run? {
 // Returns what's left of a run beyond the ground of an earlier visit, if that's long enough. It
 // begins as soon as the runner is in range again.
 fn Outing.rest_after(self, parting: Pair, run: Run) -> Run? {
+  proved require run.is_on(@route, @runner), parting.second < run.start.second
+  claim if result is some(rest) {
+    parting.first < rest.start.first <= rest.end.first
+      and parting.second < rest.start.second <= rest.end.second
+      and rest.end == run.end
+  }
+
   caught_up = try (try @pairs_in(run)).first_where(pair => pair.first > parting.first)
   place = @route.samples[caught_up.first]
   trip = @runner.samples[parting.second + 1..caught_up.second]
@@ -176,9 +228,37 @@ fn Outing.rest_after(self, parting: Pair, run: Run) -> Run? {
 }
 
 fn Outing.pairs_in(self, run: Run) -> List<Pair>? {
+  proved require run.is_on(@route, @runner)
+  claim if result is some(pairs) {
+    every pair in pairs {
+      run.start.first <= pair.first <= run.end.first
+        and run.start.second <= pair.second <= run.end.second
+    }
+  }
+
   pair_up(@route.samples, @runner.samples, @tolerance, run.start, run.end)
 }
 
 fn Outing.is_enough(self, run: Run, min_length: F64) -> Bool {
+  proved require run.is_on(@route, @runner)
+
   goes_far_enough(run, @route, @runner, @tolerance, min_length)
+}
+
+// The claims above are written in terms of these definitions, which are never compiled.
+
+// Whether both runs are on the paths, and in order.
+spec fn Outing.are_neighbors(self, before: Run?, run: Run) -> Bool {
+  run.is_on(@route, @runner)
+    and if before is some(known) {
+      known.is_on(@route, @runner)
+        and known.end.first < run.start.first
+        and known.end.second < run.start.second
+    }
+}
+
+// Whether the parts are in order, from the start of the run `before` as far as `end`.
+spec fn fit_in(parts: [Run], before: Run?, end: Pair) -> Bool {
+  start = before?.start else Pair { first: 0, second: 0 }
+  are_in_order(parts) and every part in parts { is_inside(part, Run { start, end }) }
 }

@@ -192,7 +192,7 @@ fn gets_away(samples: [Point], from: Size, to: Size, reach: F64) -> Bool {
   false
 }
 
-spec fn is_inside(run: Run, room: Run) -> Bool {
+pub spec fn is_inside(run: Run, room: Run) -> Bool {
   room.start.first <= run.start.first <= run.end.first <= room.end.first
     and room.start.second <= run.start.second <= run.end.second <= room.end.second
 }

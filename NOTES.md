@@ -1,7 +1,7 @@
 # Notes
 
 ## Open questions about the spec
-- Should a marker snap to a point that's outside its stretch? The ticket on snapping takes any point within the snap distance, but just past a fork that would put a marker on a detour, against rule 5, which the ticket doesn't change. So those points are passed over, and the marker takes the nearest one in reach inside its stretch, or stays where it was placed.
+None.
 
 ## Rules that must always hold
 1. Every sample of each path is in exactly one stretch, and the stretches are in travel order on both paths.
@@ -21,7 +21,7 @@
 15. The snap distance changes no stretch, span or total, nor which markers are given a place.
 16. Going back never loses a first visit that's long enough to be shared, wherever it goes back to and whatever the minimum length, apart from the exceptions below and in README.md.
 17. Where either path starts or ends on a shared stretch, at a place that the other goes on through, that end is matched with that place.
-18. Less than half of a lap never costs longer travel that's in order on both paths.
+18. Less than half of a lap never costs longer travel that's in order on both paths. How half is judged is below.
 
 ## Other rules
 - Each path has a sample at every multiple of the spacing, and one at its end. One point is a path of length 0.

@@ -59,7 +59,7 @@ A stretch has a `Span` of each path, `first` and `second`, with the samples `sta
 
 To be shared, a stretch has to take both paths at least four tolerances in a straight line from where they met, so straight lines that cross at 30° or more share nothing. Raise `min_shared_length` to rule out shallower crossings too. Paths that never part are one shared stretch, however short they are.
 
-The paths count as together until they're a tolerance apart, so a stretch's ends can be about that far from a fork. Where one path starts or ends at a place that the other goes on through, that end is matched with that place. A wait at a fork is part of the shared stretch, except for up to about four tolerances of its length. Jitter in a recording is part of its length, and can make a slight shortcut a detour, so smooth a noisy path first.
+The paths count as together until they're a tolerance apart, so a stretch's ends can be about that far from a fork. Where one path starts or ends at a place that the other goes on through, that end is matched with that place. A wait at a fork is part of the shared stretch, except for up to about four tolerances of its length. Jitter in a recording is part of its length, so smooth a noisy path first.
 
 Where a path goes back and covers some ground again, the first visit is matched, however far back it goes, unless it goes back for ground that it had missed. If it then follows the other path to its end, that end is shared, however near to it the path turned back. The last approach has to be long enough to be shared, and takes only as much ground from the first visit as that needs.
 
@@ -143,8 +143,15 @@ Laps aren't counted from the start in a moved stretch. A reversed stretch of sev
 
 Carried markers keep their order. So do the markers of one moved stretch, backwards if it's reversed. With a `snap_distance`, both kinds are snapped to the other path's points.
 
+## Accepted limits
+Besides those under Laps:
+- Paths that are only just within the tolerance may share nothing, since samples are matched with samples. At half spacing, paths side by side are sure to match within 97% of the tolerance.
+- Heavy jitter can make even a large shortcut a detour.
+- Passes that are closer together than the tolerance may count as laps, as a fine raster's rows do.
+- A slight meeting can leave scraps of a reversed stretch missed. It takes samples out of that stretch, and what's left beside it may be too short to be moved.
+
 ## Speed
-Time and memory grow with the number of pairs of samples that are within the tolerance. That's usually a few for each sample, and two paths of a million samples take about a second. It's quadratic where both paths stay in one place or go round many laps, and `max_samples` doesn't bound that tightly: a wait of 2,600 samples on both takes a second too. Counting laps can nearly double the time, and so can doubling back along the route, which has to be told apart from a lap. A `min_shared_length` that rules something out takes two to four times as long as 0 does, since the choice is made again.
+Time and memory grow with the number of pairs of samples that are within the tolerance. That's usually a few for each sample, and two paths of a million samples take about a second. It's quadratic where both paths stay in one place or go round many laps, so those may be slow, and `max_samples` doesn't bound that tightly: a wait of 2,600 samples on both takes a second too. Counting laps can nearly double the time, and so can doubling back along the route, which has to be told apart from a lap. A `min_shared_length` that rules something out takes two to four times as long as 0 does, since the choice is made again.
 
 Placing a marker on a path of a million points takes about a microsecond, or two to three with snapping.
 
@@ -153,7 +160,7 @@ Finding the coverage takes up to about three times as long as comparing: a secon
 ## What's proved
 These hold for any input. proved.stet and proofs/markers.stet state several of them as laws.
 
-If the paths part anywhere, it isn't proved that the ground they have in common is found. So a marker that's given no place could still be on ground that both paths covered. REVIEWS.md has known cases.
+If the paths part anywhere, it isn't proved that the ground they have in common is found. So a marker that's given no place could still be on ground that both paths covered. Known cases are under Laps and Accepted limits.
 
 **Calls**
 - `compare`, `transfer`, `coverage`, `totals` and `locate` never panic, and always come to an end. They can still run out of memory, or take a long time. A sampled path's `distance_of` and `span` do panic if they're asked for samples that it doesn't have.
@@ -193,6 +200,8 @@ The proofs know nothing of geometry. They take the distance between two points f
 - That shared travel is found where the paths do part somewhere, that the best of it is chosen, and that the closest samples are matched. The searches are compared with slow, exhaustive ones.
 - That a wait at a fork is shared, and that a path which goes back keeps its first visit and takes up the other where it left off.
 - That a path's start and end are matched with their places on a path that goes on through them. A marker at such a place may land about a quarter of a spacing short of the end. With heavy jitter, about one in 2,000 is given no place.
+- That less than half of a lap doesn't cost longer travel. Where a cutter's moves make a long lap and the other job follows about half of it, a part can still be lost: in about one drawn sheet in 300.
+- How long a comparison takes, with a minimum length or without.
 - That a finish is shared after going back, and takes no more of the second visit than it needs. On noisy recordings, about one in 10,000 is still lost, and a few take a little more.
 - That a `min_shared_length` which rules nothing out changes nothing.
 - That one which does rule something out leaves the other stretches on their laps. On routes that go there and back, it rarely doesn't: in one drawn race in 4,000 at a minimum of half a lap, and one in 800 at a whole lap.

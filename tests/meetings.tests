@@ -33,6 +33,12 @@ test "a move along the edge of a part that's left out doesn't cost another part"
   expect comparison.transfer(300.0) is :displaced(_)
 }
 
+test "a part isn't lost as a small piece of the long lap that a last move closes" {
+  first = cut(90.0, 1) + cut(0.0, 1) + cut(120.0, 2)
+  second = cut(90.0, 1) + cut(30.0, 4) + cut(0.0, 1) + cut(120.0, 3)
+  expect_carried(partways.compare(first, second, fine), [(220, 540)])
+}
+
 // One path runs some laps and then a road. The other runs fewer or none, takes the same road, and
 // comes back to follow less than half of a lap, which is also less than the road.
 fn expect_road_shared(seed: u64) {

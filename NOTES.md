@@ -1,8 +1,5 @@
 # Notes
 
-## Open questions about the spec
-None.
-
 ## Rules that must always hold
 1. Every sample of each path is in exactly one stretch, and the stretches are in travel order on both paths.
 2. In a shared stretch, every sample is matched with one on the other path that's within the tolerance.

@@ -200,7 +200,7 @@ The proofs know nothing of geometry. They take the distance between two points f
 - That shared travel is found where the paths do part somewhere, that the best of it is chosen, and that the closest samples are matched. The searches are compared with slow, exhaustive ones.
 - That a wait at a fork is shared, and that a path which goes back keeps its first visit and takes up the other where it left off.
 - That a path's start and end are matched with their places on a path that goes on through them. A marker at such a place may land about a quarter of a spacing short of the end. With heavy jitter, about one in 2,000 is given no place.
-- That less than half of a lap doesn't cost longer travel. Where a cutter's moves make a long lap and the other job follows about half of it, a part can still be lost: in about one drawn sheet in 300.
+- That less than half of a lap doesn't cost longer travel. About one drawn sheet of parts in 400 still loses a part, nearly always where two moves go over the same ground and so make a lap.
 - How long a comparison takes, with a minimum length or without.
 - That a finish is shared after going back, and takes no more of the second visit than it needs. On noisy recordings, about one in 10,000 is still lost, and a few take a little more.
 - That a `min_shared_length` which rules nothing out changes nothing.

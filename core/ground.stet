@@ -28,7 +28,7 @@ pub type Ground {
   // For each sample, whether the path has been there before.
   is_return: List<Bool>,
 
-  // For each sample, a lap that it's in, if it's between two visits to a place.
+  // For each sample, the innermost lap that it's in, if it's between two visits to a place.
   laps: List<Lap?>,
 
   // For each place, this path's visits to it.
@@ -114,7 +114,7 @@ pub fn Ground.lap_at(self, place: Size) -> F64 {
   @visits[place]?.shortest_lap?.length else F64.infinity()
 }
 
-// The length of a lap that the path is part of the way round at a sample, or infinity.
+// The length of the innermost lap that the path is part of the way round at a sample, or infinity.
 pub fn Ground.lap_around(self, sample: Size) -> F64 {
   proved require sample < @sample_count()
 
@@ -203,11 +203,29 @@ fn Ground.shortest_lap(self) -> F64 {
   @visits.filter_map(visits => visits?.shortest_lap?.length).min() else F64.infinity()
 }
 
+// Of the laps that a sample is in, the one that began last is the innermost.
 fn Ground.mark_laps(edit self) {
-  var marked = 0
-  for lap in @visits.filter_map(visits => visits?.shortest_lap).sorted_by(lap => lap.from) {
-    for sample in max(marked, lap.from)..lap.to { @laps[sample] = lap }
-    marked = max(marked, lap.to)
+  var ahead = @visits.filter_map(visits => visits?.shortest_lap).sorted_by(lap => -lap.from)
+  var begun = List<Lap>()
+  for sample in 0..@laps.size {
+    invariant every lap in ahead { lap.is_before(@along.size) }
+    invariant every lap in begun { lap.is_before(@along.size) }
+
+    while ahead.last() is some(next) and next.from <= sample {
+      invariant every lap in ahead { lap.is_before(@along.size) }
+      invariant every lap in begun { lap.is_before(@along.size) }
+
+      begun.push(next)
+      _ = ahead.pop()
+    }
+
+    while begun.last() is some(last) and last.to <= sample {
+      invariant every lap in begun { lap.is_before(@along.size) }
+
+      _ = begun.pop()
+    }
+
+    @laps[sample] = begun.last()
   }
 }
 

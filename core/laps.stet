@@ -414,16 +414,15 @@ fn is_worth(lost: Loss, length: F64, ground: Ground, run: Run) -> Bool {
   Run { start, end } = run
   lap = ground.lap_through(end.first, end.second) else return false
   if length >= lost.followed { return true }
-
-  // The run's middle has to be on the lap too, so that a road which leads there doesn't count.
-  if ground.lap_through((start.first + end.first) / 2, (start.second + end.second) / 2)
-        is some(midway)
-      and length >= max(lap.length, midway.length) / 2.0 {
-    return true
-  }
+  if not ground.is_half_followed(lap) { return false }
 
   // A detour or a late start leaves a lap in pieces, and only costs the smaller part of it.
-  ground.is_half_followed(lap) and lost.way <= min(lap.length, lost.lap) / 2.0
+  if lost.way <= min(lap.length, lost.lap) / 2.0 { return true }
+
+  // The run's middle has to be on the lap too, so that a road which leads there doesn't count.
+  middle = Pair { first: (start.first + end.first) / 2, second: (start.second + end.second) / 2 }
+  midway = ground.lap_through(middle.first, middle.second) else return false
+  length >= max(lap.length, midway.length) / 2.0
 }
 
 // How much common ground the two paths leave unshared from `next` on, if a run begins at `start`.

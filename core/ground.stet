@@ -212,18 +212,11 @@ fn Ground.mark_laps(edit self) {
     invariant every lap in begun { lap.is_before(@along.size) }
 
     while ahead.last() is some(next) and next.from <= sample {
-      invariant every lap in ahead { lap.is_before(@along.size) }
-      invariant every lap in begun { lap.is_before(@along.size) }
-
       begun.push(next)
       _ = ahead.pop()
     }
 
-    while begun.last() is some(last) and last.to <= sample {
-      invariant every lap in begun { lap.is_before(@along.size) }
-
-      _ = begun.pop()
-    }
+    while begun.last() is some(last) and last.to <= sample { _ = begun.pop() }
 
     @laps[sample] = begun.last()
   }

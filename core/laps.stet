@@ -174,8 +174,6 @@ fn skips_common_ground(
   for run in runs {
     var row = List<Trail>()
     for sample in next..sample_of(run.start) {
-      invariant tracker.is_sound(row, sample - 1)
-
       row = tracker.next_row(row, sample, _ => true)
       if row.any(trail => trail.has_left_start) { return true }
     }

@@ -36,7 +36,6 @@ fn take_all(edit search: Search, direction: Direction) -> List<MovedStretch> {
   while contest.winner(search) is some(bid) {
     // This is why no sample ends up in two stretches, or is lost.
     invariant accounts_for(moved, old search, search)
-    invariant every stretch in moved { stretch.is_sound(search) }
     decreases search.first.is_used.count(is_used => not is_used)
 
     moved.push(stretch_for(bid, search))

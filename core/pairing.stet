@@ -107,6 +107,8 @@ fn next_row(
   for sample in max(above.from, start)..second.size {
     invariant from >= start and from + moves.size == sample and values.size == moves.size
     invariant (left is none) == (move_at(from, moves, sample - 1) == :unreachable)
+
+    // Each pair so far has a move exactly if it can be reached.
     invariant every done in start..sample {
       is_right_move(
         move_at(from, moves, done),

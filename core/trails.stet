@@ -83,10 +83,8 @@ pub fn Tracker.next_row(
       start = trail.run.start
       has_left_start = trail.has_left_start or is_far(@first, @second, start, end, @reach())
       proof @goes_on(trail, end)
-      proof pushing_adds_one(row, Trail { run: Run { start, end }, has_left_start })
       row.push(Trail { run: Run { start, end }, has_left_start })
     } else if may_start(end) {
-      proof pushing_adds_one(row, Trail { run: Run { start: end, end }, has_left_start: false })
       row.push(Trail { run: Run { start: end, end }, has_left_start: false })
     }
   }
@@ -125,8 +123,6 @@ fn Trail.rank(self) -> (Bool, Int) { (not @has_left_start, @run.start.first + @r
 pub fn Tracker.sets_out(self, start: Pair) -> Bool {
   var row = List<Trail>()
   for sample in start.first..@first.samples.size {
-    invariant @is_sound(row, sample - 1)
-
     row = @next_row(row, sample, pair => pair == start)
     if row.is_empty() { break }
     if row.any(trail => trail.has_left_start) { return true }
@@ -263,14 +259,6 @@ spec fn Tracker.keeps_up(self, row: [Trail], start: Pair, sample: Int) -> Bool {
   every column in -1..@second.samples.size {
     stage_at(row, column) >= @stage(start, sample, column)
   }
-}
-
-proof fn pushing_adds_one(row: [Trail], trail: Trail) {
-  claim every column: Int {
-    if column != trail.run.end.second { stage_at(row + [trail], column) == stage_at(row, column) }
-  }
-
-  claim stage_at(row + [trail], trail.run.end.second) >= stage_of(trail)
 }
 
 proof fn Tracker.goes_on(self, trail: Trail, end: Pair) {

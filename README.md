@@ -55,6 +55,8 @@ Lengths are in the points' own unit. Project latitudes and longitudes onto a pla
 | `shortcut` | It went a shorter way, or left this part out, as when a recording starts late or stops early. |
 | `detour` | It went another way that's longer, or the same length to within a spacing, or it went beyond the first path's ends. |
 
+Shared stretches alternate with the others, so each time that the paths part there's one stretch, of one kind. Travel in opposite directions is never shared.
+
 A stretch has a `Span` of each path, `first` and `second`, with the samples `start..end`, the distances `from` and `to`, and a `length()`. Where the paths are apart, one of the spans may be empty. A shared stretch also lists its matched samples, as `pairs`. `comparison.first` and `comparison.second` have each path's `samples` and `length`, and `point_at(distance)`. The comparison also keeps its `tolerance`, `min_shared_length` and `snap_distance`.
 
 To be shared, a stretch has to take both paths at least four tolerances in a straight line from where they met, so straight lines that cross at 30° or more share nothing. Raise `min_shared_length` to rule out shallower crossings too. Paths that never part are one shared stretch, however short they are.
@@ -64,7 +66,7 @@ The paths count as together until they're a tolerance apart, so a stretch's ends
 Where a path goes back and covers some ground again, the first visit is matched, however far back it goes, unless it goes back for ground that it had missed. If it then follows the other path to its end, that end is shared, however near to it the path turned back. The last approach has to be long enough to be shared, and takes only as much ground from the first visit as that needs.
 
 ## Markers
-`comparison.transfer(distance)` takes a distance along the first path. On a shared stretch it returns `:carried` with the distance at which the second path passes that place, on the same lap if there are several. Anywhere else it returns `:displaced` with the stretch, whose `second` span says where the second path left and came back. It fails with `OffPath` if the distance isn't on the first path.
+`comparison.transfer(distance)` takes a distance along the first path. On a shared stretch it returns `:carried` with the distance at which the second path passes that place, on the same lap if there are several. Anywhere else it returns `:displaced` with the stretch, whose `second` span says where the second path left and came back. It fails with `OffPath` if the distance isn't on the first path. One that's past the end by a billionth of the path's length or less is taken to be at the end.
 
 Set `snap_distance` to have markers land on points, as between two of a cutter's moves. A marker is placed as usual, and then takes the distance of the nearest point that's no more than `snap_distance` from there, measured along the path that it landed on. So it can end up that much farther from where it was. If a part is grown by 0.3, so that a corner at 100 is now at 100.3, a `snap_distance` of 0.5 carries that corner's marker to 100.3.
 - The points are those that you gave, with both ends, and not the samples. They needn't be corners.
@@ -145,7 +147,7 @@ Carried markers keep their order. So do the markers of one moved stretch, backwa
 
 ## Accepted limits
 Besides those under Laps:
-- Paths that are only just within the tolerance may share nothing, since samples are matched with samples. At half spacing, paths side by side are sure to match within 97% of the tolerance.
+- Paths that are only just within the tolerance may share nothing, since samples are matched with samples. Paths side by side are only sure to match within √(tolerance² − (spacing / 2)²), which is 97% of the tolerance at half spacing.
 - Heavy jitter can make even a large shortcut a detour.
 - Passes that are closer together than the tolerance may count as laps, as a fine raster's rows do.
 - A slight meeting can leave scraps of a reversed stretch missed. It takes samples out of that stretch, and what's left beside it may be too short to be moved.

@@ -1,4 +1,5 @@
 import ./core/shapes { Walk, line, walked }
+import ./tests/helpers/tracks { square_laps }
 
 const usual = Settings { tolerance: 1.0, spacing: 0.5 }
 const road: List<Point> = [Point { x: 0.0, y: 0.0 }, Point { x: 100.0, y: 0.0 }]
@@ -97,21 +98,15 @@ test "drifting wide on the planned way back isn't doubling back" {
   expect kinds(there_and_back, second) == [:shared, :detour, :shared]
 }
 
-fn laps(count: Size) -> List<Point> {
-  var points = line([(0, 0)])
-  for _ in 0..count { points.append(line([(20, 0), (20, 20), (0, 20), (0, 0)])) }
-  points
-}
-
 test "each lap is matched once" {
-  expect kinds(laps(3), laps(3)) == [:shared]
-  expect kinds(laps(3), laps(2)) == [:shared, :shortcut]
-  expect kinds(laps(2), laps(3)) == [:shared, :detour]
+  expect kinds(square_laps(3, 20.0), square_laps(3, 20.0)) == [:shared]
+  expect kinds(square_laps(3, 20.0), square_laps(2, 20.0)) == [:shared, :shortcut]
+  expect kinds(square_laps(2, 20.0), square_laps(3, 20.0)) == [:shared, :detour]
 }
 
 // Comparing each of these laps with every other would take minutes.
 test "thousands of laps that are left over are one detour, and don't take long" {
-  expect kinds(laps(1), laps(4000)) == [:shared, :detour]
+  expect kinds(square_laps(1, 20.0), square_laps(4000, 20.0)) == [:shared, :detour]
 }
 
 test "paths of a single point are shared only if they're close" {
@@ -256,7 +251,7 @@ test "a marker on ground that's covered three times goes to the first visit" {
 }
 
 test "a marker stays on its own lap" {
-  comparison = compare(laps(3), line([(-7, 0)]) + laps(2), usual)
+  comparison = compare(square_laps(3, 20.0), line([(-7, 0)]) + square_laps(2, 20.0), usual)
   expect lands_at(comparison, 30.0, 37.0) and lands_at(comparison, 110.0, 117.0)
   expect comparison.transfer(190.0) is :displaced(_)
 }

@@ -1,4 +1,4 @@
-import ./shapes { Coordinate, Walk, line, sampled, walked }
+import ./shapes { Coordinate, Walk, line, on_axis, sampled, walked }
 
 test "samples fall at multiples of the spacing, around corners, and at the end" {
   path = sampled(line([(0, 0), (3, 0), (3, 4)]), 2.0)
@@ -71,12 +71,12 @@ test "a point outside the span is passed over, and one at its end isn't" {
   expect snap(2.0, path, path.span(1, 2), 9.0) == 3.0
 }
 
-type Strides = List<Coordinate> where it.size <= 6
+type Steps = List<Coordinate> where it.size <= 6
 
 // Everything here is a multiple of a half, so there are many ties and nothing is rounded.
-test "snapping agrees with trying every point" (strides: Strides, a: u8, b: u8) {
-  places = List.filled_by(strides.size + 1, count => F64(strides[..count].sum()))
-  path = sampled(places.map(x => Point { x, y: 0.0 }), 2.0)
+test "snapping agrees with trying every point" (steps: Steps, a: u8, b: u8) {
+  places = List.filled_by(steps.size + 1, count => F64(steps[..count].sum()))
+  path = sampled(on_axis(places), 2.0)
   (one, other) = (Int(a) % path.samples.size, Int(b) % path.samples.size)
   span = path.span(min(one, other), max(one, other) + 1)
   for reach in [0.0, 0.5, 1.0, 2.5, F64.max_value()] {

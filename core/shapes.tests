@@ -5,6 +5,9 @@ import ./sampling { SampledPath, resample }
 
 pub fn line(corners: [(F64, F64)]) -> List<Point> { corners.map(((x, y)) => Point { x, y }) }
 
+// A path along the x axis, by the places where it turns.
+pub fn on_axis(turns: [F64]) -> List<Point> { turns.map(x => Point { x, y: 0.0 }) }
+
 pub fn sampled(points: [Point], spacing: F64) -> SampledPath {
   resample(points, spacing, 1_000_000) catch e { panic("a test's path was refused: {e}") }
 }

@@ -1,9 +1,9 @@
 // Compares a plan with a journey that goes back at some point, and then runs the rest of the plan.
 
-import math { tau }
 import partways { Comparison, Kind, Point, Settings }
 import random
-import ../core/shapes { line }
+import ../core/shapes { line, on_axis }
+import ./helpers/tracks { Track, lap }
 
 const settings = Settings { tolerance: 10.0, spacing: 5.0 }
 
@@ -17,11 +17,8 @@ fn expect_nothing_missed(plan: [Point], journey: [Point]) {
   expect kinds(partways.compare(journey, plan, settings)) == [:shared, :shortcut, :shared]
 }
 
-// A path along one line, by the places where it turns.
-pub fn shuttle(turns: [F64]) -> List<Point> { turns.map(x => Point { x, y: 0.0 }) }
-
 test "going back on the way out isn't turning for home" {
-  expect_nothing_missed(shuttle([0, 500, 0]), shuttle([0, 400, 200, 500, 0]))
+  expect_nothing_missed(on_axis([0, 500, 0]), on_axis([0, 400, 200, 500, 0]))
 }
 
 test "going back for a missed checkpoint makes up for it" {
@@ -38,11 +35,11 @@ test "going back late in the last lap doesn't lose the finish" {
 }
 
 test "a trip that gets home, or covers half of a planned lap, still counts as a lap" {
-  home = partways.compare(shuttle([0, 500, 0]), shuttle([0, 400, 0, 500, 0]), settings)
+  home = partways.compare(on_axis([0, 500, 0]), on_axis([0, 400, 0, 500, 0]), settings)
   expect home.transfer(500.0) is :displaced(_) and home.transfer(900.0) == :carried(700.0)
 
-  cut = shuttle([0, 450, 50, 500, 0, 500, 0])
-  comparison = partways.compare(shuttle([0, 500, 0, 500, 0]), cut, settings)
+  cut = on_axis([0, 450, 50, 500, 0, 500, 0])
+  comparison = partways.compare(on_axis([0, 500, 0, 500, 0]), cut, settings)
   expect comparison.transfer(500.0) is :displaced(_)
   expect comparison.transfer(1400.0) == :carried(1200.0)
 }
@@ -58,33 +55,6 @@ test "a lap that's left over isn't doubling back because of a trip back on the l
   journey = line([(0, 0), (100, 0), (100, 100), (60, 100), (100, 100)]) + round + round
   comparison = partways.compare(line([(0, 0)]) + round, journey, settings)
   expect kinds(comparison) == [:shared, :doubling_back, :shared, :detour]
-}
-
-pub const lap = 1000
-
-pub type Track = road | circle | there_and_back
-
-pub fn Track.place(self, progress: Int) -> Point {
-  round = progress % lap
-  angle = tau * F64(round) / F64(lap)
-  match self {
-    :road => Point { x: F64(progress), y: 0.0 }
-    :circle => Point { x: angle.cos(), y: angle.sin() } * (F64(lap) / tau)
-    :there_and_back => Point { x: F64(min(round, lap - round)), y: 0.0 }
-  }
-}
-
-// Goes along the track from its start to each of the stops in turn, forward or back.
-pub fn Track.journey(self, stops: [Int]) -> List<Point> {
-  var points: List<Point> = [@place(0)], progress = 0
-  for stop in stops {
-    while progress != stop {
-      progress += (stop - progress).sign()
-      points.push(@place(progress))
-    }
-  }
-
-  points
 }
 
 // The trip back is within README.md's limits. It's under half a lap in all, passes no turn, and

@@ -1,10 +1,8 @@
 // Asks for the coverage of journeys whose story is known, as a user of the package would.
 
 import partways { Coverage, Direction, OffPath, Point, Settings, Side, Span }
-
-fn path(corners: [(F64, F64)]) -> List<Point> { corners.map(((x, y)) => Point { x, y }) }
-
-fn on_axis(places: [F64]) -> List<Point> { places.map(x => Point { x, y: 0.0 }) }
+import ../core/shapes { line, on_axis }
+import ./helpers/tracks { square_laps }
 
 fn coverage_of(first: [Point], second: [Point], min_shared_length: F64 = 0.0) -> Coverage {
   settings = Settings { tolerance: 10.0, spacing: 5.0, min_shared_length }
@@ -46,7 +44,7 @@ test "a road that's run backwards is one reversed stretch" {
 }
 
 test "a loop that's taken the other way is reversed" {
-  first = path([(-200, 0), (0, 0), (0, 100), (200, 100), (200, -100), (0, -100), (0, 0), (-200, 0)])
+  first = line([(-200, 0), (0, 0), (0, 100), (200, 100), (200, -100), (0, -100), (0, 0), (-200, 0)])
   coverage = coverage_of(first, first.map(point => Point { ..point, y: -point.y }))
   expect_moved(coverage, [(:reversed, (207, 993), (207, 993))])
   expect coverage.missed == [] and coverage.extra == []
@@ -55,7 +53,7 @@ test "a loop that's taken the other way is reversed" {
 }
 
 test "a lap that starts at another corner has one side moved" {
-  first = path([(0, 0), (400, 0), (400, 400), (0, 400), (0, 0)])
+  first = line([(0, 0), (400, 0), (400, 400), (0, 400), (0, 0)])
   coverage = coverage_of(first, first[1..] + [first[1]])
   expect_moved(coverage, [(:same_way, (0, 393), (1207, 1600))])
   expect coverage.moves(:first, 200, 1400) and coverage.carries(:first, 1000, 600)
@@ -64,8 +62,8 @@ test "a lap that starts at another corner has one side moved" {
 
 test "cuts in the opposite order are moved, and the travel between them is missed or extra" {
   coverage = coverage_of(
-    path([(0, 0), (800, 0), (800, 300), (0, 300), (0, 600), (400, 600)]),
-    path([(0, 600), (900, 600), (900, 300), (-100, 300), (-100, 0), (800, 0)]),
+    line([(0, 0), (800, 0), (800, 300), (0, 300), (0, 600), (400, 600)]),
+    line([(0, 600), (900, 600), (900, 300), (-100, 300), (-100, 0), (800, 0)]),
   )
   expect coverage.comparison.stretches.map(stretch => stretch.kind == :shared)
     == [false, true, false]
@@ -87,7 +85,7 @@ test "cuts in the opposite order are moved, and the travel between them is misse
 
 test "a crossing isn't moved, and nor is a stretch that's under the minimum" {
   first = on_axis([0, 1000])
-  second = path([(600, 100), (600, 0), (500, 0), (500, -100), (200, -100), (200, 100)])
+  second = line([(600, 100), (600, 0), (500, 0), (500, -100), (200, -100), (200, 100)])
   coverage = coverage_of(first, second)
   expect coverage.moved.map(stretch => stretch.direction) == [:reversed]
   expect coverage.moves(:first, 550, 150) and coverage.locate(:first, 200.0) is :unmatched(_)
@@ -105,12 +103,8 @@ test "covering ground again is extra" {
   expect coverage.locate(:second, 700.0) is :unmatched(_) and coverage.carries(:second, 1200, 800)
 }
 
-fn laps(count: Size) -> List<Point> {
-  path([(0, 0)]) + path([(100, 0), (100, 100), (0, 100), (0, 0)]).repeat(count)
-}
-
 test "laps that are run the other way match the first ones, and the last is missed" {
-  coverage = coverage_of(laps(3), laps(2).reversed())
+  coverage = coverage_of(square_laps(3), square_laps(2).reversed())
   expect_moved(coverage, [(:reversed, (0, 812), (0, 800))])
   expect_spans(coverage.missed, [(812, 1200)])
   expect coverage.extra == []
@@ -119,7 +113,7 @@ test "laps that are run the other way match the first ones, and the last is miss
 }
 
 test "a same-way stretch is taken before a longer reversed one" {
-  second = path([(1000, 0), (2000, 0), (2000, 100), (500, 100), (500, 0), (0, 0), (300, 0)])
+  second = line([(1000, 0), (2000, 0), (2000, 100), (500, 100), (500, 0), (0, 0), (300, 0)])
   coverage = coverage_of(on_axis([0, 2000]), second)
   expect_moved(coverage, [
     (:same_way, (0, 312), (3188, 3500)),
@@ -131,14 +125,14 @@ test "a same-way stretch is taken before a longer reversed one" {
 }
 
 test "the earliest laps win on either path, though later ones are slightly longer" {
-  (many, two) = (laps(each(3, 4, 7)), laps(2).reversed())
+  (many, two) = (square_laps(each(3, 4, 7)), square_laps(2).reversed())
   expect_moved(coverage_of(many, two), [(:reversed, (0, 812), (0, 800))])
   expect_moved(coverage_of(two, many), [(:reversed, (0, 800), (0, 812))])
 }
 
 test "an earlier visit wins only if it's within two tolerances of the longest" {
   (shortfall, second_span) = each((20.0, (100.0, 380.0)), (25.0, (855.0, 1155.0)))
-  second = path([
+  second = line([
     (500, 100),
     (500, 0),
     (200.0 + shortfall, 0),
@@ -153,7 +147,7 @@ test "an earlier visit wins only if it's within two tolerances of the longest" {
 }
 
 test "what's left of a shorter visit is moved too" {
-  second = path([(1000, 0), (500, 0), (500, 100), (700, 100), (700, 0), (0, 0)])
+  second = line([(1000, 0), (500, 0), (500, 100), (700, 100), (700, 0), (0, 0)])
   coverage = coverage_of(on_axis([0, 1000]), second)
   expect_moved(coverage, [(:reversed, (0, 712), (900, 1600)), (:reversed, (712, 1000), (0, 298))])
   expect coverage.missed == []
@@ -178,7 +172,7 @@ test "straight lines that cross at 30° or more have nothing moved" {
 }
 
 test "a moved marker goes straight across, even between samples" {
-  coverage = coverage_of(on_axis([0, 1000]), path([(1102, 8), (-100, 8)]))
+  coverage = coverage_of(on_axis([0, 1000]), line([(1102, 8), (-100, 8)]))
   along = each(0.0, 1.0, 333.3, 999.0, 1000.0)
   expect coverage.locate(:first, along) is :moved(there, _) and there.is_near(1102.0 - along, 1e-9)
 

@@ -2,12 +2,12 @@
 
 import partways { Coverage, Point, Settings, Side }
 import random { Rng }
-import ./backtracks { shuttle }
+import ../core/shapes { on_axis }
 import ./visits { expect_carried }
 
 const settings = Settings { tolerance: 10.0, spacing: 5.0 }
-const course = shuttle([0, 1000])
-const recording = shuttle([-100, 0, 1000, 1100])
+const course = on_axis([0, 1000])
+const recording = on_axis([-100, 0, 1000, 1100])
 
 test "a watch that's started early and stopped late has the start and the finish on the line" {
   comparison = partways.compare(course, recording, settings)
@@ -17,7 +17,7 @@ test "a watch that's started early and stopped late has the start and the finish
 
 test "snapping doesn't take the finish back to an earlier point" {
   snapping = Settings { ..settings, snap_distance: 20.0 }
-  comparison = partways.compare(course, shuttle([-100, 0, 980, 1000, 1100]), snapping)
+  comparison = partways.compare(course, on_axis([-100, 0, 980, 1000, 1100]), snapping)
   expect_carried(comparison, [(1000, 1100)])
 }
 
@@ -30,7 +30,7 @@ test "a piece from the middle of the first path is shared to its end" {
 // A straight or winding route, with a point every 2.5 or every 8.
 fn draw_route(edit rng: Rng) -> List<Point> {
   (step, bend) = ([2.5, 8.0][rng.below(2)], 0.3 * F64(rng.below(2)))
-  var points = shuttle([0]), heading = 0.0
+  var points = on_axis([0]), heading = 0.0
   for at in 0..300 {
     heading = (heading + bend * (rng.float() - 0.5)).clamp(-1.0, 1.0)
     points.push(points[at] + Point { x: heading.cos(), y: heading.sin() } * step)

@@ -2,36 +2,36 @@
 
 import partways { Comparison, Kind, Point, Settings }
 import random
-import ../core/shapes { line }
-import ./backtracks { Track, lap, shuttle }
-import ./laps { expect_answer, square }
+import ../core/shapes { line, on_axis }
+import ./helpers/tracks { Track, lap, square }
+import ./laps { expect_answer }
 
 fn compare(first: [Point], second: [Point], min_shared_length: F64 = 0.0) -> Comparison {
   partways.compare(first, second, Settings { tolerance: 10.0, spacing: 5.0, min_shared_length })
 }
 
-const five_km = shuttle([0, 5000])
+const five_km = on_axis([0, 5000])
 const finished: List<Kind> = [:shared, :doubling_back, :shared]
 const unfinished: List<Kind> = [:shared, :doubling_back]
 
 test "a runner who turns back just before the finish still finishes" {
-  comparison = compare(five_km, shuttle([0, 4970, 4500, 5000]))
+  comparison = compare(five_km, on_axis([0, 4970, 4500, 5000]))
   expect_answer(comparison, finished, [(4000, 4000), (4700, 4700), (4990, 5930), (5000, 5940)])
 }
 
 test "the first path may be the one that turns back" {
-  comparison = compare(shuttle([0, 4970, 4500, 5000]), five_km)
+  comparison = compare(on_axis([0, 4970, 4500, 5000]), five_km)
   kinds: List<Kind> = [:shared, :shortcut, :shared]
   expect_answer(comparison, kinds, [(4700, 4700), (5930, 4990), (5940, 5000)], [5200])
 }
 
 test "the runner may go on past the finish" {
-  comparison = compare(five_km, shuttle([0, 4970, 4500, 5300]))
+  comparison = compare(five_km, on_axis([0, 4970, 4500, 5300]))
   expect_answer(comparison, finished + [:detour], [(4700, 4700), (5000, 5940)])
 }
 
 test "the last approach has to have the minimum length" {
-  journey = shuttle([0, 4900, 4500, 5000])
+  journey = on_axis([0, 4900, 4500, 5000])
   carried: List<(F64, F64)> = [(4700, 4700), (4950, 5750), (5000, 5800)]
   expect_answer(compare(five_km, journey, 200.0), finished, carried)
   expect_answer(compare(five_km, journey, 600.0), unfinished, [(4700, 4700)], [4950, 5000])
@@ -44,10 +44,10 @@ test "turning back at the end of the last lap doesn't lose the finish" {
 }
 
 test "a finish that's never reached, or only met, is displaced" {
-  expect_answer(compare(five_km, shuttle([0, 4970, 4500])), unfinished, [], [5000])
+  expect_answer(compare(five_km, on_axis([0, 4970, 4500])), unfinished, [], [5000])
 
   from_the_side = line([(0, 0), (900, 0), (900, 40), (1000, 40), (1000, 0)])
-  expect_answer(compare(shuttle([0, 1000]), from_the_side), [:shared, :detour], [], [1000])
+  expect_answer(compare(on_axis([0, 1000]), from_the_side), [:shared, :detour], [], [1000])
 }
 
 test "the way back may be wide, go past the start or step off the plan" {
@@ -61,7 +61,7 @@ test "the way back may be wide, go past the start or step off the plan" {
       [(945, 0)],
     )
   )
-  comparison = compare(shuttle([0, 1000]), shuttle([0, 970]) + way_back + shuttle([1000]))
+  comparison = compare(on_axis([0, 1000]), on_axis([0, 970]) + way_back + on_axis([1000]))
   expect_answer(comparison, finished, [(900, 900), (1000, comparison.second.length)])
 }
 
@@ -69,7 +69,7 @@ test "coming round by another way, or back from a wrong turn, isn't going back a
   aside = line(
     each([(970, 60), (500, 60), (500, 0)], [(970, 60), (940, 60), (940, 0)], [(970, 80), (970, 0)])
   )
-  comparison = compare(shuttle([0, 1000]), shuttle([0, 970]) + aside + shuttle([1050]))
+  comparison = compare(on_axis([0, 1000]), on_axis([0, 970]) + aside + on_axis([1050]))
   expect comparison.transfer(1000.0) is :displaced(_)
 }
 
@@ -79,21 +79,21 @@ test "going back most of the way round the last lap doesn't lose the finish" {
 }
 
 test "where laps go there and back, a trip of half a lap or one from home is still a lap" {
-  two_laps = compare(shuttle([0, 500, 0, 500, 0]), shuttle([0, 500, 0, 500, 30, 400, 0]))
+  two_laps = compare(on_axis([0, 500, 0, 500, 0]), on_axis([0, 500, 0, 500, 30, 400, 0]))
   expect_answer(two_laps, unfinished, [(1950, 1950)], [2000])
 
-  with_road = compare(shuttle([0, 500, -100]), shuttle([0, 500, 0, 500, -100]), 200.0)
+  with_road = compare(on_axis([0, 500, -100]), on_axis([0, 500, 0, 500, -100]), 200.0)
   expect_answer(with_road, unfinished, [(950, 950)], [1100])
 }
 
 test "a first visit that comes within the tolerance of the finish keeps it" {
-  journey = shuttle([0, 4992, 4500, 5000])
+  journey = on_axis([0, 4992, 4500, 5000])
   expect_answer(compare(five_km, journey), unfinished, [(5000, 4992)])
   expect compare(journey, five_km).stretches[0].second.length() == 5000.0
 }
 
 test "the second path's end is shared, though the first turns there for another lap" {
-  comparison = compare(shuttle([0, 500, 119, 234, 0, 288]), shuttle([0, 500, 0]))
+  comparison = compare(on_axis([0, 500, 119, 234, 0, 288]), on_axis([0, 500, 0]))
   expect comparison.stretches[2].second.to == 1000.0
 }
 
@@ -106,12 +106,12 @@ test "a detour that runs against the plan's last leg doesn't move the stretches 
 
 test "a stretch that's too short, between two trips back, doesn't lose the finish" {
   comparison =
-    compare(shuttle([0, 2000]), shuttle([0, 1896, 1554, 1967, each(1903.0, 1920.0), 2180]), 75.0)
+    compare(on_axis([0, 2000]), on_axis([0, 1896, 1554, 1967, each(1903.0, 1920.0), 2180]), 75.0)
   expect comparison.transfer(2000.0) is :carried(_)
 }
 
 test "if there's no room for two stretches, the one with the finish is shared" {
-  comparison = compare(shuttle([0, 150]), shuttle([0, 120, 40, 150]), 100.0)
+  comparison = compare(on_axis([0, 150]), on_axis([0, 120, 40, 150]), 100.0)
   expect_answer(comparison, [:doubling_back, :shared], [(45, 205), (150, 310)], [10])
 }
 
@@ -203,7 +203,7 @@ test "noise doesn't let the last approach take more than it needs" {
   var rng = random.new(u64(each(0..200)))
   (turn, back) = (F64(850 + rng.below(90)), F64(40 + rng.below(300)))
   plan = jittered(Track.road.journey([1000]), edit rng)
-  comparison = compare(plan, shuttle([0, turn, turn - back, 1000]))
+  comparison = compare(plan, on_axis([0, turn, turn - back, 1000]))
   expect comparison.stretches[0].second.to.is_near(turn, 20.0)
 }
 

@@ -3,15 +3,9 @@
 import partways { Comparison, Kind, Point, Settings }
 import random
 import ../core/shapes { line }
+import ./helpers/tracks { square }
 
 const settings = Settings { tolerance: 10.0, spacing: 5.0 }
-
-// A square lap's corners, numbered on from lap to lap, so `square(0, 8)` is two laps of 400.
-pub fn square(from: Size, to: Size, wide_by: F64 = 0.0) -> List<Point> {
-  (low, high) = (-wide_by, 100.0 + wide_by)
-  corners = line([(low, low), (high, low), (high, high), (low, high)])
-  List.filled_by(to - from + 1, at => corners[(from + at) % 4])
-}
 
 pub fn expect_answer(
   comparison: Comparison,

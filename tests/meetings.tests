@@ -3,8 +3,7 @@
 import partways { Point, Settings }
 import random
 import ../core/shapes { line }
-import ./backtracks { Track, lap }
-import ./laps { square }
+import ./helpers/tracks { Track, lap, square, square_laps }
 import ./visits { expect_carried }
 
 const coarse = Settings { tolerance: 10.0, spacing: 5.0 }
@@ -23,7 +22,7 @@ test "touching a track doesn't cost the road, however many laps the other path r
 
 // A square of side 20, which is cut counterclockwise from its lower left corner.
 fn cut(x: F64, passes: Size) -> List<Point> {
-  line([(x, 0), (x + 20.0, 0), (x + 20.0, 20), (x, 20)]).repeat(passes) + line([(x, 0)])
+  square_laps(passes, 20.0).map(corner => corner + Point { x, y: 0.0 })
 }
 
 test "a move along the edge of a part that's left out doesn't cost another part" {

@@ -2,9 +2,9 @@
 
 import partways { Comparison, Kind, Point, Settings, Stretch }
 import random
-import ../core/shapes { Walk, line, walked }
-import ./backtracks { shuttle }
-import ./laps { expect_answer, square }
+import ../core/shapes { Walk, line, on_axis, walked }
+import ./helpers/tracks { square }
+import ./laps { expect_answer }
 import ./races { race_paths }
 
 const fine = Settings { tolerance: 1.0, spacing: 0.5 }
@@ -28,21 +28,21 @@ const out_of_order = line([(400, 0), (550, 0), (550, 50), (0, 50), (0, 0), (110,
   + line([(110, -30), (200, -30), (200, 0), (310, 0), (310, -80)])
 
 test "two stretches that are long enough beat one that's longer than either" {
-  comparison = compare(shuttle([0, 600]), out_of_order, fine, each(0.0, 100.0))
+  comparison = compare(on_axis([0, 600]), out_of_order, fine, each(0.0, 100.0))
   expect lands_at(comparison, 50.0, 850.0) and lands_at(comparison, 250.0, 1110.0)
   expect comparison.transfer(450.0) is :displaced(_)
 }
 
 test "the longer one is shared once those two are ruled out" {
-  comparison = compare(shuttle([0, 600]), out_of_order, fine, 120.0)
+  comparison = compare(on_axis([0, 600]), out_of_order, fine, 120.0)
   expect lands_at(comparison, 450.0, 50.0)
   expect comparison.transfer(each(50.0, 250.0)) is :displaced(_)
 }
 
 test "the stretch between two trips back is shared if it's long enough" {
-  journey = shuttle([0, 304, 276, 481, 348, 1000])
+  journey = on_axis([0, 304, 276, 481, 348, 1000])
   expect_answer(
-    compare(shuttle([0, 1000]), journey, coarse, each(0.0, 150.0)),
+    compare(on_axis([0, 1000]), journey, coarse, each(0.0, 150.0)),
     [:shared, :doubling_back, :shared, :doubling_back, :shared],
     [(280, 280), (320, 376), (430, 486), (900, 1222)],
   )
@@ -102,8 +102,8 @@ test "a minimum that rules out a crossing leaves the other stretches" (seed: u64
     turns.extend([F64(farthest), F64(farthest - 30 - rng.below(120))])
   }
 
-  var first = shuttle([0, 3000])
-  var second = shuttle(turns) + line([(1500, 0), (1500, 50), (2000, -50)])
+  var first = on_axis([0, 3000])
+  var second = on_axis(turns) + line([(1500, 0), (1500, 50), (2000, -50)])
   if rng.below(2) == 0 { swap(edit first, edit second) }
 
   free = shared(compare(first, second, coarse, 0.0))
@@ -146,7 +146,7 @@ fn draw_pieces(edit rng: random.Rng, apart: Int) -> List<Piece> {
 }
 
 fn shared_travel(pieces: [Piece], minimum: F64, is_swapped: Bool) -> F64 {
-  var first = shuttle([0, 900]), second = tour(pieces)
+  var first = on_axis([0, 900]), second = tour(pieces)
   if is_swapped { swap(edit first, edit second) }
   shared(compare(first, second, fine, minimum)).sum(stretch => stretch.first.length())
 }

@@ -1,11 +1,9 @@
 // Snaps markers to a path's own points, as a user of the package would.
 
 import partways { Comparison, Coverage, Point, Problem, Settings, Side, Span }
-import ../core/shapes { Walk, line, walked }
+import ../core/shapes { Walk, line, on_axis, walked }
 
 const unsnapped = Settings { tolerance: 10.0, spacing: 5.0 }
-
-fn on_axis(places: [F64]) -> List<Point> { places.map(x => Point { x, y: 0.0 }) }
 
 fn compared(first: [Point], second: [Point], snap_distance: F64 = 5.0) -> Comparison {
   partways.compare(first, second, Settings { ..unsnapped, snap_distance })

@@ -1,23 +1,20 @@
 import ./core/shapes { Walk, line, walked }
+import ./tests/helpers/answers { carries, fine, kinds }
 import ./tests/helpers/tracks { square_laps }
 
-const usual = Settings { tolerance: 1.0, spacing: 0.5 }
 const road: List<Point> = [Point { x: 0.0, y: 0.0 }, Point { x: 100.0, y: 0.0 }]
 
-fn kinds(first: [Point], second: [Point], settings: Settings = usual) -> List<Kind> {
-  compare(first, second, settings).stretches.map(stretch => stretch.kind)
-}
-
 test "the same road with other points, a little to one side, is all shared" {
-  expect kinds(road, line([(0.3, 0.5), (17, -0.5), (61.3, 0.7), (100.4, 0)])) == [:shared]
+  expect kinds(compare(road, line([(0.3, 0.5), (17, -0.5), (61.3, 0.7), (100.4, 0)]), fine))
+    == [:shared]
 }
 
 test "a detour is reported with where it is and how long it is" {
   second = line([(0, 0), (30, 0), (30, 10), (60, 10), (60, 0), (100, 0)])
-  expect kinds(road, second) == [:shared, :detour, :shared]
+  expect kinds(compare(road, second, fine)) == [:shared, :detour, :shared]
 
   // The paths are together until they're a tolerance apart, which is just past each fork.
-  detour = compare(road, second, usual).stretches[1]
+  detour = compare(road, second, fine).stretches[1]
   expect detour.first == Span { start: 62, end: 119, from: 30.75, to: 59.25 }
   expect detour.second == Span { start: 62, end: 159, from: 30.75, to: 79.25 }
   expect detour.extra_length() == 20.0
@@ -26,127 +23,129 @@ test "a detour is reported with where it is and how long it is" {
 test "cutting a corner is a shortcut" {
   first = line([(0, 0), (50, 0), (50, 50)])
   second = line([(0, 0), (20, 0), (50, 40), (50, 50)])
-  expect kinds(first, second) == [:shared, :shortcut, :shared]
-  expect compare(first, second, usual).stretches[1].extra_length().is_near(-20.0, 0.5)
+  expect kinds(compare(first, second, fine)) == [:shared, :shortcut, :shared]
+  expect compare(first, second, fine).stretches[1].extra_length().is_near(-20.0, 0.5)
 }
 
 test "another way of the same length is a detour" {
   first = line([(0, 0), (20, 0), (40, 0), (40, 20), (60, 20)])
   second = line([(0, 0), (20, 0), (20, 20), (40, 20), (60, 20)])
-  expect kinds(first, second) == [:shared, :detour, :shared]
+  expect kinds(compare(first, second, fine)) == [:shared, :detour, :shared]
 }
 
 test "a way that's shorter by less than a spacing is a detour" {
   first = line([(0, 0), (each(100.00000000000001, 100.1), 0)])
-  expect kinds(first, line([(0, 0), (50, 0), (50, 50)])) == [:shared, :detour]
+  expect kinds(compare(first, line([(0, 0), (50, 0), (50, 50)]), fine)) == [:shared, :detour]
 }
 
 test "starting late or stopping early is a shortcut, and going too far is a detour" {
-  expect kinds(road, line([(20, 0), (80, 0)])) == [:shortcut, :shared, :shortcut]
-  expect kinds(road, line([(-20, 0), (120, 0)])) == [:detour, :shared, :detour]
+  expect kinds(compare(road, line([(20, 0), (80, 0)]), fine)) == [:shortcut, :shared, :shortcut]
+  expect kinds(compare(road, line([(-20, 0), (120, 0)]), fine)) == [:detour, :shared, :detour]
 }
 
 test "ends that are within the tolerance belong to the shared stretches beside them" {
   second = line([(-0.9, 0), (30, 0), (30, 10), (60, 10), (60, 0), (100.9, 0)])
-  expect kinds(road, second) == [:shared, :detour, :shared]
+  expect kinds(compare(road, second, fine)) == [:shared, :detour, :shared]
 }
 
 test "crossing the road during a detour doesn't end it" {
   second = line([(0, 0), (20, 0), (20, 10), (50, 10), (50, -10), (80, -10), (80, 0), (100, 0)])
-  expect kinds(road, second) == [:shared, :detour, :shared]
+  expect kinds(compare(road, second, fine)) == [:shared, :detour, :shared]
 }
 
 test "leaving from the same place isn't shared travel" {
-  expect kinds(road, line([(0, 0), (0, 100)])) == [:detour]
+  expect kinds(compare(road, line([(0, 0), (0, 100)]), fine)) == [:detour]
 }
 
 test "a shallow crossing counts unless the minimum length rules it out" {
   second = line([(0, -5), (100, 5)])
-  expect kinds(road, second).has(:shared)
-  expect kinds(road, second, Settings { ..usual, min_shared_length: 25.0 }) == [:detour]
+  expect kinds(compare(road, second, fine)).has(:shared)
+  expect kinds(compare(road, second, Settings { ..fine, min_shared_length: 25.0 })) == [:detour]
 }
 
 test "going back for something is doubling back, and abandons nothing" {
   back = each(3.0, 5.0, 20.0)
   second = line([(0, 0), (60, 0), (60.0 - back, 0), (100, 0)])
-  expect kinds(road, second) == [:shared, :doubling_back, :shared]
+  expect kinds(compare(road, second, fine)) == [:shared, :doubling_back, :shared]
 
-  stretch = compare(road, second, usual).stretches[1]
+  stretch = compare(road, second, fine).stretches[1]
   expect stretch.first.length() == 0.0 and stretch.first.from.is_near(60.0, 1.0)
   expect stretch.second.length().is_near(2.0 * back, 2.0)
 }
 
 test "a wrong turn and the way back from it is doubling back" {
   second = line([(0, 0), (40, 0), (40, 15), (40, 0), (100, 0)])
-  expect kinds(road, second) == [:shared, :doubling_back, :shared]
-  expect kinds(second, road) == [:shared, :shortcut, :shared]
+  expect kinds(compare(road, second, fine)) == [:shared, :doubling_back, :shared]
+  expect kinds(compare(second, road, fine)) == [:shared, :shortcut, :shared]
 }
 
 test "giving up and going home is doubling back, though it's shorter" {
-  expect kinds(road, line([(0, 0), (30, 0), (0, 0)])) == [:shared, :doubling_back]
+  expect kinds(compare(road, line([(0, 0), (30, 0), (0, 0)]), fine)) == [:shared, :doubling_back]
 }
 
 const there_and_back: List<Point> = road + [road[0]]
 
 test "on a route that comes back by design, an early turn is a shortcut" {
-  expect kinds(there_and_back, there_and_back) == [:shared]
-  expect kinds(there_and_back, line([(0, 0), (70, 0), (0, 0)])) == [:shared, :shortcut, :shared]
+  expect kinds(compare(there_and_back, there_and_back, fine)) == [:shared]
+  expect kinds(compare(there_and_back, line([(0, 0), (70, 0), (0, 0)]), fine))
+    == [:shared, :shortcut, :shared]
 }
 
 test "drifting wide on the planned way back isn't doubling back" {
   second = line([(0, 0), (100, 0), (99, 1.5), (70, 1.5), (69, 0), (0, 0)])
-  expect kinds(there_and_back, second) == [:shared, :detour, :shared]
+  expect kinds(compare(there_and_back, second, fine)) == [:shared, :detour, :shared]
 }
 
 test "each lap is matched once" {
-  expect kinds(square_laps(3, 20.0), square_laps(3, 20.0)) == [:shared]
-  expect kinds(square_laps(3, 20.0), square_laps(2, 20.0)) == [:shared, :shortcut]
-  expect kinds(square_laps(2, 20.0), square_laps(3, 20.0)) == [:shared, :detour]
+  expect kinds(compare(square_laps(3, 20.0), square_laps(3, 20.0), fine)) == [:shared]
+  expect kinds(compare(square_laps(3, 20.0), square_laps(2, 20.0), fine)) == [:shared, :shortcut]
+  expect kinds(compare(square_laps(2, 20.0), square_laps(3, 20.0), fine)) == [:shared, :detour]
 }
 
 // Comparing each of these laps with every other would take minutes.
 test "thousands of laps that are left over are one detour, and don't take long" {
-  expect kinds(square_laps(1, 20.0), square_laps(4000, 20.0)) == [:shared, :detour]
+  expect kinds(compare(square_laps(1, 20.0), square_laps(4000, 20.0), fine)) == [:shared, :detour]
 }
 
 test "paths of a single point are shared only if they're close" {
-  expect kinds(line([(0, 0)]), line([(0, 1)])) == [:shared]
-  expect kinds(line([(0, 0)]), line([(0, 2)])) == [:detour]
-  expect kinds(road, line([(50, 0)])) == [:shortcut]
+  expect kinds(compare(line([(0, 0)]), line([(0, 1)]), fine)) == [:shared]
+  expect kinds(compare(line([(0, 0)]), line([(0, 2)]), fine)) == [:detour]
+  expect kinds(compare(road, line([(50, 0)]), fine)) == [:shortcut]
 }
 
 test "the unit doesn't matter" {
   unit = each(1e-200, 1e-3, 1e200)
   second = line([(0, 0), (30, 0), (30, 10), (60, 10), (60, 0), (100, 0)])
   settings = Settings { tolerance: unit, spacing: unit / 2.0 }
-  found = kinds(road.map(point => point * unit), second.map(point => point * unit), settings)
+  found =
+    kinds(compare(road.map(point => point * unit), second.map(point => point * unit), settings))
   expect found == [:shared, :detour, :shared]
 }
 
 test "bad settings are refused" {
   bad = each(-1.0, F64.nan())
   expect compare(road, road, Settings {
-    ..usual,
+    ..fine,
     tolerance: each(bad, 0.0, F64.infinity()),
   }) fails :bad_tolerance
 
-  expect compare(road, road, Settings { ..usual, spacing: each(bad, 0.0, 1.01) }) fails :bad_spacing
+  expect compare(road, road, Settings { ..fine, spacing: each(bad, 0.0, 1.01) }) fails :bad_spacing
   expect compare(road, road, Settings {
-    ..usual,
+    ..fine,
     min_shared_length: bad,
   }) fails :bad_min_shared_length
 }
 
 test "a bad path is refused, and the failure says which" {
-  expect compare([], road, usual) fails :empty_path(:first)
-  expect compare(road, line([(0, 0), (F64.nan(), 0)]), usual) fails :not_finite(:second, 1)
-  expect compare(road, road, Settings { ..usual, max_samples: 200 }) fails :too_many_samples(:first)
+  expect compare([], road, fine) fails :empty_path(:first)
+  expect compare(road, line([(0, 0), (F64.nan(), 0)]), fine) fails :not_finite(:second, 1)
+  expect compare(road, road, Settings { ..fine, max_samples: 200 }) fails :too_many_samples(:first)
   expect "{Problem.not_finite(:second, 1)}" == "the second path's point at index 1 isn't finite"
 }
 
 test "a path shares everything with itself, sample for sample" (walk: Walk) {
   points = walked(walk, each(0.1, 3.0))
-  comparison = compare(points, points, usual)
+  comparison = compare(points, points, fine)
   expect comparison.stretches.size == 1
   expect comparison.stretches[0].pairs
     == List.filled_by(comparison.first.samples.size, at => Pair { first: at, second: at })
@@ -170,14 +169,14 @@ fn widest_gap(points: [Point]) -> F64 {
 
 test "the rules about stretches hold for any two paths" (a: Walk, between: Walk, b: Walk) {
   cell = each(0.8, 4.0)
-  settings = Settings { ..usual, min_shared_length: each(0.0, 7.0) }
+  settings = Settings { ..fine, min_shared_length: each(0.0, 7.0) }
   var first = walked(a + b, cell), second = walked(a + between + b, cell)
   if each(false, true) { swap(edit first, edit second) }
   expect_stretch_rules(first, second, settings)
 }
 
 test "the rules about stretches hold on laps of any shape" (lap: Walk, detour: Walk, exit: Walk) {
-  settings = Settings { ..usual, min_shared_length: each(0.0, 7.0) }
+  settings = Settings { ..fine, min_shared_length: each(0.0, 7.0) }
   var first = walked(lap + lap + lap + exit, 3.0), second = walked(lap + detour + lap + exit, 3.1)
   if each(false, true) { swap(edit first, edit second) }
   expect_stretch_rules(first, second, settings)
@@ -222,67 +221,63 @@ fn expect_stretch_rules(first: [Point], second: [Point], settings: Settings) {
   }
 }
 
-fn lands_at(comparison: Comparison, along: F64, expected: F64) -> Bool {
-  comparison.transfer(along) is :carried(found) and found.is_near(expected, 1e-9)
-}
-
 test "a marker after a detour moves by the extra length, and one on it is displaced" {
   second = line([(0, 0), (30, 0), (30, 10.1), (60, 10.1), (60, 0), (100, 0)])
-  comparison = compare(road, second, usual)
-  expect lands_at(comparison, 0.0, 0.0) and lands_at(comparison, 12.34, 12.34)
-  expect lands_at(comparison, 77.77, 97.97) and lands_at(comparison, 100.0, 120.2)
+  comparison = compare(road, second, fine)
+  expect carries(comparison, 0.0, 0.0) and carries(comparison, 12.34, 12.34)
+  expect carries(comparison, 77.77, 97.97) and carries(comparison, 100.0, 120.2)
   expect comparison.transfer(45.0) == :displaced(comparison.stretches[1])
 }
 
 test "a marker is displaced even where the second path crosses it" {
   second = line([(0, 0), (20, 0), (20, 10), (50, 10), (50, -10), (80, -10), (80, 0), (100, 0)])
-  expect compare(road, second, usual).transfer(50.0) is :displaced(_)
+  expect compare(road, second, fine).transfer(50.0) is :displaced(_)
 }
 
 test "a marker goes straight across to a path that runs beside it" {
-  comparison = compare(road, line([(-10.2, 0.8), (110, 0.8)]), usual)
+  comparison = compare(road, line([(-10.2, 0.8), (110, 0.8)]), fine)
   along = each(0.0, 0.1, 33.33, 99.9, 100.0)
-  expect lands_at(comparison, along, along + 10.2)
+  expect carries(comparison, along, along + 10.2)
 }
 
 test "a marker on ground that's covered three times goes to the first visit" {
-  comparison = compare(road, line([(0, 0), (60, 0), (40, 0), (100, 0)]), usual)
-  expect lands_at(comparison, 50.0, 50.0) and lands_at(comparison, 70.0, 110.0)
+  comparison = compare(road, line([(0, 0), (60, 0), (40, 0), (100, 0)]), fine)
+  expect carries(comparison, 50.0, 50.0) and carries(comparison, 70.0, 110.0)
 }
 
 test "a marker stays on its own lap" {
-  comparison = compare(square_laps(3, 20.0), line([(-7, 0)]) + square_laps(2, 20.0), usual)
-  expect lands_at(comparison, 30.0, 37.0) and lands_at(comparison, 110.0, 117.0)
+  comparison = compare(square_laps(3, 20.0), line([(-7, 0)]) + square_laps(2, 20.0), fine)
+  expect carries(comparison, 30.0, 37.0) and carries(comparison, 110.0, 117.0)
   expect comparison.transfer(190.0) is :displaced(_)
 }
 
 test "a marker off the first path is refused, unless it's only out by rounding" {
-  comparison = compare(road, road, usual)
+  comparison = compare(road, road, fine)
   expect comparison.transfer(each(-0.001, 100.001, F64.nan(), F64.infinity())) fails OffPath { .. }
-  expect compare(road, there_and_back, usual).transfer(150.0) fails OffPath { length, .. }
+  expect compare(road, there_and_back, fine).transfer(150.0) fails OffPath { length, .. }
     and length == 100.0
-  expect lands_at(comparison, 100.00000000001, 100.0)
+  expect carries(comparison, 100.00000000001, 100.0)
   expect "{OffPath { along: 7.5, length: 5.0 }}" == "a marker at 7.5 isn't on a path of length 5"
 }
 
 test "a marker stays where it is when a path is compared with itself" (walk: Walk, share: u8) {
   points = walked(walk, 3.0)
-  comparison = compare(points, points, usual)
+  comparison = compare(points, points, fine)
   along = comparison.first.length * F64(share) / 255.0
-  expect lands_at(comparison, along, along)
+  expect carries(comparison, along, along)
 }
 
 test "the rules about markers hold for any two paths" (a: Walk, between: Walk, b: Walk) {
   cell = each(0.8, 4.0)
   var first = walked(a + b, cell), second = walked(a + between + b, cell)
   if each(false, true) { swap(edit first, edit second) }
-  expect_marker_rules(first, second, Settings { ..usual, spacing: each(0.5, 0.3, 1.0) })
+  expect_marker_rules(first, second, Settings { ..fine, spacing: each(0.5, 0.3, 1.0) })
 }
 
 test "the rules about markers hold on laps of any shape" (lap: Walk, detour: Walk, exit: Walk) {
   var first = walked(lap + lap + lap + exit, 3.0), second = walked(lap + detour + lap + exit, 3.1)
   if each(false, true) { swap(edit first, edit second) }
-  expect_marker_rules(first, second, Settings { ..usual, spacing: each(0.5, 1.0) })
+  expect_marker_rules(first, second, Settings { ..fine, spacing: each(0.5, 1.0) })
 }
 
 fn expect_marker_rules(first: [Point], second: [Point], settings: Settings) {

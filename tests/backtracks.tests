@@ -1,20 +1,17 @@
 // Compares a plan with a journey that goes back at some point, and then runs the rest of the plan.
 
-import partways { Comparison, Kind, Point, Settings }
+import partways { Point }
 import random
 import ../core/shapes { line, on_axis }
+import ./helpers/answers { carries, compared, kinds }
 import ./helpers/tracks { Track, lap }
-
-const settings = Settings { tolerance: 10.0, spacing: 5.0 }
-
-fn kinds(comparison: Comparison) -> List<Kind> { comparison.stretches.map(stretch => stretch.kind) }
 
 // All of the plan is shared, whichever of the two is the first path.
 fn expect_nothing_missed(plan: [Point], journey: [Point]) {
-  comparison = partways.compare(plan, journey, settings)
+  comparison = compared(plan, journey)
   expect kinds(comparison) == [:shared, :doubling_back, :shared]
   expect comparison.stretches[1].first.length() == 0.0
-  expect kinds(partways.compare(journey, plan, settings)) == [:shared, :shortcut, :shared]
+  expect kinds(compared(journey, plan)) == [:shared, :shortcut, :shared]
 }
 
 test "going back on the way out isn't turning for home" {
@@ -35,11 +32,11 @@ test "going back late in the last lap doesn't lose the finish" {
 }
 
 test "a trip that gets home, or covers half of a planned lap, still counts as a lap" {
-  home = partways.compare(on_axis([0, 500, 0]), on_axis([0, 400, 0, 500, 0]), settings)
+  home = compared(on_axis([0, 500, 0]), on_axis([0, 400, 0, 500, 0]))
   expect home.transfer(500.0) is :displaced(_) and home.transfer(900.0) == :carried(700.0)
 
   cut = on_axis([0, 450, 50, 500, 0, 500, 0])
-  comparison = partways.compare(on_axis([0, 500, 0, 500, 0]), cut, settings)
+  comparison = compared(on_axis([0, 500, 0, 500, 0]), cut)
   expect comparison.transfer(500.0) is :displaced(_)
   expect comparison.transfer(1400.0) == :carried(1200.0)
 }
@@ -47,13 +44,13 @@ test "a trip that gets home, or covers half of a planned lap, still counts as a 
 test "going back for a checkpoint and stopping there doesn't spoil the longer way that was run" {
   plan = line([(0, 0), (200, 0), (250, 80), (300, 0), (1000, 0)])
   journey = line([(0, 0), (150, 0), (50, 0), (800, 0), (200, 0), (250, 80)])
-  expect partways.compare(plan, journey, settings).transfer(700.0) is :carried(_)
+  expect compared(plan, journey).transfer(700.0) is :carried(_)
 }
 
 test "a lap that's left over isn't doubling back because of a trip back on the lap before" {
   round = line([(100, 0), (100, 100), (0, 100), (0, 0)])
   journey = line([(0, 0), (100, 0), (100, 100), (60, 100), (100, 100)]) + round + round
-  comparison = partways.compare(line([(0, 0)]) + round, journey, settings)
+  comparison = compared(line([(0, 0)]) + round, journey)
   expect kinds(comparison) == [:shared, :doubling_back, :shared, :detour]
 }
 
@@ -74,13 +71,13 @@ fn expect_every_marker_kept(seed: u64) {
 
 // Both paths run as far as `common`, and the journey goes `back` from the `turn`.
 fn expect_markers_kept(plan: [Point], journey: [Point], common: Int, turn: Int, back: Int) {
-  forward = partways.compare(plan, journey, settings)
-  swapped = partways.compare(journey, plan, settings)
+  forward = compared(plan, journey)
+  swapped = compared(journey, plan)
   for marker in 0..common by 10 {
     if (marker - turn).abs() <= 20 { continue }
     passed = if marker < turn { marker } else { marker + 2 * back }
-    expect forward.transfer(F64(marker)) is :carried(found) and found.is_near(F64(passed), 5.0)
-    expect swapped.transfer(F64(passed)) is :carried(origin) and origin.is_near(F64(marker), 5.0)
+    expect carries(forward, F64(marker), F64(passed), within: 5.0)
+    expect carries(swapped, F64(passed), F64(marker), within: 5.0)
   }
 }
 

@@ -1,7 +1,8 @@
 // Checks the rules that every coverage has to keep, on generated paths.
 
-import partways { Coverage, MovedStretch, Point, SampledPath, Settings, Side, Span, Totals }
+import partways { Coverage, SampledPath, Settings, Side, Span, Totals }
 import ../core/shapes { Walk, walked }
+import ./helpers/answers { seen_from }
 
 fn drawn_coverage(a: Walk, b: Walk, c: Walk) -> Coverage {
   var first = walked(a + b + c, 3.0), second = walked(c + b.reversed() + a, 3.1)
@@ -59,11 +60,6 @@ fn expect_walk(take samples: List<Size>, span: Span) {
 test "the rules about markers hold from either path" (a: Walk, b: Walk, c: Walk) {
   coverage = drawn_coverage(a, b, c)
   for side in Side.all { expect_marker_rules(coverage, side) }
-}
-
-// Returns the marker's own one, and then the other path's.
-fn seen_from<T: Copy>(side: Side, first: T, second: T) -> (T, T) {
-  if side == :first { (first, second) } else { (second, first) }
 }
 
 fn expect_marker_rules(coverage: Coverage, side: Side) {

@@ -1,29 +1,28 @@
 // Compares paths of which one starts or finishes at a place that the other goes on through.
 
-import partways { Coverage, Point, Settings, Side }
+import partways { Point, Settings }
 import random { Rng }
 import ../core/shapes { on_axis }
-import ./visits { expect_carried }
+import ./helpers/answers { carries, carries_from, coarse, compared }
 
-const settings = Settings { tolerance: 10.0, spacing: 5.0 }
 const course = on_axis([0, 1000])
 const recording = on_axis([-100, 0, 1000, 1100])
 
 test "a watch that's started early and stopped late has the start and the finish on the line" {
-  comparison = partways.compare(course, recording, settings)
-  expect_carried(comparison, [(0, 100), (1000, 1100)])
+  comparison = compared(course, recording)
+  expect carries(comparison, 0, 100) and carries(comparison, 1000, 1100)
   expect comparison.coverage().locate(:second, 1100.0) == :carried(1000.0)
 }
 
 test "snapping doesn't take the finish back to an earlier point" {
-  snapping = Settings { ..settings, snap_distance: 20.0 }
-  comparison = partways.compare(course, on_axis([-100, 0, 980, 1000, 1100]), snapping)
-  expect_carried(comparison, [(1000, 1100)])
+  comparison = compared(course, on_axis([-100, 0, 980, 1000, 1100]), snap_distance: 20.0)
+  expect carries(comparison, 1000, 1100)
 }
 
 test "a piece from the middle of the first path is shared to its end" {
-  comparison = partways.compare(recording, course, settings)
-  expect_carried(comparison, [(100, 0), (1095, 995), (1100, 1000)])
+  comparison = compared(recording, course)
+  expect carries(comparison, 100, 0) and carries(comparison, 1095, 995)
+  expect carries(comparison, 1100, 1000)
   expect comparison.transfer(1150.0) is :displaced(_)
 }
 
@@ -49,10 +48,6 @@ fn length_of(points: [Point]) -> F64 {
   List.filled_by(points.size - 1, at => (points[at + 1] - points[at]).length()).sum()
 }
 
-fn expect_placed(coverage: Coverage, side: Side, marker: F64, expected: F64, within: F64) {
-  expect coverage.locate(side, marker) is :carried(found) and found.is_near(expected, within)
-}
-
 // The piece starts and finishes on points of the whole path, and may take a detour on the way.
 fn expect_ends_matched(seed: u64) {
   var rng = random.new(seed)
@@ -63,16 +58,16 @@ fn expect_ends_matched(seed: u64) {
   if rng.below(2) == 0 { piece[piece.size / 2].y += 100.0 }
 
   spacing = [1.0, 3.3, 5.0, 10.0][rng.below(4)]
-  forward = partways.compare(piece, whole, Settings { ..settings, spacing }).coverage()
-  swapped = partways.compare(whole, piece, Settings { ..settings, spacing }).coverage()
+  forward = partways.compare(piece, whole, Settings { ..coarse, spacing }).coverage()
+  swapped = partways.compare(whole, piece, Settings { ..coarse, spacing }).coverage()
   for (end, point) in [(0.0, from), (length_of(piece), to)] {
     place = length_of(whole[..point + 1])
-    expect_placed(forward, :first, end, place, 3.0)
-    expect_placed(swapped, :second, end, place, 3.0)
+    expect carries_from(forward, :first, end, place, within: 3.0)
+    expect carries_from(swapped, :second, end, place, within: 3.0)
 
     // A marker at the place goes by its nearest sample, which may be beyond the piece's end.
-    expect_placed(forward, :second, place, end, 3.0 + spacing / 4.0)
-    expect_placed(swapped, :first, place, end, 3.0 + spacing / 4.0)
+    expect carries_from(forward, :second, place, end, within: 3.0 + spacing / 4.0)
+    expect carries_from(swapped, :first, place, end, within: 3.0 + spacing / 4.0)
   }
 }
 

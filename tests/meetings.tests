@@ -1,23 +1,20 @@
 // Compares paths of which one goes round laps, and the other only follows a small part of one.
 
-import partways { Point, Settings }
+import partways { Point }
 import random
 import ../core/shapes { line }
+import ./helpers/answers { carries, compared, fine }
 import ./helpers/tracks { Track, lap, square, square_laps }
-import ./visits { expect_carried }
-
-const coarse = Settings { tolerance: 10.0, spacing: 5.0 }
-const fine = Settings { tolerance: 1.0, spacing: 0.5 }
 
 test "touching a track doesn't cost the road, however many laps the other path runs" {
   laps = each(6, 7, 10)
   first = square(0, 4 * laps) + line([(0, -500)])
   second = line([(0, 0), (0, -500), (-200, -500), (-200, -50), (20, -50), (20, 0), (70, 0)])
   on_road = F64(400 * laps + 250)
-  comparison = partways.compare(first, second, coarse)
-  expect_carried(comparison, [(on_road, 250)])
+  comparison = compared(first, second)
+  expect carries(comparison, on_road, 250)
   expect comparison.transfer(50.0) is :displaced(_)
-  expect_carried(partways.compare(second, first, coarse), [(250, on_road)])
+  expect carries(compared(second, first), 250, on_road)
 }
 
 // A square of side 20, which is cut counterclockwise from its lower left corner.
@@ -28,14 +25,14 @@ fn cut(x: F64, passes: Size) -> List<Point> {
 test "a move along the edge of a part that's left out doesn't cost another part" {
   first = cut(30.0, 2) + cut(0.0, 2) + cut(60.0, 2)
   comparison = partways.compare(first, cut(0.0, 1) + cut(60.0, 1), fine)
-  expect_carried(comparison, [(220, 30), (440, 170)])
+  expect carries(comparison, 220, 30) and carries(comparison, 440, 170)
   expect comparison.transfer(300.0) is :displaced(_)
 }
 
 test "a part isn't lost as a small piece of the long lap that a last move closes" {
   first = cut(90.0, 1) + cut(0.0, 1) + cut(120.0, 2)
   second = cut(90.0, 1) + cut(30.0, 4) + cut(0.0, 1) + cut(120.0, 3)
-  expect_carried(partways.compare(first, second, fine), [(220, 540)])
+  expect carries(partways.compare(first, second, fine), 220, 540)
 }
 
 // One path runs some laps and then a road. The other runs fewer or none, takes the same road, and
@@ -57,12 +54,12 @@ fn expect_road_shared(seed: u64) {
     + way_back[50..]
     + Track.circle.journey([joins_at + touch])[joins_at..]
 
-  forward = partways.compare(lapping, touching, coarse)
-  swapped = partways.compare(touching, lapping, coarse)
+  forward = compared(lapping, touching)
+  swapped = compared(touching, lapping)
   for along in 20..road by 20 {
     (late, early) = (F64(lap * laps + along), F64(lap * run + along))
-    expect forward.transfer(late) is :carried(found) and found.is_near(early, 5.0)
-    expect swapped.transfer(early) is :carried(found) and found.is_near(late, 5.0)
+    expect carries(forward, late, early, within: 5.0)
+    expect carries(swapped, early, late, within: 5.0)
   }
 }
 

@@ -1,48 +1,32 @@
 // Checks that `min_shared_length` only rules stretches out.
 
-import partways { Comparison, Kind, Point, Settings, Stretch }
+import partways { Comparison, Point, Stretch }
 import random
 import ../core/shapes { Walk, line, on_axis, walked }
+import ./helpers/answers { carries, compared, expect_rough_answer, fine }
 import ./helpers/tracks { square }
-import ./laps { expect_answer }
 import ./races { race_paths }
-
-const fine = Settings { tolerance: 1.0, spacing: 0.5 }
-const coarse = Settings { tolerance: 10.0, spacing: 5.0 }
-
-fn compare(
-  first: [Point],
-  second: [Point],
-  settings: Settings,
-  min_shared_length: F64,
-) -> Comparison {
-  partways.compare(first, second, Settings { ..settings, min_shared_length })
-}
-
-fn lands_at(comparison: Comparison, marker: F64, expected: F64) -> Bool {
-  comparison.transfer(marker) is :carried(found)
-    and found.is_near(expected, comparison.first.spacing)
-}
 
 const out_of_order = line([(400, 0), (550, 0), (550, 50), (0, 50), (0, 0), (110, 0)])
   + line([(110, -30), (200, -30), (200, 0), (310, 0), (310, -80)])
 
 test "two stretches that are long enough beat one that's longer than either" {
-  comparison = compare(on_axis([0, 600]), out_of_order, fine, each(0.0, 100.0))
-  expect lands_at(comparison, 50.0, 850.0) and lands_at(comparison, 250.0, 1110.0)
+  comparison = compared(on_axis([0, 600]), out_of_order, each(0.0, 100.0), settings: fine)
+  expect carries(comparison, 50.0, 850.0, within: 0.5)
+  expect carries(comparison, 250.0, 1110.0, within: 0.5)
   expect comparison.transfer(450.0) is :displaced(_)
 }
 
 test "the longer one is shared once those two are ruled out" {
-  comparison = compare(on_axis([0, 600]), out_of_order, fine, 120.0)
-  expect lands_at(comparison, 450.0, 50.0)
+  comparison = compared(on_axis([0, 600]), out_of_order, 120.0, settings: fine)
+  expect carries(comparison, 450.0, 50.0, within: 0.5)
   expect comparison.transfer(each(50.0, 250.0)) is :displaced(_)
 }
 
 test "the stretch between two trips back is shared if it's long enough" {
   journey = on_axis([0, 304, 276, 481, 348, 1000])
-  expect_answer(
-    compare(on_axis([0, 1000]), journey, coarse, each(0.0, 150.0)),
+  expect_rough_answer(
+    compared(on_axis([0, 1000]), journey, each(0.0, 150.0)),
     [:shared, :doubling_back, :shared, :doubling_back, :shared],
     [(280, 280), (320, 376), (430, 486), (900, 1222)],
   )
@@ -51,8 +35,9 @@ test "the stretch between two trips back is shared if it's long enough" {
 test "ruling out the start of the first lap doesn't move the rest to the second" {
   aside = line([(100, 70), (160, 70), (160, 160), (70, 160), (70, 100)])
   second = square(0, 1) + aside + square(3, 16)
-  comparison = compare(square(0, 12), second, coarse, each(0.0, 200.0))
-  expect lands_at(comparison, 350.0, 590.0) and lands_at(comparison, 1150.0, 1390.0)
+  comparison = compared(square(0, 12), second, each(0.0, 200.0))
+  expect carries(comparison, 350.0, 590.0, within: 5.0)
+  expect carries(comparison, 1150.0, 1390.0, within: 5.0)
 }
 
 fn shared(comparison: Comparison) -> List<Stretch> {
@@ -61,10 +46,10 @@ fn shared(comparison: Comparison) -> List<Stretch> {
 
 // Sets the highest minimum that every shared stretch exceeds by two tolerances.
 fn expect_no_change(first: [Point], second: [Point]) {
-  free = compare(first, second, coarse, 0.0)
+  free = compared(first, second)
   lengths = shared(free).map(stretch => min(stretch.first.length(), stretch.second.length()))
   minimum = max((lengths.min() else 100.0) - 20.0, 0.0)
-  expect compare(first, second, coarse, minimum).stretches == free.stretches
+  expect compared(first, second, minimum).stretches == free.stretches
 }
 
 test "a minimum that rules nothing out changes nothing, on any streets" (
@@ -83,13 +68,14 @@ test "a minimum that rules nothing out changes nothing, on laps" (seed: u64) {
 // The races are fixed, since about one in 4,000 goes wrong at one of README.md's limits on laps.
 test "a minimum that rules out parts of laps leaves the other parts on their laps" {
   (first, second) = race_paths(u64(each(0..500)))
-  free = shared(compare(first, second, coarse, 0.0))
+  free = shared(compared(first, second))
   for minimum in [100.0, 200.0] {
-    comparison = compare(first, second, coarse, minimum)
+    comparison = compared(first, second, minimum)
     for stretch in free {
       if min(stretch.first.length(), stretch.second.length()) < minimum + 20.0 { continue }
-      expect comparison.transfer((stretch.first.from + stretch.first.to) / 2.0) is :carried(found)
-        and found.is_near((stretch.second.from + stretch.second.to) / 2.0, 100.0)
+      middle = (stretch.first.from + stretch.first.to) / 2.0
+      place = (stretch.second.from + stretch.second.to) / 2.0
+      expect carries(comparison, middle, place, within: 100.0)
     }
   }
 }
@@ -106,8 +92,8 @@ test "a minimum that rules out a crossing leaves the other stretches" (seed: u64
   var second = on_axis(turns) + line([(1500, 0), (1500, 50), (2000, -50)])
   if rng.below(2) == 0 { swap(edit first, edit second) }
 
-  free = shared(compare(first, second, coarse, 0.0))
-  found = shared(compare(first, second, coarse, 150.0))
+  free = shared(compared(first, second))
+  found = shared(compared(first, second, 150.0))
   expect found.size == free.size - 1
   for at, stretch in found {
     for (span, expected) in [(stretch.first, free[at].first), (stretch.second, free[at].second)] {
@@ -148,7 +134,7 @@ fn draw_pieces(edit rng: random.Rng, apart: Int) -> List<Piece> {
 fn shared_travel(pieces: [Piece], minimum: F64, is_swapped: Bool) -> F64 {
   var first = on_axis([0, 900]), second = tour(pieces)
   if is_swapped { swap(edit first, edit second) }
-  shared(compare(first, second, fine, minimum)).sum(stretch => stretch.first.length())
+  shared(compared(first, second, minimum, settings: fine)).sum(stretch => stretch.first.length())
 }
 
 test "of the pieces that are long enough, the most travel that's in order is shared" (seed: u64) {

@@ -2,8 +2,9 @@
 // wherever a marker is, there's one right lap for it.
 
 import math { tau }
-import partways { Point, Settings }
+import partways { Point }
 import random { Rng }
+import ./helpers/answers { compared }
 
 const lap = 400
 const road = 200
@@ -147,8 +148,7 @@ data Mistake { progress: Int, landing: Int? }
 
 fn Race.mistakes(self) -> List<Mistake> {
   (first, second) = (@first.fixes[..], @second.fixes[..])
-  settings = Settings { tolerance: 10.0, spacing: 5.0 }
-  comparison = partways.compare(first.map(fix => fix.point), second.map(fix => fix.point), settings)
+  comparison = compared(first.map(fix => fix.point), second.map(fix => fix.point))
   common = followed(first).intersection(followed(second))
   var mistakes = List<Mistake>()
   for fix in first {

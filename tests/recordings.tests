@@ -2,6 +2,7 @@
 
 import partways { Kind, Point, Settings }
 import random
+import ./helpers/answers { kinds }
 
 const settings = Settings { tolerance: 10.0, spacing: 3.0 }
 
@@ -64,7 +65,7 @@ fn expect_story(events: [Event], first_error: F64, second_error: F64, seed: u64)
   first = record(route(events, planned_corners), first_error, edit rng)
   second = record(route(events, actual_corners), second_error, edit rng)
   comparison = partways.compare(first, second, settings)
-  found = comparison.stretches.map(stretch => stretch.kind).filter(kind => kind != :shared)
+  found = kinds(comparison).filter(kind => kind != :shared)
   expect found == events.filter_map(expected_kind)
 
   // These journeys only double back on a road that they go on to finish, so no marker is displaced.

@@ -1,51 +1,46 @@
 // Checks that ground which is covered again after going back is matched with its first visit.
 
-import partways { Comparison, Kind, Point, Settings }
+import partways { Point }
 import random { Rng }
 import ../core/shapes { line, on_axis }
-
-fn compare(first: [Point], second: [Point], min_shared_length: F64 = 0.0) -> Comparison {
-  partways.compare(first, second, Settings { tolerance: 10.0, spacing: 5.0, min_shared_length })
-}
-
-pub fn expect_carried(comparison: Comparison, markers: [(F64, F64)]) {
-  for (marker, expected) in markers {
-    expect comparison.transfer(marker) is :carried(found) and found.is_near(expected, 1e-6)
-  }
-}
-
-fn kinds(comparison: Comparison) -> List<Kind> { comparison.stretches.map(stretch => stretch.kind) }
+import ./helpers/answers { carries, compared, kinds }
 
 const five_km = on_axis([0, 5000])
 
 test "going back to near the start keeps the first visit" {
-  comparison = compare(five_km, on_axis([0, 1001, 15, 5000]))
+  comparison = compared(five_km, on_axis([0, 1001, 15, 5000]))
   expect kinds(comparison) == [:shared, :doubling_back, :shared]
-  expect_carried(comparison, [(0, 0), (500, 500), (990, 990), (2000, 3972)])
+  expect carries(comparison, 0, 0) and carries(comparison, 500, 500)
+  expect carries(comparison, 990, 990) and carries(comparison, 2000, 3972)
   expect comparison.coverage().missed == []
 }
 
 test "the first path keeps its first visit too" {
-  comparison = compare(on_axis([0, 1001, each(15.0, 40.0), 5000]), five_km)
-  expect_carried(comparison, [(0, 0), (500, 500), (990, 990)])
+  comparison = compared(on_axis([0, 1001, each(15.0, 40.0), 5000]), five_km)
+  expect carries(comparison, 0, 0) and carries(comparison, 500, 500)
+  expect carries(comparison, 990, 990)
   expect comparison.transfer(1500.0) is :displaced(_)
 }
 
 test "going back to near the end of a detour keeps the first visit" {
   journey = line([(0, 0), (300, 0), (300, 100), (500, 100)]) + on_axis([500, 1701, 515, 5000])
-  comparison = compare(five_km, journey)
+  comparison = compared(five_km, journey)
   expect comparison.transfer(400.0) is :displaced(_)
-  expect_carried(comparison, [(1000, 1200)])
+  expect carries(comparison, 1000, 1200)
 }
 
 test "a minimum length keeps a first visit that's well over it, after a detour" {
   plan = on_axis([0, 1000])
   journey = line([(0, 0), (330, 0), (330, 100), (430, 100)]) + on_axis([430, 850, 550, 1000])
   minimum = each(100.0, 150.0, 200.0)
-  comparison = compare(plan, journey, minimum)
+  comparison = compared(plan, journey, minimum)
   expect kinds(comparison) == [:shared, :detour, :shared, :doubling_back, :shared]
-  expect_carried(comparison, [(500, 700), (700, 900), (1000, 1800)])
-  expect_carried(compare(journey, plan, minimum), [(700, 500), (900, 700), (1800, 1000)])
+  expect carries(comparison, 500, 700) and carries(comparison, 700, 900)
+  expect carries(comparison, 1000, 1800)
+
+  swapped = compared(journey, plan, minimum)
+  expect carries(swapped, 700, 500) and carries(swapped, 900, 700)
+  expect carries(swapped, 1800, 1000)
 }
 
 // A route that's straight, or else bends every 200.
@@ -127,13 +122,13 @@ fn expect_first_visits_kept(seed: u64) {
   var plan = Journey { bends, jitter: 0.0, rng }
   plan.go_to(finish)
 
-  forward = compare(plan.points, journey.points, F64(minimum))
-  swapped = compare(journey.points, plan.points, F64(minimum))
+  forward = compared(plan.points, journey.points, F64(minimum))
+  swapped = compared(journey.points, plan.points, F64(minimum))
   for (marker, passed) in journey.first_passes {
     is_at_a_fork = marker > 0.0 and forks.any(fork => marker.is_near(F64(fork), 25.0))
     if is_at_a_fork or F64(finish - enough) < marker <= F64(fresh_from) { continue }
-    expect forward.transfer(marker) is :carried(found) and found.is_near(passed, 20.0)
-    expect swapped.transfer(passed) is :carried(origin) and origin.is_near(marker, 20.0)
+    expect carries(forward, marker, passed, within: 20.0)
+    expect carries(swapped, passed, marker, within: 20.0)
   }
 }
 

@@ -1,10 +1,9 @@
 // Compares paths of which one stands still for a while, as its recording jitters.
 
-import partways { Point, Settings }
+import partways { Point }
 import random
 import ../core/shapes { line }
-
-const settings = Settings { tolerance: 10.0, spacing: 5.0 }
+import ./helpers/answers { carries, compared, kinds }
 
 // Returns the path with a wait at one of its points. Each fix is up to 2 off along both axes.
 fn with_wait(points: [Point], at: Size, fixes: Size, seed: u64) -> List<Point> {
@@ -18,15 +17,14 @@ fn with_wait(points: [Point], at: Size, fixes: Size, seed: u64) -> List<Point> {
 
 test "stopping early is a shortcut, even if the watch is left running" {
   recording = with_wait(line([(0, 0), (600, 0)]), 1, 300, 1)
-  comparison = partways.compare(line([(0, 0), (1000, 0)]), recording, settings)
-  expect comparison.stretches.map(stretch => stretch.kind) == [:shared, :shortcut]
+  comparison = compared(line([(0, 0), (1000, 0)]), recording)
+  expect kinds(comparison) == [:shared, :shortcut]
 }
 
 test "a finish that the second path runs through is carried, even if the first lingers there" {
   first = with_wait(line([(0, 0), (600, 0)]), 1, 20, 1)
-  comparison = partways.compare(first, line([(0, 0), (1000, 0)]), settings)
-  expect comparison.transfer(comparison.first.length) is :carried(found)
-    and found.is_near(600.0, 5.0)
+  comparison = compared(first, line([(0, 0), (1000, 0)]))
+  expect carries(comparison, comparison.first.length, 600.0, within: 5.0)
 }
 
 // The paths meet, part, meet again and part for good, and each has a point at every fork.
@@ -36,12 +34,12 @@ fn expect_same_story(seed: u64) {
   var second = line([(100, 0), (300, 0), (600, 400), (600, 600)])
   fork = second[rng.below(4)]
   if rng.below(2) == 0 { swap(edit first, edit second) }
-  expected = partways.compare(first, second, settings).stretches
+  expected = compared(first, second).stretches
 
   edit waiting = if rng.below(2) == 0 { first } else { second }
   at = waiting.find(fork) else panic("each path has every fork")
   waiting = with_wait(waiting, at, rng.below(400), seed)
-  found = partways.compare(first, second, settings).stretches
+  found = compared(first, second).stretches
   expect found.map(stretch => stretch.kind) == expected.map(stretch => stretch.kind)
   for index, stretch in found {
     if stretch.kind == :shared { continue }

@@ -1,4 +1,4 @@
-import ./core/shapes { Walk, line, walked }
+import ./core/shapes { Walk, gap, line, walked }
 import ./tests/helpers/answers { carries, fine, kinds }
 import ./tests/helpers/tracks { square_laps }
 
@@ -164,7 +164,7 @@ fn expect_cover(path: SampledPath, spans: [Span]) {
 }
 
 fn widest_gap(points: [Point]) -> F64 {
-  points.flat_map(a => points.map(b => (a.x - b.x).hypot(a.y - b.y))).max() else 0.0
+  points.flat_map(a => points.map(b => gap(a, b))).max() else 0.0
 }
 
 test "the rules about stretches hold for any two paths" (a: Walk, between: Walk, b: Walk) {
@@ -209,8 +209,8 @@ fn expect_stretch_rules(first: [Point], second: [Point], settings: Settings) {
     expect Set.of(stretch.pairs.map(pair => pair.second)).size == stretch.second.sample_count()
     for pair in stretch.pairs {
       expect stretch.first.has_sample(pair.first) and stretch.second.has_sample(pair.second)
-      gap = comparison.first.samples[pair.first] - comparison.second.samples[pair.second]
-      expect gap.x.hypot(gap.y) <= settings.tolerance
+      here = comparison.first.samples[pair.first]
+      expect gap(here, comparison.second.samples[pair.second]) <= settings.tolerance
     }
 
     if found.size > 1 {

@@ -1,7 +1,7 @@
 import random
 import ./exhaustive { Model }
 import ./plane { Point }
-import ./shapes { Walk, sampled, walked }
+import ./shapes { Walk, jittered, sampled, walked }
 
 const tolerance = 1.03
 
@@ -73,5 +73,5 @@ test "stretches are chosen by the rules through jitter" (a: Walk, b: Walk, c: Wa
 }
 
 fn with_jitter(points: [Point], edit rng: random.Rng) -> List<Point> {
-  sampled(points, 1.0).samples.map(point => point + Point { x: rng.float(), y: rng.float() })
+  sampled(points, 1.0).samples.map(point => jittered(point, 0.5, edit rng))
 }

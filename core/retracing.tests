@@ -1,5 +1,5 @@
 import random
-import ./shapes { line, sampled }
+import ./shapes { jittered, line, sampled }
 
 // Whether the path doubles back after its first `skipped` units. The tolerance is 1.
 fn doubles_back(points: [Point], skipped: F64 = 0.0) -> Bool {
@@ -78,7 +78,7 @@ test "a span doubles back if half of it is on ground that's covered both ways" (
 test "jitter within the tolerance isn't doubling back" (seed: u64) {
   var rng = random.new(seed), points = List<Point>()
   for step in 0..400 {
-    points.push(Point { x: F64(step) * 0.1 + rng.float() * 0.7, y: rng.float() * 0.7 })
+    points.push(jittered(Point { x: F64(step) * 0.1, y: 0.0 }, 0.35, edit rng))
   }
 
   expect not doubles_back(points)

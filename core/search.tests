@@ -1,7 +1,7 @@
 import random
 import ./exhaustive { Model }
 import ./pairing { farthest_pairs }
-import ./shapes { Walk, line, sampled, walked }
+import ./shapes { Walk, jittered, line, sampled, walked }
 
 fn Search.every_pair(self) -> List<Pair> {
   width = @columns.size
@@ -54,7 +54,7 @@ test "a run is measured by its length, to which a path's first sample adds only 
 test "runs that part and merge all along a jittery road don't pile up" (seed: u64) {
   var rng = random.new(seed)
   roads = List.filled_by(2, _ => {
-    fixes = List.filled_by(1000, at => Point { x: F64(at) * 0.2 + rng.float(), y: rng.float() })
+    fixes = List.filled_by(1000, at => jittered(Point { x: F64(at) * 0.2, y: 0.0 }, 0.5, edit rng))
     sampled(fixes, 0.35)
   })
 

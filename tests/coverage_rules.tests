@@ -1,7 +1,7 @@
 // Checks the rules that every coverage has to keep, on generated paths.
 
 import partways { Coverage, SampledPath, Settings, Side, Span, Totals }
-import ../core/shapes { Walk, walked }
+import ../core/shapes { Walk, gap, walked }
 import ./helpers/answers { seen_from }
 
 fn drawn_coverage(a: Walk, b: Walk, c: Walk) -> Coverage {
@@ -47,7 +47,7 @@ test "moved stretches are in order, and match all of their samples" (a: Walk, b:
     for pair in stretch.pairs {
       here = coverage.comparison.first.samples[pair.first]
       there = coverage.comparison.second.samples[pair.second]
-      expect (here.x - there.x).hypot(here.y - there.y) <= 1.0
+      expect gap(here, there) <= 1.0
     }
   }
 }

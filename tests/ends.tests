@@ -2,7 +2,7 @@
 
 import partways { Point, Settings }
 import random { Rng }
-import ../core/shapes { on_axis }
+import ../core/shapes { distances_along, jittered, on_axis }
 import ./helpers/answers { carries, carries_from, coarse, compared }
 
 const course = on_axis([0, 1000])
@@ -40,12 +40,8 @@ fn draw_route(edit rng: Rng) -> List<Point> {
 
 // Half of the time, this moves each point by up to 1 along both axes.
 fn record(points: [Point], edit rng: Rng) -> List<Point> {
-  width = 2.0 * F64(rng.below(2))
-  points.map(point => point + Point { x: rng.float() - 0.5, y: rng.float() - 0.5 } * width)
-}
-
-fn length_of(points: [Point]) -> F64 {
-  List.filled_by(points.size - 1, at => (points[at + 1] - points[at]).length()).sum()
+  error = F64(rng.below(2))
+  points.map(point => jittered(point, error, edit rng))
 }
 
 // The piece starts and finishes on points of the whole path, and may take a detour on the way.
@@ -60,8 +56,8 @@ fn expect_ends_matched(seed: u64) {
   spacing = [1.0, 3.3, 5.0, 10.0][rng.below(4)]
   forward = partways.compare(piece, whole, Settings { ..coarse, spacing }).coverage()
   swapped = partways.compare(whole, piece, Settings { ..coarse, spacing }).coverage()
-  for (end, point) in [(0.0, from), (length_of(piece), to)] {
-    place = length_of(whole[..point + 1])
+  for (end, point) in [(0.0, from), (distances_along(piece)[piece.size - 1], to)] {
+    place = distances_along(whole)[point]
     expect carries_from(forward, :first, end, place, within: 3.0)
     expect carries_from(swapped, :second, end, place, within: 3.0)
 

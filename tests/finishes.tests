@@ -2,7 +2,7 @@
 
 import partways { Comparison, Kind, Point }
 import random
-import ../core/shapes { line, on_axis }
+import ../core/shapes { jittered, line, on_axis }
 import ./helpers/answers { carries, compared, expect_rough_answer }
 import ./helpers/tracks { Track, lap, square }
 
@@ -186,17 +186,15 @@ test "the last approach takes the finish and what else it needs, and no more" (s
 }
 
 // Keeps one point in four, and moves it by up to 2 along both axes.
-fn jittered(points: [Point], edit rng: random.Rng) -> List<Point> {
-  points.chunks(4).map(chunk => {
-    chunk[chunk.size - 1] + Point { x: rng.float() - 0.5, y: rng.float() - 0.5 } * 4.0
-  })
+fn record(points: [Point], edit rng: random.Rng) -> List<Point> {
+  points.chunks(4).map(chunk => jittered(chunk[chunk.size - 1], 2.0, edit rng))
 }
 
 fn expect_noisy_finish_shared(seed: u64) {
   var rng = random.new(seed)
   Ending { track, finish, stops, min_length } = draw_ending(edit rng)
-  plan = jittered(track.journey([finish]), edit rng)
-  journey = jittered(track.journey(stops), edit rng)
+  plan = record(track.journey([finish]), edit rng)
+  journey = record(track.journey(stops), edit rng)
 
   forward = compared(plan, journey, F64(min_length))
   expect forward.transfer(forward.first.length) is :carried(_)
@@ -206,7 +204,7 @@ fn expect_noisy_finish_shared(seed: u64) {
 test "noise doesn't let the last approach take more than it needs" {
   var rng = random.new(u64(each(0..200)))
   (turn, back) = (F64(850 + rng.below(90)), F64(40 + rng.below(300)))
-  plan = jittered(Track.road.journey([1000]), edit rng)
+  plan = record(Track.road.journey([1000]), edit rng)
   comparison = compared(plan, on_axis([0, turn, turn - back, 1000]))
   expect comparison.stretches[0].second.to.is_near(turn, 20.0)
 }

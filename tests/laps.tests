@@ -2,7 +2,7 @@
 
 import partways { Kind, Point, Settings }
 import random
-import ../core/shapes { line }
+import ../core/shapes { distances_along, jittered, line }
 import ./helpers/answers { coarse, compared, expect_rough_answer }
 import ./helpers/tracks { square }
 
@@ -52,8 +52,8 @@ test "ten noisy laps are the first ten of a plan's 25" (seed: u64) {
   corners = square(0, 41)
   fixes = List.filled_by(1335, fix => {
     along = min(3 * fix, 4000)
-    noise = Point { x: rng.float() - 0.5, y: rng.float() - 0.5 } * 6.0
-    corners[along / 100].mix(corners[along / 100 + 1], F64(along % 100) / 100.0) + noise
+    place = corners[along / 100].mix(corners[along / 100 + 1], F64(along % 100) / 100.0)
+    jittered(place, 3.0, edit rng)
   })
 
   comparison = compared(square(0, 100), fixes)
@@ -68,15 +68,6 @@ test "ten noisy laps are the first ten of a plan's 25" (seed: u64) {
       expect transfer is :displaced(_)
     }
   }
-}
-
-fn distances_along(points: [Point]) -> List<F64> {
-  var distances: List<F64> = [0.0]
-  for at in 1..points.size {
-    distances.push(distances[at - 1] + (points[at] - points[at - 1]).length())
-  }
-
-  distances
 }
 
 test "of two paths that start half a lap apart, the one that isn't whole laps is late" {

@@ -4,6 +4,7 @@
 import math { tau }
 import partways { Point }
 import random { Rng }
+import ../core/shapes { gap, jittered }
 import ./helpers/answers { compared }
 
 const lap = 400
@@ -49,8 +50,8 @@ type Journey {
 }
 
 fn Journey.add(edit self, place: Point, progress: Int, is_on_course: Bool) {
-  point = place + Point { x: @rng.float() - 0.5, y: @rng.float() - 0.5 } * (2.0 * @jitter)
-  along = @fixes.last().map(last => last.along + (point - last.point).length()) else 0.0
+  point = jittered(place, @jitter, edit @rng)
+  along = @fixes.last().map(last => last.along + gap(last.point, point)) else 0.0
   @fixes.push(Fix { point, along, progress, is_on_course })
 }
 

@@ -2,6 +2,7 @@
 
 import partways { Kind, Point, Settings }
 import random
+import ../core/shapes { jittered }
 import ./helpers/answers { kinds }
 
 const settings = Settings { tolerance: 10.0, spacing: 3.0 }
@@ -52,8 +53,8 @@ fn record(points: [Point], error: F64, edit rng: random.Rng) -> List<Point> {
   for at in 1..points.size {
     count = ((points[at] - points[at - 1]).length() / 4.0).ceil().to_int() else panic("it's finite")
     for fix in 1..=count {
-      noise = Point { x: rng.float() - 0.5, y: rng.float() - 0.5 } * (2.0 * error)
-      fixes.push(points[at - 1].mix(points[at], F64(fix) / F64(count)) + noise)
+      place = points[at - 1].mix(points[at], F64(fix) / F64(count))
+      fixes.push(jittered(place, error, edit rng))
     }
   }
 

@@ -1,7 +1,7 @@
 // Snaps markers to a path's own points, as a user of the package would.
 
 import partways { Comparison, Coverage, Point, Problem, Side, Span }
-import ../core/shapes { Walk, line, on_axis, walked }
+import ../core/shapes { Walk, distances_along, line, on_axis, walked }
 import ./helpers/answers { carries, carries_from, compared, fine, moves_from, seen_from }
 
 // The coverage has to agree with `transfer`.
@@ -148,12 +148,7 @@ fn expect_snapped_markers(plain: Coverage, snapped: Coverage, side: Side, onto: 
 
 // Measures the caller's points afresh, and tries every one.
 fn slow_snap(along: F64, points: [Point], span: Span, reach: F64) -> F64 {
-  var places: List<F64> = [0.0]
-  for at in 1..points.size {
-    step = points[at] - points[at - 1]
-    places.push(places[at - 1] + step.x.hypot(step.y))
-  }
-
+  var places = distances_along(points)
   places.retain(place => span.from <= place <= span.to and (place - along).abs() <= reach)
   places.min_by(place => ((place - along).abs(), place)) else along
 }

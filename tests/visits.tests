@@ -2,7 +2,7 @@
 
 import partways { Point }
 import random { Rng }
-import ../core/shapes { line, on_axis }
+import ../core/shapes { gap, jittered, line, on_axis }
 import ./helpers/answers { carries, compared, kinds }
 
 const five_km = on_axis([0, 5000])
@@ -64,9 +64,9 @@ type Journey {
   first_passes: List<(F64, F64)> = [(0.0, 0.0)],
 }
 
-fn Journey.add(edit self, take point: Point) {
-  point += Point { x: @rng.float() - 0.5, y: @rng.float() - 0.5 } * (2.0 * @jitter)
-  @length += (point - @points[@points.size - 1]).length()
+fn Journey.add(edit self, exact: Point) {
+  point = jittered(exact, @jitter, edit @rng)
+  @length += gap(@points[@points.size - 1], point)
   @points.push(point)
 }
 

@@ -2,16 +2,13 @@
 
 import partways { Point }
 import random
-import ../core/shapes { line }
+import ../core/shapes { jittered, line }
 import ./helpers/answers { carries, compared, kinds }
 
 // Returns the path with a wait at one of its points. Each fix is up to 2 off along both axes.
 fn with_wait(points: [Point], at: Size, fixes: Size, seed: u64) -> List<Point> {
   var rng = random.new(seed)
-  wait = List.filled_by(fixes, _ => {
-    points[at] + Point { x: rng.float() - 0.5, y: rng.float() - 0.5 } * 4.0
-  })
-
+  wait = List.filled_by(fixes, _ => jittered(points[at], 2.0, edit rng))
   points[..at + 1] + wait + points[at..]
 }
 

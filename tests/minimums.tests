@@ -4,8 +4,8 @@ import partways { Comparison, Point, Stretch }
 import random
 import ../core/shapes { Walk, line, on_axis, walked }
 import ./helpers/answers { carries, compared, expect_rough_answer, fine }
+import ./helpers/racing { race_paths }
 import ./helpers/tracks { square }
-import ./races { race_paths }
 
 const out_of_order = line([(400, 0), (550, 0), (550, 50), (0, 50), (0, 0), (110, 0)])
   + line([(110, -30), (200, -30), (200, 0), (310, 0), (310, -80)])

@@ -1,148 +1,7 @@
-// Draws two journeys over one course, in which each fix knows how far through the race it is. So
-// wherever a marker is, there's one right lap for it.
+// Checks that markers keep to their laps in drawn races.
 
-import math { tau }
-import partways { Point }
-import random { Rng }
-import ../core/shapes { gap, jittered }
 import ./helpers/answers { compared }
-
-const lap = 400
-const road = 200
-
-// Progress is negative on the road in, counts on from lap to lap, and starts from here on the road
-// out.
-const road_out = 1_000_000
-
-type Track = square | circle | there_and_back
-
-// The road in joins at the start of a lap, and the road out leaves `exit` into one.
-data Course { track: Track, has_road_in: Bool, exit: Int? }
-
-// Returns the place that's some way round the track, and `aside` to the outside of it.
-fn Track.place(self, progress: Int, aside: F64) -> Point {
-  round = progress % lap
-  match self {
-    :square => {
-      along = F64(round % 100 - 50) * (1.0 + aside / 50.0)
-      turned(Point { x: along, y: -50.0 - aside }, F64(round / 100) / 4.0)
-    }
-    :circle => turned(Point { x: F64(lap) / tau + aside, y: 0.0 }, F64(round) / F64(lap))
-    :there_and_back => Point { x: F64(min(round, lap - round)), y: aside }
-  }
-}
-
-fn turned(point: Point, turns: F64) -> Point {
-  (sin, cos) = ((turns * tau).sin(), (turns * tau).cos())
-  Point { x: point.x * cos - point.y * sin, y: point.x * sin + point.y * cos }
-}
-
-data Fix { point: Point, along: F64, progress: Int, is_on_course: Bool }
-
-// A journey runs the laps from `start` to `finish`, apart from its detours.
-type Journey {
-  start: Int,
-  finish: Int,
-  detours: List<Detour>,
-  rng: Rng,
-  jitter: F64,
-  fixes: List<Fix> = [],
-}
-
-fn Journey.add(edit self, place: Point, progress: Int, is_on_course: Bool) {
-  point = jittered(place, @jitter, edit @rng)
-  along = @fixes.last().map(last => last.along + gap(last.point, point)) else 0.0
-  @fixes.push(Fix { point, along, progress, is_on_course })
-}
-
-data Detour { from: Int, to: Int, depth: Int }
-
-// A detour leaves more than half of its lap, and enough at each end to be shared. It's clear of the
-// roads.
-fn draw_detour(lap_start: Int, depth: Int, edit rng: Rng) -> Detour {
-  loop {
-    from = 52 + 4 * rng.below(75)
-    to = from + 24 + 4 * rng.below(40)
-    if to <= lap - 52 and [from, to].all(progress => 30 <= progress % 100 <= 70) {
-      return Detour { from: lap_start + from, to: lap_start + to, depth }
-    }
-  }
-}
-
-// The journey joins its first lap at `start`. With no road out, it stops anywhere.
-fn draw_journey(course: Course, start: Int, detours: [Detour], edit rng: Rng) -> Journey {
-  finish = lap * (1 + rng.below(5)) + (course.exit else (4 * rng.below(lap / 4)))
-  wide = F64(rng.below(3))
-  var journey = Journey {
-    start,
-    finish,
-    detours: detours.filter(detour => detour.to < finish),
-    rng: random.new(u64(rng.below(1 << 32))),
-    jitter: F64(rng.below(3)),
-  }
-
-  if course.has_road_in {
-    for progress in -road..0 by 4 {
-      journey.add(course.track.place(0, F64(-progress)), progress, true)
-    }
-  }
-
-  for progress in start..=finish by 4 {
-    detour = journey.detours.first_where(other => other.from <= progress <= other.to) else {
-      journey.add(course.track.place(progress, wide), progress, true)
-      continue
-    }
-
-    for step in 0..=detour.depth by 4 {
-      aside = if progress == detour.to { detour.depth - step } else { step }
-      if progress == detour.from or progress == detour.to or aside == detour.depth {
-        journey.add(course.track.place(progress, F64(aside)), progress, false)
-      }
-    }
-  }
-
-  if course.exit is some(exit) {
-    for out in 4..=road by 4 {
-      journey.add(course.track.place(exit, F64(out)), road_out + out, true)
-    }
-  }
-
-  journey
-}
-
-data Race { track: Track, first: Journey, second: Journey }
-
-fn draw_race(seed: u64) -> Race {
-  var rng = random.new(seed)
-  course = Course {
-    track: Track.all[rng.below(3)],
-    has_road_in: rng.below(2) == 0,
-    exit: if rng.below(2) == 0 { 100 * rng.below(4) } else { none },
-  }
-
-  is_late = not course.has_road_in and rng.below(2) == 0
-  start = if is_late { 4 * rng.below(46) } else { 0 }
-
-  // Only one journey misses part of each lap, so that they have more than half of it in common.
-  // Their detours have different depths, since a long one that both took would be a road.
-  var detours = List.filled(2, List<Detour>())
-  for number in start.ceil_div(lap)..6 {
-    owner = rng.below(3)
-    if owner < 2 {
-      detours[owner].push(draw_detour(number * lap, 28 + 60 * owner, edit rng))
-    }
-  }
-
-  late = draw_journey(course, start, detours[0], edit rng)
-  other = draw_journey(course, 0, detours[1], edit rng)
-  (first, second) = if rng.below(2) == 0 { (late, other) } else { (other, late) }
-  Race { track: course.track, first, second }
-}
-
-pub fn race_paths(seed: u64) -> (List<Point>, List<Point>) {
-  race = draw_race(seed)
-  (race.first.fixes.map(fix => fix.point), race.second.fixes.map(fix => fix.point))
-}
+import ./helpers/racing { Circuit, Detour, Fix, Race, Runner, draw_race, lap, road_out }
 
 // A marker that goes wrong, by its progress, and the progress where it lands if it's carried.
 data Mistake { progress: Int, landing: Int? }
@@ -170,7 +29,7 @@ fn Race.mistakes(self) -> List<Mistake> {
   mistakes
 }
 
-// Whether both journeys ran the course on each side of a place, and got well away from where
+// Whether both runners ran the course on each side of a place, and got well away from where
 // they met. Only a turn on the way there and back can keep them from that.
 fn Race.has_to_share(self, common: Set<Int>, progress: Int) -> Bool {
   if not List.filled_by(17, step => progress + 4 * (step - 8)).all(near => common.has(near)) {
@@ -180,12 +39,12 @@ fn Race.has_to_share(self, common: Set<Int>, progress: Int) -> Bool {
   var met = progress, parted = progress
   while common.has(met - 4) { met -= 4 }
   while common.has(parted + 4) { parted += 4 }
-  @track != :there_and_back or met < 0 or parted >= road_out or @track.gets_away(met, parted)
+  @circuit != :there_and_back or met < 0 or parted >= road_out or @circuit.gets_away(met, parted)
 }
 
 // Whether part of the track leads far enough from where it begins to be sure of being shared. That
 // takes four tolerances, and one more allows for jitter and for where the paths meet.
-fn Track.gets_away(self, from: Int, to: Int) -> Bool {
+fn Circuit.gets_away(self, from: Int, to: Int) -> Bool {
   for progress in from..=to {
     if (@place(progress, 0.0) - @place(from, 0.0)).length() > 50.0 { return true }
   }
@@ -193,7 +52,7 @@ fn Track.gets_away(self, from: Int, to: Int) -> Bool {
   false
 }
 
-// The end of each journey's last lap is also where the road out begins, so it may go with either.
+// The end of each runner's last lap is also where the road out begins, so it may go with either.
 fn is_near_exit(fixes: [Fix], progress: Int) -> Bool {
   exit = fixes.partition_point(fix => fix.progress < road_out)
   exit < fixes.size and fixes[exit - 1].progress - 40 <= progress <= road_out + 20
@@ -216,16 +75,16 @@ type Limit =
 // how the race was drawn, and never at the comparison.
 fn Race.limits(self) -> List<(Limit, Int)> {
   var limits = List<(Limit, Int)>()
-  for (journey, other) in [(@first, @second), (@second, @first)] {
-    if @track == :there_and_back and journey.start > 160 { limits.push((:there_and_back, 0)) }
-    for at, detour in journey.detours {
+  for (runner, other) in [(@first, @second), (@second, @first)] {
+    if @circuit == :there_and_back and runner.start > 160 { limits.push((:there_and_back, 0)) }
+    for at, detour in runner.detours {
       cuts_off_a_turn = detour.from / (lap / 2) != detour.to / (lap / 2)
-      is_at_the_end = @ends_laps(detour, journey) or @ends_laps(detour, other)
-      if @track == :there_and_back and (cuts_off_a_turn or is_at_the_end) {
+      is_at_the_end = @ends_laps(detour, runner) or @ends_laps(detour, other)
+      if @circuit == :there_and_back and (cuts_off_a_turn or is_at_the_end) {
         limits.push((:there_and_back, detour.from))
       }
 
-      if journey.detours.get(at + 1) is some(next) and miss_half_a_lap(detour, next) {
+      if runner.detours.get(at + 1) is some(next) and miss_half_a_lap(detour, next) {
         limits.push((:two_detours, detour.from))
       }
 
@@ -241,7 +100,7 @@ fn Race.limits(self) -> List<(Limit, Int)> {
         limits.push((:detour_over_the_end, detour.from))
       }
 
-      if @ends_laps(detour, journey) and other.detours.any(later => later.rejoins_like(detour)) {
+      if @ends_laps(detour, runner) and other.detours.any(later => later.rejoins_like(detour)) {
         limits.push((:detour_just_before_the_end, detour.from))
       }
     }
@@ -272,9 +131,9 @@ fn Detour.is_twin_of(self, earlier: Detour) -> Bool {
     and (@to - earlier.to - shift).abs() <= 20
 }
 
-// Whether a detour takes in the end of a journey's laps, or leaves too little of them to share.
-fn Race.ends_laps(self, detour: Detour, journey: Journey) -> Bool {
-  detour.from < journey.finish and not @track.gets_away(detour.to, journey.finish)
+// Whether a detour takes in the end of a runner's laps, or leaves too little of them to share.
+fn Race.ends_laps(self, detour: Detour, runner: Runner) -> Bool {
+  detour.from < runner.finish and not @circuit.gets_away(detour.to, runner.finish)
 }
 
 // Whether a detour comes back to the track at about the same place as another, on a later lap.
@@ -282,8 +141,8 @@ fn Detour.rejoins_like(self, earlier: Detour) -> Bool {
   @to - earlier.to > lap / 2 and is_same_place(@to, earlier.to)
 }
 
-// Whether a journey ran all of the ground from `from` to its finish on some earlier lap.
-fn Journey.has_run_before(self, from: Int) -> Bool {
+// Whether a runner ran all of the ground from `from` to its finish on some earlier lap.
+fn Runner.has_run_before(self, from: Int) -> Bool {
   List.filled_by(from / lap, at => (at + 1) * lap).any(back => {
     from - back >= @start
       and @detours.all(detour => detour.to < from - back or detour.from > @finish - back)

@@ -3,6 +3,7 @@
 import math { tau }
 import partways { Coverage, Point, Settings }
 import random
+import ./helpers/common { laps, point, road, tries }
 
 // The coverage usually takes up to three times as long, and the machine may be busy.
 const max_slowdown = 8
@@ -10,9 +11,10 @@ const max_slowdown = 8
 data WrongAnswer { name: Text }
 data TooSlow { name: Text }
 
-// It has three tries, and the time includes looking up a thousand markers.
+// The time includes looking up a thousand markers. Any one try that's quick enough will do, so this
+// stops there and doesn't look for the best.
 fn check(name: Str, first: [Point], second: [Point], is_right: fn(Coverage) -> Bool) {
-  for _ in 0..3 {
+  for _ in 0..tries {
     start = Clock.monotonic()
     comparison = partways.compare(first, second, Settings { tolerance: 1.0, spacing: 0.5 })
     compared = Clock.monotonic()
@@ -32,19 +34,10 @@ fn check(name: Str, first: [Point], second: [Point], is_right: fn(Coverage) -> B
   fail TooSlow { name }
 }
 
-fn point(x: F64, y: F64) -> Point { Point { x, y } }
-
-fn road(length: F64) -> List<Point> { [point(0.0, 0.0), point(length, 0.0)] }
-
-fn square(corner: Point, side: F64) -> List<Point> {
-  corners = [point(0.0, 0.0), point(1.0, 0.0), point(1.0, 1.0), point(0.0, 1.0), point(0.0, 0.0)]
-  corners.map(offset => corner + offset * side)
-}
-
-fn laps(count: Size) -> List<Point> { square(point(0.0, 0.0), 25.0).repeat(count) }
-
 fn parts(count: Size) -> List<List<Point>> {
-  List.filled_by(count, at => square(point(F64(at % 32), F64(at / 32)) * 30.0, 20.0))
+  List.filled_by(count, at => {
+    laps(1, 20.0).map(corner => corner + point(F64(at % 32), F64(at / 32)) * 30.0)
+  })
 }
 
 // Travel between two parts can run along the edge of a third, and a shared stretch may take that.

@@ -3,6 +3,7 @@
 import math { tau }
 import partways { Kind, Point, Settings }
 import random
+import ./helpers/common { best_time, laps, point, road }
 
 const settings = Settings { tolerance: 1.0, spacing: 0.5 }
 
@@ -29,26 +30,18 @@ fn check(
 // Where only one path repeats itself, 16 times as much of it should take about 16 times as long,
 // whichever path that is. Quadratic work would take 256 times, and the limit is between the two.
 fn check_growth(name: Str, plain: [Point], repeating: fn(Size) -> List<Point>) {
-  small = best_time(plain, repeating(1))
-  large = best_time(plain, repeating(16))
+  small = time_both_ways(plain, repeating(1))
+  large = time_both_ways(plain, repeating(16))
   Console.print("{name}: {small}, and {large} for 16 times as much")
   if large > small * 80 { fail GrowsTooFast { name } }
 }
 
-// Takes the best of three tries, since the machine may be busy.
-fn best_time(a: [Point], b: [Point]) -> Duration {
-  var best = 24h
-  for _ in 0..3 {
-    start = Clock.monotonic()
+fn time_both_ways(a: [Point], b: [Point]) -> Duration {
+  best_time(_ => {
     _ = partways.compare(a, b, settings)
     _ = partways.compare(b, a, settings)
-    best = min(best, Clock.monotonic() - start)
-  }
-
-  best
+  })
 }
-
-fn point(x: F64, y: F64) -> Point { Point { x, y } }
 
 // A straight road with a side trip every 20 units.
 fn with_side_trips(count: Size) -> List<Point> {
@@ -69,11 +62,6 @@ fn spiral(turns: Size) -> List<Point> {
   })
 }
 
-fn laps(count: Size) -> List<Point> {
-  corners = [point(0.0, 0.0), point(25.0, 0.0), point(25.0, 25.0), point(0.0, 25.0)]
-  List.filled_by(4 * count + 1, at => corners[at % 4])
-}
-
 // Laps with a detour on each.
 fn with_detours(count: Size) -> List<Point> {
   detour = [point(0.0, 0.0), point(8.0, 0.0), point(12.0, -5.0), point(16.0, 0.0)]
@@ -88,11 +76,10 @@ fn with_wait(seed: u64, fixes: Size, end: Point) -> List<Point> {
 }
 
 fn main() {
-  road = [point(0.0, 0.0), point(1e6, 0.0)]
-  check("side trips", road, with_side_trips(50_000), :doubling_back, 50_000)
+  check("side trips", road(1e6), with_side_trips(50_000), :doubling_back, 50_000)
 
   back_again = [0.0, 99_997.0, 100.0, 1e5].map(x => point(x, 0.0))
-  check("back before the finish", [back_again[0], back_again[3]], back_again, :shared, 2, 20_000.0)
+  check("back before the finish", road(1e5), back_again, :shared, 2, 20_000.0)
 
   pocket = spiral(230)
   check("spiral", pocket, pocket[..50_000] + pocket[50_500..], :shortcut, 1)

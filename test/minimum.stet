@@ -1,6 +1,7 @@
 // Times long comparisons with a minimum length that rules something out, and without one.
 
 import partways { Point, Settings }
+import ./helpers/common { best_time, point, road }
 
 // README.md promises two to four times as long. This allows for a busy machine.
 const max_ratio = 8
@@ -10,31 +11,27 @@ data TooSlow { name: Text }
 
 // Returns how many stretches there are with no minimum, and with one.
 fn check(name: Str, first: [Point], second: [Point]) -> (Size, Size) {
-  (plain, count) = best_time(first, second, 0.0)
-  (strict, fewer) = best_time(first, second, 100.0)
+  (plain, count) = time_and_count(first, second, 0.0)
+  (strict, fewer) = time_and_count(first, second, 100.0)
   Console.print("{name}: {count} stretches in {plain}, and {fewer} in {strict} with a minimum")
   if fewer >= count { fail WrongAnswer { name } }
   if strict > plain * max_ratio { fail TooSlow { name } }
   (count, fewer)
 }
 
-// Takes the best of three tries, and counts the stretches.
-fn best_time(first: [Point], second: [Point], min_shared_length: F64) -> (Duration, Size) {
+// Times a comparison, and counts its stretches.
+fn time_and_count(first: [Point], second: [Point], min_shared_length: F64) -> (Duration, Size) {
   settings = Settings { tolerance: 10.0, spacing: 5.0, min_shared_length }
-  var best = 24h, count: Size = 0
-  for _ in 0..3 {
-    start = Clock.monotonic()
+  var count: Size = 0
+  best = best_time(_ => {
     count = partways.compare(first, second, settings).stretches.size
-    best = min(best, Clock.monotonic() - start)
-  }
+  })
 
   (best, count)
 }
 
-fn point(x: F64, y: F64) -> Point { Point { x, y } }
-
 // A straight road, in blocks of 200.
-fn road(blocks: Size) -> List<Point> { [point(0.0, 0.0), point(200.0 * F64(blocks), 0.0)] }
+fn straight(blocks: Size) -> List<Point> { road(200.0 * F64(blocks)) }
 
 // The same road, with a detour in each block.
 fn with_detours(blocks: Size) -> List<Point> {
@@ -44,7 +41,7 @@ fn with_detours(blocks: Size) -> List<Point> {
     points.extend([point(from, 0.0), point(from, 50.0), point(to, 50.0), point(to, 0.0)])
   }
 
-  points + road(blocks)[1..]
+  points + straight(blocks)[1..]
 }
 
 // Goes out by `way`, home through the same points, and so on.
@@ -59,7 +56,7 @@ fn there_and_back(way: [Point], legs: Size) -> List<Point> {
 
 // Whichever path has the detours, and whichever has the more legs.
 fn check_all_routes(blocks: Size) {
-  (plain, winding) = (road(blocks), with_detours(blocks))
+  (plain, winding) = (straight(blocks), with_detours(blocks))
   for (name, route, recording) in [
     ("one way", copy plain, copy winding),
     ("a leg short", there_and_back(plain, 3), there_and_back(winding, 2)),
@@ -73,7 +70,8 @@ fn check_all_routes(blocks: Size) {
 fn main() {
   for blocks in [1_000, 2_000] {
     name = "out and home, with {2 * blocks} detours"
-    counts = check(name, there_and_back(road(blocks), 3), there_and_back(with_detours(blocks), 2))
+    counts =
+      check(name, there_and_back(straight(blocks), 3), there_and_back(with_detours(blocks), 2))
     if counts != (4 * blocks + 2, 4 * blocks) { fail WrongAnswer { name } }
   }
 

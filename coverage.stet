@@ -278,12 +278,12 @@ spec fn Coverage.is_snapped_location(self, location: Location, side: Side, along
   sample = path.sample_at(along)
   lead = along - path.place(sample)
   lookup = side.pick(@first, @second)
-  reach = @comparison.snap_distance
+  farthest = @comparison.snap_distance
   match lookup.parts[lookup.part_of[sample]].fate {
     :shared(carrier) => location is :carried(found)
-      and is_snapped(found, carrier.landing(sample, lead), onto, carrier.stretch.second, reach)
+      and is_snapped(found, carrier.landing(sample, lead), onto, carrier.stretch.second, farthest)
     :moved(carrier, _) => location is :moved(found, _)
-      and is_snapped(found, carrier.landing(sample, lead), onto, carrier.stretch.second, reach)
+      and is_snapped(found, carrier.landing(sample, lead), onto, carrier.stretch.second, farthest)
     :unmatched => location is :unmatched(_)
   }
 }

@@ -127,7 +127,7 @@ OffPath is Shown {
 
 // A caller who adds up a path's length may round it differently, so a marker that's past the end by
 // this fraction of the length is taken to be at the end.
-const length_slack = 1e-9
+const length_rounding = 1e-9
 
 // Compares the second path with the first, which is the plan or the older revision.
 pub fn compare(first: [Point], second: [Point], settings: Settings) -> Comparison fails Problem {
@@ -222,7 +222,7 @@ spec fn Comparison.unsnapped(self, along: F64) -> F64 {
 }
 
 fn sample_of_marker(path: SampledPath, along: F64) -> Size fails OffPath {
-  if not (along >= 0.0 and along - path.length <= path.length * length_slack) {
+  if not (along >= 0.0 and along - path.length <= path.length * length_rounding) {
     fail OffPath { along, length: path.length }
   }
 

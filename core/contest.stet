@@ -5,7 +5,7 @@
 // isn't made again until it could win.
 
 import ./pairing { Pair, stay_together }
-import ./runs { Run, min_reach }
+import ./runs { Run, reach_in_tolerances }
 import ./sampling { Span }
 import ./search { Search }
 
@@ -158,7 +158,7 @@ fn beats(bid: Bid, other: Bid, tolerance: F64) -> Bool {
 
     // These are either laps apart, or one visit with slightly different ends.
     (true, true) => {
-      is_one_visit = max(first_lead.abs(), second_lead.abs()) <= min_reach * tolerance
+      is_one_visit = max(first_lead.abs(), second_lead.abs()) <= reach_in_tolerances * tolerance
       if is_one_visit { is_longer(bid, other) } else { first_lead + second_lead > 0.0 }
     }
   }

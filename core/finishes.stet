@@ -8,7 +8,7 @@ import ./ground { survey }
 import ./pairing { Pair, farthest_pairs, pair_up }
 import ./plane { distance }
 import ./retracing { Strides, leaves_old_ground, next_pass }
-import ./runs { Run, flipped, may_be_shared, min_reach }
+import ./runs { Run, may_be_shared, reach_in_tolerances }
 import ./sampling { SampledPath }
 import ./trails { Tracker }
 import ./waits { goes_far_enough, is_travel }
@@ -26,13 +26,14 @@ pub fn take_in_finish(
   claim may_be_shared(runs, first, second, tolerance, min_length)
 
   forward = Race { route: first, runner: second, tolerance, min_length }
-  swapped = Race { route: second, runner: first, tolerance, min_length }
+  other_way = Race { route: second, runner: first, tolerance, min_length }
 
   // The first visit is the last run, or the one before if the last approach is a run already.
   for at in reverse max(runs.size - 2, 0)..runs.size {
     (run, rival) = (runs[at], runs.get(at + 1))
     found = forward.ending(run, rival)
-      else swapped.ending(flipped(run), rival.map(flipped)).map(ending => ending.flipped())
+      else other_way.ending(run.swapped(), rival.map(it => it.swapped()))
+        .map(ending => ending.swapped())
     Ending { visit, finish } = found else continue
     if not is_travel(finish, first, second, tolerance, min_length) { continue }
 
@@ -49,8 +50,8 @@ pub fn take_in_finish(
 // The run to the finish, and what's left of the first visit before it.
 data Ending { visit: Run?, finish: Run }
 
-fn Ending.flipped(self) -> Ending {
-  Ending { visit: @visit.map(flipped), finish: flipped(@finish) }
+fn Ending.swapped(self) -> Ending {
+  Ending { visit: @visit.map(it => it.swapped()), finish: @finish.swapped() }
 }
 
 // The runner is the path that may have gone back. Here a pair has the route's sample first.
@@ -182,7 +183,8 @@ fn Race.goes_back(self, parting: Pair, approach: Run, caught_up: Size) -> Bool {
 
   // An approach that begins at the parting or beyond it needs a clear trip back and forth. Stepping
   // off the route isn't one, and nor is a detour that happens to run against it.
-  is_clear = not trip.strays and min(trip.backward, trip.forward) >= min_reach * @tolerance
+  is_clear =
+    not trip.strays and min(trip.backward, trip.forward) >= reach_in_tolerances * @tolerance
   if not is_clear and not @is_well_behind(approach.start.first, parting.first) { return false }
 
   // At least half of what's run again has to have been gone back over. Strides can miss a way back
@@ -202,10 +204,10 @@ fn Race.goes_back(self, parting: Pair, approach: Run, caught_up: Size) -> Bool {
 
 // Whether the route ends at a sample, or leaves ground that it has covered twice for a road.
 fn Race.is_home(self, sample: Size) -> Bool {
-  reach = (min_reach * @tolerance / @route.spacing).to_int_clamped(0, 1 << 56)
+  steps = (reach_in_tolerances * @tolerance / @route.spacing).to_int_clamped(0, 1 << 56)
   left = @route.samples.size - 1 - sample
   left == 0
-    or (left >= reach and leaves_old_ground(Grid(@route.samples, @tolerance), sample, reach))
+    or (left >= steps and leaves_old_ground(Grid(@route.samples, @tolerance), sample, steps))
 }
 
 // Whether the route gets more than two tolerances from a sample, on the way there from an earlier

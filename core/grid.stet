@@ -11,7 +11,7 @@ pub type Grid {
   claim are_filed(@cells, @points, @points.size, @radius)
 
 // How far a search looks, in cells. It's a little over a radius, to allow for rounding.
-const reach = 0.501
+const cells_searched = 0.501
 
 pub fn Grid.new(points: [Point], radius: F64) -> Grid {
   require radius > 0.0
@@ -45,7 +45,7 @@ pub fn Grid.near(self, center: Point) -> List<Size> {
   if @points.is_empty() { return found }
 
   place = in_cells(center, @points[0], @radius)
-  for column in cell_of(place.x - reach)..=cell_of(place.x + reach) {
+  for column in cell_of(place.x - cells_searched)..=cell_of(place.x + cells_searched) {
     invariant are_distinct(found)
     invariant every index in found {
       @finds(center, index) and home(@points, index, @radius).0 < column
@@ -55,7 +55,7 @@ pub fn Grid.near(self, center: Point) -> List<Size> {
       if @finds(center, index) and home(@points, index, @radius).0 < column { found.has(index) }
     }
 
-    for row in cell_of(place.y - reach)..=cell_of(place.y + reach) {
+    for row in cell_of(place.y - cells_searched)..=cell_of(place.y + cells_searched) {
       invariant are_distinct(found)
       invariant every index in found {
         @finds(center, index) and home(@points, index, @radius) < (column, row)
@@ -104,8 +104,8 @@ pub spec fn Grid.finds(self, center: Point, index: Int) -> Bool {
   place = in_cells(center, @points[0], @radius)
   (column, row) = home(@points, index, @radius)
   distance(center, @points[index]) <= @radius
-    and cell_of(place.x - reach) <= column <= cell_of(place.x + reach)
-    and cell_of(place.y - reach) <= row <= cell_of(place.y + reach)
+    and cell_of(place.x - cells_searched) <= column <= cell_of(place.x + cells_searched)
+    and cell_of(place.y - cells_searched) <= row <= cell_of(place.y + cells_searched)
 }
 
 pub spec fn rises(indexes: [Size]) -> Bool {

@@ -11,7 +11,7 @@ import ./ground { Ground, Survey, survey }
 import ./pairing { Pair, pair_up }
 import ./plane { distance }
 import ./retracing { is_out_and_back, leaves_old_ground, way_back }
-import ./runs { Run, flipped, is_long_enough, may_be_shared, pair_after }
+import ./runs { Run, is_long_enough, may_be_shared, pair_after }
 import ./sampling { SampledPath }
 import ./trails { Tracker, Trail }
 import ./visits { with_first_visits }
@@ -315,11 +315,11 @@ fn Course.lap_at(self, pair: Pair, of_first: Bool) -> F64 {
 // Whether one path comes to a pair over ground that it has covered before, and then stops or
 // leaves.
 fn Course.gets_home(self, pair: Pair, of_first: Bool) -> Bool {
-  reach = (@tracker.reach() / @tracker.first.spacing).to_int_clamped(0, 1 << 56)
+  steps = (@tracker.reach() / @tracker.first.spacing).to_int_clamped(0, 1 << 56)
   if of_first {
-    leaves_old_ground(@first_grid, pair.first, reach)
+    leaves_old_ground(@first_grid, pair.first, steps)
   } else {
-    leaves_old_ground(@tracker.grid, pair.second, reach)
+    leaves_old_ground(@tracker.grid, pair.second, steps)
   }
 }
 
@@ -396,7 +396,7 @@ fn Course.counts_as_lap(self, run: Run, guide: Pair) -> Bool {
     second.loss(@first)
   }
 
-  is_worth(lost, length, @first, run) or is_worth(lost, length, @second, flipped(run))
+  is_worth(lost, length, @first, run) or is_worth(lost, length, @second, run.swapped())
 }
 
 // Ground that's given up for a lap. `way` is its length, with any detours, and `lap` is the

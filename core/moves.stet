@@ -5,7 +5,7 @@ import ./pairing { Pair, is_unbroken, pair_up }
 import ./plane { distance }
 import ./runs { spreads }
 import ./sampling { SampledPath, Span }
-import ./search { Direction, Search, flipped }
+import ./search { Direction, Search, mirrored }
 import ./starts { find_starts, starts_after }
 import ./stretches { spans_are_no_shorter }
 
@@ -57,10 +57,10 @@ fn stretch_for(bid: Bid, search: Search) -> MovedStretch {
   rows = search.first.path.samples[..]
   walk = pair_up(rows, search.columns, search.tolerance, run.start, run.end) else never
   proof stays_between_its_ends(walk, run.start, run.end)
-  pairs = walk.map(pair => Pair { ..pair, second: search.flip(pair.second) })
+  pairs = walk.map(pair => Pair { ..pair, second: search.mirror(pair.second) })
   prove pairs.size == walk.size and every at, pair in pairs {
     pair.first == walk[at].first
-      and pair.second == flipped(walk[at].second, search.columns.size, search.direction)
+      and pair.second == mirrored(walk[at].second, search.columns.size, search.direction)
   }
 
   prove are_paired(pairs, first, second, search.direction)

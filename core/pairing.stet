@@ -5,7 +5,7 @@ import ./plane { Point, distance }
 // A sample of each path, by its index.
 pub data Pair { first: Size, second: Size }
 
-internal fn Pair.flipped(self) -> Pair { Pair { first: @second, second: @first } }
+internal fn Pair.swapped(self) -> Pair { Pair { first: @second, second: @first } }
 
 // Which of the paths moved on by a sample, on the best way to a pair.
 type Move = unreachable | both | first | second

@@ -2,7 +2,7 @@
 
 import ./grid { Grid }
 import ./plane { Point }
-import ./runs { min_reach }
+import ./runs { reach_in_tolerances }
 import ./sampling { SampledPath, Span }
 import ./spread { Spread }
 
@@ -21,7 +21,7 @@ pub fn Remainder.new(path: SampledPath, tolerance: F64) -> Remainder {
   Remainder {
     path,
     is_used: List.filled(path.samples.size, false),
-    spread: Spread(path.samples, min_reach * tolerance),
+    spread: Spread(path.samples, reach_in_tolerances * tolerance),
     grid: Grid(path.samples, tolerance),
   }
 }

@@ -155,13 +155,13 @@ pub fn is_out_and_back(samples: [Point], tolerance: F64) -> Bool {
   true
 }
 
-// Whether a path is on its own earlier ground just before a sample, and isn't `reach` samples
+// Whether a path is on its own earlier ground just before a sample, and isn't `steps` samples
 // later.
-pub fn leaves_old_ground(path: Grid, sample: Size, reach: Size) -> Bool {
-  is_old_ground(path, sample - reach / 2, reach) and not is_old_ground(path, sample + reach, reach)
+pub fn leaves_old_ground(path: Grid, sample: Size, steps: Size) -> Bool {
+  is_old_ground(path, sample - steps / 2, steps) and not is_old_ground(path, sample + steps, steps)
 }
 
-fn is_old_ground(path: Grid, sample: Int, reach: Size) -> Bool {
+fn is_old_ground(path: Grid, sample: Int, steps: Size) -> Bool {
   point = path.points.get(sample) else return false
-  path.near(point).any(earlier => earlier + reach < sample)
+  path.near(point).any(earlier => earlier + steps < sample)
 }

@@ -18,15 +18,16 @@ import ./pairing { Pair, stay_together }
 import ./plane { Point, distance }
 import ./sampling { SampledPath }
 
-// How far shared travel has to take each path, in tolerances. Straight lines that cross at 30° stay
-// together for 3.9. It's measured as the crow flies, so that dawdling at a crossing doesn't count.
-pub const min_reach = 4.0
+// The reach is how far shared travel has to take each path. Straight lines that cross at 30° stay
+// together for 3.9 tolerances. It's measured as the crow flies, so that dawdling at a crossing
+// doesn't count.
+pub const reach_in_tolerances = 4.0
 
 // Both ends are in the run.
 pub data Run { start: Pair, end: Pair }
 
 // Returns the same run, with the paths the other way round.
-pub fn flipped(run: Run) -> Run { Run { start: run.start.flipped(), end: run.end.flipped() } }
+pub fn Run.swapped(self) -> Run { Run { start: @start.swapped(), end: @end.swapped() } }
 
 // Returns the first samples that come after all of the runs.
 pub fn pair_after(runs: [Run]) -> Pair {
@@ -135,7 +136,7 @@ pub fn find_runs(
   require tolerance > 0.0
   claim may_be_shared(result, first, second, tolerance, min_length)
 
-  reach = min_reach * tolerance
+  reach = reach_in_tolerances * tolerance
 
   // A run that just has the reach scores 1. A fee of all the path's steps already rules out every
   // run, so it needn't be higher.

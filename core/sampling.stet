@@ -112,15 +112,15 @@ pub fn SampledPath.sample_at(self, along: F64) -> Size {
 }
 
 // Returns the distance of the nearest of the polyline's own points that's inside the span and
-// within `reach` of `along`, or else `along` itself. A tie goes to the earlier point.
-pub fn snap(along: F64, path: SampledPath, span: Span, reach: F64) -> F64 {
+// within `snap_distance` of `along`, or else `along` itself. A tie goes to the earlier point.
+pub fn snap(along: F64, path: SampledPath, span: Span, snap_distance: F64) -> F64 {
   proved require 0.0 <= span.from <= along <= span.to,
     along.is_finite(),
-    0.0 <= reach < F64.infinity()
-  claim is_snapped(result, along, path, span, reach)
+    0.0 <= snap_distance < F64.infinity()
+  claim is_snapped(result, along, path, span, snap_distance)
 
   // This saves the search for callers who don't snap.
-  if reach == 0.0 { return along }
+  if snap_distance == 0.0 { return along }
 
   // Only the point on each side can be the nearest.
   next = path.corners.partition_point(corner => corner.along <= along)
@@ -133,7 +133,7 @@ pub fn snap(along: F64, path: SampledPath, span: Span, reach: F64) -> F64 {
     gaps_grow(corner.along, behind, along)
   }
 
-  can_go_back = span.from <= behind and gap(behind, along) <= reach
+  can_go_back = span.from <= behind and gap(behind, along) <= snap_distance
   if next < path.corners.size {
     ahead = path.corners[next].along
     prove every corner in path.corners {
@@ -144,7 +144,7 @@ pub fn snap(along: F64, path: SampledPath, span: Span, reach: F64) -> F64 {
       gaps_grow(along, ahead, corner.along)
     }
 
-    can_go_on = ahead <= span.to and gap(ahead, along) <= reach
+    can_go_on = ahead <= span.to and gap(ahead, along) <= snap_distance
     if can_go_on and (not can_go_back or gap(ahead, along) < gap(behind, along)) { return ahead }
   }
 
@@ -187,19 +187,25 @@ spec fn rise_to(corners: [Corner], length: F64) -> Bool {
 }
 
 // Whether `found` is where snapping should put a marker that was placed at `along`.
-pub spec fn is_snapped(found: F64, along: F64, path: SampledPath, span: Span, reach: F64) -> Bool {
-  is_in_reach(found, along, span, reach)
-    and (reach != 0.0 or identical(found, along))
+pub spec fn is_snapped(
+  found: F64,
+  along: F64,
+  path: SampledPath,
+  span: Span,
+  snap_distance: F64,
+) -> Bool {
+  may_snap_to(found, along, span, snap_distance)
+    and (snap_distance != 0.0 or identical(found, along))
     and (found == along or any corner in path.corners { corner.along == found })
     and every corner in path.corners {
-      if is_in_reach(corner.along, along, span, reach) {
+      if may_snap_to(corner.along, along, span, snap_distance) {
         (any taken in path.corners { taken.along == found }) and beats(found, corner.along, along)
       }
     }
 }
 
-spec fn is_in_reach(place: F64, along: F64, span: Span, reach: F64) -> Bool {
-  span.from <= place <= span.to and gap(place, along) <= reach
+spec fn may_snap_to(place: F64, along: F64, span: Span, snap_distance: F64) -> Bool {
+  span.from <= place <= span.to and gap(place, along) <= snap_distance
 }
 
 // Whether `place` is at least as near to `along` as its rival, and nearer if the rival is earlier.
@@ -224,7 +230,7 @@ pub spec fn can_be_sampled(points: [Point], spacing: F64, max_samples: Int) -> B
     and steps < max_samples
 }
 
-// Whether this is the polyline's own path, with enough samples to reach its last point.
+// Whether this is the polyline's own path, with enough samples to get to its last point.
 pub spec fn SampledPath.follows(self, points: [Point], spacing: F64) -> Bool {
   @spacing == spacing
     and @corners.size == points.size
@@ -283,15 +289,15 @@ pub proof fn borders_rise(path: SampledPath, earlier: Size, later: Size) {
 pub proof fn snaps_in_order(
   path: SampledPath,
   span: Span,
-  reach: F64,
+  snap_distance: F64,
   earlier: F64,
   earlier_found: F64,
   later: F64,
   later_found: F64,
 ) {
   require span.from <= earlier <= later <= span.to, earlier.is_finite(), later.is_finite()
-  require is_snapped(earlier_found, earlier, path, span, reach)
-  require is_snapped(later_found, later, path, span, reach)
+  require is_snapped(earlier_found, earlier, path, span, snap_distance)
+  require is_snapped(later_found, later, path, span, snap_distance)
   claim earlier_found <= later_found
 
   gaps_grow(earlier, later, earlier_found)

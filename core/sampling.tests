@@ -57,7 +57,7 @@ test "samples are in order, a spacing apart at most, and stand for themselves" (
   }
 }
 
-test "a distance snaps to the nearest point in reach, and a tie goes to the earlier" {
+test "a distance snaps to the nearest point that's near enough, and a tie goes to the earlier" {
   path = sampled(line([(0, 0), (3, 0), (3, 0), (3, 2), (3, 7)]), 2.0)
   whole = path.span(0, path.samples.size)
   expect [0.5, 1.5, 2.0, 3.0, 4.0, 4.5, 8.0, 9.0, 10.0].map(along => snap(along, path, whole, 1.0))
@@ -79,12 +79,12 @@ test "snapping agrees with trying every point" (steps: Steps, a: u8, b: u8) {
   path = sampled(on_axis(places), 2.0)
   (one, other) = (Int(a) % path.samples.size, Int(b) % path.samples.size)
   span = path.span(min(one, other), max(one, other) + 1)
-  for reach in [0.0, 0.5, 1.0, 2.5, F64.max_value()] {
+  for snap_distance in [0.0, 0.5, 1.0, 2.5, F64.max_value()] {
     var along = span.from
     while along <= span.to {
-      in_reach = places.filter(x => span.from <= x <= span.to and (x - along).abs() <= reach)
-      nearest = in_reach.min_by(x => ((x - along).abs(), x)) else along
-      expect snap(along, path, span, reach) == nearest
+      near = places.filter(x => span.from <= x <= span.to and (x - along).abs() <= snap_distance)
+      nearest = near.min_by(x => ((x - along).abs(), x)) else along
+      expect snap(along, path, span, snap_distance) == nearest
       along += 0.5
     }
   }

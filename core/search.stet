@@ -26,7 +26,7 @@ pub type Search {
   claim identical(@first.spread.reach, 4.0 * @tolerance)
   claim identical(@second.spread.reach, 4.0 * @tolerance)
   claim @columns.size == @second.path.samples.size and every column, point in @columns {
-    identical(point, @second.path.samples[flipped(column, @columns.size, @direction)])
+    identical(point, @second.path.samples[mirrored(column, @columns.size, @direction)])
   }
 
 pub fn Search.new(
@@ -61,7 +61,7 @@ pub fn Search.use_up(edit self, first: Span, second: Span) {
 }
 
 // Turns a column into a sample of the second path, or a sample into its column.
-pub fn Search.flip(self, index: Size) -> Size {
+pub fn Search.mirror(self, index: Size) -> Size {
   require index < @columns.size
 
   if @direction == :reversed { @columns.size - 1 - index } else { index }
@@ -71,7 +71,7 @@ pub fn Search.flip(self, index: Size) -> Size {
 fn Search.bounds(self, run: Run) -> Run {
   proved require @holds(run)
 
-  (from, to) = (@flip(run.start.second), @flip(run.end.second))
+  (from, to) = (@mirror(run.start.second), @mirror(run.end.second))
   Run {
     start: Pair { ..run.start, second: min(from, to) },
     end: Pair { ..run.end, second: max(from, to) },
@@ -110,7 +110,7 @@ pub fn Search.is_open(self, row: Int, column: Int) -> Bool {
   0 <= row < @first.path.samples.size
     and 0 <= column < @columns.size
     and not @first.is_used[row]
-    and not @second.is_used[@flip(column)]
+    and not @second.is_used[@mirror(column)]
     and distance(@first.path.samples[row], @columns[column]) <= @tolerance
 }
 
@@ -214,7 +214,8 @@ fn Front.outdoes(self, other: Front) -> Bool {
 
 // The claims above are written in terms of these definitions, which are never compiled.
 
-pub spec fn flipped(index: Int, count: Int, direction: Direction) -> Int {
+// What `mirror` returns.
+pub spec fn mirrored(index: Int, count: Int, direction: Direction) -> Int {
   if direction == :reversed { count - 1 - index } else { index }
 }
 
@@ -241,7 +242,7 @@ pub spec fn Search.reaches(self, start: Pair, row: Int, column: Int) -> Bool {
     and stay_together(@first.path.samples, @columns, @tolerance, start, row, column)
     and (every sample in start.first..=row { not @first.is_used[sample] })
     and every sample, is_used in @second.is_used {
-      if start.second <= flipped(sample, @columns.size, @direction) <= column { not is_used }
+      if start.second <= mirrored(sample, @columns.size, @direction) <= column { not is_used }
     }
 }
 

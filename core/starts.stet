@@ -104,13 +104,13 @@ fn open_columns(search: Search, row: Size) -> List<Size> {
 
   if row >= search.first.path.samples.size or search.first.is_used[row] { return [] }
   var columns = search.second.near(search.first.path.samples[row])
-  for edit column in columns { column = search.flip(column) }
+  for edit column in columns { column = search.mirror(column) }
   columns.sort()
   columns
 }
 
 fn open_rows(search: Search, column: Size) -> List<Size> {
-  if column >= search.columns.size or search.second.is_used[search.flip(column)] { return [] }
+  if column >= search.columns.size or search.second.is_used[search.mirror(column)] { return [] }
   search.first.near(search.columns[column])
 }
 

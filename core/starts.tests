@@ -25,7 +25,7 @@ test "every run that the model finds has its start in one group" (a: Walk, b: Wa
   search.face(each(Direction.all))
   groups = find_starts(search)
   for (rows, samples) in model.choices(search.direction == :reversed) {
-    column = min(search.flip(samples.start), search.flip(samples.end - 1))
+    column = min(search.mirror(samples.start), search.mirror(samples.end - 1))
     expect groups.count(group => group.has(start(rows.start, column))) == 1
   }
 }

@@ -4,7 +4,7 @@
 import ./grid { Grid }
 import ./pairing { Pair }
 import ./plane { distance }
-import ./runs { Run, is_far, is_long_enough, min_reach }
+import ./runs { Run, is_far, is_long_enough, reach_in_tolerances }
 import ./sampling { SampledPath }
 
 // A run that's still open.
@@ -30,7 +30,7 @@ pub fn Tracker.new(
   Tracker { first, second, tolerance, min_length, grid: Grid(second.samples, tolerance) }
 }
 
-pub fn Tracker.reach(self) -> F64 { min_reach * @tolerance }
+pub fn Tracker.reach(self) -> F64 { reach_in_tolerances * @tolerance }
 
 // Whether a trail has gone far enough to be shared.
 pub fn Tracker.is_shareable(self, trail: Trail) -> Bool {

@@ -7,7 +7,7 @@
 import ./pairing { Pair, farthest_pairs, pair_up }
 import ./plane { Point, distance }
 import ./retracing { Strides }
-import ./runs { Run, are_in_order, flipped, may_be_shared, pair_after }
+import ./runs { Run, are_in_order, may_be_shared, pair_after }
 import ./sampling { SampledPath }
 import ./waits { goes_far_enough, is_inside, is_travel }
 
@@ -26,7 +26,7 @@ pub fn with_first_visits(
   claim may_be_shared(result, first, second, tolerance, min_length)
 
   forward = Outing(first, second, tolerance, min_length)
-  swapped = Outing(second, first, tolerance, min_length)
+  other_way = Outing(second, first, tolerance, min_length)
   var kept = List<Run>()
   for at, run in runs {
     invariant may_be_shared(kept, first, second, tolerance, min_length)
@@ -36,7 +36,7 @@ pub fn with_first_visits(
         and last.end.second <= runs[at - 1].end.second
     }
 
-    if either_divided(forward, swapped, kept.last(), run, may_start) is some(parts)
+    if either_divided(forward, other_way, kept.last(), run, may_start) is some(parts)
         and parts.all(part => is_travel(part, first, second, tolerance, min_length)) {
       _ = kept.pop()
       kept.extend(parts)
@@ -51,22 +51,22 @@ pub fn with_first_visits(
 // Tries the second path as the runner, and then the first.
 fn either_divided(
   forward: Outing,
-  swapped: Outing,
+  other_way: Outing,
   before: Run?,
   run: Run,
   may_start: pure fn(Pair, Pair) -> Bool,
 ) -> List<Run>? {
   proved require forward.are_neighbors(before, run)
-  proved require swapped.route.samples.size == forward.runner.samples.size
-  proved require swapped.runner.samples.size == forward.route.samples.size
+  proved require other_way.route.samples.size == forward.runner.samples.size
+  proved require other_way.runner.samples.size == forward.route.samples.size
   claim if result is some(parts) { fit_in(parts, before, run.end) }
 
   if forward.divided(before, run, may_start) is some(parts) { return parts }
-  parts = try swapped.divided(before.map(flipped), flipped(run), (next, start) => {
-    may_start(next.flipped(), start.flipped())
+  parts = try other_way.divided(before.map(it => it.swapped()), run.swapped(), (next, start) => {
+    may_start(next.swapped(), start.swapped())
   })
 
-  parts.map(flipped)
+  parts.map(it => it.swapped())
 }
 
 // The runner is the path that may have gone back. Here a pair has the route's sample first.

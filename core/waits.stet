@@ -7,7 +7,7 @@
 import ./pairing { Pair, farthest_pairs, pair_up }
 import ./plane { Point, distance }
 import ./retracing { closest_pass }
-import ./runs { Run, is_long_enough, may_be_shared, min_reach, spreads }
+import ./runs { Run, is_long_enough, may_be_shared, reach_in_tolerances, spreads }
 import ./sampling { SampledPath }
 
 // To take in one path's wait, the other's end may have to move to be in range of all of it. Each
@@ -174,8 +174,8 @@ pub fn goes_far_enough(
 ) -> Bool {
   proved require run.is_on(first, second)
 
-  gets_away(first.samples, run.start.first, run.end.first, min_reach * tolerance)
-    and gets_away(second.samples, run.start.second, run.end.second, min_reach * tolerance)
+  gets_away(first.samples, run.start.first, run.end.first, reach_in_tolerances * tolerance)
+    and gets_away(second.samples, run.start.second, run.end.second, reach_in_tolerances * tolerance)
     and is_long_enough(first, second, run, min_length)
 }
 

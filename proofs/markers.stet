@@ -110,11 +110,11 @@ pub proof fn snapping_only_nudges_a_location(
     (snapping.moved, snapping.first, snapping.second),
   )
 
-  spec reach = snapping.comparison.snap_distance
+  spec snap_distance = snapping.comparison.snap_distance
   claim if plain.locate(side, along) returns before and snapping.locate(side, along) returns after {
     match before {
-      :carried(a) => after is :carried(b) and (b - a).abs() <= reach
-      :moved(a, _) => after is :moved(b, _) and (b - a).abs() <= reach
+      :carried(a) => after is :carried(b) and (b - a).abs() <= snap_distance
+      :moved(a, _) => after is :moved(b, _) and (b - a).abs() <= snap_distance
       :unmatched(_) => after is :unmatched(_)
     }
   }

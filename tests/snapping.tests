@@ -108,7 +108,7 @@ test "snapping moves markers as a slow model does, and nothing else" (a: Walk, b
 
 fn expect_snapped_markers(plain: Coverage, snapped: Coverage, side: Side, onto: [Point]) {
   (path, _) = seen_from(side, plain.comparison.first, plain.comparison.second)
-  reach = snapped.comparison.snap_distance
+  snap_distance = snapped.comparison.snap_distance
   borders = List.filled_by(path.samples.size, sample => path.span(sample, sample).from)
   evenly = List.filled_by(51, step => path.length * (F64(step) / 50.0))
   var last_carried = 0.0, last_moved = Map<Size, F64>()
@@ -120,7 +120,8 @@ fn expect_snapped_markers(plain: Coverage, snapped: Coverage, side: Side, onto: 
           seen_from(side, it.first, it.second).0.has_sample(path.sample_at(along))
         }) else panic("every sample has a stretch")
 
-        expected = slow_snap(place, onto, seen_from(side, stretch.first, stretch.second).1, reach)
+        expected =
+          slow_snap(place, onto, seen_from(side, stretch.first, stretch.second).1, snap_distance)
         expect found is :carried(landed) and landed == expected and landed >= last_carried
         if side == :first {
           expect snapped.comparison.transfer(along) == :carried(expected)
@@ -129,7 +130,8 @@ fn expect_snapped_markers(plain: Coverage, snapped: Coverage, side: Side, onto: 
         last_carried = expected
       }
       :moved(place, stretch) => {
-        expected = slow_snap(place, onto, seen_from(side, stretch.first, stretch.second).1, reach)
+        expected =
+          slow_snap(place, onto, seen_from(side, stretch.first, stretch.second).1, snap_distance)
         expect found is :moved(landed, named)
           and landed == expected
           and named.first == stretch.first
@@ -147,8 +149,8 @@ fn expect_snapped_markers(plain: Coverage, snapped: Coverage, side: Side, onto: 
 }
 
 // Measures the caller's points afresh, and tries every one.
-fn slow_snap(along: F64, points: [Point], span: Span, reach: F64) -> F64 {
+fn slow_snap(along: F64, points: [Point], span: Span, snap_distance: F64) -> F64 {
   var places = distances_along(points)
-  places.retain(place => span.from <= place <= span.to and (place - along).abs() <= reach)
+  places.retain(place => span.from <= place <= span.to and (place - along).abs() <= snap_distance)
   places.min_by(place => ((place - along).abs(), place)) else along
 }

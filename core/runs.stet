@@ -1,19 +1,6 @@
-// Chooses where two paths travel together.
-//
 // A run is a way through the pairs of samples that are within the tolerance, on which neither path
-// skips a sample or goes back. It scores a point each time that both paths move on, and pays an
-// entry fee of about four tolerances. The best chain of runs that's in order on both paths is found
-// in one sweep, as in a local alignment of two sequences. So an early encounter can't spoil a
-// longer one, and a run is only broken where that gains more than the fee. The caller's minimum
-// length rules runs out, and has no part in their scores.
-//
-// A run gets a rebate if it takes up the first path right where the run before left it. Otherwise
-// noise could make it pay to drop a few samples where the second path turns off and comes back, and
-// a marker at that junction would be displaced.
-//
-// Scores can't tell one lap from another, so laps.stet goes over the chain afterward.
+// skips a sample or goes back. Those that are chosen become the shared stretches.
 
-import ./grid { Grid }
 import ./pairing { Pair, stay_together }
 import ./plane { Point, distance }
 import ./sampling { SampledPath }
@@ -37,27 +24,22 @@ pub fn pair_after(runs: [Run]) -> Pair {
   Pair { first: last.end.first + 1, second: last.end.second + 1 }
 }
 
-// A run, and the best runs before it. Chains share their tails, and those that lose are freed.
-type Chain { run: Run, score: Int, earlier: Frozen<Chain>? }
+pub fn is_far(first: SampledPath, second: SampledPath, start: Pair, end: Pair, reach: F64) -> Bool {
+  proved require Run { start, end }.is_on(first, second)
 
-// The best way to arrive at a pair, in a run that's still open.
-type Cell {
-  pair: Pair,
-  score: Int,
-  start: Pair,
-  has_left_start: Bool,
-  earlier: Frozen<Chain>?,
-  fallback: Frozen<Fallback>? = none,
+  distance(first.samples[start.first], first.samples[end.first]) >= reach
+    and distance(second.samples[start.second], second.samples[end.second]) >= reach
 }
 
-// An older run that gave way to a new one at that one's start, where it scored `lag` less. It can
-// go on by the same way, and takes over if the new one ends short of the minimum length.
-type Fallback { start: Pair, lag: Size, earlier: Frozen<Chain>?, next: Frozen<Fallback>? }
+pub fn is_long_enough(first: SampledPath, second: SampledPath, run: Run, min_length: F64) -> Bool {
+  proved require run.is_on(first, second)
+  claim result == run.is_long(first, second, min_length)
 
-// What a run has to meet, and what it pays. `reach` is in a straight line, and `length` is along
-// the path.
-data Terms { tolerance: F64, reach: F64, length: F64, fee: Size, rebate: Size }
-  where tolerance > 0.0 and rebate <= fee
+  first.distance_of(run.end.first) - first.distance_of(run.start.first) >= min_length
+    and second.distance_of(run.end.second) - second.distance_of(run.start.second) >= min_length
+}
+
+// Claims about runs are written in terms of these definitions, which are never compiled.
 
 // Whether two of the samples `from..=to` are at least `reach` apart in a straight line.
 pub spec fn spreads(samples: [Point], from: Int, to: Int, reach: F64) -> Bool {
@@ -126,399 +108,7 @@ pub spec fn may_be_shared(
   }
 }
 
-// Returns the runs in travel order. No sample is in two of them.
-pub fn find_runs(
-  first: SampledPath,
-  second: SampledPath,
-  tolerance: F64,
-  min_length: F64,
-) -> List<Run> {
-  require tolerance > 0.0
-  claim may_be_shared(result, first, second, tolerance, min_length)
-
-  reach = reach_in_tolerances * tolerance
-
-  // A run that just has the reach scores 1. A fee of all the path's steps already rules out every
-  // run, so it needn't be higher.
-  steps = (reach / first.spacing).ceil().to_int_clamped(1, first.samples.size)
-
-  // Dropping samples gains at most about a tolerance's worth of steps on each side of the junction.
-  rebate = (2.0 * tolerance / first.spacing).ceil().to_int_clamped(0, steps - 1)
-  sweep(first, second, Terms { tolerance, reach, length: min_length, fee: steps - 1, rebate })
-}
-
-fn sweep(first: SampledPath, second: SampledPath, terms: Terms) -> List<Run> {
-  claim are_in_order(result)
-  claim every run in result {
-    run.is_travel(first, second, terms.tolerance, terms.reach, terms.length)
-  }
-
-  grid = Grid(second.samples, terms.tolerance)
-  var best = BestChains(second.samples.size), above = List<Cell>()
-  var just_ended = List<Frozen<Chain>>()
-  for sample, point in first.samples {
-    invariant best.nodes.size == second.samples.size + 1
-    invariant best.is_sound(sample, first, second, terms)
-    invariant every cell in above { cell.is_sound(sample - 1, first, second, terms) }
-    invariant every chain in just_ended {
-      is_sound_before(chain, sample, chain.run.end.second + 1, first, second, terms)
-    }
-
-    var row = List<Cell>(), at = 0
-    for partner in grid.near(point) {
-      invariant every cell in row { cell.is_sound(sample, first, second, terms) }
-
-      pair = Pair { first: sample, second: partner }
-      while at < above.size and above[at].pair.second < partner - 1 { at += 1 }
-      opened = open_run(pair, best.before(partner), just_ended, terms)
-      var cell = best_cell(opened, going_on(pair, above[at..], row), first, second, terms)
-      cell.has_left_start =
-        cell.has_left_start or is_far(first, second, cell.start, pair, terms.reach)
-      row.push(cell)
-    }
-
-    // A row's runs are offered after all of its cells are known, so that none can follow another.
-    just_ended = chains_ending_in(row, first, second, terms)
-    for chain in just_ended {
-      invariant best.nodes.size == second.samples.size + 1
-      invariant best.is_sound(sample + 1, first, second, terms)
-
-      best.offer(chain)
-    }
-
-    above = row
-  }
-
-  runs_of(best.before(second.samples.size))
-}
-
-// Returns the chains that can end in a row, leaving out each that scores no more than one which
-// ends sooner. So their scores rise.
-fn chains_ending_in(
-  row: [Cell],
-  first: SampledPath,
-  second: SampledPath,
-  terms: Terms,
-) -> List<Frozen<Chain>> {
-  proved require every cell in row { cell.is_sound(row[0].pair.first, first, second, terms) }
-  claim every chain in result {
-    row.size > 0
-      and is_sound_before(
-        chain,
-        row[0].pair.first + 1,
-        chain.run.end.second + 1,
-        first,
-        second,
-        terms,
-      )
-  }
-
-  var chains = List<Frozen<Chain>>()
-  for cell in row {
-    to_beat = chains.last()?.score else Int.min_value()
-    if cell.score <= to_beat or not cell.has_left_start { continue }
-    if cell.long_chain(first, second, terms) is some(chain) and chain.score > to_beat {
-      chains.push(chain)
-    }
-  }
-
-  chains
-}
-
-// Ends the cell's run, or else the first of its fallbacks that has the minimum length.
-fn Cell.long_chain(self, first: SampledPath, second: SampledPath, terms: Terms) -> Frozen<Chain>? {
-  proved require @has_left_start, @is_sound(@pair.first, first, second, terms)
-  claim is_sound_before(result, @pair.first + 1, @pair.second + 1, first, second, terms)
-  claim if result is some(chain) { chain.run.end == @pair }
-
-  var run = Run { start: @start, end: @pair }, score = @score, earlier = @earlier, rest = @fallback
-  while not is_long_enough(first, second, run, terms.length) {
-    invariant run.end == @pair and score <= @score
-    invariant run.stays_within(first, second, terms.tolerance)
-    invariant run.goes_far(first, second, terms.reach)
-    invariant is_sound_before(earlier, run.start.first, run.start.second, first, second, terms)
-    invariant leads_to(rest, run.start, first, second, terms)
-
-    older = try rest
-
-    // A chain that scores less than nothing is never the best.
-    if older.lag > score { return none }
-    proof joins_up(
-      first, second, terms.tolerance, older.start, run.start, @pair.first, @pair.second,
-    )
-    (run.start, score, earlier) = (older.start, score - older.lag, older.earlier)
-    rest = older.next
-  }
-
-  Frozen.of(Chain { run, score, earlier })
-}
-
-// Opens a run at `pair`. It follows the best chain so far, unless the rebate makes it better to
-// follow one that ended in the row above.
-fn open_run(pair: Pair, best: Frozen<Chain>?, just_ended: [Frozen<Chain>], terms: Terms) -> Cell {
-  proved require 0 <= score_of(best), every chain in just_ended { chain.score <= pair.first }
-
-  var earlier = best, score = score_of(best)
-  count = just_ended.partition_point(chain => chain.run.end.second < pair.second)
-  if count > 0 and just_ended[count - 1].score + terms.rebate > score {
-    earlier = just_ended[count - 1]
-    score = just_ended[count - 1].score + terms.rebate
-  }
-
-  Cell { pair, score: score - terms.fee, start: pair, has_left_start: false, earlier }
-}
-
-// Returns the best way to go on to `pair` from a neighbor. Those are the first two cells in
-// `above`, and the last in `row` so far.
-fn going_on(pair: Pair, above: [Cell], row: [Cell]) -> Cell? {
-  proved require every cell in above { cell.score <= pair.first }
-  claim if result is some(cell) {
-    cell.pair == pair
-      and ((any neighbor in above {
-        cell.carries_on(neighbor, pair.second - neighbor.pair.second)
-      })
-        or (row.last() is some(left)
-          and left.pair.second == pair.second - 1
-          and cell.carries_on(left, 0)))
-  }
-
-  var best: Cell? = none, most = Int.min_value()
-  for neighbor in above.first_items(2) {
-    step = pair.second - neighbor.pair.second
-    if 0 <= step <= 1 and neighbor.score + step > most {
-      most = neighbor.score + step
-      best = Cell { ..neighbor, pair, score: most }
-    }
-  }
-
-  if row.last() is some(left) and left.pair.second == pair.second - 1 and left.score > most {
-    best = Cell { ..left, pair }
-  }
-
-  best
-}
-
-// Chooses between a newly opened run and an older one. A tie goes to the new run, which leaves as
-// much as possible to the run before, so ground that's covered twice is matched with the first
-// visit.
-fn best_cell(
-  take opened: Cell,
-  take ongoing: Cell?,
-  first: SampledPath,
-  second: SampledPath,
-  terms: Terms,
-) -> Cell {
-  spec row = (old opened).pair.first
-  proved require opened.start == opened.pair, opened.is_sound(row, first, second, terms)
-  proved require if ongoing is some(cell) {
-    cell.pair == opened.pair and cell.is_sound(row, first, second, terms)
-  }
-
-  claim result.pair == (old opened).pair and result.is_sound(row, first, second, terms)
-
-  older = ongoing else return opened
-  if older.score > opened.score { return older }
-  if terms.length <= terms.reach { return opened }
-
-  // A run isn't made long enough at the expense of the one before it. So if both of these follow
-  // the same one, the older only passes on its own fallback.
-  var fallback = Fallback {
-    start: older.start,
-    lag: 0,
-    earlier: older.earlier,
-    next: older.fallback,
-  }
-
-  if older.earlier?.run.start == opened.earlier?.run.start {
-    passed = older.fallback else return opened
-    proof joins_up(
-      first, second, terms.tolerance, passed.start, older.start, row, opened.pair.second,
-    )
-    fallback = Fallback {
-      start: passed.start,
-      lag: passed.lag,
-      earlier: passed.earlier,
-      next: passed.next,
-    }
-  }
-
-  // A lag that doesn't fit is more than any run could make up.
-  fallback.lag = Size.of(fallback.lag + opened.score - older.score) else return opened
-  Cell { ..opened, fallback: Frozen.of(fallback) }
-}
-
-pub fn is_far(first: SampledPath, second: SampledPath, start: Pair, end: Pair, reach: F64) -> Bool {
-  proved require Run { start, end }.is_on(first, second)
-
-  distance(first.samples[start.first], first.samples[end.first]) >= reach
-    and distance(second.samples[start.second], second.samples[end.second]) >= reach
-}
-
-pub fn is_long_enough(first: SampledPath, second: SampledPath, run: Run, min_length: F64) -> Bool {
-  proved require run.is_on(first, second)
-  claim result == run.is_long(first, second, min_length)
-
-  first.distance_of(run.end.first) - first.distance_of(run.start.first) >= min_length
-    and second.distance_of(run.end.second) - second.distance_of(run.start.second) >= min_length
-}
-
-fn score_of(chain: Frozen<Chain>?) -> Int { chain?.score else 0 }
-
-fn runs_of(take chain: Frozen<Chain>?) -> List<Run> {
-  claim result == listed(old chain)
-
-  var runs = List<Run>(), rest = chain
-  while rest is some(link) {
-    invariant listed(rest) + runs.reversed() == listed(old chain)
-
-    runs.push(link.run)
-    rest = link.earlier
-  }
-
-  runs.reverse()
-  runs
-}
-
-// The best chain that ends before each sample of the second path, as a Fenwick tree.
-type BestChains { nodes: List<Frozen<Chain>?> }
-
-fn BestChains.new(sample_count: Size) -> BestChains {
-  BestChains { nodes: List.filled(sample_count + 1, none) }
-}
-
-// Of chains with the same score, this returns one that ends early.
-fn BestChains.before(self, sample: Size) -> Frozen<Chain>? {
-  require sample < @nodes.size
-  claim any node in 0..=sample { node < @nodes.size and identical(result, @nodes[node]) }
-
-  var best = 0, node = sample
-  while node > 0 {
-    if score_of(@nodes[node]) >= score_of(@nodes[best]) { best = node }
-    node -= lowest_bit(node)
-  }
-
-  @nodes[best]
-}
-
-fn BestChains.offer(edit self, chain: Frozen<Chain>) {
-  claim @nodes.size == old @nodes.size
-  claim every at, held in @nodes {
-    identical(held, (old @nodes)[at])
-      or (at > chain.run.end.second
-        and identical(held, some(chain))
-        and chain.score > score_of((old @nodes)[at]))
-  }
-
-  // Each node covers the one before it, so once the chain loses, it would lose from there on.
-  var node = chain.run.end.second + 1
-  while node < @nodes.size and chain.score > score_of(@nodes[node]) {
-    @nodes[node] = chain
-    node += lowest_bit(node)
-  }
-}
-
-fn lowest_bit(number: Size) -> Int {
-  claim 0 <= result <= number and (number == 0 or result > 0)
-
-  number & -number
-}
-
-// The proofs' terms for what the sweep keeps true.
-
-spec fn listed(chain: Frozen<Chain>?) -> [Run] {
-  link = chain else return []
-  listed(link.earlier) + [link.run]
-}
-
-// Whether a chain is a good answer that ends before the samples `row` and `column`.
-spec fn is_sound_before(
-  chain: Frozen<Chain>?,
-  row: Int,
-  column: Int,
-  first: SampledPath,
-  second: SampledPath,
-  terms: Terms,
-) -> Bool {
-  are_in_order(listed(chain))
-    and (every run in listed(chain) {
-      run.is_travel(first, second, terms.tolerance, terms.reach, terms.length)
-    })
-    and if chain is some(link) {
-      link.score <= row and link.run.end.first < row and link.run.end.second < column
-    }
-}
-
-spec fn BestChains.is_sound(
-  self,
-  row: Int,
-  first: SampledPath,
-  second: SampledPath,
-  terms: Terms,
-) -> Bool {
-  every column, chain in @nodes {
-    score_of(chain) >= 0 and is_sound_before(chain, row, column, first, second, terms)
-  }
-}
-
-spec fn Cell.is_sound(
-  self,
-  row: Int,
-  first: SampledPath,
-  second: SampledPath,
-  terms: Terms,
-) -> Bool {
-  @pair.first == row
-    and -terms.fee <= @score <= row + 1
-    and Run { start: @start, end: @pair }.stays_within(first, second, terms.tolerance)
-    and is_sound_before(@earlier, @start.first, @start.second, first, second, terms)
-    and leads_to(@fallback, @start, first, second, terms)
-    and if @has_left_start {
-      Run { start: @start, end: @pair }.goes_far(first, second, terms.reach)
-    }
-}
-
-spec fn Cell.carries_on(self, neighbor: Cell, step: Int) -> Bool {
-  0 <= step <= 1
-    and @score == neighbor.score + step
-    and identical(self, Cell { ..neighbor, pair: @pair, score: @score })
-}
-
-// Whether each fallback follows a good chain, and stays within the tolerance as far as `pair`.
-spec fn leads_to(
-  fallback: Frozen<Fallback>?,
-  pair: Pair,
-  first: SampledPath,
-  second: SampledPath,
-  terms: Terms,
-) -> Bool {
-  older = fallback else return true
-  Run { start: older.start, end: pair }.stays_within(first, second, terms.tolerance)
-    and is_sound_before(older.earlier, older.start.first, older.start.second, first, second, terms)
-    and leads_to(older.next, older.start, first, second, terms)
-}
-
-// Two ways that meet at a pair make one.
-proof fn joins_up(
-  first: SampledPath,
-  second: SampledPath,
-  tolerance: F64,
-  start: Pair,
-  middle: Pair,
-  row: Int,
-  column: Int,
-) {
-  require Run { start, end: middle }.stays_within(first, second, tolerance)
-  claim if row >= middle.first
-      and column >= middle.second
-      and stay_together(first.samples, second.samples, tolerance, middle, row, column) {
-    stay_together(first.samples, second.samples, tolerance, start, row, column)
-  }
-
-  decreases max(row + column + 2, 0)
-
-  if row >= middle.first and column >= middle.second {
-    joins_up(first, second, tolerance, start, middle, row - 1, column - 1)
-    joins_up(first, second, tolerance, start, middle, row - 1, column)
-    joins_up(first, second, tolerance, start, middle, row, column - 1)
-  }
+pub spec fn is_inside(run: Run, room: Run) -> Bool {
+  room.start.first <= run.start.first <= run.end.first <= room.end.first
+    and room.start.second <= run.start.second <= run.end.second <= room.end.second
 }

@@ -1,11 +1,12 @@
 // Divides two paths into the stretches that they share and those where they're apart.
 
+import ./chains { best_chain }
 import ./finishes { take_in_finish }
 import ./laps { count_from_start }
 import ./pairing { Pair, is_unbroken, pair_up, stay_together }
 import ./plane { distance }
 import ./retracing { Strides }
-import ./runs { Run, find_runs, is_long_enough, may_be_shared, spreads }
+import ./runs { Run, is_long_enough, may_be_shared, spreads }
 import ./sampling { SampledPath, Span, is_between_its_borders, places_rise }
 import ./waits { take_in_waits }
 
@@ -75,7 +76,7 @@ fn choose_runs(
   require tolerance > 0.0, min_length >= 0.0
   claim may_be_shared(result, first, second, tolerance, min_length)
 
-  best = find_runs(first, second, tolerance, min_length)
+  best = best_chain(first, second, tolerance, min_length)
   var runs = count_from_start(best, first, second, tolerance, min_length)
   take_in_finish(edit runs, first, second, tolerance, min_length)
   take_in_waits(edit runs, first, second, tolerance, min_length)

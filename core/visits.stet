@@ -7,9 +7,9 @@
 import ./pairing { Pair, farthest_pairs, pair_up }
 import ./plane { Point, distance }
 import ./retracing { Strides }
-import ./runs { Run, are_in_order, may_be_shared, pair_after }
+import ./runs { Run, are_in_order, is_inside, may_be_shared, pair_after }
 import ./sampling { SampledPath }
-import ./waits { goes_far_enough, is_inside, is_travel }
+import ./waits { goes_far_enough, is_travel }
 
 // Either path may be the one that went back. `may_start` is given the first unused samples and a
 // visit's start, and refuses one that's on the wrong lap.

@@ -7,7 +7,7 @@
 import ./pairing { Pair, farthest_pairs, pair_up }
 import ./plane { Point, distance }
 import ./retracing { closest_pass }
-import ./runs { Run, is_long_enough, may_be_shared, reach_in_tolerances, spreads }
+import ./runs { Run, is_inside, is_long_enough, may_be_shared, reach_in_tolerances, spreads }
 import ./sampling { SampledPath }
 
 // To take in one path's wait, the other's end may have to move to be in range of all of it. Each
@@ -190,9 +190,4 @@ fn gets_away(samples: [Point], from: Size, to: Size, reach: F64) -> Bool {
   }
 
   false
-}
-
-pub spec fn is_inside(run: Run, room: Run) -> Bool {
-  room.start.first <= run.start.first <= run.end.first <= room.end.first
-    and room.start.second <= run.start.second <= run.end.second <= room.end.second
 }

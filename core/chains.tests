@@ -5,7 +5,7 @@ import ./shapes { Walk, line, sampled, walked }
 
 // Returns the runs as ranges of the first path's samples. The tolerance and the spacing are 1.
 fn ranges(first: [Point], second: [Point], min_length: F64 = 0.0) -> List<(Int, Int)> {
-  runs = find_runs(sampled(first, 1.0), sampled(second, 1.0), 1.0, min_length)
+  runs = best_chain(sampled(first, 1.0), sampled(second, 1.0), 1.0, min_length)
   runs.map(run => (Int(run.start.first), Int(run.end.first)))
 }
 
@@ -52,7 +52,7 @@ test "straight lines that cross at 30° or more share nothing" {
   along = Point { x: angle.cos(), y: angle.sin() }
   first = sampled(line([(-5, 0), (5, 0)]), 0.25)
   second = sampled([along * -5.1, along * 5.0], 0.25)
-  expect find_runs(first, second, 1.0, 0.0) == []
+  expect best_chain(first, second, 1.0, 0.0) == []
 }
 
 test "dawdling at a crossing isn't travel, and doesn't crowd out a real run" {

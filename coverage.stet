@@ -65,7 +65,13 @@ pub fn Comparison.coverage(self) -> Coverage {
     second: @second.samples.size,
   })
 
-  var rest = Search(@first, @second, @tolerance, @min_shared_length)
+  var rest = Search(Paths {
+    first: @first,
+    second: @second,
+    tolerance: @tolerance,
+    min_length: @min_shared_length,
+  })
+
   spec fresh = rest
   for at, stretch in @stretches {
     invariant rest.is_like(fresh)

@@ -15,6 +15,7 @@ import ./core/arrivals {
 import ./core/carriers { Carrier }
 import ./core/moves { are_paired, take_moved }
 import ./core/pairing
+import ./core/paths { Paths }
 import ./core/plane
 import ./core/sampling {
   borders_rise, can_be_sampled, is_snapped, places_rise, snap, snaps_in_order,
@@ -86,7 +87,7 @@ pub type Comparison {
   // For each stretch, where the second path passes each matched sample of the first.
   arrivals: List<List<F64>>,
 }
-  claim @tolerance > 0.0
+  claim @tolerance > 0.0 and @min_shared_length >= 0.0
   claim 0.0 <= @snap_distance < F64.infinity()
   claim cover(@stretches, Pair { first: @first.samples.size, second: @second.samples.size })
   claim every stretch in @stretches { stretch.is_measured_on(@first, @second) }
@@ -156,7 +157,13 @@ pub fn compare(first: [Point], second: [Point], settings: Settings) -> Compariso
 
   first_path = resample(first, :first, settings)
   second_path = resample(second, :second, settings)
-  divided = divide(first_path, second_path, settings.tolerance, settings.min_shared_length)
+  divided = divide(Paths {
+    first: first_path,
+    second: second_path,
+    tolerance: settings.tolerance,
+    min_length: settings.min_shared_length,
+  })
+
   arrivals = divided.map(stretch => {
     arrivals_in(stretch, first_path.samples[stretch.first.start..stretch.first.end], second_path)
   })

@@ -14,8 +14,8 @@
 
 import ./grid { Grid }
 import ./pairing { Pair, stay_together }
-import ./runs { Run, are_in_order, is_far, is_long_enough, may_be_shared, reach_in_tolerances }
-import ./sampling { SampledPath }
+import ./paths { Paths }
+import ./runs { Run, are_in_order }
 
 // A run, and the best runs before it. Chains share their tails, and those that lose are freed.
 type Chain { run: Run, score: Int, earlier: Frozen<Chain>? }
@@ -34,67 +34,55 @@ type Cell {
 // go on by the same way, and takes over if the new one ends short of the minimum length.
 type Fallback { start: Pair, lag: Size, earlier: Frozen<Chain>?, next: Frozen<Fallback>? }
 
-// What a run has to meet, and what it pays. `reach` is in a straight line, and `length` is along
-// the path.
-data Terms { tolerance: F64, reach: F64, length: F64, fee: Size, rebate: Size }
-  where tolerance > 0.0 and rebate <= fee
+// How far a run has to go in a straight line, and what it pays.
+data Terms { reach: F64, fee: Size, rebate: Size } where rebate <= fee
 
 // Returns the runs in travel order. No sample is in two of them.
-pub fn best_chain(
-  first: SampledPath,
-  second: SampledPath,
-  tolerance: F64,
-  min_length: F64,
-) -> List<Run> {
-  require tolerance > 0.0
-  claim may_be_shared(result, first, second, tolerance, min_length)
-
-  reach = reach_in_tolerances * tolerance
+pub fn best_chain(paths: Paths) -> List<Run> {
+  claim paths.may_share_all(result)
 
   // A run that just has the reach scores 1. A fee of all the path's steps already rules out every
   // run, so it needn't be higher.
-  steps = (reach / first.spacing).ceil().to_int_clamped(1, first.samples.size)
+  steps = (paths.reach() / paths.first.spacing).ceil().to_int_clamped(1, paths.first.samples.size)
 
   // Dropping samples gains at most about a tolerance's worth of steps on each side of the junction.
-  rebate = (2.0 * tolerance / first.spacing).ceil().to_int_clamped(0, steps - 1)
-  sweep(first, second, Terms { tolerance, reach, length: min_length, fee: steps - 1, rebate })
+  rebate = (2.0 * paths.tolerance / paths.first.spacing).ceil().to_int_clamped(0, steps - 1)
+  sweep(paths, Terms { reach: paths.reach(), fee: steps - 1, rebate })
 }
 
-fn sweep(first: SampledPath, second: SampledPath, terms: Terms) -> List<Run> {
+fn sweep(paths: Paths, terms: Terms) -> List<Run> {
   claim are_in_order(result)
-  claim every run in result {
-    run.is_travel(first, second, terms.tolerance, terms.reach, terms.length)
-  }
+  claim every run in result { terms.are_met(run, paths) }
 
-  grid = Grid(second.samples, terms.tolerance)
+  Paths { first, second, .. } = paths
+  grid = Grid(second.samples, paths.tolerance)
   var best = BestChains(second.samples.size), above = List<Cell>()
   var just_ended = List<Frozen<Chain>>()
   for sample, point in first.samples {
     invariant best.nodes.size == second.samples.size + 1
-    invariant best.is_sound(sample, first, second, terms)
-    invariant every cell in above { cell.is_sound(sample - 1, first, second, terms) }
+    invariant best.is_sound(sample, paths, terms)
+    invariant every cell in above { cell.is_sound(sample - 1, paths, terms) }
     invariant every chain in just_ended {
-      is_sound_before(chain, sample, chain.run.end.second + 1, first, second, terms)
+      is_sound_before(chain, sample, chain.run.end.second + 1, paths, terms)
     }
 
     var row = List<Cell>(), at = 0
     for partner in grid.near(point) {
-      invariant every cell in row { cell.is_sound(sample, first, second, terms) }
+      invariant every cell in row { cell.is_sound(sample, paths, terms) }
 
       pair = Pair { first: sample, second: partner }
       while at < above.size and above[at].pair.second < partner - 1 { at += 1 }
       opened = open_run(pair, best.before(partner), just_ended, terms)
-      var cell = best_cell(opened, going_on(pair, above[at..], row), first, second, terms)
-      cell.has_left_start =
-        cell.has_left_start or is_far(first, second, cell.start, pair, terms.reach)
+      var cell = best_cell(opened, going_on(pair, above[at..], row), paths, terms)
+      cell.has_left_start = cell.has_left_start or paths.is_far(cell.start, pair, terms.reach)
       row.push(cell)
     }
 
     // A row's runs are offered after all of its cells are known, so that none can follow another.
-    just_ended = chains_ending_in(row, first, second, terms)
+    just_ended = chains_ending_in(row, paths, terms)
     for chain in just_ended {
       invariant best.nodes.size == second.samples.size + 1
-      invariant best.is_sound(sample + 1, first, second, terms)
+      invariant best.is_sound(sample + 1, paths, terms)
 
       best.offer(chain)
     }
@@ -107,58 +95,42 @@ fn sweep(first: SampledPath, second: SampledPath, terms: Terms) -> List<Run> {
 
 // Returns the chains that can end in a row, leaving out each that scores no more than one which
 // ends sooner. So their scores rise.
-fn chains_ending_in(
-  row: [Cell],
-  first: SampledPath,
-  second: SampledPath,
-  terms: Terms,
-) -> List<Frozen<Chain>> {
-  proved require every cell in row { cell.is_sound(row[0].pair.first, first, second, terms) }
+fn chains_ending_in(row: [Cell], paths: Paths, terms: Terms) -> List<Frozen<Chain>> {
+  proved require every cell in row { cell.is_sound(row[0].pair.first, paths, terms) }
   claim every chain in result {
     row.size > 0
-      and is_sound_before(
-        chain,
-        row[0].pair.first + 1,
-        chain.run.end.second + 1,
-        first,
-        second,
-        terms,
-      )
+      and is_sound_before(chain, row[0].pair.first + 1, chain.run.end.second + 1, paths, terms)
   }
 
   var chains = List<Frozen<Chain>>()
   for cell in row {
     to_beat = chains.last()?.score else Int.min_value()
     if cell.score <= to_beat or not cell.has_left_start { continue }
-    if cell.long_chain(first, second, terms) is some(chain) and chain.score > to_beat {
-      chains.push(chain)
-    }
+    if cell.long_chain(paths, terms) is some(chain) and chain.score > to_beat { chains.push(chain) }
   }
 
   chains
 }
 
 // Ends the cell's run, or else the first of its fallbacks that has the minimum length.
-fn Cell.long_chain(self, first: SampledPath, second: SampledPath, terms: Terms) -> Frozen<Chain>? {
-  proved require @has_left_start, @is_sound(@pair.first, first, second, terms)
-  claim is_sound_before(result, @pair.first + 1, @pair.second + 1, first, second, terms)
+fn Cell.long_chain(self, paths: Paths, terms: Terms) -> Frozen<Chain>? {
+  proved require @has_left_start, @is_sound(@pair.first, paths, terms)
+  claim is_sound_before(result, @pair.first + 1, @pair.second + 1, paths, terms)
   claim if result is some(chain) { chain.run.end == @pair }
 
   var run = Run { start: @start, end: @pair }, score = @score, earlier = @earlier, rest = @fallback
-  while not is_long_enough(first, second, run, terms.length) {
+  while not paths.is_long_enough(run) {
     invariant run.end == @pair and score <= @score
-    invariant run.stays_within(first, second, terms.tolerance)
-    invariant run.goes_far(first, second, terms.reach)
-    invariant is_sound_before(earlier, run.start.first, run.start.second, first, second, terms)
-    invariant leads_to(rest, run.start, first, second, terms)
+    invariant paths.stay_together(run)
+    invariant run.goes_far(paths.first, paths.second, terms.reach)
+    invariant is_sound_before(earlier, run.start.first, run.start.second, paths, terms)
+    invariant leads_to(rest, run.start, paths, terms)
 
     older = try rest
 
     // A chain that scores less than nothing is never the best.
     if older.lag > score { return none }
-    proof joins_up(
-      first, second, terms.tolerance, older.start, run.start, @pair.first, @pair.second,
-    )
+    proof joins_up(paths, older.start, run.start, @pair.first, @pair.second)
     (run.start, score, earlier) = (older.start, score - older.lag, older.earlier)
     rest = older.next
   }
@@ -214,24 +186,18 @@ fn going_on(pair: Pair, above: [Cell], row: [Cell]) -> Cell? {
 // Chooses between a newly opened run and an older one. A tie goes to the new run, which leaves as
 // much as possible to the run before, so ground that's covered twice is matched with the first
 // visit.
-fn best_cell(
-  take opened: Cell,
-  take ongoing: Cell?,
-  first: SampledPath,
-  second: SampledPath,
-  terms: Terms,
-) -> Cell {
+fn best_cell(take opened: Cell, take ongoing: Cell?, paths: Paths, terms: Terms) -> Cell {
   spec row = (old opened).pair.first
-  proved require opened.start == opened.pair, opened.is_sound(row, first, second, terms)
+  proved require opened.start == opened.pair, opened.is_sound(row, paths, terms)
   proved require if ongoing is some(cell) {
-    cell.pair == opened.pair and cell.is_sound(row, first, second, terms)
+    cell.pair == opened.pair and cell.is_sound(row, paths, terms)
   }
 
-  claim result.pair == (old opened).pair and result.is_sound(row, first, second, terms)
+  claim result.pair == (old opened).pair and result.is_sound(row, paths, terms)
 
   older = ongoing else return opened
   if older.score > opened.score { return older }
-  if terms.length <= terms.reach { return opened }
+  if paths.min_length <= terms.reach { return opened }
 
   // A run isn't made long enough at the expense of the one before it. So if both of these follow
   // the same one, the older only passes on its own fallback.
@@ -244,9 +210,7 @@ fn best_cell(
 
   if older.earlier?.run.start == opened.earlier?.run.start {
     passed = older.fallback else return opened
-    proof joins_up(
-      first, second, terms.tolerance, passed.start, older.start, row, opened.pair.second,
-    )
+    proof joins_up(paths, passed.start, older.start, row, opened.pair.second)
     fallback = Fallback {
       start: passed.start,
       lag: passed.lag,
@@ -323,6 +287,10 @@ fn lowest_bit(number: Size) -> Int {
 
 // The proofs' terms for what the sweep keeps true.
 
+spec fn Terms.are_met(self, run: Run, paths: Paths) -> Bool {
+  run.is_travel(paths.first, paths.second, paths.tolerance, @reach, paths.min_length)
+}
+
 spec fn listed(chain: Frozen<Chain>?) -> [Run] {
   link = chain else return []
   listed(link.earlier) + [link.run]
@@ -333,45 +301,30 @@ spec fn is_sound_before(
   chain: Frozen<Chain>?,
   row: Int,
   column: Int,
-  first: SampledPath,
-  second: SampledPath,
+  paths: Paths,
   terms: Terms,
 ) -> Bool {
   are_in_order(listed(chain))
-    and (every run in listed(chain) {
-      run.is_travel(first, second, terms.tolerance, terms.reach, terms.length)
-    })
+    and (every run in listed(chain) { terms.are_met(run, paths) })
     and if chain is some(link) {
       link.score <= row and link.run.end.first < row and link.run.end.second < column
     }
 }
 
-spec fn BestChains.is_sound(
-  self,
-  row: Int,
-  first: SampledPath,
-  second: SampledPath,
-  terms: Terms,
-) -> Bool {
+spec fn BestChains.is_sound(self, row: Int, paths: Paths, terms: Terms) -> Bool {
   every column, chain in @nodes {
-    score_of(chain) >= 0 and is_sound_before(chain, row, column, first, second, terms)
+    score_of(chain) >= 0 and is_sound_before(chain, row, column, paths, terms)
   }
 }
 
-spec fn Cell.is_sound(
-  self,
-  row: Int,
-  first: SampledPath,
-  second: SampledPath,
-  terms: Terms,
-) -> Bool {
+spec fn Cell.is_sound(self, row: Int, paths: Paths, terms: Terms) -> Bool {
   @pair.first == row
     and -terms.fee <= @score <= row + 1
-    and Run { start: @start, end: @pair }.stays_within(first, second, terms.tolerance)
-    and is_sound_before(@earlier, @start.first, @start.second, first, second, terms)
-    and leads_to(@fallback, @start, first, second, terms)
+    and paths.stay_together(Run { start: @start, end: @pair })
+    and is_sound_before(@earlier, @start.first, @start.second, paths, terms)
+    and leads_to(@fallback, @start, paths, terms)
     and if @has_left_start {
-      Run { start: @start, end: @pair }.goes_far(first, second, terms.reach)
+      Run { start: @start, end: @pair }.goes_far(paths.first, paths.second, terms.reach)
     }
 }
 
@@ -382,41 +335,29 @@ spec fn Cell.carries_on(self, neighbor: Cell, step: Int) -> Bool {
 }
 
 // Whether each fallback follows a good chain, and stays within the tolerance as far as `pair`.
-spec fn leads_to(
-  fallback: Frozen<Fallback>?,
-  pair: Pair,
-  first: SampledPath,
-  second: SampledPath,
-  terms: Terms,
-) -> Bool {
+spec fn leads_to(fallback: Frozen<Fallback>?, pair: Pair, paths: Paths, terms: Terms) -> Bool {
   older = fallback else return true
-  Run { start: older.start, end: pair }.stays_within(first, second, terms.tolerance)
-    and is_sound_before(older.earlier, older.start.first, older.start.second, first, second, terms)
-    and leads_to(older.next, older.start, first, second, terms)
+  paths.stay_together(Run { start: older.start, end: pair })
+    and is_sound_before(older.earlier, older.start.first, older.start.second, paths, terms)
+    and leads_to(older.next, older.start, paths, terms)
 }
 
 // Two ways that meet at a pair make one.
-proof fn joins_up(
-  first: SampledPath,
-  second: SampledPath,
-  tolerance: F64,
-  start: Pair,
-  middle: Pair,
-  row: Int,
-  column: Int,
-) {
-  require Run { start, end: middle }.stays_within(first, second, tolerance)
+proof fn joins_up(paths: Paths, start: Pair, middle: Pair, row: Int, column: Int) {
+  require paths.stay_together(Run { start, end: middle })
+
+  spec (first, second) = (paths.first.samples, paths.second.samples)
   claim if row >= middle.first
       and column >= middle.second
-      and stay_together(first.samples, second.samples, tolerance, middle, row, column) {
-    stay_together(first.samples, second.samples, tolerance, start, row, column)
+      and stay_together(first, second, paths.tolerance, middle, row, column) {
+    stay_together(first, second, paths.tolerance, start, row, column)
   }
 
   decreases max(row + column + 2, 0)
 
   if row >= middle.first and column >= middle.second {
-    joins_up(first, second, tolerance, start, middle, row - 1, column - 1)
-    joins_up(first, second, tolerance, start, middle, row - 1, column)
-    joins_up(first, second, tolerance, start, middle, row, column - 1)
+    joins_up(paths, start, middle, row - 1, column - 1)
+    joins_up(paths, start, middle, row - 1, column)
+    joins_up(paths, start, middle, row, column - 1)
   }
 }

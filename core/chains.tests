@@ -4,8 +4,9 @@ import ./plane { Point }
 import ./shapes { Walk, line, sampled, walked }
 
 // Returns the runs as ranges of the first path's samples. The tolerance and the spacing are 1.
-fn ranges(first: [Point], second: [Point], min_length: F64 = 0.0) -> List<(Int, Int)> {
-  runs = best_chain(sampled(first, 1.0), sampled(second, 1.0), 1.0, min_length)
+fn ranges(a: [Point], b: [Point], min_length: F64 = 0.0) -> List<(Int, Int)> {
+  (first, second) = (sampled(a, 1.0), sampled(b, 1.0))
+  runs = best_chain(Paths { first, second, tolerance: 1.0, min_length })
   runs.map(run => (Int(run.start.first), Int(run.end.first)))
 }
 
@@ -52,7 +53,7 @@ test "straight lines that cross at 30° or more share nothing" {
   along = Point { x: angle.cos(), y: angle.sin() }
   first = sampled(line([(-5, 0), (5, 0)]), 0.25)
   second = sampled([along * -5.1, along * 5.0], 0.25)
-  expect best_chain(first, second, 1.0, 0.0) == []
+  expect best_chain(Paths { first, second, tolerance: 1.0 }) == []
 }
 
 test "dawdling at a crossing isn't travel, and doesn't crowd out a real run" {
@@ -116,7 +117,7 @@ test "no chain scores higher than the one that's chosen" (a: Walk, b: Walk) {
   (fee, rebate) = each((0, 0), (3, 0), (3, 2))
   first = sampled(walked(a, 2.0), 1.0)
   second = sampled(walked(b, 2.0), 1.0)
-  runs = sweep(first, second, Terms { tolerance: 1.01, reach: 0.0, length: 0.0, fee, rebate })
+  runs = sweep(Paths { first, second, tolerance: 1.01 }, Terms { reach: 0.0, fee, rebate })
   var score = 0
   for at, run in runs {
     expect pair_up(first.samples, second.samples, 1.01, run.start, run.end) is not none

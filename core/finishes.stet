@@ -6,25 +6,19 @@
 import ./grid { Grid }
 import ./ground { survey }
 import ./pairing { Pair, farthest_pairs, pair_up }
+import ./paths { Paths }
 import ./plane { distance }
 import ./retracing { Strides, leaves_old_ground, next_pass }
-import ./runs { Run, may_be_shared, reach_in_tolerances }
+import ./runs { Run, reach_in_tolerances }
 import ./sampling { SampledPath }
 import ./trails { Tracker }
-import ./waits { goes_far_enough, is_travel }
 
 // Either path may be the one that went back.
-pub fn take_in_finish(
-  edit runs: List<Run>,
-  first: SampledPath,
-  second: SampledPath,
-  tolerance: F64,
-  min_length: F64,
-) {
-  require tolerance > 0.0
-  proved require may_be_shared(runs, first, second, tolerance, min_length)
-  claim may_be_shared(runs, first, second, tolerance, min_length)
+pub fn take_in_finish(edit runs: List<Run>, paths: Paths) {
+  proved require paths.may_share_all(runs)
+  claim paths.may_share_all(runs)
 
+  Paths { first, second, tolerance, min_length } = paths
   forward = Race { route: first, runner: second, tolerance, min_length }
   other_way = Race { route: second, runner: first, tolerance, min_length }
 
@@ -35,12 +29,10 @@ pub fn take_in_finish(
       else other_way.ending(run.swapped(), rival.map(it => it.swapped()))
         .map(ending => ending.swapped())
     Ending { visit, finish } = found else continue
-    if not is_travel(finish, first, second, tolerance, min_length) { continue }
+    if not paths.is_shareable(finish) { continue }
 
     runs.truncate(at)
-    if visit is some(kept) and is_travel(kept, first, second, tolerance, min_length) {
-      runs.push(kept)
-    }
+    if visit is some(kept) and paths.is_shareable(kept) { runs.push(kept) }
 
     runs.push(finish)
     return
@@ -57,6 +49,10 @@ fn Ending.swapped(self) -> Ending {
 // The runner is the path that may have gone back. Here a pair has the route's sample first.
 data Race { route: read SampledPath, runner: read SampledPath, tolerance: F64, min_length: F64 }
   where tolerance > 0.0
+
+fn Race.paths(self) -> Paths {
+  Paths { first: @route, second: @runner, tolerance: @tolerance, min_length: @min_length }
+}
 
 // Returns how the race ends, if the runner goes back after `run` and then gets to the route's end.
 // That takes the place of `run` and of the `rival`, which is the run that follows it so far.
@@ -88,9 +84,7 @@ fn Race.ending(self, run: Run, rival: Run?) -> Ending? {
     if F64(min(lost, finish.start.first - next.start.first)) * @route.spacing <= @tolerance {
       if next.end.first == finish.end.first { return none }
       extended = Run { ..next, end: finish.end }
-      if is_travel(extended, @route, @runner, @tolerance, @min_length) {
-        ending = Ending { visit: run, finish: extended }
-      }
+      if @paths().is_shareable(extended) { ending = Ending { visit: run, finish: extended } }
     }
   }
 
@@ -192,7 +186,7 @@ fn Race.goes_back(self, parting: Pair, approach: Run, caught_up: Size) -> Bool {
   if trip.backward + trip.both_ways < (trip.forward - 3.0 * @tolerance) / 2.0 { return false }
 
   // Neither path may gain half of one of the route's laps on the other.
-  laps = survey(Tracker(@route, @runner, @tolerance, 0.0)) else return true
+  laps = survey(Tracker(@paths().without_minimum())) else return true
   skipped = F64(max(approach.start.first - parting.first, 0)) * @route.spacing
   gain = (trip.forward - trip.backward - skipped).abs()
   for place in parting.second..approach.end.second {
@@ -223,7 +217,7 @@ fn Race.is_well_behind(self, earlier: Size, sample: Size) -> Bool {
 fn Race.is_enough(self, run: Run) -> Bool {
   proved require run.is_on(@route, @runner)
 
-  goes_far_enough(run, @route, @runner, @tolerance, @min_length)
+  @paths().goes_far_enough(run)
 }
 
 fn Race.pairs_in(self, run: Run) -> List<Pair>? {

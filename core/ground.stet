@@ -51,24 +51,25 @@ pub data Lap { from: Size, to: Size, length: F64 }
 
 // Returns none unless one path has a lap of which the other follows half.
 pub fn survey(tracker: Tracker) -> Survey? {
+  spec given = tracker.paths
   claim if result is some(found) {
-    found.first.fits(tracker.first, tracker.second)
-      and found.second.fits(tracker.second, tracker.first)
+    found.first.fits(given.first, given.second) and found.second.fits(given.second, given.first)
   }
 
-  var first = Ground(tracker.first.samples, tracker.second.samples.size, tracker.tolerance)
-  var second = Ground(tracker.second.samples, tracker.first.samples.size, tracker.tolerance)
+  paths = tracker.paths
+  var first = Ground(paths.first.samples, paths.second.samples.size, paths.tolerance)
+  var second = Ground(paths.second.samples, paths.first.samples.size, paths.tolerance)
   var first_ends = List.filled(first.along.size, Size(0))
   var second_ends = List.filled(second.along.size, Size(0))
   var row = List<Trail>()
-  for sample in 0..tracker.first.samples.size {
+  for sample in 0..paths.first.samples.size {
     row = tracker.next_row(row, sample, _ => true)
     for trail in row {
       // Crossing a place, or passing it in the other direction, isn't a visit.
       if not trail.has_left_start { continue }
       Run { start, end } = trail.run
-      first.visit(end.first, end.second, tracker.reach())
-      second.visit(end.second, end.first, tracker.reach())
+      first.visit(end.first, end.second, paths.reach())
+      second.visit(end.second, end.first, paths.reach())
       if tracker.is_shareable(trail) {
         first_ends[start.first] = max(first_ends[start.first], end.first)
         second_ends[start.second] = max(second_ends[start.second], end.second)
@@ -77,8 +78,8 @@ pub fn survey(tracker: Tracker) -> Survey? {
   }
 
   lap = min(first.shortest_lap(), second.shortest_lap())
-  first.measure_followed(tracker.first.samples, first_ends, second, lap)
-  second.measure_followed(tracker.second.samples, second_ends, first, lap)
+  first.measure_followed(paths.first.samples, first_ends, second, lap)
+  second.measure_followed(paths.second.samples, second_ends, first, lap)
   if not first.has_followed_lap(second) and not second.has_followed_lap(first) { return none }
   first.mark_laps()
   second.mark_laps()

@@ -8,66 +8,48 @@
 
 import ./grid { Grid }
 import ./ground { Ground, Survey, survey }
-import ./pairing { Pair, pair_up }
+import ./pairing { Pair }
+import ./paths { Paths }
 import ./plane { distance }
 import ./retracing { is_out_and_back, leaves_old_ground, way_back }
-import ./runs { Run, is_long_enough, may_be_shared, pair_after }
+import ./runs { Run, pair_after }
 import ./sampling { SampledPath }
 import ./trails { Tracker, Trail }
 import ./visits { with_first_visits }
 
 // Returns the runs in travel order. They're the guide's own unless a path covers some ground again.
-pub fn count_from_start(
-  take guide: List<Run>,
-  first: SampledPath,
-  second: SampledPath,
-  tolerance: F64,
-  min_length: F64,
-) -> List<Run> {
-  require tolerance > 0.0, min_length >= 0.0
-  proved require may_be_shared(guide, first, second, tolerance, min_length)
+pub fn count_from_start(take guide: List<Run>, paths: Paths) -> List<Run> {
+  proved require paths.may_share_all(guide)
 
-  claim may_be_shared(result, first, second, tolerance, min_length)
+  claim paths.may_share_all(result)
 
   // The survey reads every pair again, and most chains skip nothing that could be a lap.
-  if not skips_common_ground(guide, first, second, tolerance, pair => pair.first)
-      and not skips_common_ground(guide, second, first, tolerance, pair => pair.second) {
+  if not skips_common_ground(guide, paths)
+      and not skips_common_ground(guide.map(run => run.swapped()), paths.swapped()) {
     return guide
   }
 
   // Part of a lap counts even if it's too short to be shared.
-  lenient = Tracker(first, second, tolerance, 0.0)
-  course = Course.of(lenient)
-    else return with_first_visits(guide, first, second, tolerance, min_length, (_, _) => true)
+  lenient = Tracker(paths.without_minimum())
+  course = Course.of(lenient) else return with_first_visits(guide, paths, (_, _) => true)
 
-  runs = course.long_runs_along(guide, min_length)
-  with_first_visits(
-    runs,
-    first,
-    second,
-    tolerance,
-    min_length,
-    (next, start) => course.may_start(next, start),
-  )
+  runs = course.long_runs_along(guide, paths)
+  with_first_visits(runs, paths, (next, start) => course.may_start(next, start))
 }
 
 // Counts the laps on a course that has no minimum length, and returns the runs that have this one.
-fn Course.long_runs_along(self, guide: [Run], min_length: F64) -> List<Run> {
-  require @tracker.tolerance > 0.0, min_length >= 0.0
-  proved require @tracker.min_length == 0.0
-  proved require may_be_shared(
-    guide, @tracker.first, @tracker.second, @tracker.tolerance, min_length,
-  )
-  claim may_be_shared(result, @tracker.first, @tracker.second, @tracker.tolerance, min_length)
+fn Course.long_runs_along(self, guide: [Run], strict: Paths) -> List<Run> {
+  proved require identical(@tracker.paths, strict.without_minimum()), strict.may_share_all(guide)
+  claim strict.may_share_all(result)
 
   counted = @runs_along(guide)
-  long = long_runs(counted, @tracker, min_length)
+  long = long_runs(counted, strict)
   if long.size == counted.size { return long }
 
   // Without the short runs, later visits can take over their ground. That mustn't cost a long run,
   // or move anything to another lap.
-  strict = Tracker(@tracker.first, @tracker.second, @tracker.tolerance, min_length)
-  chosen = Course.of(strict).map(other => other.runs_along(guide)) else guide
+  tracker = Tracker(strict)
+  chosen = Course.of(tracker).map(other => other.runs_along(guide)) else guide
   keeps_long_runs = long.all(run => {
     @ending_with(chosen, run) is some(kept)
       and (kept.start.first <= run.start.first or @is_same_meeting(kept.start, run.start))
@@ -78,9 +60,9 @@ fn Course.long_runs_along(self, guide: [Run], min_length: F64) -> List<Run> {
   if keeps_long_runs and not changes_lap { chosen } else { long }
 }
 
-fn long_runs(runs: [Run], tracker: Tracker, min_length: F64) -> List<Run> {
-  proved require may_be_shared(runs, tracker.first, tracker.second, tracker.tolerance, 0.0)
-  claim may_be_shared(result, tracker.first, tracker.second, tracker.tolerance, min_length)
+fn long_runs(runs: [Run], paths: Paths) -> List<Run> {
+  proved require paths.without_minimum().may_share_all(runs)
+  claim paths.may_share_all(result)
 
   var long = List<Run>()
   for at, run in runs {
@@ -90,7 +72,7 @@ fn long_runs(runs: [Run], tracker: Tracker, min_length: F64) -> List<Run> {
         and last.end.second <= runs[at - 1].end.second
     }
 
-    if is_long_enough(tracker.first, tracker.second, run, min_length) { long.push(run) }
+    if paths.is_long_enough(run) { long.push(run) }
   }
 
   long
@@ -98,10 +80,9 @@ fn long_runs(runs: [Run], tracker: Tracker, min_length: F64) -> List<Run> {
 
 // Returns none if neither path goes round laps.
 fn Course.of(tracker: Tracker) -> Course? {
-  require tracker.tolerance > 0.0
-
   Survey { first, second, lap } = try survey(tracker)
-  Course { tracker, first, second, lap, first_grid: Grid(tracker.first.samples, tracker.tolerance) }
+  first_grid = Grid(tracker.paths.first.samples, tracker.paths.tolerance)
+  Course { tracker, first, second, lap, first_grid }
 }
 
 // Returns the one of `runs` that ends where `run` does, and so is the same visit.
@@ -119,22 +100,19 @@ fn Course.is_on_laps_of_both(self, pair: Pair) -> Bool {
 
 // Follows each run until the paths part, and takes the next from the guide or from a nearer lap.
 fn Course.runs_along(self, guide: [Run]) -> List<Run> {
-  proved require every run in guide { @tracker.may_share(run) }
-  claim may_be_shared(
-    result, @tracker.first, @tracker.second, @tracker.tolerance, @tracker.min_length,
-  )
+  proved require every run in guide { @tracker.paths.may_share(run) }
+  claim @tracker.paths.may_share_all(result)
 
-  Tracker { first, second, tolerance, min_length, .. } = @tracker
+  paths = @tracker.paths
   var runs = List<Run>()
   for suggested in guide {
-    invariant may_be_shared(runs, first, second, tolerance, min_length)
+    invariant paths.may_share_all(runs)
 
-    pairs =
-      pair_up(first.samples, second.samples, tolerance, suggested.start, suggested.end) else never
+    pairs = paths.pairs_in(suggested) else never
     var rest = pairs[..]
     loop {
-      invariant may_be_shared(runs, first, second, tolerance, min_length)
-      decreases first.samples.size - (runs.last()?.end.first else -1)
+      invariant paths.may_share_all(runs)
+      decreases paths.first.samples.size - (runs.last()?.end.first else -1)
 
       next = pair_after(runs)
       rest = rest[rest.find_where(pair => @may_start(next, pair)) else break..]
@@ -145,8 +123,8 @@ fn Course.runs_along(self, guide: [Run]) -> List<Run> {
 
   // A guide that was a lap out may have ended too soon.
   loop {
-    invariant may_be_shared(runs, first, second, tolerance, min_length)
-    decreases first.samples.size - (runs.last()?.end.first else -1)
+    invariant paths.may_share_all(runs)
+    decreases paths.first.samples.size - (runs.last()?.end.first else -1)
 
     next = pair_after(runs)
     run = @nearest_lap(next, none).map(start => @tracker.follow(start) else never)
@@ -156,29 +134,20 @@ fn Course.runs_along(self, guide: [Run]) -> List<Run> {
   runs
 }
 
-// Whether the other path travels along any part of `path` that's left out before one of the runs.
-fn skips_common_ground(
-  runs: [Run],
-  path: SampledPath,
-  other: SampledPath,
-  tolerance: F64,
-  sample_of: fn(Pair) -> Size,
-) -> Bool {
-  require tolerance > 0.0
-  proved require every run in runs {
-    sample_of(run.start) <= sample_of(run.end) < path.samples.size
-  }
+// Whether the second path travels along any part of the first that's left out before a run.
+fn skips_common_ground(runs: [Run], paths: Paths) -> Bool {
+  proved require every run in runs { paths.holds(run) }
 
-  tracker = Tracker(path, other, tolerance, 0.0)
+  tracker = Tracker(paths.without_minimum())
   var next: Size = 0
   for run in runs {
     var row = List<Trail>()
-    for sample in next..sample_of(run.start) {
+    for sample in next..run.start.first {
       row = tracker.next_row(row, sample, _ => true)
       if row.any(trail => trail.has_left_start) { return true }
     }
 
-    next = sample_of(run.end) + 1
+    next = run.end.first + 1
   }
 
   false
@@ -186,9 +155,9 @@ fn skips_common_ground(
 
 // Two paths, of which at least one goes round laps.
 type Course { tracker: read Tracker, first: Ground, second: Ground, lap: F64, first_grid: Grid }
-  claim identical(@first_grid.points, @tracker.first.samples[..])
-  claim @first.fits(@tracker.first, @tracker.second)
-    and @second.fits(@tracker.second, @tracker.first)
+  claim identical(@first_grid.points, @tracker.paths.first.samples[..])
+  claim @first.fits(@tracker.paths.first, @tracker.paths.second)
+    and @second.fits(@tracker.paths.second, @tracker.paths.first)
 
 // Returns the first run from `next` on. It takes up the guide's run at `resumed`, unless there's a
 // nearer one on a lap. The guide chose its ends so that no junction is displaced, so they aren't
@@ -198,10 +167,10 @@ fn Course.next_run(self, next: Pair, resumed: Pair, suggested: Run) -> Run? {
   claim if result is some(run) {
     run.start.first >= next.first
       and run.start.second >= next.second
-      and (run == suggested or @tracker.may_share(run))
+      and (run == suggested or @tracker.paths.may_share(run))
   }
 
-  slack = @tracker.tolerance / @tracker.first.spacing
+  slack = @tracker.paths.tolerance / @tracker.paths.first.spacing
   nearest = @nearest_lap(next, resumed) else resumed
   run = try @tracker.follow(if @is_same_meeting(nearest, resumed) { resumed } else { nearest })
   gain = min(run.end.first - suggested.end.first, run.end.second - suggested.end.second)
@@ -232,11 +201,12 @@ fn Course.ways_back(self, next: Pair) -> List<Pair> {
 
   var starts = List<Pair>()
   if not @is_ahead(next, next) { return starts }
-  if way_back(@tracker.grid, next.second, @tracker.first.samples[next.first]) is some(second) {
+  if way_back(@tracker.grid, next.second, @tracker.paths.first.samples[next.first])
+      is some(second) {
     starts.push(Pair { ..next, second })
   }
 
-  if way_back(@first_grid, next.first, @tracker.second.samples[next.second]) is some(first) {
+  if way_back(@first_grid, next.first, @tracker.paths.second.samples[next.second]) is some(first) {
     starts.push(Pair { ..next, first })
   }
 
@@ -294,15 +264,18 @@ fn Course.turns_against(self, next: Pair, start: Pair) -> Bool {
     + @second.in_common_between(start.second - second, start.second)
   way = @first.length_between(start.first - first, start.first)
     + @second.length_between(start.second - second, start.second)
-  out < @tracker.reach() and back - out >= max(@tracker.reach(), way / 2.0)
+  out < @tracker.paths.reach() and back - out >= max(@tracker.paths.reach(), way / 2.0)
 }
 
 // Whether each path comes back the way that it went between two pairs, if it moves at all.
 fn Course.retraces(self, next: Pair, start: Pair) -> Bool {
   require @is_ahead(next, start)
 
-  is_out_and_back(@tracker.first.samples[next.first..start.first], @tracker.tolerance)
-    and is_out_and_back(@tracker.second.samples[next.second..start.second], @tracker.tolerance)
+  is_out_and_back(@tracker.paths.first.samples[next.first..start.first], @tracker.paths.tolerance)
+    and is_out_and_back(
+      @tracker.paths.second.samples[next.second..start.second],
+      @tracker.paths.tolerance,
+    )
 }
 
 // The length of one path's lap through the place where a pair is, or infinity if it has none.
@@ -315,7 +288,7 @@ fn Course.lap_at(self, pair: Pair, of_first: Bool) -> F64 {
 // Whether one path comes to a pair over ground that it has covered before, and then stops or
 // leaves.
 fn Course.gets_home(self, pair: Pair, of_first: Bool) -> Bool {
-  steps = (@tracker.reach() / @tracker.first.spacing).to_int_clamped(0, 1 << 56)
+  steps = (@tracker.paths.reach() / @tracker.paths.first.spacing).to_int_clamped(0, 1 << 56)
   if of_first {
     leaves_old_ground(@first_grid, pair.first, steps)
   } else {
@@ -326,29 +299,32 @@ fn Course.gets_home(self, pair: Pair, of_first: Bool) -> Bool {
 // Whether two pairs are within two tolerances of each other along both paths.
 fn Course.is_same_meeting(self, a: Pair, b: Pair) -> Bool {
   shift = max((a.first - b.first).abs(), (a.second - b.second).abs())
-  F64(shift) <= 2.0 * (@tracker.tolerance / @tracker.first.spacing)
+  F64(shift) <= 2.0 * (@tracker.paths.tolerance / @tracker.paths.first.spacing)
 }
 
 // Whether either path has too little left after a pair for any more to be shared.
 fn Course.is_at_a_finish(self, pair: Pair) -> Bool {
-  left = min(@tracker.first.samples.size - pair.first, @tracker.second.samples.size - pair.second)
-  F64(left) * @tracker.first.spacing <= @tracker.reach()
+  left = min(
+    @tracker.paths.first.samples.size - pair.first,
+    @tracker.paths.second.samples.size - pair.second,
+  )
+  F64(left) * @tracker.paths.first.spacing <= @tracker.paths.reach()
 }
 
 // Returns the start of the run on a lap that passes over the least, if that's less than the guide
 // does by going on at `resumed`.
 fn Course.nearest_lap(self, next: Pair, resumed: Pair?) -> Pair? {
-  require next.second <= @tracker.second.samples.size
+  require next.second <= @tracker.paths.second.samples.size
   require if resumed is some(pair) { @is_ahead(next, pair) }
   claim if result is some(start) { @is_ahead(next, start) }
   claim if result is some(start) {
     any end: Pair { @tracker.could_share(Run { start, end }) }
   }
 
-  if next.second == @tracker.second.samples.size { return none }
+  if next.second == @tracker.paths.second.samples.size { return none }
   var least = resumed.map(pair => @passed_over(next, pair)) else F64.infinity()
   var nearest: Pair? = none, row = List<Trail>()
-  for sample in next.first..@tracker.first.samples.size {
+  for sample in next.first..@tracker.paths.first.samples.size {
     invariant @tracker.is_sound(row, sample - 1)
     invariant every trail in row { @is_ahead(next, trail.run.start) }
     invariant if nearest is some(start) {
@@ -383,7 +359,7 @@ fn Course.nearest_lap(self, next: Pair, resumed: Pair?) -> Pair? {
 
 // Whether a run is on a lap of either path, and may be chosen for that in place of the guide's.
 fn Course.counts_as_lap(self, run: Run, guide: Pair) -> Bool {
-  proved require run.is_on(@tracker.first, @tracker.second)
+  proved require @tracker.paths.holds(run)
 
   // A run that begins later than the guide on one path gives up the ground in between.
   Run { start, end } = run
@@ -433,14 +409,14 @@ fn Course.passed_over(self, next: Pair, start: Pair) -> F64 {
 
   // If the paths start half a lap apart, either could be the late one. A discount settles that.
   head_start = if @does_first_set_out() { first } else { second }
-  first + second - min(head_start / 2.0, 1.5 * @tracker.tolerance)
+  first + second - min(head_start / 2.0, 1.5 * @tracker.paths.tolerance)
 }
 
 // Whether laps begin at the first path's start, and not at the second's. A path that ends where it
 // began shows where they do. If neither does, it's the one that goes farther.
 fn Course.does_first_set_out(self) -> Bool {
-  if is_closed(@tracker.first, @tracker.tolerance) { return true }
-  if is_closed(@tracker.second, @tracker.tolerance) { return false }
+  if is_closed(@tracker.paths.first, @tracker.paths.tolerance) { return true }
+  if is_closed(@tracker.paths.second, @tracker.paths.tolerance) { return false }
   @first.followed_in_all() >= @second.followed_in_all()
 }
 
@@ -450,8 +426,8 @@ fn is_closed(path: SampledPath, tolerance: F64) -> Bool {
 
 // Whether a pair is among the samples from `next` on.
 fn Course.is_ahead(self, next: Pair, pair: Pair) -> Bool {
-  next.first <= pair.first < @tracker.first.samples.size
-    and next.second <= pair.second < @tracker.second.samples.size
+  next.first <= pair.first < @tracker.paths.first.samples.size
+    and next.second <= pair.second < @tracker.paths.second.samples.size
 }
 
 fn Course.may_start(self, next: Pair, start: Pair) -> Bool {
@@ -488,11 +464,11 @@ fn Course.finishes_a_lap_behind(self, behind: Gap, ahead: Gap) -> Bool {
 
   // This looks a little way on, since the survey only sees a return once a trail has left its
   // start, and goes on seeing it for up to two tolerances of fresh ground.
-  behind.leads_to_return(2.0 * @tracker.tolerance)
-    or behind.leads_to_return(@tracker.reach())
-    or ahead.leads_to_return(@tracker.reach())
+  behind.leads_to_return(2.0 * @tracker.paths.tolerance)
+    or behind.leads_to_return(@tracker.paths.reach())
+    or ahead.leads_to_return(@tracker.paths.reach())
 }
 
 spec fn Course.may_follow(self, next: Pair, run: Run) -> Bool {
-  @is_ahead(next, run.start) and @tracker.may_share(run)
+  @is_ahead(next, run.start) and @tracker.paths.may_share(run)
 }

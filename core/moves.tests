@@ -1,5 +1,6 @@
 import random
 import ./exhaustive { Model }
+import ./paths { Paths }
 import ./plane { Point }
 import ./shapes { Walk, jittered, sampled, walked }
 
@@ -50,7 +51,7 @@ fn can_take(model: Model, found: [(Span, Span)], is_reversed: Bool) -> Bool {
 fn expect_chosen_by_the_rules(a: [Point], b: [Point], min_length: F64) {
   (first, second) = (sampled(a, 0.7), sampled(b, 0.7))
   var model = Model { first, second, tolerance, min_length }
-  var search = Search(first, second, tolerance, min_length)
+  var search = Search(Paths { first, second, tolerance, min_length })
   moved = take_moved(edit search)
   for direction in [Direction.same_way, :reversed] {
     found = moved.filter(it => it.direction == direction).map(it => (it.first, it.second))

@@ -24,19 +24,13 @@ pub fn pair_after(runs: [Run]) -> Pair {
   Pair { first: last.end.first + 1, second: last.end.second + 1 }
 }
 
-pub fn is_far(first: SampledPath, second: SampledPath, start: Pair, end: Pair, reach: F64) -> Bool {
-  proved require Run { start, end }.is_on(first, second)
+// Whether a run goes at least this far along both paths.
+pub fn Run.has_length(self, first: SampledPath, second: SampledPath, length: F64) -> Bool {
+  proved require @is_on(first, second)
+  claim result == @is_long(first, second, length)
 
-  distance(first.samples[start.first], first.samples[end.first]) >= reach
-    and distance(second.samples[start.second], second.samples[end.second]) >= reach
-}
-
-pub fn is_long_enough(first: SampledPath, second: SampledPath, run: Run, min_length: F64) -> Bool {
-  proved require run.is_on(first, second)
-  claim result == run.is_long(first, second, min_length)
-
-  first.distance_of(run.end.first) - first.distance_of(run.start.first) >= min_length
-    and second.distance_of(run.end.second) - second.distance_of(run.start.second) >= min_length
+  first.distance_of(@end.first) - first.distance_of(@start.first) >= length
+    and second.distance_of(@end.second) - second.distance_of(@start.second) >= length
 }
 
 // Claims about runs are written in terms of these definitions, which are never compiled.
@@ -92,19 +86,6 @@ pub spec fn are_in_order(runs: [Run]) -> Bool {
   every at in 1..runs.size {
     runs[at - 1].end.first < runs[at].start.first
       and runs[at - 1].end.second < runs[at].start.second
-  }
-}
-
-// Whether each run meets all of the rules for a shared stretch.
-pub spec fn may_be_shared(
-  runs: [Run],
-  first: SampledPath,
-  second: SampledPath,
-  tolerance: F64,
-  min_length: F64,
-) -> Bool {
-  are_in_order(runs) and every run in runs {
-    run.is_travel(first, second, tolerance, 4.0 * tolerance, min_length)
   }
 }
 

@@ -5,10 +5,11 @@
 // first path makes, and a column is the same for the second.
 
 import ./pairing { Pair, stay_together }
+import ./paths { Paths }
 import ./plane { Point, distance }
 import ./remainder { Remainder }
-import ./runs { Run, is_long_enough }
-import ./sampling { SampledPath, Span }
+import ./runs { Run }
+import ./sampling { Span }
 
 // Which way the second path went, compared with the first.
 pub type Direction = same_way | reversed
@@ -29,14 +30,8 @@ pub type Search {
     identical(point, @second.path.samples[mirrored(column, @columns.size, @direction)])
   }
 
-pub fn Search.new(
-  first: SampledPath,
-  second: SampledPath,
-  tolerance: F64,
-  min_length: F64,
-) -> Search {
-  require tolerance > 0.0
-
+pub fn Search.new(paths: Paths) -> Search {
+  Paths { first, second, tolerance, min_length, .. } = paths
   Search {
     first: Remainder(first, tolerance),
     second: Remainder(second, tolerance),
@@ -90,8 +85,7 @@ pub fn Search.is_long(self, run: Run) -> Bool {
   proved require @holds(run)
   claim if result { @outlasts_a_crossing(run) }
 
-  @is_wide(run) == (true, true)
-    and is_long_enough(@first.path, @second.path, @bounds(run), @min_length)
+  @is_wide(run) == (true, true) and @bounds(run).has_length(@first.path, @second.path, @min_length)
 }
 
 // Whether a run has two samples that are four tolerances apart, for each path.

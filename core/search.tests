@@ -19,7 +19,7 @@ test "a run gives up some of the first path, if that makes it long enough on the
   first = sampled(line([(-5, 0), (15, 0)]), 1.0)
   second = sampled(line([(0, 5), (0, 0), (10, 0), (10, 5)]), 1.0)
   (min_length, expected) = each((0.0, some((13, 11))), (11.0, some((12, 12))), (12.0, none))
-  search = Search(first, second, 1.0, min_length)
+  search = Search(Paths { first, second, tolerance: 1.0, min_length })
   longest = search.longest_from(search.every_pair())
   expect longest.map(run => sample_counts(search.spans(run))) == expected
 }
@@ -28,7 +28,8 @@ test "the longest run is as long as any that the model finds" (a: Walk, b: Walk,
   first = sampled(walked(a, 2.0), 0.7)
   second = sampled(walked(b, 2.0), 0.7)
   var model = Model { first, second, tolerance: 1.03, min_length: each(0.0, 6.0) }
-  var search = Search(first, second, model.tolerance, model.min_length)
+  var search =
+    Search(Paths { first, second, tolerance: model.tolerance, min_length: model.min_length })
   if used < min(first.samples.size, second.samples.size) {
     model.taken.push((first.span(used, used + 1), second.span(used, used + 1)))
     search.use_up(model.taken[0].0, model.taken[0].1)
@@ -45,7 +46,7 @@ test "the longest run is as long as any that the model finds" (a: Walk, b: Walk,
 test "a run is measured by its length, to which a path's first sample adds only half a spacing" {
   first = sampled(walked([(1, 0), (3, 3), (1, 0), (0, 3)], 2.0), 0.7)
   second = sampled(walked([(2, 2), (2, 1), (1, 0), (3, 1), (1, 0), (3, 3)], 2.0), 0.7)
-  search = Search(first, second, 1.03, 7.0)
+  search = Search(Paths { first, second, tolerance: 1.03, min_length: 7.0 })
   starts = [Pair { first: 0, second: 19 }, Pair { first: 1, second: 18 }]
   expect search.longest_from(starts)?.start == starts[1]
 }
@@ -58,7 +59,7 @@ test "runs that part and merge all along a jittery road don't pile up" (seed: u6
     sampled(fixes, 0.35)
   })
 
-  search = Search(roads[0], roads[1], 0.7, 0.0)
+  search = Search(Paths { first: roads[0], second: roads[1], tolerance: 0.7 })
   var fronts =
     List.filled_by(4, at => Front { start: Pair { first: 3 - at, second: at }, from: at, end: 20 })
 

@@ -3,10 +3,11 @@
 import ./chains { best_chain }
 import ./finishes { take_in_finish }
 import ./laps { count_from_start }
-import ./pairing { Pair, is_unbroken, pair_up, stay_together }
+import ./pairing { Pair, is_unbroken, stay_together }
+import ./paths { Paths }
 import ./plane { distance }
 import ./retracing { Strides }
-import ./runs { Run, is_long_enough, may_be_shared, spreads }
+import ./runs { Run, spreads }
 import ./sampling { SampledPath, Span, is_between_its_borders, places_rise }
 import ./waits { take_in_waits }
 
@@ -24,18 +25,12 @@ pub data Stretch { kind: Kind, first: Span, second: Span, pairs: List<Pair> }
 pub fn Stretch.extra_length(self) -> F64 { @second.length() - @first.length() }
 
 // Returns the stretches in travel order. Every other one is shared.
-pub fn divide(
-  first: SampledPath,
-  second: SampledPath,
-  tolerance: F64,
-  min_length: F64,
-) -> List<Stretch> {
-  require tolerance > 0.0, min_length >= 0.0
-  claim cover(result, Pair { first: first.samples.size, second: second.samples.size })
-  claim every stretch in result { stretch.is_measured_on(first, second) }
+pub fn divide(paths: Paths) -> List<Stretch> {
+  claim cover(result, Pair { first: paths.first.samples.size, second: paths.second.samples.size })
+  claim every stretch in result { stretch.is_measured_on(paths.first, paths.second) }
   claim every stretch in result {
     if stretch.kind == :shared {
-      stretch.is_matched(first, second, tolerance)
+      stretch.is_matched(paths.first, paths.second, paths.tolerance)
     } else {
       stretch.pairs.is_empty()
     }
@@ -43,93 +38,71 @@ pub fn divide(
 
   claim result.size == 1 or every stretch in result {
     if stretch.kind == :shared {
-      stretch.outlasts_a_crossing(first, second, tolerance, min_length)
+      stretch.outlasts_a_crossing(paths.first, paths.second, paths.tolerance, paths.min_length)
     }
   }
 
-  claim if never_part(first, second, tolerance) { result.size == 1 and result[0].kind == :shared }
-
-  origin = Pair { first: 0, second: 0 }
-  finish = Pair { first: first.samples.size - 1, second: second.samples.size - 1 }
+  claim if never_part(paths.first, paths.second, paths.tolerance) {
+    result.size == 1 and result[0].kind == :shared
+  }
 
   // Paths that never part aren't crossing, so they needn't be long enough for a run.
-  if pair_up(first.samples, second.samples, tolerance, origin, finish) is some(pairs) {
-    return [shared_stretch(first, second, Run { start: origin, end: finish }, pairs)]
+  if paths.pairs_in(paths.whole()) is some(pairs) {
+    return [shared_stretch(paths, paths.whole(), pairs)]
   }
 
   // Laps, waits and the finish all change a run's length after it's chosen, so only the finished
   // choice shows whether the minimum rules anything out.
-  var runs = choose_runs(first, second, tolerance, 0.0)
-  if not runs.all(run => is_long_enough(first, second, run, min_length)) {
-    runs = choose_runs(first, second, tolerance, min_length)
-  }
+  var runs = choose_runs(paths.without_minimum())
+  if not runs.all(run => paths.is_long_enough(run)) { runs = choose_runs(paths) }
 
-  stretches_along(runs, first, second, tolerance, min_length)
+  stretches_along(runs, paths)
 }
 
-fn choose_runs(
-  first: SampledPath,
-  second: SampledPath,
-  tolerance: F64,
-  min_length: F64,
-) -> List<Run> {
-  require tolerance > 0.0, min_length >= 0.0
-  claim may_be_shared(result, first, second, tolerance, min_length)
+fn choose_runs(paths: Paths) -> List<Run> {
+  claim paths.may_share_all(result)
 
-  best = best_chain(first, second, tolerance, min_length)
-  var runs = count_from_start(best, first, second, tolerance, min_length)
-  take_in_finish(edit runs, first, second, tolerance, min_length)
-  take_in_waits(edit runs, first, second, tolerance, min_length)
-  take_in_ends(edit runs, first, second, tolerance, min_length)
+  best = best_chain(paths)
+  var runs = count_from_start(best, paths)
+  take_in_finish(edit runs, paths)
+  take_in_waits(edit runs, paths)
+  take_in_ends(edit runs, paths)
   runs
 }
 
 // A run may leave out a few samples at the very ends of the paths, where they add nothing to its
 // score, and those would be reported as a tiny detour. The whole run is paired again to take them
 // in, since its own end may be a stray pair that can't be reached from there.
-fn take_in_ends(
-  edit runs: List<Run>,
-  first: SampledPath,
-  second: SampledPath,
-  tolerance: F64,
-  min_length: F64,
-) {
-  proved require may_be_shared(runs, first, second, tolerance, min_length)
-  claim may_be_shared(runs, first, second, tolerance, min_length)
+fn take_in_ends(edit runs: List<Run>, paths: Paths) {
+  proved require paths.may_share_all(runs)
+  claim paths.may_share_all(runs)
 
-  origin = Pair { first: 0, second: 0 }
-  finish = Pair { first: first.samples.size - 1, second: second.samples.size - 1 }
+  Run { start, end } = paths.whole()
   if edit runs.first() is some(run) {
-    if pair_up(first.samples, second.samples, tolerance, origin, run.end) is not none {
-      proof stays_long(first, second, run, Run { ..run, start: origin }, min_length)
-      run.start = origin
+    if paths.pairs_in(Run { ..run, start }) is not none {
+      proof stays_long(paths, run, Run { ..run, start })
+      run.start = start
     }
   }
 
-  prove may_be_shared(runs, first, second, tolerance, min_length)
+  prove paths.may_share_all(runs)
   if edit runs.last() is some(run) {
-    if pair_up(first.samples, second.samples, tolerance, run.start, finish) is not none {
+    if paths.pairs_in(Run { ..run, end }) is not none {
       // As at the start, taking in more samples keeps the run long enough.
-      proof stays_long(first, second, run, Run { ..run, end: finish }, min_length)
-      run.end = finish
+      proof stays_long(paths, run, Run { ..run, end })
+      run.end = end
     }
   }
 }
 
 // Returns a shared stretch for each run, and one for each gap.
-fn stretches_along(
-  runs: [Run],
-  first: SampledPath,
-  second: SampledPath,
-  tolerance: F64,
-  min_length: F64,
-) -> List<Stretch> {
-  require tolerance > 0.0
-  proved require may_be_shared(runs, first, second, tolerance, min_length)
-  claim cover(result, Pair { first: first.samples.size, second: second.samples.size })
-  claim every stretch in result { stretch.is_measured_on(first, second) }
-  claim every stretch in result { stretch.suits_its_kind(first, second, tolerance, min_length) }
+fn stretches_along(runs: [Run], paths: Paths) -> List<Stretch> {
+  proved require paths.may_share_all(runs)
+  claim cover(result, Pair { first: paths.first.samples.size, second: paths.second.samples.size })
+  claim every stretch in result { stretch.is_measured_on(paths.first, paths.second) }
+  claim every stretch in result { stretch.suits_its_kind(paths) }
 
+  Paths { first, second, tolerance, .. } = paths
   leader = Traveler { path: first, strides: Strides(first.samples, tolerance) }
   follower = Traveler { path: second, strides: Strides(second.samples, tolerance) }
   var stretches = List<Stretch>(), next = Pair { first: 0, second: 0 }
@@ -140,12 +113,12 @@ fn stretches_along(
       stretches.push(parted_stretch(leader, follower, next, run.start))
     }
 
-    pairs = pair_up(first.samples, second.samples, tolerance, run.start, run.end) else never
-    shared = shared_stretch(first, second, run, pairs)
-    proof spans_are_no_shorter(first, run.start.first, run.end.first, min_length)
-    proof spans_are_no_shorter(second, run.start.second, run.end.second, min_length)
-    prove shared.is_matched(first, second, tolerance)
-    prove shared.outlasts_a_crossing(first, second, tolerance, min_length)
+    pairs = paths.pairs_in(run) else never
+    shared = shared_stretch(paths, run, pairs)
+    proof spans_are_no_shorter(first, run.start.first, run.end.first, paths.min_length)
+    proof spans_are_no_shorter(second, run.start.second, run.end.second, paths.min_length)
+    prove shared.is_matched(paths.first, paths.second, paths.tolerance)
+    prove shared.outlasts_a_crossing(paths.first, paths.second, paths.tolerance, paths.min_length)
     stretches.push(shared)
     next = Pair { first: run.end.first + 1, second: run.end.second + 1 }
   }
@@ -158,18 +131,13 @@ fn stretches_along(
   stretches
 }
 
-fn shared_stretch(
-  first: SampledPath,
-  second: SampledPath,
-  run: Run,
-  take pairs: List<Pair>,
-) -> Stretch {
-  proved require run.is_on(first, second)
+fn shared_stretch(paths: Paths, run: Run, take pairs: List<Pair>) -> Stretch {
+  proved require paths.holds(run)
 
   Stretch {
     kind: :shared,
-    first: first.span(run.start.first, run.end.first + 1),
-    second: second.span(run.start.second, run.end.second + 1),
+    first: paths.first.span(run.start.first, run.end.first + 1),
+    second: paths.second.span(run.start.second, run.end.second + 1),
     pairs,
   }
 }
@@ -300,24 +268,20 @@ pub spec fn Stretch.outlasts_a_crossing(
     and @second.to - @second.from >= min_length
 }
 
-spec fn Stretch.suits_its_kind(
-  self,
-  first: SampledPath,
-  second: SampledPath,
-  tolerance: F64,
-  min_length: F64,
-) -> Bool {
+spec fn Stretch.suits_its_kind(self, paths: Paths) -> Bool {
   if @kind == :shared {
-    @is_matched(first, second, tolerance)
-      and @outlasts_a_crossing(first, second, tolerance, min_length)
+    @is_matched(paths.first, paths.second, paths.tolerance)
+      and @outlasts_a_crossing(paths.first, paths.second, paths.tolerance, paths.min_length)
   } else {
     @pairs.is_empty()
   }
 }
 
-proof fn stays_long(first: SampledPath, second: SampledPath, run: Run, longer: Run, length: F64) {
+proof fn stays_long(paths: Paths, run: Run, longer: Run) {
   require longer.start.first <= run.start.first, run.end.first <= longer.end.first
   require longer.start.second <= run.start.second, run.end.second <= longer.end.second
+
+  spec (first, second, length) = (paths.first, paths.second, paths.min_length)
   claim if run.is_long(first, second, length) { longer.is_long(first, second, length) }
 
   places_rise(first, longer.start.first, run.start.first)

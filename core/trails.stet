@@ -3,40 +3,27 @@
 
 import ./grid { Grid }
 import ./pairing { Pair }
+import ./paths { Paths }
 import ./plane { distance }
-import ./runs { Run, is_far, is_long_enough, reach_in_tolerances }
-import ./sampling { SampledPath }
+import ./runs { Run }
 
 // A run that's still open.
 pub data Trail { run: Run, has_left_start: Bool }
 
-pub type Tracker {
-  pub readonly first: read SampledPath,
-  pub readonly second: read SampledPath,
-  pub readonly tolerance: F64,
-  pub readonly min_length: F64,
-  pub readonly grid: Grid,
+// Two paths, with a grid of the second's samples.
+pub type Tracker { pub readonly paths: Paths, pub readonly grid: Grid }
+  claim identical(@grid.points, @paths.second.samples[..])
+  claim identical(@grid.radius, @paths.tolerance)
+
+pub fn Tracker.new(paths: Paths) -> Tracker {
+  Tracker { paths, grid: Grid(paths.second.samples, paths.tolerance) }
 }
-  claim identical(@grid.points, @second.samples[..]) and identical(@grid.radius, @tolerance)
-
-pub fn Tracker.new(
-  first: SampledPath,
-  second: SampledPath,
-  tolerance: F64,
-  min_length: F64,
-) -> Tracker {
-  require tolerance > 0.0
-
-  Tracker { first, second, tolerance, min_length, grid: Grid(second.samples, tolerance) }
-}
-
-pub fn Tracker.reach(self) -> F64 { reach_in_tolerances * @tolerance }
 
 // Whether a trail has gone far enough to be shared.
 pub fn Tracker.is_shareable(self, trail: Trail) -> Bool {
-  proved require trail.run.is_on(@first, @second)
+  proved require @paths.holds(trail.run)
 
-  trail.has_left_start and is_long_enough(@first, @second, trail.run, @min_length)
+  trail.has_left_start and @paths.is_long_enough(trail.run)
 }
 
 // Returns the row for `sample`. Where trails meet, the oldest goes on. A pair that none reaches
@@ -47,21 +34,21 @@ pub fn Tracker.next_row(
   sample: Size,
   may_start: pure fn(Pair) -> Bool,
 ) -> List<Trail> {
-  require sample < @first.samples.size
+  require sample < @paths.first.samples.size
   proved require @is_sound(above, sample - 1)
   claim @is_sound(result, sample)
   claim every trail in result {
     may_start(trail.run.start) or any other in above { other.run.start == trail.run.start }
   }
 
-  claim every column in 0..@second.samples.size {
+  claim every column in 0..@paths.second.samples.size {
     if @finds(sample, column) {
       carries_on(above, result, column)
         and if may_start(Pair { first: sample, second: column }) { stage_at(result, column) > 0 }
     }
   }
 
-  partners = @grid.near(@first.samples[sample])
+  partners = @grid.near(@paths.first.samples[sample])
   var row = List<Trail>(), at = 0
   for done, partner in partners {
     invariant @is_sound(row, sample)
@@ -81,7 +68,7 @@ pub fn Tracker.next_row(
 
     if oldest_neighbor(above[at..], row, partner) is some(trail) {
       start = trail.run.start
-      has_left_start = trail.has_left_start or is_far(@first, @second, start, end, @reach())
+      has_left_start = trail.has_left_start or @paths.is_far(start, end, @paths.reach())
       proof @goes_on(trail, end)
       row.push(Trail { run: Run { start, end }, has_left_start })
     } else if may_start(end) {
@@ -122,7 +109,7 @@ fn Trail.rank(self) -> (Bool, Int) { (not @has_left_start, @run.start.first + @r
 // Whether the paths leave `start` together. Unlike `follow`, this looks no farther than it has to.
 pub fn Tracker.sets_out(self, start: Pair) -> Bool {
   var row = List<Trail>()
-  for sample in start.first..@first.samples.size {
+  for sample in start.first..@paths.first.samples.size {
     row = @next_row(row, sample, pair => pair == start)
     if row.is_empty() { break }
     if row.any(trail => trail.has_left_start) { return true }
@@ -133,17 +120,17 @@ pub fn Tracker.sets_out(self, start: Pair) -> Bool {
 
 // Returns the longest run from `start`, or none if the paths part too soon for it to be shared.
 pub fn Tracker.follow(self, start: Pair) -> Run? {
-  claim if result is some(run) { run.start == start and @may_share(run) }
+  claim if result is some(run) { run.start == start and @paths.may_share(run) }
 
   claim every end: Pair {
     if @could_share(Run { start, end }) { result is not none }
   }
 
   var longest: Run? = none, row = List<Trail>()
-  for sample in start.first..@first.samples.size {
+  for sample in start.first..@paths.first.samples.size {
     invariant @is_sound(row, sample - 1) and every trail in row { trail.run.start == start }
     invariant @keeps_up(row, start, sample - 1)
-    invariant if longest is some(run) { run.start == start and @may_share(run) }
+    invariant if longest is some(run) { run.start == start and @paths.may_share(run) }
     invariant every end: Pair {
       if end.first < sample and @could_share(Run { start, end }) { longest is not none }
     }
@@ -151,7 +138,7 @@ pub fn Tracker.follow(self, start: Pair) -> Run? {
     spec above = row
     row = @next_row(row, sample, pair => pair == start)
     prove @keeps_up(row, start, sample) by {
-      prove every column in -1..@second.samples.size {
+      prove every column in -1..@paths.second.samples.size {
         stage_at(row, column) >= @stage(start, sample, column)
       } by {
         @keeps_up_as_far(above, row, start, sample, column)
@@ -162,7 +149,7 @@ pub fn Tracker.follow(self, start: Pair) -> Run? {
       prove every end: Pair {
         if end.first >= sample { not @could_share(Run { start, end }) }
       } by {
-        if end.second < @second.samples.size {
+        if end.second < @paths.second.samples.size {
           @ends_for_good(start, sample, end.first, end.second)
         }
       }
@@ -178,14 +165,10 @@ pub fn Tracker.follow(self, start: Pair) -> Run? {
 
 // The claims above are written in terms of these definitions, which are never compiled.
 
-pub spec fn Tracker.may_share(self, run: Run) -> Bool {
-  run.is_travel(@first, @second, @tolerance, 4.0 * @tolerance, @min_length)
-}
-
 // Whether a trail from the run's start could be shareable by its end.
 pub spec fn Tracker.could_share(self, run: Run) -> Bool {
   @stage(run.start, run.end.first, run.end.second) == 2
-    and run.is_long(@first, @second, @min_length)
+    and run.is_long(@paths.first, @paths.second, @paths.min_length)
 }
 
 // What each row keeps true.
@@ -195,10 +178,10 @@ pub spec fn Tracker.is_sound(self, row: [Trail], sample: Int) -> Bool {
 
 spec fn Tracker.is_true(self, trail: Trail) -> Bool {
   Run { start, end } = trail.run
-  trail.run.stays_within(@first, @second, @tolerance)
+  @paths.stay_together(trail.run)
     and stage_of(trail) <= @stage(start, end.first, end.second)
     and if trail.has_left_start {
-      trail.run.goes_far(@first, @second, @reach())
+      trail.run.goes_far(@paths.first, @paths.second, @paths.reach())
     } else {
       start == end or not @has_left(start, end.first, end.second)
     }
@@ -236,16 +219,17 @@ spec fn Tracker.stage(self, start: Pair, row: Int, column: Int) -> Int {
 }
 
 spec fn Tracker.finds(self, row: Int, column: Int) -> Bool {
-  0 <= row < @first.samples.size
-    and 0 <= column < @second.samples.size
-    and @grid.finds(@first.samples[row], column)
+  0 <= row < @paths.first.samples.size
+    and 0 <= column < @paths.second.samples.size
+    and @grid.finds(@paths.first.samples[row], column)
 }
 
 spec fn Tracker.has_left(self, start: Pair, row: Int, column: Int) -> Bool {
-  start.first <= row < @first.samples.size
-    and start.second <= column < @second.samples.size
-    and distance(@first.samples[start.first], @first.samples[row]) >= @reach()
-    and distance(@second.samples[start.second], @second.samples[column]) >= @reach()
+  start.first <= row < @paths.first.samples.size
+    and start.second <= column < @paths.second.samples.size
+    and distance(@paths.first.samples[start.first], @paths.first.samples[row]) >= @paths.reach()
+    and distance(@paths.second.samples[start.second], @paths.second.samples[column])
+      >= @paths.reach()
 }
 
 // Whether a pair's stage is as good as each of its neighbors'.
@@ -256,7 +240,7 @@ spec fn carries_on(above: [Trail], row: [Trail], column: Int) -> Bool {
 }
 
 spec fn Tracker.keeps_up(self, row: [Trail], start: Pair, sample: Int) -> Bool {
-  every column in -1..@second.samples.size {
+  every column in -1..@paths.second.samples.size {
     stage_at(row, column) >= @stage(start, sample, column)
   }
 }
@@ -277,9 +261,9 @@ proof fn Tracker.keeps_up_as_far(
   sample: Size,
   last: Int,
 ) {
-  require @keeps_up(above, start, sample - 1), -1 <= last < @second.samples.size
+  require @keeps_up(above, start, sample - 1), -1 <= last < @paths.second.samples.size
   require @is_sound(row, sample), every trail in row { trail.run.start == start }
-  require every column in 0..@second.samples.size {
+  require every column in 0..@paths.second.samples.size {
     if @finds(sample, column) {
       carries_on(above, row, column)
         and if sample == start.first and column == start.second { stage_at(row, column) > 0 }
@@ -294,8 +278,8 @@ proof fn Tracker.keeps_up_as_far(
 
 // No trail comes after a row that has none.
 proof fn Tracker.ends_for_good(self, start: Pair, empty: Int, row: Int, column: Int) {
-  require start.first <= empty <= row, -1 <= column < @second.samples.size
-  require every each in -1..@second.samples.size { @stage(start, empty, each) == 0 }
+  require start.first <= empty <= row, -1 <= column < @paths.second.samples.size
+  require every each in -1..@paths.second.samples.size { @stage(start, empty, each) == 0 }
   claim @stage(start, row, column) == 0
   decreases row + column + 1
 

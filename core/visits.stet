@@ -5,31 +5,28 @@
 // each run for earlier visits to its ground, and the run keeps only what they didn't get to.
 
 import ./pairing { Pair, farthest_pairs, pair_up }
+import ./paths { Paths }
 import ./plane { Point, distance }
 import ./retracing { Strides }
-import ./runs { Run, are_in_order, is_inside, may_be_shared, pair_after }
+import ./runs { Run, are_in_order, is_inside, pair_after }
 import ./sampling { SampledPath }
-import ./waits { goes_far_enough, is_travel }
 
 // Either path may be the one that went back. `may_start` is given the first unused samples and a
 // visit's start, and refuses one that's on the wrong lap.
 pub fn with_first_visits(
   runs: [Run],
-  first: SampledPath,
-  second: SampledPath,
-  tolerance: F64,
-  min_length: F64,
+  paths: Paths,
   may_start: pure fn(Pair, Pair) -> Bool,
 ) -> List<Run> {
-  require tolerance > 0.0
-  proved require may_be_shared(runs, first, second, tolerance, min_length)
-  claim may_be_shared(result, first, second, tolerance, min_length)
+  proved require paths.may_share_all(runs)
+  claim paths.may_share_all(result)
 
+  Paths { first, second, tolerance, min_length } = paths
   forward = Outing(first, second, tolerance, min_length)
   other_way = Outing(second, first, tolerance, min_length)
   var kept = List<Run>()
   for at, run in runs {
-    invariant may_be_shared(kept, first, second, tolerance, min_length)
+    invariant paths.may_share_all(kept)
     invariant if kept.last() is some(last) {
       at > 0
         and last.end.first <= runs[at - 1].end.first
@@ -37,7 +34,7 @@ pub fn with_first_visits(
     }
 
     if either_divided(forward, other_way, kept.last(), run, may_start) is some(parts)
-        and parts.all(part => is_travel(part, first, second, tolerance, min_length)) {
+        and parts.all(part => paths.is_shareable(part)) {
       _ = kept.pop()
       kept.extend(parts)
     } else {
@@ -242,7 +239,7 @@ fn Outing.pairs_in(self, run: Run) -> List<Pair>? {
 fn Outing.is_enough(self, run: Run, min_length: F64) -> Bool {
   proved require run.is_on(@route, @runner)
 
-  goes_far_enough(run, @route, @runner, @tolerance, min_length)
+  Paths { first: @route, second: @runner, tolerance: @tolerance, min_length }.goes_far_enough(run)
 }
 
 // The claims above are written in terms of these definitions, which are never compiled.

@@ -4,34 +4,24 @@
 // its ends. That may be a few samples of jitter, or a long wait that would pass for a detour. Where
 // one path ends, it may also be the other's last few steps up to that place.
 
-import ./pairing { Pair, farthest_pairs, pair_up }
+import ./pairing { Pair, farthest_pairs }
+import ./paths { Paths }
 import ./plane { Point, distance }
 import ./retracing { closest_pass }
-import ./runs { Run, is_inside, is_long_enough, may_be_shared, reach_in_tolerances, spreads }
-import ./sampling { SampledPath }
+import ./runs { Run, is_inside }
 
 // To take in one path's wait, the other's end may have to move to be in range of all of it. Each
 // sample that it moves costs this many of the wait's, so that jitter can't wear a run away.
 const cost_of_moving = 3
 
-pub fn take_in_waits(
-  edit runs: List<Run>,
-  first: SampledPath,
-  second: SampledPath,
-  tolerance: F64,
-  min_length: F64,
-) {
-  proved require may_be_shared(runs, first, second, tolerance, min_length)
-  claim may_be_shared(runs, first, second, tolerance, min_length)
+pub fn take_in_waits(edit runs: List<Run>, paths: Paths) {
+  proved require paths.may_share_all(runs)
+  claim paths.may_share_all(runs)
 
   for at in 0..runs.size {
-    invariant may_be_shared(runs, first, second, tolerance, min_length)
+    invariant paths.may_share_all(runs)
 
-    var room = Run {
-      start: Pair { first: 0, second: 0 },
-      end: Pair { first: first.samples.size - 1, second: second.samples.size - 1 },
-    }
-
+    var room = paths.whole()
     if runs.get(at - 1) is some(before) {
       room.start = Pair { first: before.end.first + 1, second: before.end.second + 1 }
     }
@@ -40,20 +30,22 @@ pub fn take_in_waits(
       room.end = Pair { first: after.start.first - 1, second: after.start.second - 1 }
     }
 
-    wider = widened(runs[at], room, first, second, tolerance)
+    wider = widened(runs[at], room, paths)
 
     // Shared stretches have to alternate with the others.
     leaves_gaps =
       (at == 0 or wider.start != room.start) and (at == runs.size - 1 or wider.end != room.end)
     if wider == runs[at] or not leaves_gaps { continue }
-    if is_travel(wider, first, second, tolerance, min_length) { runs[at] = wider }
+    if paths.is_shareable(wider) { runs[at] = wider }
   }
 }
 
 // Returns the run with the best end and then the best start that there's room for.
-fn widened(run: Run, room: Run, first: SampledPath, second: SampledPath, tolerance: F64) -> Run {
-  proved require is_inside(run, room), room.is_on(first, second)
+fn widened(run: Run, room: Run, paths: Paths) -> Run {
+  proved require is_inside(run, room), paths.holds(room)
   claim is_inside(result, room)
+
+  Paths { first, second, tolerance, .. } = paths
 
   // An end can be this many samples from a fork even where nobody waits.
   slack = (2.0 * tolerance / first.spacing).ceil().to_int_clamped()
@@ -146,48 +138,4 @@ fn backed_up(samples: [Point], from: Size, place: Point, search: Search) -> Size
   }
 
   at
-}
-
-// A run that has given up samples may no longer be one that can be shared.
-pub fn is_travel(
-  run: Run,
-  first: SampledPath,
-  second: SampledPath,
-  tolerance: F64,
-  min_length: F64,
-) -> Bool {
-  proved require run.is_on(first, second)
-  claim if result {
-    run.is_travel(first, second, tolerance, 4.0 * tolerance, min_length)
-  }
-
-  goes_far_enough(run, first, second, tolerance, min_length)
-    and pair_up(first.samples, second.samples, tolerance, run.start, run.end) is not none
-}
-
-pub fn goes_far_enough(
-  run: Run,
-  first: SampledPath,
-  second: SampledPath,
-  tolerance: F64,
-  min_length: F64,
-) -> Bool {
-  proved require run.is_on(first, second)
-
-  gets_away(first.samples, run.start.first, run.end.first, reach_in_tolerances * tolerance)
-    and gets_away(second.samples, run.start.second, run.end.second, reach_in_tolerances * tolerance)
-    and is_long_enough(first, second, run, min_length)
-}
-
-// Whether one of the samples `from..=to` is `reach` from the first of them or from the last.
-fn gets_away(samples: [Point], from: Size, to: Size, reach: F64) -> Bool {
-  require from <= to < samples.size
-  claim if result { spreads(samples, from, to, reach) }
-
-  for at in from..to + 1 {
-    if distance(samples[from], samples[at]) >= reach { return true }
-    if distance(samples[at], samples[to]) >= reach { return true }
-  }
-
-  false
 }

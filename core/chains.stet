@@ -15,7 +15,7 @@
 import ./grid { Grid }
 import ./pairing { Pair, stay_together }
 import ./paths { Paths }
-import ./runs { Run, are_in_order }
+import ./runs { Run, are_in_order, reach_in_tolerances }
 
 // A run, and the best runs before it. Chains share their tails, and those that lose are freed.
 type Chain { run: Run, score: Int, earlier: Frozen<Chain>? }
@@ -43,10 +43,10 @@ pub fn best_chain(paths: Paths) -> List<Run> {
 
   // A run that just has the reach scores 1. A fee of all the path's steps already rules out every
   // run, so it needn't be higher.
-  steps = (paths.reach() / paths.first.spacing).ceil().to_int_clamped(1, paths.first.samples.size)
+  steps = paths.samples_in(reach_in_tolerances).ceil().to_int_clamped(1, paths.first.samples.size)
 
   // Dropping samples gains at most about a tolerance's worth of steps on each side of the junction.
-  rebate = (2.0 * paths.tolerance / paths.first.spacing).ceil().to_int_clamped(0, steps - 1)
+  rebate = min(paths.slack(), steps - 1)
   sweep(paths, Terms { reach: paths.reach(), fee: steps - 1, rebate })
 }
 

@@ -18,7 +18,7 @@ pub fn take_in_finish(edit runs: List<Run>, paths: Paths) {
   proved require paths.may_share_all(runs)
   claim paths.may_share_all(runs)
 
-  Paths { first, second, tolerance, min_length } = paths
+  Paths { first, second, tolerance, min_length, .. } = paths
   forward = Race { route: first, runner: second, tolerance, min_length }
   other_way = Race { route: second, runner: first, tolerance, min_length }
 

@@ -7,6 +7,12 @@ pub data Pair { first: Size, second: Size }
 
 internal fn Pair.swapped(self) -> Pair { Pair { first: @second, second: @first } }
 
+internal fn Pair.plus(self, steps: Pair) -> Pair {
+  proved require @first + steps.first <= 1 << 56, @second + steps.second <= 1 << 56
+
+  Pair { first: @first + steps.first, second: @second + steps.second }
+}
+
 // Which of the paths moved on by a sample, on the best way to a pair.
 type Move = unreachable | both | first | second
 
@@ -68,6 +74,24 @@ pub fn farthest_pairs(first: [Point], second: [Point], tolerance: F64) -> List<P
   }
 
   pairs
+}
+
+// The same from the paths' last samples backward, but this only returns the pair that's farthest
+// back. It copies none of the first path, which may be far longer than the walk.
+pub fn earliest_pair(first: [Point], second: [Point], tolerance: F64) -> Pair? {
+  require second.size > 0
+  claim if result is some(pair) { pair.first < first.size and pair.second < second.size }
+
+  backward = second.reversed()
+  var earliest: Pair? = none, above = Costs.before(0)
+  for sample, point in reverse first {
+    (row, costs) = next_row(point, backward, tolerance, 0, above)
+    if row.moves.is_empty() { break }
+    earliest = Pair { first: sample, second: second.size - row.from - row.moves.size }
+    above = costs
+  }
+
+  earliest
 }
 
 // The cost of the best way to each pair in a row, or none where there's no way.

@@ -30,6 +30,14 @@ test "only the samples from start to end are paired" {
   expect pair_up(points, points, 5.0, start, end) == [start, end]
 }
 
+test "walking back gets as far as walking forward on the reversed paths" (a: Walk, b: Walk) {
+  first = sampled(walked(a + [(0, 0)], 1.0), 0.7).samples
+  second = sampled(walked(b + [(0, 0)], 1.0), 0.7).samples
+  behind = farthest_pairs(first.reversed(), second.reversed(), 1.1).last() else panic("they meet")
+  expect earliest_pair(first, second, 1.1)
+    == Pair { first: first.size - 1 - behind.first, second: second.size - 1 - behind.second }
+}
+
 fn price(a: Point, b: Point) -> F64 { (a - b).length_squared() }
 
 // The textbook algorithm, which fills in the whole table.

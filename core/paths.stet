@@ -1,6 +1,6 @@
 // The two paths that are being compared, and what a run along them has to meet to be shared.
 
-import ./pairing { Pair, is_unbroken, pair_up }
+import ./pairing { Pair, earliest_pair, farthest_pairs, is_unbroken, pair_up }
 import ./plane { Point, distance }
 import ./runs { Run, are_in_order, is_inside, reach_in_tolerances, spreads }
 import ./sampling { SampledPath }
@@ -11,11 +11,34 @@ pub data Paths {
   second: read SampledPath,
   tolerance: F64,
   min_length: F64 = 0.0,
+
+  // Whether `first` is the caller's second path.
+  is_swapped: Bool = false,
 } where tolerance > 0.0 and min_length >= 0.0
 
 pub fn Paths.without_minimum(self) -> Paths { Paths { ..self, min_length: 0.0 } }
 
-pub fn Paths.swapped(self) -> Paths { Paths { ..self, first: @second, second: @first } }
+pub fn Paths.swapped(self) -> Paths {
+  Paths { ..self, first: @second, second: @first, is_swapped: not @is_swapped }
+}
+
+// Returns one of these paths' pairs with the caller's first path first.
+pub fn Paths.unswapped(self, pair: Pair) -> Pair {
+  if @is_swapped { pair.swapped() } else { pair }
+}
+
+// Applies a rule that's written for the second path to whichever path it fits, and tries the second
+// first. `revise` returns the runs that take the place of a run and its neighbor, or else none.
+pub inline fn Paths.either_way(
+  self,
+  run: Run,
+  neighbor: Run?,
+  revise: fn(Paths, Run, Run?) -> List<Run>?,
+) -> List<Run>? {
+  if revise(self, run, neighbor) is some(runs) { return runs }
+  runs = try revise(@swapped(), run.swapped(), neighbor.map(it => it.swapped()))
+  runs.map(it => it.swapped())
+}
 
 // Returns the run from both paths' starts to their ends, whether or not they stay together on it.
 pub fn Paths.whole(self) -> Run {
@@ -27,6 +50,13 @@ pub fn Paths.whole(self) -> Run {
 
 // How far shared travel has to take each path, in a straight line.
 pub fn Paths.reach(self) -> F64 { reach_in_tolerances * @tolerance }
+
+// How many samples there are to some tolerances along a path. It needn't be a whole number.
+pub fn Paths.samples_in(self, tolerances: F64) -> F64 { tolerances * @tolerance / @first.spacing }
+
+// Two tolerances in samples, rounded up. The end of a run can be that far from its fork, even where
+// nobody waits.
+pub fn Paths.slack(self) -> Size { @samples_in(2.0).ceil().to_int_clamped(0, 1 << 56) }
 
 // Returns the closest way to match a run's samples, or none if the paths part along it.
 pub fn Paths.pairs_in(self, run: Run) -> List<Pair>? {
@@ -40,6 +70,29 @@ pub fn Paths.pairs_in(self, run: Run) -> List<Pair>? {
   }
 
   pair_up(@first.samples, @second.samples, @tolerance, run.start, run.end)
+}
+
+// Returns the pairs at which the paths could part, if they set out together from the start of
+// `room` and stay inside it. That's the last one that they can get to for each sample of the first.
+pub fn Paths.partings(self, room: Run) -> List<Pair> {
+  proved require @holds(room)
+  claim every end in result { is_inside(Run { ..room, end }, room) }
+
+  Run { start, end } = room
+  first = @first.samples[start.first..end.first + 1]
+  second = @second.samples[start.second..end.second + 1]
+  farthest_pairs(first, second, @tolerance).map(pair => start.plus(pair))
+}
+
+// Returns where the paths met, if they come together to the end of `room` from inside it.
+pub fn Paths.meeting(self, room: Run) -> Pair? {
+  proved require @holds(room)
+  claim if result is some(start) { is_inside(Run { ..room, start }, room) }
+
+  Run { start, end } = room
+  first = @first.samples[start.first..end.first + 1]
+  second = @second.samples[start.second..end.second + 1]
+  earliest_pair(first, second, @tolerance).map(pair => start.plus(pair))
 }
 
 // Checks all of the rules for a shared stretch, as is needed after a run's ends have been moved.

@@ -46,9 +46,7 @@ fn widened(run: Run, room: Run, paths: Paths) -> Run {
   claim is_inside(result, room)
 
   Paths { first, second, tolerance, .. } = paths
-
-  // An end can be this many samples from a fork even where nobody waits.
-  slack = (2.0 * tolerance / first.spacing).ceil().to_int_clamped()
+  slack = paths.slack()
   ahead = best_end(
     first.samples[run.start.first..room.end.first + 1],
     second.samples[run.start.second..room.end.second + 1],

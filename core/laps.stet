@@ -288,7 +288,7 @@ fn Course.lap_at(self, pair: Pair, of_first: Bool) -> F64 {
 // Whether one path comes to a pair over ground that it has covered before, and then stops or
 // leaves.
 fn Course.gets_home(self, pair: Pair, of_first: Bool) -> Bool {
-  steps = (@tracker.paths.reach() / @tracker.paths.first.spacing).to_int_clamped(0, 1 << 56)
+  steps = @tracker.paths.steps_in_reach()
   if of_first {
     leaves_old_ground(@first_grid, pair.first, steps)
   } else {

@@ -58,6 +58,11 @@ pub fn Paths.samples_in(self, tolerances: F64) -> F64 { tolerances * @tolerance 
 // nobody waits.
 pub fn Paths.slack(self) -> Size { @samples_in(2.0).ceil().to_int_clamped(0, 1 << 56) }
 
+// How many whole steps from one sample to the next fit in the reach.
+pub fn Paths.steps_in_reach(self) -> Size {
+  @samples_in(reach_in_tolerances).to_int_clamped(0, 1 << 56)
+}
+
 // Returns the closest way to match a run's samples, or none if the paths part along it.
 pub fn Paths.pairs_in(self, run: Run) -> List<Pair>? {
   proved require @holds(run)

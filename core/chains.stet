@@ -10,7 +10,7 @@
 // noise could make it pay to drop a few samples where the second path turns off and comes back, and
 // a marker at that junction would be displaced.
 //
-// Scores can't tell one lap from another, so laps.stet goes over the chain afterward.
+// Scores can't tell one lap from another, so this is only the first of choice.stet's steps.
 
 import ./grid { Grid }
 import ./pairing { Pair, stay_together }

@@ -4,10 +4,9 @@ import ./contest { Bid, Contest }
 import ./pairing { Pair, is_unbroken, pair_up }
 import ./plane { distance }
 import ./runs { spreads }
-import ./sampling { SampledPath, Span }
+import ./sampling { SampledPath, Span, spans_are_no_shorter }
 import ./search { Direction, Search, mirrored }
 import ./starts { find_starts, starts_after }
-import ./stretches { spans_are_no_shorter }
 
 // The pairs are in the first path's order. If the stretch is reversed, they go through the second
 // path's span from its end to its start.

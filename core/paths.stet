@@ -58,6 +58,14 @@ pub fn Paths.samples_in(self, tolerances: F64) -> F64 { tolerances * @tolerance 
 // nobody waits.
 pub fn Paths.slack(self) -> Size { @samples_in(2.0).ceil().to_int_clamped(0, 1 << 56) }
 
+// Whether two pairs are within two tolerances of each other along both paths. That isn't rounded up
+// like the slack, which at a wide spacing would take meetings nearly three tolerances apart for
+// one.
+pub fn Paths.is_same_meeting(self, a: Pair, b: Pair) -> Bool {
+  shift = max((a.first - b.first).abs(), (a.second - b.second).abs())
+  F64(shift) <= @samples_in(2.0)
+}
+
 // How many whole steps from one sample to the next fit in the reach.
 pub fn Paths.steps_in_reach(self) -> Size {
   @samples_in(reach_in_tolerances).to_int_clamped(0, 1 << 56)

@@ -286,6 +286,23 @@ pub proof fn borders_rise(path: SampledPath, earlier: Size, later: Size) {
   }
 }
 
+pub proof fn spans_are_no_shorter(path: SampledPath, start: Size, end: Size, length: F64) {
+  require start <= end < path.samples.size, path.place(end) - path.place(start) >= length
+  claim path.border(end + 1) - path.border(start) >= length
+
+  is_between_its_borders(path, start)
+  is_between_its_borders(path, end)
+  widens(path.border(start), path.place(start), path.place(end), path.border(end + 1))
+}
+
+// Rounding can't make a wider interval the shorter.
+pub proof fn widens(earlier: F64, from: F64, to: F64, later: F64) {
+  require 0.0 <= earlier <= from, 0.0 <= to <= later, from.is_finite(), later.is_finite()
+  claim to - from <= later - earlier
+
+  prove to - from <= later - from
+}
+
 pub proof fn snaps_in_order(
   path: SampledPath,
   span: Span,

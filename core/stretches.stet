@@ -1,15 +1,12 @@
 // Divides two paths into the stretches that they share and those where they're apart.
 
-import ./chains { best_chain }
-import ./finishes { take_in_finish }
-import ./laps { count_from_start }
+import ./choice { choose_runs }
 import ./pairing { Pair, is_unbroken, stay_together }
 import ./paths { Paths }
 import ./plane { distance }
 import ./retracing { Strides }
 import ./runs { Run, spreads }
-import ./sampling { SampledPath, Span, is_between_its_borders, places_rise }
-import ./waits { take_in_waits }
+import ./sampling { SampledPath, Span, spans_are_no_shorter }
 
 // What the second path did, compared with the first.
 pub type Kind =
@@ -51,48 +48,7 @@ pub fn divide(paths: Paths) -> List<Stretch> {
     return [shared_stretch(paths, paths.whole(), pairs)]
   }
 
-  // Laps, waits and the finish all change a run's length after it's chosen, so only the finished
-  // choice shows whether the minimum rules anything out.
-  var runs = choose_runs(paths.without_minimum())
-  if not runs.all(run => paths.is_long_enough(run)) { runs = choose_runs(paths) }
-
-  stretches_along(runs, paths)
-}
-
-fn choose_runs(paths: Paths) -> List<Run> {
-  claim paths.may_share_all(result)
-
-  best = best_chain(paths)
-  var runs = count_from_start(best, paths)
-  take_in_finish(edit runs, paths)
-  take_in_waits(edit runs, paths)
-  take_in_ends(edit runs, paths)
-  runs
-}
-
-// A run may leave out a few samples at the very ends of the paths, where they add nothing to its
-// score, and those would be reported as a tiny detour. The whole run is paired again to take them
-// in, since its own end may be a stray pair that can't be reached from there.
-fn take_in_ends(edit runs: List<Run>, paths: Paths) {
-  proved require paths.may_share_all(runs)
-  claim paths.may_share_all(runs)
-
-  Run { start, end } = paths.whole()
-  if edit runs.first() is some(run) {
-    if paths.pairs_in(Run { ..run, start }) is not none {
-      proof stays_long(paths, run, Run { ..run, start })
-      run.start = start
-    }
-  }
-
-  prove paths.may_share_all(runs)
-  if edit runs.last() is some(run) {
-    if paths.pairs_in(Run { ..run, end }) is not none {
-      // As at the start, taking in more samples keeps the run long enough.
-      proof stays_long(paths, run, Run { ..run, end })
-      run.end = end
-    }
-  }
+  stretches_along(choose_runs(paths), paths)
 }
 
 // Returns a shared stretch for each run, and one for each gap.
@@ -275,48 +231,4 @@ spec fn Stretch.suits_its_kind(self, paths: Paths) -> Bool {
   } else {
     @pairs.is_empty()
   }
-}
-
-proof fn stays_long(paths: Paths, run: Run, longer: Run) {
-  require longer.start.first <= run.start.first, run.end.first <= longer.end.first
-  require longer.start.second <= run.start.second, run.end.second <= longer.end.second
-
-  spec (first, second, length) = (paths.first, paths.second, paths.min_length)
-  claim if run.is_long(first, second, length) { longer.is_long(first, second, length) }
-
-  places_rise(first, longer.start.first, run.start.first)
-  places_rise(first, run.end.first, longer.end.first)
-  places_rise(second, longer.start.second, run.start.second)
-  places_rise(second, run.end.second, longer.end.second)
-  widens(
-    first.place(longer.start.first),
-    first.place(run.start.first),
-    first.place(run.end.first),
-    first.place(longer.end.first),
-  )
-
-  // The same goes for the second path.
-  widens(
-    second.place(longer.start.second),
-    second.place(run.start.second),
-    second.place(run.end.second),
-    second.place(longer.end.second),
-  )
-}
-
-pub proof fn spans_are_no_shorter(path: SampledPath, start: Size, end: Size, length: F64) {
-  require start <= end < path.samples.size, path.place(end) - path.place(start) >= length
-  claim path.border(end + 1) - path.border(start) >= length
-
-  is_between_its_borders(path, start)
-  is_between_its_borders(path, end)
-  widens(path.border(start), path.place(start), path.place(end), path.border(end + 1))
-}
-
-// Rounding can't make a wider interval the shorter.
-proof fn widens(earlier: F64, from: F64, to: F64, later: F64) {
-  require 0.0 <= earlier <= from, 0.0 <= to <= later, from.is_finite(), later.is_finite()
-  claim to - from <= later - earlier
-
-  prove to - from <= later - from
 }

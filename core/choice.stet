@@ -1,7 +1,8 @@
 // Chooses the runs that become shared stretches. `run_steps` has every step, in order.
 //
 // Three of the steps deal with a path that goes back, and each takes one case:
-// - laps.stet keeps a trip back from being counted as a lap, by going on from where it began.
+// - trips.stet, while laps are counted, takes a path that retraces its steps to where the two
+//   parted, and goes on from there so that the trip isn't counted as a lap.
 // - visits.stet takes a run that's on a later visit to some ground, and gives that to the first.
 // - finishes.stet takes a first visit that turned back too near the other path's end to leave room
 //   for another run, and has it give up some ground.

@@ -17,7 +17,7 @@ import ./paths { Paths }
 import ./runs { Run }
 import ./trails { Tracker, Trail }
 import ./visits { with_first_visits }
-import ./waits { take_in_waits }
+import ./widening { widen }
 
 // Returns the runs in travel order. No sample is in two of them.
 pub fn choose_runs(paths: Paths) -> List<Run> {
@@ -58,7 +58,7 @@ fn run_steps(paths: Paths) -> List<Run> {
   take_in_finish(edit runs, paths)
 
   // 6. Widen each run to take in a wait, or to match a path's end with its place on the other.
-  take_in_waits(edit runs, paths)
+  widen(edit runs, paths)
 
   // 7. Take in what's left at either end, if the paths stay together over all of it.
   take_in_ends(edit runs, paths)

@@ -11,7 +11,7 @@ fn run(first: (Size, Size), second: (Size, Size)) -> Run {
 fn with_waits(take runs: List<Run>) -> List<Run> {
   first = sampled(line([(0, 0), (20, 0)]), 1.0)
   second = sampled(line([(0, 0)]) + line([(10, 0), (10.5, 0)]).repeat(21) + line([(20, 0)]), 1.0)
-  take_in_waits(edit runs, Paths { first, second, tolerance: 1.0 })
+  widen(edit runs, Paths { first, second, tolerance: 1.0 })
   runs
 }
 

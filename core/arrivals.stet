@@ -1,5 +1,6 @@
 // Carries distances along the first path over to the second, within one shared stretch.
 
+import ./pairing { Pair }
 import ./plane { Point, distance }
 import ./sampling { SampledPath, borders_rise, is_between_its_borders, midway }
 import ./stretches { Stretch }
@@ -98,12 +99,20 @@ pub spec fn is_beside(
   along: F64,
   lead: F64,
 ) -> Bool {
-  any pair in stretch.pairs {
-    pair.first == sample
-      and pair.second < second.samples.size
-      and second.border(pair.second) + min(lead, 0.0) <= along
-      and along <= second.border(pair.second + 1) + max(lead, 0.0)
-  }
+  any pair in stretch.pairs { is_beside_pair(pair, second, sample, along, lead) }
+}
+
+spec fn is_beside_pair(
+  pair: Pair,
+  second: SampledPath,
+  sample: Int,
+  along: F64,
+  lead: F64,
+) -> Bool {
+  pair.first == sample
+    and pair.second < second.samples.size
+    and second.border(pair.second) + min(lead, 0.0) <= along
+    and along <= second.border(pair.second + 1) + max(lead, 0.0)
 }
 
 pub spec fn are_arrivals(arrivals: [F64], stretch: Stretch, second: SampledPath) -> Bool {
@@ -159,11 +168,10 @@ pub proof fn lands_beside(
   claim is_beside(stretch, second, stretch.first.start + at, found, lead)
 
   lands_between_fences(stretch, arrivals, at, lead)
+
+  // The arrival itself is beside some partner, with no lead.
   spec partner = stretch.pairs.find_where(pair => {
-    pair.first == stretch.first.start + at
-      and pair.second < second.samples.size
-      and second.border(pair.second) + min(0.0, 0.0) <= arrivals[at]
-      and arrivals[at] <= second.border(pair.second + 1) + max(0.0, 0.0)
+    is_beside_pair(pair, second, stretch.first.start + at, arrivals[at], 0.0)
   })
 
   if partner is some(index) {

@@ -42,12 +42,14 @@ pub fn Course.is_ahead(self, next: Pair, pair: Pair) -> Bool {
     and next.second <= pair.second < @paths().second.samples.size
 }
 
-// How much common ground the two paths leave unshared from `next` on, if a run begins at `start`.
+// How much of their progress the two paths leave unshared from `next` on, if a run begins at
+// `start`. That counts a detour from a lap, as well as common ground, since it takes a path on
+// round the lap.
 pub fn Course.passed_over(self, next: Pair, start: Pair) -> F64 {
   require @is_ahead(next, start)
 
-  first = @first.followed_between(next.first, start.first)
-  second = @second.followed_between(next.second, start.second)
+  first = @first.progress_between(next.first, start.first)
+  second = @second.progress_between(next.second, start.second)
   if next.first > 0 { return first + second }
 
   // If the paths start half a lap apart, either could be the late one. A discount settles that.
@@ -60,7 +62,7 @@ pub fn Course.passed_over(self, next: Pair, start: Pair) -> F64 {
 fn Course.does_first_set_out(self) -> Bool {
   if is_closed(@paths().first, @paths().tolerance) { return true }
   if is_closed(@paths().second, @paths().tolerance) { return false }
-  @first.followed_in_all() >= @second.followed_in_all()
+  @first.total_progress() >= @second.total_progress()
 }
 
 fn is_closed(path: SampledPath, tolerance: F64) -> Bool {
@@ -79,7 +81,7 @@ pub fn Course.may_start(self, next: Pair, start: Pair) -> Bool {
 // no nearer run to choose.
 fn Course.finishes_a_lap_behind(self, behind: Gap, ahead: Gap) -> Bool {
   half = @lap / 2.0
-  if ahead.followed() <= half + min(behind.followed(), half) { return false }
+  if ahead.progress() <= half + min(behind.progress(), half) { return false }
   if behind.leads_to_return(@lap) and ahead.leads_to_return(@lap) { return false }
 
   // This looks a little way on, since the survey only sees a return once a trail has left its
@@ -103,7 +105,7 @@ pub fn Course.gaps(self, from: Pair, to: Pair) -> (Gap, Gap) {
   )
 }
 
-pub fn Gap.followed(self) -> F64 { @ground.followed_between(@from, @to) }
+pub fn Gap.progress(self) -> F64 { @ground.progress_between(@from, @to) }
 
 fn Gap.leads_to_return(self, lead: F64) -> Bool { @ground.has_returned(@to, lead) }
 

@@ -17,10 +17,10 @@ pub data Survey { first: Ground, second: Ground, lap: F64 }
 pub type Ground {
   // How far along the path each sample is, and how much of that the other path follows.
   along: List<F64>,
-  followed: List<F64>,
-
-  // The same as `followed`, without the detours that count toward that.
   in_common: List<F64>,
+
+  // How far it has got in the count of laps. That's its common ground, and its detours from laps.
+  progress: List<F64>,
 
   // How far detours have taken the path by each sample.
   strayed: List<F64>,
@@ -34,7 +34,7 @@ pub type Ground {
   // For each place, this path's visits to it.
   visits: List<Visits?>,
 }
-  claim @along.size > 0 and @followed.size == @along.size and @strayed.size == @along.size
+  claim @along.size > 0 and @progress.size == @along.size and @strayed.size == @along.size
   claim @is_return.size == @along.size and @in_common.size == @along.size
   claim @laps.size == @along.size and every found in @laps {
     if found is some(lap) { lap.is_before(@along.size) }
@@ -49,7 +49,7 @@ data Visits { latest: Size, shortest_lap: Lap? }
 // The way round from one visit to a place until the next.
 pub data Lap { from: Size, to: Size, length: F64 }
 
-// Returns none unless one path has a lap of which the other follows half.
+// Returns none unless one path has a lap that's worth counting.
 pub fn survey(tracker: Tracker) -> Survey? {
   spec given = tracker.paths
   claim if result is some(found) {
@@ -78,29 +78,29 @@ pub fn survey(tracker: Tracker) -> Survey? {
   }
 
   lap = min(first.shortest_lap(), second.shortest_lap())
-  first.measure_followed(paths.first.samples, first_ends, second, lap)
-  second.measure_followed(paths.second.samples, second_ends, first, lap)
-  if not first.has_followed_lap(second) and not second.has_followed_lap(first) { return none }
+  first.measure_progress(paths.first.samples, first_ends, second, lap)
+  second.measure_progress(paths.second.samples, second_ends, first, lap)
+  if not first.has_lap_to_count(second) and not second.has_lap_to_count(first) { return none }
   first.mark_laps()
   second.mark_laps()
   Survey { first, second, lap }
 }
 
-// How much of the way between two samples the other path follows.
-pub fn Ground.followed_between(self, from: Size, to: Size) -> F64 {
+// How far the path gets in the count of laps between two samples.
+pub fn Ground.progress_between(self, from: Size, to: Size) -> F64 {
   proved require from < @sample_count() and to < @sample_count()
 
-  @followed[to] - @followed[from]
+  @progress[to] - @progress[from]
 }
 
-// The same, without the detours that count as followed.
+// How much of the way between two samples the other path follows.
 pub fn Ground.in_common_between(self, from: Size, to: Size) -> F64 {
   proved require from < @sample_count() and to < @sample_count()
 
   @in_common[to] - @in_common[from]
 }
 
-pub fn Ground.followed_in_all(self) -> F64 { @followed[@followed.size - 1] }
+pub fn Ground.total_progress(self) -> F64 { @progress[@progress.size - 1] }
 
 pub fn Ground.visits_twice(self, place: Size) -> Bool {
   proved require place < @place_count()
@@ -131,8 +131,10 @@ pub fn Ground.lap_through(self, sample: Size, place: Size) -> Lap? {
   @visits[place]?.shortest_lap else @laps[sample]
 }
 
-// Whether the other path, on all of its visits together, follows half of a lap.
-pub fn Ground.is_half_followed(self, lap: Lap) -> Bool {
+// Whether the other path, on all of its visits together, follows half of a lap. That lets a piece
+// of the lap cost longer travel, so this is the strict test of half a lap, and no detour counts for
+// it.
+pub fn Ground.is_half_in_common(self, lap: Lap) -> Bool {
   proved require lap.is_before(@sample_count())
 
   @in_common_between(lap.from, lap.to) >= @strayed[lap.to] - @strayed[lap.from]
@@ -172,7 +174,7 @@ fn Ground.new(samples: [Point], place_count: Size, tolerance: F64) -> Ground {
 
   Ground {
     along,
-    followed: List.filled(samples.size, 0.0),
+    progress: List.filled(samples.size, 0.0),
     in_common: List.filled(samples.size, 0.0),
     strayed: List.filled(samples.size, 0.0),
     is_return: List.filled(samples.size, false),
@@ -224,43 +226,45 @@ fn Ground.mark_laps(edit self) {
 }
 
 // `ends` says where the longest run from each sample ends, or is 0 if there's none.
-fn Ground.measure_followed(edit self, samples: [Point], ends: [Size], other: Ground, lap: F64) {
+fn Ground.measure_progress(edit self, samples: [Point], ends: [Size], other: Ground, lap: F64) {
   require samples.size == @along.size, ends.size == @along.size, other.visits.size == @along.size
 
-  var followed = 0.0, in_common = 0.0, strayed = 0.0, end = ends[0]
+  var progress = 0.0, in_common = 0.0, strayed = 0.0, end = ends[0]
   for sample in 1..samples.size {
     if sample <= end {
       step = @along[sample] - @along[sample - 1]
-      followed += step
+      progress += step
       in_common += step
     } else if ends[sample] > 0 {
       chord = distance(samples[end], samples[sample])
       detour = min(@along[sample] - @along[end], max_winding * chord)
       strayed += detour
 
-      // Once laps are under way, a detour from one counts as followed too. Otherwise the way round
+      // Once laps are under way, a detour from one is progress too. Otherwise the way round
       // by two long detours would seem to be hardly any way at all. It's counted midway, since runs
       // differ by a few samples in where they end and begin.
-      if followed >= lap / 2.0 and (@is_return[end] or other.visits_twice(end)) {
-        followed += detour
-        @followed[(end + sample + 1) / 2..sample].fill(followed)
+      if progress >= lap / 2.0 and (@is_return[end] or other.visits_twice(end)) {
+        progress += detour
+        @progress[(end + sample + 1) / 2..sample].fill(progress)
       }
     }
 
     end = max(end, ends[sample])
-    @followed[sample] = followed
+    @progress[sample] = progress
     @in_common[sample] = in_common
     @strayed[sample] = strayed
   }
 }
 
-// Whether the other path follows half of some lap, or else spends half of its own common ground on
-// one. Anything less is only a short meeting.
-fn Ground.has_followed_lap(self, other: Ground) -> Bool {
+// Whether half of some lap is progress, or else half of the other path's progress is on one.
+// Anything less is only a short meeting. This is more lenient than `is_half_in_common`, since it
+// only decides whether laps are counted at all, and each run is then judged by itself. A path that
+// runs just part of one lap still has to be matched with the first.
+fn Ground.has_lap_to_count(self, other: Ground) -> Bool {
   @visits.any(visits => {
     lap = visits?.shortest_lap else return false
     strayed = @strayed[lap.to] - @strayed[lap.from]
-    @followed_between(lap.from, lap.to) >= min(strayed, other.followed_in_all() / 2.0)
+    @progress_between(lap.from, lap.to) >= min(strayed, other.total_progress() / 2.0)
   })
 }
 

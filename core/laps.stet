@@ -3,8 +3,8 @@
 // Any lap of one path can be matched with any lap of the other, and the best chain of runs takes
 // whichever happens to fit best. So where there are laps, that chain is only a guide. Each run is
 // followed until the paths part. The next is the guide's next, unless there's one on a lap that
-// passes over less of the ground that the paths have in common. A short meeting isn't a lap
-// (meetings.stet), and nor is a trip back (trips.stet).
+// passes over less of the paths' progress. A short meeting isn't a lap (meetings.stet), and
+// nor is a trip back (trips.stet).
 
 import ./course { Course }
 import ./meetings { counts_as_lap }
@@ -51,7 +51,7 @@ pub fn count_laps(course: Course, guide: [Run]) -> List<Run> {
 
 // Returns the first run from `next` on. It takes up the guide's run at `resumed`, unless there's a
 // nearer one on a lap. The guide chose its ends so that no junction is displaced, so they aren't
-// moved for the sake of a tolerance or less.
+// moved for the sake of a few samples.
 fn next_run(course: Course, next: Pair, resumed: Pair, suggested: Run) -> Run? {
   require course.is_ahead(next, resumed)
   claim if result is some(run) {
@@ -62,9 +62,11 @@ fn next_run(course: Course, next: Pair, resumed: Pair, suggested: Run) -> Run? {
 
   paths = course.paths()
   nearest = nearest_lap(course, next, resumed) else resumed
-  run = try course.tracker.follow(
-    if paths.is_same_meeting(nearest, resumed) { resumed } else { nearest }
-  )
+  start = if paths.is_same_meeting(nearest, resumed) { resumed } else { nearest }
+  run = try course.tracker.follow(start)
+
+  // Following gets up to a tolerance past a junction. This allows for just that, and not for the
+  // whole slack, since any more is travel that the guide left out.
   gain = min(run.end.first - suggested.end.first, run.end.second - suggested.end.second)
   if run.start == suggested.start and F64(gain) <= paths.samples_in(1.0) { suggested } else { run }
 }

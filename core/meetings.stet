@@ -14,7 +14,7 @@ pub fn counts_as_lap(course: Course, run: Run, guide: Pair) -> Bool {
   from = Pair { first: min(guide.first, start.first), second: min(guide.second, start.second) }
   (first, second) = course.gaps(from, start)
   length = course.passed_over(start, end) / 2.0
-  lost = if first.followed() > second.followed() {
+  lost = if first.progress() > second.progress() {
     loss_in(first, course.second)
   } else {
     loss_in(second, course.first)
@@ -25,7 +25,7 @@ pub fn counts_as_lap(course: Course, run: Run, guide: Pair) -> Bool {
 
 // Ground that's given up for a lap. `way` is its length, with any detours, and `lap` is the
 // shortest one that it's on itself.
-data Loss { followed: F64, way: F64, lap: F64 }
+data Loss { progress: F64, way: F64, lap: F64 }
 
 // Returns what's lost with a gap in one path. `other` is the other path's ground.
 fn loss_in(gap: Gap, other: Ground) -> Loss {
@@ -33,7 +33,7 @@ fn loss_in(gap: Gap, other: Ground) -> Loss {
 
   middle = (gap.from + gap.to) / 2
   lap = min(gap.ground.lap_around(middle), other.lap_at(middle))
-  Loss { followed: gap.followed(), way: gap.ground.length_between(gap.from, gap.to), lap }
+  Loss { progress: gap.progress(), way: gap.ground.length_between(gap.from, gap.to), lap }
 }
 
 // Whether a run is on one of a path's laps, and isn't just a short meeting that costs more than its
@@ -44,8 +44,8 @@ fn is_worth(lost: Loss, length: F64, ground: Ground, run: Run) -> Bool {
 
   Run { start, end } = run
   lap = ground.lap_through(end.first, end.second) else return false
-  if length >= lost.followed { return true }
-  if not ground.is_half_followed(lap) { return false }
+  if length >= lost.progress { return true }
+  if not ground.is_half_in_common(lap) { return false }
 
   // A detour or a late start leaves a lap in pieces, and only costs the smaller part of it.
   if lost.way <= min(lap.length, lost.lap) / 2.0 { return true }

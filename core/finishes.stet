@@ -76,6 +76,7 @@ type Retry {
 }
   claim @paths.holds(@visit) and @paths.holds(@approach) and is_inside(@needed, @approach)
   claim @approach.start.first >= @visit.start.first and @approach.start.second > @visit.end.second
+  claim @needed.end.first == @paths.first.samples.size - 1
   claim @approach.start.second <= @caught_up <= @approach.end.second
 
 // Returns the try that comes after a first visit from `start`, if there's one.

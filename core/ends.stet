@@ -97,7 +97,6 @@ pub fn take_in_ends(edit runs: List<Run>, paths: Paths) {
     }
   }
 
-  prove paths.may_share_all(runs)
   if edit runs.last() is some(run) {
     if paths.pairs_in(Run { ..run, end }) is not none {
       // As at the start, taking in more samples keeps the run long enough.

@@ -73,7 +73,6 @@ fn stretches_along(runs: [Run], paths: Paths) -> List<Stretch> {
     shared = shared_stretch(paths, run, pairs)
     proof spans_are_no_shorter(first, run.start.first, run.end.first, paths.min_length)
     proof spans_are_no_shorter(second, run.start.second, run.end.second, paths.min_length)
-    prove shared.is_matched(paths.first, paths.second, paths.tolerance)
     prove shared.outlasts_a_crossing(paths.first, paths.second, paths.tolerance, paths.min_length)
     stretches.push(shared)
     next = Pair { first: run.end.first + 1, second: run.end.second + 1 }

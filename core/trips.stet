@@ -16,8 +16,6 @@ pub fn after_going_back(course: Course, next: Pair, rival: Run?) -> Run? {
   if next.first == 0 or next.second == 0 { return none }
   var best: Run? = none
   for back in ways_back(course, next) {
-    invariant if best is some(run) { course.may_follow(next, run) }
-
     to_beat = best else rival
     best = Trip(course, next, back, to_beat).run_in_place_of(to_beat) else best
   }

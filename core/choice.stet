@@ -1,4 +1,4 @@
-// Chooses the runs that become shared stretches. `run_steps` has every step, in order.
+// Chooses the runs that become shared stretches. `choose_once` has every step, in order.
 //
 // Three of the steps deal with a path that goes back, and each takes one case:
 // - trips.stet, while laps are counted, takes a path that retraces its steps to where the two
@@ -25,18 +25,19 @@ pub fn choose_runs(paths: Paths) -> List<Run> {
 
   // The later steps change a run's length, so only a finished choice shows whether the minimum
   // rules anything out.
-  runs = run_steps(paths.without_minimum())
-  if runs.all(run => paths.is_long_enough(run)) { runs } else { run_steps(paths) }
+  runs = choose_once(paths.without_minimum())
+  if runs.all(run => paths.is_long_enough(run)) { runs } else { choose_once(paths) }
 }
 
-fn run_steps(paths: Paths) -> List<Run> {
+fn choose_once(paths: Paths) -> List<Run> {
   claim paths.may_share_all(result)
 
   // 1. Take the most travel that's in order, on whichever laps and visits score best.
   var runs = best_chain(paths)
 
   // A run can only be on a later lap or visit than it should be if common ground was left out
-  // before it. That's rare, and the next steps read every pair again, so they're usually skipped.
+  // before it. Most chains leave none out, and are spared steps 2 to 4, which read every pair
+  // again.
   if skips_common_ground(runs, paths)
       or skips_common_ground(runs.map(run => run.swapped()), paths.swapped()) {
     // 2. Count any laps from the start. Part of one counts even if it's too short to be shared.
